@@ -1,0 +1,31 @@
+# Notes
+
+## Open questions
+- **What does a new practice "save"?** It can't take a trip away, so a trip counts as saved for each family that's at the box then anyway, and as added for each that isn't. When a coach moves a practice, both figures compare the week after the move with the week as it stands.
+- **What about daytime hours?** The brief speaks only of evenings. An evening begins at 4 pm. A practice that starts earlier shares a trip with the family's next one that day if the gap is two hours or less. Otherwise the family goes home in between.
+- **Whose allowance is it?** The team's. Its coaches share it, and someone who coaches two teams has one for each.
+- **Where is the box?** There's one floor, and its clock is on Eastern time.
+
+## Rules that always hold
+Who may do what:
+- Anyone can make an account. Everyone who is signed in sees the teams, their coaches' names and the floor schedule. A visitor sees none of that.
+- Only a scheduler posts hours, takes them down, and sets up teams with their coaches and allowances. An admin is a scheduler who also gives out roles.
+- Coaches reserve and release hours only for their own team. A scheduler can't do either for them, but can take an hour off the schedule, which cancels its practice.
+- Only a household's adults see its week or change it. The one exception is that a coach can take a child off their own team.
+- A child's name is seen only by their household and by the coaches of their teams.
+
+The floor:
+- No hour goes to two teams, and no two posted hours overlap.
+- Only a posted hour can be reserved.
+- No team reserves more than its allowance in a week.
+- Once an hour has started, nobody can reserve it, release it or take it down.
+
+Trips:
+- A family's practices on one evening count as one trip.
+- Only the gaps between those practices count as waiting. Watching a brother's or a sister's practice doesn't.
+
+## Other rules
+- A week runs from Monday to Sunday.
+- An hour is 60 minutes long, and starts on a quarter hour from 6 am to 11 pm.
+- Two children on the same team make one practice.
+- A team keeps the hours that it holds when its allowance is lowered.

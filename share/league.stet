@@ -1,0 +1,9 @@
+// What people may enter about the league. A form shows the message that follows each `where`.
+
+pub type TeamName = Text
+  where not it.is_blank() and it.char_count() <= 30, "Enter a name of up to 30 characters."
+
+// How many hours a team may reserve in one week.
+pub type Allowance = Int where 0 <= it <= 20, "Choose from 0 to 20 hours."
+
+pub type Color = purple | blue | teal | green | gold | orange | red | pink | gray

@@ -1,0 +1,5 @@
+import ../../src/teams { TeamTag }
+
+pub view TeamBadge(team: TeamTag) {
+  <span class="team color-{team.color.name}">{team.name}</span>
+}

@@ -6,6 +6,7 @@
 .stick { width: var(--stick-size, 1.75rem); height: var(--stick-size, 1.75rem); fill: none; stroke: currentColor; stroke-linecap: round }
 .stick circle { fill: currentColor }
 .brand .stick { color: var(--primary-text) }
+.labeled { display: grid; gap: .35rem }
 .short-form { max-width: 28rem }
 
 /* Each team has a color. Whatever is drawn in it uses the tint behind the ink. */

@@ -1,16 +1,24 @@
 // The league's teams. Everyone may list them, and a scheduler sets them up.
-import calls
+import calls { Edit }
 import unicode
 import extra/text_order
 import server/backend { Staff, Tx, User }
 import ../share/league { Allowance, Color, TeamName }
+import ./account
 import ./state { State, Team }
 
 // How a team is shown wherever it's named.
 pub data TeamTag { key id: Text, name: Text, color: Color }
 
-pub data TeamDetails { name: TeamName, color: Color = :purple, allowance: Allowance = 2 }
-pub data ListedTeam { tag: TeamTag, details: TeamDetails }
+pub data TeamDetails {
+  name: TeamName,
+  color: Color = :purple,
+  allowance: Allowance = 2,
+  coach_ids: List<Text> = [],
+  is_playing: Bool = true,
+}
+
+pub data ListedTeam { tag: TeamTag, details: TeamDetails, coaches: List<Text> }
 
 pub fn tag_of(db: State, id: Str) -> TeamTag {
   team = db.teams.get(id) else panic("a team is never removed")
@@ -18,12 +26,17 @@ pub fn tag_of(db: State, id: Str) -> TeamTag {
 }
 
 fn details_of(team: Team) -> TeamDetails {
-  TeamDetails { name: team.name, color: team.color, allowance: team.allowance }
+  Team { name, color, allowance, coach_ids, is_playing } = team
+  TeamDetails { name, color, allowance, coach_ids, is_playing }
 }
 
 export query list(_: User, db: State) -> List<ListedTeam> {
-  var listed = db.teams.all()
-    .map(row => ListedTeam { tag: tag_of(db, row.key()), details: details_of(row.value()) })
+  var listed = List<ListedTeam>()
+  for id, team in db.teams.all().to_map() {
+    coaches = team.coach_ids.map(coach_id => account.name_of(db, coach_id))
+    listed.push(ListedTeam { tag: tag_of(db, id), details: details_of(team), coaches })
+  }
+
   text_order.sort_by(edit listed, team => team.tag.name)
   listed
 }
@@ -34,13 +47,37 @@ export mutation add(_: Staff, edit db: State, edit tx: Tx, details: TeamDetails)
   id
 }
 
+export mutation update(
+  _: Staff,
+  edit db: State,
+  id: Text,
+  change: Edit<TeamDetails>,
+) -> TeamDetails {
+  saved = db.teams.get(id) else fail calls.not_found("There's no such team.")
+  team = checked_team(db, id, change.over(details_of(saved)))
+  db.teams.put(id, team)
+  details_of(team)
+}
+
+// For someone whose account is being removed.
+pub fn remove_coach(edit db: State, user_id: Str) {
+  for id in db.teams.all().keys() {
+    _ = db.teams.update(id, team => team.coach_ids.retain(coach_id => coach_id != user_id))
+  }
+}
+
 fn checked_team(db: State, id: Str, details: TeamDetails) -> Team {
-  TeamDetails { name, color, allowance } = details
+  TeamDetails { name, color, allowance, coach_ids, is_playing } = details
   for row in db.teams.all() {
     if row.key() != id and unicode.name_key(row.value().name) == unicode.name_key(name) {
       fail calls.invalid("Another team has that name.", field: "name")
     }
   }
 
-  Team { name, color, allowance }
+  if not coach_ids.all(coach_id => db.names.has(coach_id)) {
+    fail calls.invalid("One of those coaches no longer has an account.")
+  }
+
+  if Set.of(coach_ids).size < coach_ids.size { fail calls.invalid("List each coach only once.") }
+  Team { name, color, allowance, coach_ids, is_playing }
 }

@@ -1,9 +1,17 @@
 import test_tabs { css }
-import server/scenarios { anonymous }
+import server/scenarios { TestClient, anonymous }
 import ./account { joined, signed_in }
 import ./main { play }
+import ./people { invited }
 
 with scenarios
+
+pub fn change_team(scheduler: TestClient, id: Str, make_edit: fn(edit TeamDetails)) {
+  seen = (scheduler.send(Server.teams.list()).first_where(it => it.tag.id == id) else never).details
+  var changed = copy seen
+  make_edit(edit changed)
+  _ = scheduler.send(Server.teams.update(id, Edit.of(seen, changed)))
+}
 
 test "a scheduler adds teams, which are listed youngest first" with test_tabs {
   play(() => {
@@ -39,5 +47,43 @@ test "a member can't add a team, and a visitor can't list them" {
     adding = Server.teams.add(TeamDetails { name: "Hawks" })
     expect joined("ann").send(adding) fails e and e.kind is :forbidden
     expect anonymous().send(Server.teams.list()) fails e and e.kind is :signed_out
+  })
+}
+
+test "a scheduler gives a team a coach and a larger allowance" with test_tabs {
+  play(() => {
+    (admin, cora) = (signed_in("admin"), joined("cora"))
+    _ = admin.send(Server.teams.add(TeamDetails { name: "Hawks" }))
+    tab = admin.open_tab("/teams")
+    expect tab.texts(css("tbody td")) == ["Hawks", "No coach yet", "2 hours a week", "Edit"]
+    tab.click("Edit Hawks")
+    tab.type("Hours a week", "3")
+    tab.type("Coached by", "cor")
+    tab.click("cora (cora@example.com)")
+    tab.click("Save")
+    expect tab.texts(css("tbody td")) == ["Hawks", "cora", "3 hours a week", "Edit"]
+    expect not cora.open_tab("/teams").is_visible("Edit Hawks")
+  })
+}
+
+test "a coach can't raise their own allowance" {
+  play(() => {
+    (cora, cora_id) = invited("cora")
+    id = signed_in("admin")
+      .send(Server.teams.add(TeamDetails { name: "Hawks", coach_ids: [cora_id] }))
+    expect change_team(cora, id, team => team.allowance = 9) fails e and e.kind is :forbidden
+  })
+}
+
+test "a coach has to have an account, and leaves the team if their invitation is withdrawn" {
+  play(() => {
+    admin = signed_in("admin")
+    admin.send(Server.people.invite("Cora", "cora@example.com", :member))
+    cora_id = (admin.send(Server.people.list()).first_where(it => it.is_invited) else never).id
+    id = admin.send(Server.teams.add(TeamDetails { name: "Hawks", coach_ids: [cora_id] }))
+    admin.send(Server.people.withdraw(cora_id))
+    expect admin.send(Server.teams.list())[0].coaches.is_empty()
+    expect change_team(admin, id, team => team.coach_ids.push(cora_id)) fails e
+      and e.message == "One of those coaches no longer has an account."
   })
 }

@@ -1,9 +1,12 @@
 // The dialogs in which a scheduler sets up a team.
 import editing { Draft }
+import text_search
+import widgets/combobox
 import widgets/dialog
 import ../../share/league { Color }
-import ../../src/teams { TeamDetails }
-import ./layout { Field }
+import ../../src/people
+import ../../src/teams { ListedTeam, TeamDetails }
+import ./layout { Field, SaveOrCancel }
 
 pub view NewTeamDialog(on.close) {
   var draft = Draft<TeamDetails>.blank()
@@ -19,10 +22,29 @@ pub view NewTeamDialog(on.close) {
     >
       <h2>"New team"</h2>
       <TeamFields team={edit @draft}/>
-      <footer>
-        <button type="button" on.click={on.close()}>"Cancel"</button>
-        <button class="primary">"Save"</button>
-      </footer>
+      <SaveOrCancel on.cancel={on.close()}/>
+    </form>
+  </dialog.Dialog>
+}
+
+pub view EditTeamDialog(team: ListedTeam, on.close) {
+  var draft = Draft.of(team.details)
+
+  <dialog.Dialog aria-label="Edit team" on.close={on.close()}>
+    <form
+      edits={edit @draft}
+      key={team.tag.id}
+      on.submit={
+        await Server.teams.update(team.tag.id, form)
+        on.close()
+      }
+    >
+      <h2>{team.tag.name}</h2>
+      <TeamFields team={edit @draft}/>
+      <label>
+        <input type="checkbox" role="switch" checked={edit @draft.is_playing}/>"Playing this season"
+      </label>
+      <SaveOrCancel on.cancel={on.close()}/>
     </form>
   </dialog.Dialog>
 }
@@ -30,6 +52,7 @@ pub view NewTeamDialog(on.close) {
 view TeamFields(edit team: Draft<TeamDetails>) {
   <Field label="Name" value={edit @team.name} placeholder="U11 Novice" required/>
   <Field label="Hours a week" type="number" value={edit @team.allowance} required/>
+  <CoachPicker ids={@team.coach_ids.value() else []} on.change={@team.coach_ids.set(value)}/>
   <fieldset class="choices">
     <legend>"Color"</legend>
     for color in Color.all {
@@ -38,4 +61,28 @@ view TeamFields(edit team: Draft<TeamDetails>) {
       </label>
     }
   </fieldset>
+}
+
+view CoachPicker(ids: List<Text>, on.change: List<Text>) {
+  var search = ""
+  live everyone = Server.people.list()
+
+  // The address tells apart two people who have the same name.
+  live options = (@everyone else []).map(person => combobox.Option {
+    value: person.id,
+    label: "{person.name} ({person.email})",
+  })
+
+  <div class="labeled">
+    <label for="coaches">"Coached by"</label>
+    <combobox.MultiSelect
+      id="coaches"
+      chosen={ids.map(id => @options.first_where(it => it.value == id)
+        else combobox.Option { value: id, label: "…" })}
+      options={@options.filter(it => text_search.contains(it.label, @search)).first_items(50)}
+      on.search={@search = value}
+      on.change={on.change(value.map(it => it.value))}
+    />
+    <small class="muted">"To add someone who has no account, invite them from People first."</small>
+  </div>
 }

@@ -3,7 +3,9 @@
 import server/members
 import server/saved_state
 import server/store
+import ../share/hours { Hour, Start, Week }
 import ../share/league { Allowance, Color, TeamName }
+import ./arena_clock { ArenaTime }
 import ./roles { Role }
 
 // A form shows the message that follows each `where`.
@@ -18,10 +20,14 @@ pub data Team {
   is_playing: Bool = true,
 }
 
+// An hour that's on the schedule. It has room for just one team.
+pub data Posting { team_id: Text? = none }
+
 pub type State {
   // By user id. Show these to others, and not email addresses.
   pub names: store.Table<Text, UserName> = store.Table(),
   pub teams: store.Table<Text, Team> = store.Table(),  // by id
+  pub floor: store.Table<Hour, Posting> = store.Table(),
 }
 
 pub State is store.Tables
@@ -48,7 +54,7 @@ pub State is saved_state.Stored {
   // nothing is saved. Each `proved require` has `stet prove` show that no mutation can break it.
   fn rules(before: State, after: State, edit tx: saved_state.Tx) {
     // A new table won't compile until it's listed here.
-    State { names, teams } = after
+    State { names, teams, floor } = after
     is_scheduler = tx.role >= Role.scheduler.rank()
 
     only_own_name = names.all_changes(before.names, (member_id, _, _) => member_id == tx.user_id)
@@ -59,5 +65,51 @@ pub State is saved_state.Stored {
       teams.all_changes(before.teams, (_, _, team) => is_scheduler and team is not none),
     )
     proved require kept_teams
+
+    kept_postings = tx.keeps_rule(
+      "only a scheduler posts an hour or takes one down",
+      floor.all_changes(
+        before.floor,
+        (_, was, now) => is_scheduler or (was is not none and now is not none),
+      ),
+    )
+    proved require kept_postings
+
+    clock = ArenaTime(tx.now)
+    kept_past = tx.keeps_rule(
+      "an hour that has started never changes",
+      floor.all_changes(before.floor, (hour, _, _) => not clock.has_reached(hour)),
+    )
+    proved require kept_past
   }
+
+  // These are also tested on all the saved rows when a new release starts.
+  fn invariants(before: State, after: State, edit checks: saved_state.Checks) {
+    kept_apart = checks.keeps_rule(
+      "no two posted hours overlap",
+      after.floor.all_changes(
+        before.floor,
+        (hour, was, _) => was is not none or not after.overlaps_another(hour),
+      ),
+    )
+    proved require kept_apart
+  }
+}
+
+// Whether a posted hour other than this one shares any of its minutes.
+pub fn State.overlaps_another(self, hour: Hour) -> Bool {
+  claim result == any start: Start {
+    start != hour.start
+      and hour.start - 60 < start < hour.start + 60
+      and @floor.row(Hour { date: hour.date, start }) is not none
+  }
+
+  [-45, -30, -15, 15, 30, 45].any(offset => {
+    Start.of(hour.start + offset) is some(start) and @floor.has(Hour { date: hour.date, start })
+  })
+}
+
+// The week's posted hours, in order.
+pub fn State.postings_in(self, week: Week) -> List<(Hour, Posting)> {
+  @floor.all().from(week.first_hour()).through(week.last_hour()).to_list()
 }

@@ -1,10 +1,13 @@
 // These tests break each rule on purpose. The mutations never do, so nothing else would notice if
 // one were weakened or removed.
+import ../share/hours { hour_on, march }
 
-// Cora coaches the Hawks, who may have two hours a week.
+// Cora coaches the Hawks, who may have two hours a week. It's Tuesday morning, and there's an open
+// hour at 6 pm on each of March's first eight days.
 fn sample_state() -> State {
   var db = State {}
   db.teams.insert("hawks", team_coached_by("cora"))
+  for day in 1..=8 { db.floor.insert(hour_on(day, 18), Posting {}) }
   db
 }
 
@@ -16,7 +19,8 @@ fn team_coached_by(coach_id: Str) -> Team {
 fn is_allowed(user_id: Str, make_edit: fn(edit State)) -> Bool {
   before = sample_state()
   role = if user_id == "sam" { Role.scheduler } else { Role.member }
-  var after = copy before, tx = saved_state.fake_tx(user_id, Moment.epoch(), role.rank())
+  var after = copy before
+  var tx = saved_state.fake_tx(user_id, march(2).start_of_day() + 14h, role.rank())
   make_edit(edit after)
   saved_state.run_rules(before, after, edit tx)
   tx.broken_rule is none
@@ -32,4 +36,20 @@ test "only a scheduler sets up a team, and none is ever removed" {
   expect is_allowed("sam", db => db.teams.put(id, team_coached_by("bo")))
   expect not is_allowed(each("bo", "cora"), db => db.teams.put(id, team_coached_by("bo")))
   expect not is_allowed("sam", db => db.teams.remove("hawks"))
+}
+
+test "only a scheduler posts an hour or takes one down" {
+  user_id = each("sam", "cora")
+  expect is_allowed(user_id, db => db.floor.put(hour_on(2, 19), Posting {})) == (user_id == "sam")
+  expect is_allowed(user_id, db => db.floor.remove(hour_on(2, 18))) == (user_id == "sam")
+}
+
+test "an hour that has started never changes" {
+  expect not is_allowed("sam", db => db.floor.put(hour_on(1, 19), Posting {}))
+  expect not is_allowed("sam", db => db.floor.remove(hour_on(1, 18)))
+}
+
+test "no two posted hours overlap" {
+  hour = hour_on(2, each(17, 18), each(15, 30, 45))
+  expect not is_allowed("sam", db => db.floor.put(hour, Posting {}))
 }

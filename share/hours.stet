@@ -1,0 +1,42 @@
+// Hours and weeks, as the clock and the calendar on the arena's wall show them. A time of day is a
+// number of minutes since midnight.
+import json { Json }
+import time { Date }
+
+pub const hour_length = 60
+pub const earliest_start = 6 * 60
+pub const latest_start = 23 * 60
+
+// These limits keep an hour clear of midnight, and of the night when the clocks change.
+pub type Start = Int
+  where earliest_start <= it <= latest_start and it % 15 == 0,
+    "Start on a quarter hour, from 6 am to 11 pm."
+
+pub data Hour { date: Date, start: Start }
+
+pub Hour is Ordered
+pub Hour is Json
+
+pub fn Hour.end(self) -> Int {
+  claim result == @start + 60
+
+  @start + hour_length
+}
+
+pub type Weekday = monday | tuesday | wednesday | thursday | friday | saturday | sunday
+
+pub fn weekday_of(date: Date) -> Weekday { Weekday.all[date.weekday() - 1] }
+
+// A week that someone is looking at. `today` comes from the server, whose date is the arena's.
+pub data Week { monday: Date, today: Date }
+
+// The week that has `date` in it, or else this week.
+pub fn Week.new(date: Date?, today: Date) -> Week {
+  Week { monday: (date else today).monday(), today }
+}
+
+pub fn Week.days(self) -> List<Date> { Weekday.all.filter_map(day => @monday.plus_days(Int(day))) }
+pub fn Week.last_day(self) -> Date { @days().last() else @monday }
+pub fn Week.is_current(self) -> Bool { @monday == @today.monday() }
+pub fn Week.first_hour(self) -> Hour { Hour { date: @monday, start: earliest_start } }
+pub fn Week.last_hour(self) -> Hour { Hour { date: @last_day(), start: latest_start } }

@@ -1,0 +1,78 @@
+// How a scheduler puts hours on the schedule.
+import calls
+import time { Date }
+import server/backend { Now, Staff }
+import ../share/hours { Hour, Start, Weekday, hour_length, weekday_of }
+import ./arena_clock { ArenaTime }
+import ./state { Posting, State }
+
+pub type HourCount = Int where 1 <= it <= 18, "Choose from 1 to 18 hours."
+pub type Changeover = Int where 0 <= it <= 30 and it % 15 == 0, "Choose 0, 15 or 30 minutes."
+
+// The same run of hours on some days of each week. `changeover` is the minutes between two hours.
+pub data Pattern {
+  first_day: Date,
+  last_day: Date,
+  weekdays: List<Weekday>,
+  first_start: Start,
+  hours_a_day: HourCount,
+  changeover: Changeover = 0,
+}
+
+// How many of a pattern's hours were posted, and how many were left out for each reason.
+pub data Posted { added: Int = 0, overlapping: Int = 0, past: Int = 0 }
+
+export mutation post(_: Staff, now: Now, edit db: State, pattern: Pattern) -> Posted {
+  clock = ArenaTime(now)
+  var posted = Posted {}
+  for hour in pattern.hours() {
+    if clock.has_reached(hour) {
+      posted.past += 1
+    } else if db.floor.has(hour) or db.overlaps_another(hour) {
+      posted.overlapping += 1
+    } else {
+      db.floor.insert(hour, Posting {})
+      posted.added += 1
+    }
+  }
+
+  if posted.added > 0 { return posted }
+  if posted.overlapping == 0 { fail calls.invalid("Those hours have already passed.") }
+  fail calls.invalid("Those hours overlap ones that are already posted.")
+}
+
+fn Pattern.hours(self) -> List<Hour> {
+  starts = @starts()
+  @dates().flat_map(date => starts.map(start => Hour { date, start }))
+}
+
+fn Pattern.dates(self) -> List<Date> {
+  check_in_order(@first_day, @last_day)
+  if time.days_between(@first_day, @last_day) > 366 {
+    fail calls.invalid("Post up to a year at a time.", field: "last_day")
+  }
+
+  dates = @first_day.through(@last_day).filter(date => @weekdays.has(weekday_of(date)))
+  if dates.is_empty() {
+    fail calls.invalid("Tick a day that falls between those dates.", field: "weekdays")
+  }
+
+  dates
+}
+
+fn Pattern.starts(self) -> List<Start> {
+  var starts = List<Start>()
+  for index in 0..@hours_a_day {
+    start = Start.of(@first_start + index * (hour_length + @changeover))
+      else fail calls.invalid("The last hour would run past midnight.", field: "hours_a_day")
+    starts.push(start)
+  }
+
+  starts
+}
+
+fn check_in_order(first_day: Date, last_day: Date) {
+  if last_day < first_day {
+    fail calls.invalid("The last day can't come before the first.", field: "last_day")
+  }
+}

@@ -23,6 +23,14 @@ pub fn Hour.end(self) -> Int {
   @start + hour_length
 }
 
+// Whether these are two different hours that share some minutes.
+pub spec fn Hour.clashes_with(self, other: Hour) -> Bool {
+  @date == other.date
+    and @start != other.start
+    and @start < other.start + 60
+    and other.start < @start + 60
+}
+
 pub type Weekday = monday | tuesday | wednesday | thursday | friday | saturday | sunday
 
 pub fn weekday_of(date: Date) -> Weekday { Weekday.all[date.weekday() - 1] }

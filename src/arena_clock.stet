@@ -1,19 +1,17 @@
 // The time at the arena, which is the same for everyone wherever their device is.
 import time { Date }
 import tzdata
-import ../share/hours { Hour, Week }
+import ../share/hours { Hour }
 
 const arena_zone = tzdata.load("America/Toronto") else panic("there's no such time zone")
 
-pub data ArenaTime { date: Date, minute: Int }
+pub fn today(now: Moment) -> Date { arena_zone.to_local(now).date }
 
-pub fn ArenaTime.new(now: Moment) -> ArenaTime {
-  local = arena_zone.to_local(now)
-  ArenaTime { date: local.date, minute: local.time.hour * 60 + local.time.minute }
+// The moment at which the arena's clock shows this many minutes past midnight.
+pub fn moment_of(date: Date, minute: Int) -> Moment {
+  // The clocks only change at night, so noon's offset from UTC is right for all of a day's hours.
+  offset = arena_zone.offset_at(date.start_of_day() + 17h)
+  date.start_of_day() + 1m * minute - 1s * offset.seconds
 }
 
-pub fn ArenaTime.has_reached(self, hour: Hour) -> Bool {
-  hour.date < @date or (hour.date == @date and hour.start <= @minute)
-}
-
-pub fn ArenaTime.week_of(self, date: Date?) -> Week { Week(date, today: @date) }
+pub fn has_started(hour: Hour, now: Moment) -> Bool { now >= moment_of(hour.date, hour.start) }

@@ -2,7 +2,7 @@
 import time { Date }
 import server/backend { Now, User }
 import ../share/hours { Hour, Week }
-import ./arena_clock { ArenaTime }
+import ./arena_clock { has_started, today }
 import ./state { State }
 import ./teams { TeamTag }
 
@@ -11,12 +11,11 @@ pub data FloorHour { hour: Hour, team: TeamTag?, has_started: Bool }
 pub data FloorWeek { week: Week, hours: List<FloorHour> }
 
 export query schedule(_: User, now: Now, db: State, date: Date?) -> FloorWeek {
-  clock = ArenaTime(now)
-  week = clock.week_of(date)
+  week = Week(date, today(now))
   hours = db.postings_in(week).map(((hour, posting)) => FloorHour {
     hour,
     team: posting.team_id.map(id => teams.tag_of(db, id)),
-    has_started: clock.has_reached(hour),
+    has_started: has_started(hour, now),
   })
 
   FloorWeek { week, hours }

@@ -1,9 +1,9 @@
 // How a scheduler puts hours on the schedule.
 import calls
 import time { Date }
-import server/backend { Now, Staff }
+import server/backend { Staff, Tx }
 import ../share/hours { Hour, Start, Weekday, hour_length, weekday_of }
-import ./arena_clock { ArenaTime }
+import ./arena_clock { has_started }
 import ./state { Posting, State }
 
 pub type HourCount = Int where 1 <= it <= 18, "Choose from 1 to 18 hours."
@@ -22,11 +22,22 @@ pub data Pattern {
 // How many of a pattern's hours were posted, and how many were left out for each reason.
 pub data Posted { added: Int = 0, overlapping: Int = 0, past: Int = 0 }
 
-export mutation post(_: Staff, now: Now, edit db: State, pattern: Pattern) -> Posted {
-  clock = ArenaTime(now)
+export mutation post(_: Staff, edit db: State, edit tx: Tx, pattern: Pattern) -> Posted {
   var posted = Posted {}
   for hour in pattern.hours() {
-    if clock.has_reached(hour) {
+    invariant every past: Hour {
+      if has_started(past, tx.now) { identical(db.floor.row(past), (old db).floor.row(past)) }
+    }
+
+    invariant every added: Hour {
+      every other: Hour {
+        if db.is_posted(added) and not (old db).is_posted(added) and db.is_posted(other) {
+          not added.clashes_with(other)
+        }
+      }
+    }
+
+    if has_started(hour, tx.now) {
       posted.past += 1
     } else if db.floor.has(hour) or db.overlaps_another(hour) {
       posted.overlapping += 1

@@ -5,7 +5,7 @@ import server/saved_state
 import server/store
 import ../share/hours { Hour, Start, Week }
 import ../share/league { Allowance, Color, TeamName }
-import ./arena_clock { ArenaTime }
+import ./arena_clock { has_started }
 import ./roles { Role }
 
 // A form shows the message that follows each `where`.
@@ -75,10 +75,9 @@ pub State is saved_state.Stored {
     )
     proved require kept_postings
 
-    clock = ArenaTime(tx.now)
     kept_past = tx.keeps_rule(
       "an hour that has started never changes",
-      floor.all_changes(before.floor, (hour, _, _) => not clock.has_reached(hour)),
+      floor.all_changes(before.floor, (hour, _, _) => not has_started(hour, tx.now)),
     )
     proved require kept_past
   }
@@ -96,13 +95,11 @@ pub State is saved_state.Stored {
   }
 }
 
+pub spec fn State.is_posted(self, hour: Hour) -> Bool { @floor.row(hour) is not none }
+
 // Whether a posted hour other than this one shares any of its minutes.
 pub fn State.overlaps_another(self, hour: Hour) -> Bool {
-  claim result == any start: Start {
-    start != hour.start
-      and hour.start - 60 < start < hour.start + 60
-      and @floor.row(Hour { date: hour.date, start }) is not none
-  }
+  claim result == any other: Hour { @is_posted(other) and hour.clashes_with(other) }
 
   [-45, -30, -15, 15, 30, 45].any(offset => {
     Start.of(hour.start + offset) is some(start) and @floor.has(Hour { date: hour.date, start })

@@ -7,6 +7,7 @@
 .stick circle { fill: currentColor }
 .brand .stick { color: var(--primary-text) }
 .labeled { display: grid; gap: .35rem }
+.side-by-side { display: grid; grid-template-columns: repeat(auto-fit, minmax(7.5rem, 1fr)); gap: .75rem; align-items: start }
 .short-form { max-width: 28rem }
 
 /* Each team has a color. Whatever is drawn in it uses the tint behind the ink. */
@@ -26,8 +27,21 @@
 
 .team { display: inline-block; padding: .1rem .6rem; border-radius: 1rem; font-size: .85rem; font-weight: 600; white-space: nowrap; color: var(--team-ink); background: var(--team-tint) }
 .choices { display: flex; flex-flow: row wrap; gap: .5rem }
+.choice { padding: .3rem .6rem; border: 1px solid var(--border); border-radius: var(--radius) }
+.choice:has(:checked) { border-color: var(--team, var(--primary)); background: var(--team-tint, var(--accent)) }
 .swatch input { appearance: none; width: 1.9rem; height: 1.9rem; border: 0; border-radius: 50%; background: var(--team) }
 .swatch input:checked { box-shadow: 0 0 0 2px var(--card), 0 0 0 4px var(--team) }
+
+/* One hour in a week's grid. */
+.tile { position: relative; display: grid; align-content: start; gap: .15rem; width: 100%; padding: .5rem .6rem; border: 1px dashed var(--border); border-radius: var(--radius); font-size: .85rem; text-align: start; overflow-wrap: anywhere }
+.tile time { font-weight: 600; font-variant-numeric: tabular-nums }
+.tile.held { border: 1px solid transparent; color: var(--team-ink); background: var(--team-tint) }
+.tile.held time { font-weight: 400 }
+.tile.past { color: var(--muted-foreground); filter: saturate(.3) }
+
+@media print {
+  .screen-only { display: none }
+}
 
 .sign-in { width: 100%; max-width: 24rem; margin-inline: auto }
 .signed-out { visibility: hidden }

@@ -1,0 +1,63 @@
+// The whole league's week at the box. A scheduler posts hours here.
+import icons { Icon }
+import time { Date }
+import ../../share/words
+import ../../src/account
+import ../../src/floor { FloorHour }
+import ./calendar { WeekGrid, WeekPicker }
+import ./layout { Shell }
+import ./posting_forms { PostDialog }
+
+view FloorScreen(edit week: Date? = none) at "/floor" in Shell {
+  live schedule = await Server.floor.schedule(@week)
+  live profile = await Server.account.profile()
+  live reserved = @schedule.hours.count(it => it.team is not none)
+  var is_posting = false
+
+  <title>"The floor"</title>
+  <header>
+    <hgroup>
+      <h1>"The floor"</h1>
+      <p>"{@reserved} of {@schedule.hours.size.with_noun("hour", "hours")} reserved"</p>
+    </hgroup>
+    <WeekPicker week={@schedule.week} on.pick={@week = value}/>
+  </header>
+  if @profile.is_scheduler {
+    <div class="row screen-only">
+      <button class="primary" on.click={@is_posting = true}>
+        <Icon name={icons.plus}/>"Post hours"
+      </button>
+    </div>
+  }
+  if @schedule.hours.is_empty() {
+    <p class="empty">"No hours have been posted for this week."</p>
+  } else {
+    <WeekGrid week={@schedule.week} open_days={@schedule.hours.map(it => it.hour.date)}>
+      view tiles(date) {
+        for posted in @schedule.hours.filter(it => it.hour.date == date) key posted.hour.start {
+          <FloorTile posted={posted}/>
+        }
+      }
+    </WeekGrid>
+  }
+  if @is_posting {
+    <PostDialog week={@schedule.week} on.close={@is_posting = false}/>
+  }
+}
+
+view FloorTile(posted: FloorHour) {
+  <li
+    class="tile color-{posted.team?.color.name else "gray"}"
+    class.held={posted.team is not none}
+    class.past={posted.has_started}
+  >
+    <time>{words.clock(posted.hour.start)}</time>
+    if posted.team is some(team) {
+      <strong>{team.name}</strong>
+    } else {
+      <span class="muted">
+        if posted.has_started { "Unused" } else { "Open" }
+      </span>
+    }
+  </li>
+}

@@ -1,0 +1,81 @@
+// The dialogs in which a scheduler changes the schedule.
+import widgets/dialog
+import widgets/toasts
+import ../../share/hours { Week, Weekday, earliest_start, latest_start }
+import ../../share/words
+import ../../src/posting { Posted }
+import ./layout { Field, SaveOrCancel }
+
+pub view PostDialog(week: Week, on.close) {
+  <dialog.Dialog aria-label="New hours" on.close={on.close()}>
+    <form
+      on.submit={
+        posted = await Server.posting.post(form)
+        toasts.show(summary(posted), kind: :success)
+        on.close()
+      }
+    >
+      <h2>"New hours"</h2>
+      <DateFields week={week}/>
+      <fieldset name="weekdays" class="choices">
+        <legend>"On these days"</legend>
+        for day in Weekday.all {
+          <label class="choice">
+            <input type="checkbox" name="weekdays" value={day.name}/>
+            {words.weekday_name(day).first_bytes(3)}
+          </label>
+        }
+      </fieldset>
+      <div class="side-by-side">
+        <label>
+          "Starting at"
+          <select name="first_start" value="{17 * 60}">
+            for start in earliest_start..=latest_start by 15 {
+              <option value="{start}">{words.clock(start)}</option>
+            }
+          </select>
+        </label>
+        <Field label="Hours a day" name="hours_a_day" type="number" value="4" required/>
+        <label>
+          "Break between"
+          <select name="changeover">
+            <option value="0">"None"</option>
+            <option value="15">"15 min"</option>
+            <option value="30">"30 min"</option>
+          </select>
+        </label>
+      </div>
+      <SaveOrCancel save="Post" on.cancel={on.close()}/>
+    </form>
+  </dialog.Dialog>
+}
+
+// These start out as what's left of the week that's showing.
+view DateFields(week: Week) {
+  <div class="side-by-side">
+    <Field
+      label="First day"
+      name="first_day"
+      type="date"
+      value="{max(week.monday, week.today)}"
+      required
+    />
+    <Field
+      label="Last day"
+      name="last_day"
+      type="date"
+      value="{max(week.last_day(), week.today)}"
+      required
+    />
+  </div>
+}
+
+fn summary(posted: Posted) -> Text {
+  var text = "Posted {posted.added.with_noun("hour", "hours")}."
+  if posted.overlapping > 0 {
+    text += " Left out {posted.overlapping} that overlapped others."
+  }
+
+  if posted.past > 0 { text += " Left out {posted.past} that had passed." }
+  text
+}

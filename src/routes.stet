@@ -6,6 +6,7 @@ import ./account_mail
 import ./floor
 import ./people
 import ./posting
+import ./reservations
 import ./reset
 import ./state { database }
 import ./teams
@@ -23,6 +24,7 @@ pub fn add(edit router: backend.Router) {
   floor.add_routes(edit router)
   people.add_routes(edit router)
   posting.add_routes(edit router)
+  reservations.add_routes(edit router)
   reset.add_routes(edit router)
   teams.add_routes(edit router)
   backend.add_sign_out(edit router, database)

@@ -1,5 +1,6 @@
 // What the server saves, and the rules that it follows. Rows are held in memory, and each change is
 // synced to a log on disk before the reply is sent.
+import time { Date }
 import server/members
 import server/saved_state
 import server/store
@@ -23,11 +24,20 @@ pub data Team {
 // An hour that's on the schedule. It has room for just one team.
 pub data Posting { team_id: Text? = none }
 
+// By the team's id and the week's Monday.
+pub data FloorIndexes { team_week: store.Index<(Text, Date)> }
+
+pub FloorIndexes is store.Indexes<Hour, Posting> {
+  fn add_keys(edit self, hour: Hour, posting: Posting) {
+    if posting.team_id is some(team_id) { @team_week.add((team_id, hour.date.monday())) }
+  }
+}
+
 pub type State {
   // By user id. Show these to others, and not email addresses.
   pub names: store.Table<Text, UserName> = store.Table(),
   pub teams: store.Table<Text, Team> = store.Table(),  // by id
-  pub floor: store.Table<Hour, Posting> = store.Table(),
+  pub floor: store.Table<Hour, Posting, store.InMemory, FloorIndexes> = store.Table(),
 }
 
 pub State is store.Tables
@@ -80,6 +90,36 @@ pub State is saved_state.Stored {
       floor.all_changes(before.floor, (hour, _, _) => not has_started(hour, tx.now)),
     )
     proved require kept_past
+
+    kept_reserving = tx.keeps_rule(
+      "an hour goes to a team only if it's open, and only by that team's coach",
+      floor.all_changes(before.floor, (_, was, now) => {
+        team_id = now?.team_id else return true
+        was == Posting { team_id: none } and before.is_coach(tx.user_id, team_id)
+      }),
+    )
+    proved require kept_reserving
+
+    kept_releasing = tx.keeps_rule(
+      "only a team's own coach releases its hour",
+      floor.all_changes(before.floor, (_, was, now) => {
+        team_id = was?.team_id else return true
+        now is none or before.is_coach(tx.user_id, team_id)
+      }),
+    )
+    proved require kept_releasing
+
+    // A team that's over an allowance which was lowered may still trade one hour for another.
+    kept_allowance = tx.keeps_rule(
+      "no team reserves more than its allowance in a week",
+      floor.all_changes(before.floor, (hour, _, now) => {
+        team_id = now?.team_id else return true
+        team = teams.get(team_id) else return false
+        after.hours_held(team_id, hour.date)
+          <= max(team.allowance, before.hours_held(team_id, hour.date))
+      }),
+    )
+    proved require kept_allowance
   }
 
   // These are also tested on all the saved rows when a new release starts.
@@ -93,6 +133,15 @@ pub State is saved_state.Stored {
     )
     proved require kept_apart
   }
+}
+
+pub fn State.is_coach(self, user_id: Str, team_id: Str) -> Bool {
+  @teams.get(team_id) is some(team) and team.coach_ids.has(user_id)
+}
+
+// How many hours the team has in the week of `date`.
+pub fn State.hours_held(self, team_id: Str, date: Date) -> Int {
+  @floor.count_by(it => it.team_week, (team_id, date.monday()))
 }
 
 pub spec fn State.is_posted(self, hour: Hour) -> Bool { @floor.row(hour) is not none }

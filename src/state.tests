@@ -2,13 +2,20 @@
 // one were weakened or removed.
 import ../share/hours { hour_on, march }
 
-// Cora coaches the Hawks, who may have two hours a week. It's Tuesday morning, and there's an open
-// hour at 6 pm on each of March's first eight days.
+// Cora coaches the Hawks and Otto the Otters, who may each have two hours a week. It's Tuesday
+// morning. There's an hour at 6 pm on each of March's first eight days, and the Hawks have
+// Sunday's, on the 7th.
 fn sample_state() -> State {
   var db = State {}
   db.teams.insert("hawks", team_coached_by("cora"))
+  db.teams.insert("otters", team_coached_by("otto"))
   for day in 1..=8 { db.floor.insert(hour_on(day, 18), Posting {}) }
+  give(edit db, "hawks", 7)
   db
+}
+
+fn give(edit db: State, team_id: Str, day: Int) {
+  db.floor.put(hour_on(day, 18), Posting { team_id })
 }
 
 fn team_coached_by(coach_id: Str) -> Team {
@@ -47,9 +54,32 @@ test "only a scheduler posts an hour or takes one down" {
 test "an hour that has started never changes" {
   expect not is_allowed("sam", db => db.floor.put(hour_on(1, 19), Posting {}))
   expect not is_allowed("sam", db => db.floor.remove(hour_on(1, 18)))
+  expect not is_allowed("cora", db => give(edit db, "hawks", 1))
 }
 
 test "no two posted hours overlap" {
   hour = hour_on(2, each(17, 18), each(15, 30, 45))
   expect not is_allowed("sam", db => db.floor.put(hour, Posting {}))
+}
+
+test "an hour goes to a team only if it's open, and only by that team's coach" {
+  expect is_allowed("otto", db => give(edit db, "otters", 2))
+  expect not is_allowed(each("cora", "sam"), db => give(edit db, "otters", 2))
+  expect not is_allowed(each("cora", "otto"), db => give(edit db, "otters", 7))
+  expect not is_allowed("otto", db => give(edit db, "otters", 9))
+}
+
+test "only a team's own coach releases its hour" {
+  user_id = each("cora", "otto", "sam")
+  expect is_allowed(user_id, db => db.floor.put(hour_on(7, 18), Posting {})) == (user_id == "cora")
+}
+
+test "no team reserves more than its allowance in a week" {
+  expect is_allowed("cora", db => {
+    for day in [2, 8] { give(edit db, "hawks", day) }
+  })
+
+  expect not is_allowed("cora", db => {
+    for day in [2, 3] { give(edit db, "hawks", day) }
+  })
 }

@@ -2,9 +2,10 @@
 import calls { Edit }
 import unicode
 import extra/text_order
-import server/backend { Staff, Tx, User }
+import server/backend { Now, Staff, Tx, User }
 import ../share/league { Allowance, Color, TeamName }
 import ./account
+import ./arena_clock { has_started }
 import ./state { State, Team }
 
 // How a team is shown wherever it's named.
@@ -49,14 +50,27 @@ export mutation add(_: Staff, edit db: State, edit tx: Tx, details: TeamDetails)
 
 export mutation update(
   _: Staff,
+  now: Now,
   edit db: State,
   id: Text,
   change: Edit<TeamDetails>,
 ) -> TeamDetails {
   saved = db.teams.get(id) else fail calls.not_found("There's no such team.")
   team = checked_team(db, id, change.over(details_of(saved)))
+  if not team.is_playing and has_hours_ahead(db, id, now) {
+    fail calls.invalid(
+      "This team still has practices coming up. They have to be released or taken down first."
+    )
+  }
+
   db.teams.put(id, team)
   details_of(team)
+}
+
+fn has_hours_ahead(db: State, id: Str, now: Moment) -> Bool {
+  db.floor.all()
+    .to_list()
+    .any(((hour, posting)) => posting.team_id == id and not has_started(hour, now))
 }
 
 // For someone whose account is being removed.

@@ -1,0 +1,73 @@
+// How a coach takes an hour, gives it back, or trades it for another.
+import calls
+import server/backend { Tx, User }
+import ../share/hours { Hour }
+import ./access
+import ./arena_clock { has_started }
+import ./state { Posting, State, Team }
+import ./teams
+
+export mutation reserve(user: User, edit db: State, edit tx: Tx, team_id: Text, hour: Hour) {
+  // State's rules would all hold if every call were refused, so this says exactly when one works.
+  claim succeeds
+    == ((old db).teams.row(team_id) is some(saved)
+      and saved.coach_ids.has(user.id)
+      and saved.is_playing
+      and (old db).floor.row(hour) == Posting { team_id: none }
+      and not has_started(hour, tx.now)
+      and (old db).hours_held(team_id, hour.date) < saved.allowance)
+  claim if succeeds {
+    db.floor.row(hour)?.team_id == team_id and db.floor.differs_only_at(old db.floor, hour)
+  }
+
+  team = access.coached_team(db, user, team_id)
+  check_open(db, hour, tx.now)
+  check_allowance(team, db.hours_held(team_id, hour.date))
+  db.floor.put(hour, Posting { team_id })
+}
+
+export mutation release(user: User, edit db: State, edit tx: Tx, team_id: Text, hour: Hour) {
+  _ = access.coached_team(db, user, team_id)
+  check_held(db, team_id, hour, tx.now)
+  db.floor.put(hour, Posting {})
+}
+
+// This is one change, so a team that's too late for the new hour still has its old one.
+export mutation move(user: User, edit db: State, edit tx: Tx, team_id: Text, from: Hour, to: Hour) {
+  _ = access.coached_team(db, user, team_id)
+  check_held(db, team_id, from, tx.now)
+  check_open(db, to, tx.now)
+  if from.date.monday() != to.date.monday() {
+    fail calls.invalid("A practice can only be moved within its week.")
+  }
+
+  db.floor.put(from, Posting {})
+  db.floor.put(to, Posting { team_id })
+}
+
+// The hour's posting, if there's still time to change it.
+pub fn upcoming_posting(db: State, hour: Hour, now: Moment) -> Posting {
+  posting = db.floor.get(hour) else fail calls.invalid("That hour is no longer on the schedule.")
+  if has_started(hour, now) { fail calls.invalid("That hour has already started.") }
+  posting
+}
+
+fn check_open(db: State, hour: Hour, now: Moment) {
+  if upcoming_posting(db, hour, now).team_id is some(holder_id) {
+    fail calls.invalid("That hour has gone to {teams.tag_of(db, holder_id).name}.")
+  }
+}
+
+fn check_held(db: State, team_id: Str, hour: Hour, now: Moment) {
+  if upcoming_posting(db, hour, now).team_id != team_id {
+    fail calls.invalid("Your team no longer has that hour.")
+  }
+}
+
+fn check_allowance(team: Team, held: Int) {
+  if not team.is_playing { fail calls.invalid("Your team isn't playing this season.") }
+  if held >= team.allowance {
+    allowance = team.allowance.with_noun("hour", "hours")
+    fail calls.invalid("Your team has used its allowance of {allowance} for that week.")
+  }
+}

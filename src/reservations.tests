@@ -1,0 +1,162 @@
+import tasks
+import server/scenarios { kill, move_clock, start }
+import ../share/hours { hour_on }
+import ./main { play }
+import ./small_league { League }
+import ./teams { change_team }
+
+with scenarios
+
+test "an hour that one team has goes to another only once it's released" {
+  play(() => {
+    (league, hour) = (League(), hour_on(2, 18))
+    league.reserve(league.hawks, hour)
+    expect league.reserve(league.otters, hour) fails e
+      and e.message == "That hour has gone to Hawks."
+    releasing = Server.reservations.release(league.hawks, hour)
+    league.cora.send(releasing)
+    league.reserve(league.otters, hour)
+
+    // Cora's other device still shows the hour as hers.
+    expect league.cora.send(releasing) fails e and e.message == "Your team no longer has that hour."
+    expect league.holder(hour) == "Otters"
+  })
+}
+
+test "another team's coach, a scheduler and a former coach can't act for a team" {
+  play(() => {
+    (league, held, open) = (League(), hour_on(2, 18), hour_on(2, 19))
+    league.reserve(league.hawks, held)
+    change_team(league.admin, league.hawks, team => team.coach_ids.clear())
+    for outsider in [league.otto, league.admin, league.cora] {
+      for call in [
+        Server.reservations.reserve(league.hawks, open),
+        Server.reservations.release(league.hawks, held),
+        Server.reservations.move(league.hawks, held, open),
+      ] {
+        expect outsider.send(call) fails e and e.message == "You don't coach that team."
+      }
+    }
+
+    expect league.otto.send(Server.reservations.move(league.otters, held, open)) fails e
+      and e.kind is :invalid
+    expect league.holder(held) == "Hawks" and league.holder(open) == "open"
+  })
+}
+
+test "each team has its own allowance for each week, and a practice that's over still counts" {
+  play(() => {
+    league = League()
+    for hour in [hour_on(2, 17), hour_on(3, 17), hour_on(9, 17)] {
+      league.reserve(league.otters, hour)
+    }
+
+    move_clock(48h)
+    expect league.reserve(league.otters, hour_on(4, 17)) fails e
+      and e.message == "Your team has used its allowance of 2 hours for that week."
+    league.reserve(league.pines, hour_on(4, 17))
+    league.otto.send(Server.reservations.release(league.otters, hour_on(3, 17)))
+    league.reserve(league.otters, hour_on(4, 18))
+  })
+}
+
+test "a team whose allowance is lowered keeps its hours, and may move them" {
+  play(() => {
+    league = League()
+    league.reserve(league.hawks, hour_on(2, 17))
+    change_team(league.admin, league.hawks, team => team.allowance = 0)
+    league.cora.send(Server.reservations.move(league.hawks, hour_on(2, 17), hour_on(3, 17)))
+    expect league.holder(hour_on(2, 17)) == "open" and league.holder(hour_on(3, 17)) == "Hawks"
+    expect league.reserve(league.hawks, hour_on(4, 17)) fails e and e.message.contains("allowance")
+  })
+}
+
+test "a move to an hour that's taken, isn't posted or is in another week changes nothing" {
+  play(() => {
+    (league, from) = (League(), hour_on(2, 17))
+    league.reserve(league.hawks, from)
+    league.reserve(league.otters, hour_on(3, 17))
+    for to in [from, hour_on(3, 17), hour_on(5, 17), hour_on(9, 17)] {
+      expect league.cora.send(Server.reservations.move(league.hawks, from, to)) fails e
+        and e.kind is :invalid
+    }
+
+    expect league.holder(from) == "Hawks"
+  })
+}
+
+test "an hour that has started can't be reserved, released or moved" {
+  play(() => {
+    league = League()
+    for hour in [hour_on(2, 17), hour_on(3, 17)] { league.reserve(league.hawks, hour) }
+    move_clock(38h + 1m)  // to 6:01 pm on Tuesday
+    for call in [
+      Server.reservations.reserve(league.hawks, hour_on(2, 18)),
+      Server.reservations.release(league.hawks, hour_on(2, 17)),
+      Server.reservations.move(league.hawks, hour_on(2, 17), hour_on(2, 19)),
+      Server.reservations.move(league.hawks, hour_on(3, 17), hour_on(2, 18)),
+    ] {
+      expect league.cora.send(call) fails e and e.message == "That hour has already started."
+    }
+  })
+}
+
+test "a team has to give up its hours before it stops playing, and then can't take more" {
+  play(() => {
+    (league, hour) = (League(), hour_on(9, 17))
+    league.reserve(league.hawks, hour)
+    expect change_team(league.admin, league.hawks, team => team.is_playing = false) fails e
+      and e.message.starts_with("This team still has practices coming up.")
+    league.cora.send(Server.reservations.release(league.hawks, hour))
+    change_team(league.admin, league.hawks, team => team.is_playing = false)
+    expect league.reserve(league.hawks, hour) fails e
+      and e.message == "Your team isn't playing this season."
+  })
+}
+
+test "of three teams that race for an hour, just one gets it" {
+  play(() => {
+    (league, hour) = (League(), hour_on(2, 18))
+    racers = [
+      (league.cora, league.hawks),
+      (league.otto, league.otters),
+      (league.otto, league.pines),
+    ]
+    replies = simulate(only: [], () => {
+      tasks.map_index(3, i => racers[i].0.post_call(Server.reservations.reserve(racers[i].1, hour)))
+    })
+
+    expect replies.count(reply => reply.status() == 200) == 1
+    expect replies.count(reply => reply.contains("has gone to {league.holder(hour)}")) == 2
+  })
+}
+
+test "four reservations at once can't take a team past its allowance" {
+  play(() => {
+    league = League()
+    replies = simulate(only: [], () => {
+      tasks.map_index(
+        4,
+        i => league.cora.post_call(Server.reservations.reserve(league.hawks, hour_on(2, 17 + i))),
+      )
+    })
+
+    expect replies.count(reply => reply.status() == 200) == 2
+    expect replies.count(reply => reply.contains("has used its allowance")) == 2
+  })
+}
+
+test "a move is made once and whole, even if the server crashes or its disk fails" {
+  play(() => {
+    (league, from, to) = (League(), hour_on(2, 17), hour_on(3, 17))
+    league.reserve(league.hawks, from)
+    same_call = league.cora.with_header("idempotency-key", "the-move")
+    moving = Server.reservations.move(league.hawks, from, to)
+    _ = simulate(() => same_call.post_call(moving))
+    expect [from, to].count(hour => league.holder(hour) == "Hawks") == 1
+    same_call.send(moving)
+    kill()
+    start([])
+    expect league.holder(from) == "open" and league.holder(to) == "Hawks"
+  })
+}

@@ -1,9 +1,13 @@
 import server/access_test { Customer }
-import server/scenarios { anonymous }
+import server/scenarios { TestClient, anonymous }
 import server/two_worlds
+import ../share/hours { hour_on }
 import ./account { joined, signed_in }
 import ./main { play }
 import ./people { invited }
+import ./posting { run_of }
+import ./teams { TeamDetails }
+import ./reservations
 
 // This fails if a user can see or change what's another's, or use what's only for staff. It finds
 // each export by itself. What the whole league is meant to share is listed here.
@@ -14,6 +18,7 @@ test "each route keeps users apart" with scenarios {
     :shared("/_calls/reset/*"),
     :shared("/_calls/teams/list"),
     :shared("/_calls/floor/schedule"),
+    :shared_table("floor"),  // Any team may take an hour that another has released.
   ])
 }
 
@@ -41,10 +46,11 @@ const only_for_admins = """
 // This is called for each of two users, on one server. If the test can't make an export work, it
 // prints a line to add here, and a release waits for that.
 fn set_up_users(name: Str) -> Customer {
-  (user, signed_out, admin) = (joined(name), joined("old-{name}"), signed_in("admin"))
+  ((user, user_id), signed_out, admin) = (invited(name), joined("old-{name}"), signed_in("admin"))
   expect signed_out.post("/_calls/sign_out", "").status() == 204
   ((clerk, _), (leaver, leaver_id)) =
     (invited("clerk-{name}", :scheduler), invited("left-{name}", :scheduler))
+  coach_a_team(user, [user_id, copy leaver_id], day: 2 + (access_test.names.find(name) else never))
   Customer {
     people: [user],
     staff: [copy admin, copy clerk],  // They may see every user's data.
@@ -54,4 +60,17 @@ fn set_up_users(name: Str) -> Customer {
     refused: [(signed_out, "/_calls/account/profile"), (clerk, only_for_admins)],
     leavers: [(leaver, admin.new_call(Server.people.set_disabled(leaver_id, true)))],
   }
+}
+
+// The team's name is public, so it doesn't have the user's in it.
+fn coach_a_team(coach: TestClient, coach_ids: List<Text>, day: Int) {
+  admin = signed_in("admin")
+  team_id = admin.send(Server.teams.add(TeamDetails { name: "Team {day}", coach_ids }))
+  _ = admin.send(Server.posting.post(run_of(4, hour_on(day, 17))))
+  for start in [17, 18] {
+    coach.send(Server.reservations.reserve(team_id, hour_on(day, start)))
+  }
+
+  coach.send(Server.reservations.move(team_id, hour_on(day, 18), hour_on(day, 19)))
+  coach.send(Server.reservations.release(team_id, hour_on(day, 19)))
 }

@@ -25,8 +25,11 @@ pub data Posted { added: Int = 0, overlapping: Int = 0, past: Int = 0 }
 export mutation post(_: Staff, edit db: State, edit tx: Tx, pattern: Pattern) -> Posted {
   var posted = Posted {}
   for hour in pattern.hours() {
-    invariant every past: Hour {
-      if has_started(past, tx.now) { identical(db.floor.row(past), (old db).floor.row(past)) }
+    invariant every changed: Hour {
+      identical(db.floor.row(changed), (old db).floor.row(changed))
+        or (not (old db).is_posted(changed)
+          and db.floor.row(changed) == Posting {}
+          and not has_started(changed, tx.now))
     }
 
     invariant every added: Hour {

@@ -7,6 +7,7 @@ import ./arena_clock { has_started }
 import ./state { Posting, State, Team }
 import ./teams
 
+// allow(mass-assignment): an Hour only says which row is meant.
 export mutation reserve(user: User, edit db: State, edit tx: Tx, team_id: Text, hour: Hour) {
   // State's rules would all hold if every call were refused, so this says exactly when one works.
   claim succeeds
@@ -26,6 +27,7 @@ export mutation reserve(user: User, edit db: State, edit tx: Tx, team_id: Text, 
   db.floor.put(hour, Posting { team_id })
 }
 
+// allow(mass-assignment): an Hour only says which row is meant.
 export mutation release(user: User, edit db: State, edit tx: Tx, team_id: Text, hour: Hour) {
   _ = access.coached_team(db, user, team_id)
   check_held(db, team_id, hour, tx.now)
@@ -33,6 +35,7 @@ export mutation release(user: User, edit db: State, edit tx: Tx, team_id: Text, 
 }
 
 // This is one change, so a team that's too late for the new hour still has its old one.
+// allow(mass-assignment): an Hour only says which row is meant.
 export mutation move(user: User, edit db: State, edit tx: Tx, team_id: Text, from: Hour, to: Hour) {
   _ = access.coached_team(db, user, team_id)
   check_held(db, team_id, from, tx.now)

@@ -8,6 +8,7 @@ import ./layout { Field, SaveOrCancel }
 
 pub view PostDialog(week: Week, on.close) {
   <dialog.Dialog aria-label="New hours" on.close={on.close()}>
+    // allow(unchecked-edit): the dates are only suggestions, and replace nothing.
     <form
       on.submit={
         posted = await Server.posting.post(form)

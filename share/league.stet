@@ -3,6 +3,12 @@
 pub type TeamName = Text
   where not it.is_blank() and it.char_count() <= 30, "Enter a name of up to 30 characters."
 
+pub type HouseholdName = Text
+  where not it.is_blank() and it.char_count() <= 60, "Enter a name of up to 60 characters."
+
+pub type ChildName = Text
+  where not it.is_blank() and it.char_count() <= 60, "Enter a name of up to 60 characters."
+
 // How many hours a team may reserve in one week.
 pub type Allowance = Int where 0 <= it <= 20, "Choose from 0 to 20 hours."
 

@@ -2,8 +2,10 @@
 // test the user themselves.
 import calls
 import server/backend { User }
+import server/private_rows
+import ../share/league { ChildName }
 import ./roles { Role }
-import ./state { State, Team }
+import ./state { Child, Household, State, Team }
 
 pub fn has_role(user: User, least: Role) -> Bool { user.role >= least.rank() }
 
@@ -11,4 +13,31 @@ pub fn has_role(user: User, least: Role) -> Bool { user.role >= least.rank() }
 pub fn coached_team(db: State, user: User, team_id: Str) -> Team {
   if db.teams.get(team_id) is some(team) and team.coach_ids.has(user.id) { return team }
   fail calls.forbidden("You don't coach that team.")
+}
+
+// The user's own household, and its id.
+pub fn household(db: State, user: User) -> (Text, Household) {
+  id = db.adults.get(user.id) else fail calls.invalid("You don't belong to a household.")
+  (id, db.households.get(id) else panic("a household lasts as long as it has an adult"))
+}
+
+pub fn own_child(db: State, user: User, id: Str) -> Child {
+  if db.children.get(id) is some(child) and db.adults.get(user.id) == child.household_id {
+    return child
+  }
+
+  fail calls.not_found("That child isn't in your household.")
+}
+
+// Only a child's household and their own coaches see their name.
+pub fn child_name(db: State, user: User, child: Child) -> ChildName? {
+  claim if result is not none {
+    db.adults.row(user.id) == child.household_id or any id in child.team_ids {
+      db.teams.row(id) is some(team) and team.coach_ids.has(user.id)
+    }
+  }
+
+  is_family = db.adults.get(user.id) == child.household_id
+  if not is_family and not child.team_ids.any(id => db.is_coach(user.id, id)) { return none }
+  child.name.read(private_rows.read_as(child.household_id))
 }

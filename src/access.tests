@@ -3,11 +3,13 @@ import server/scenarios { TestClient, anonymous }
 import server/two_worlds
 import ../share/hours { hour_on }
 import ./account { joined, signed_in }
+import ./children { ChildDetails }
 import ./main { play }
 import ./people { invited }
 import ./posting { run_of }
 import ./teams { TeamDetails }
 import ./reservations
+import ./households
 
 // This fails if a user can see or change what's another's, or use what's only for staff. It finds
 // each export by itself. What the whole league is meant to share is listed here.
@@ -19,6 +21,8 @@ test "each route keeps users apart" with scenarios {
     :shared("/_calls/teams/list"),
     :shared("/_calls/floor/schedule"),
     :shared_table("floor"),  // Any team may take an hour that another has released.
+    :shared_input("/_calls/reservations/*", "date"),
+    :shared_input("/_calls/children/*", "team_ids"),  // A parent may list any team.
   ])
 }
 
@@ -50,7 +54,13 @@ fn set_up_users(name: Str) -> Customer {
   expect signed_out.post("/_calls/sign_out", "").status() == 204
   ((clerk, _), (leaver, leaver_id)) =
     (invited("clerk-{name}", :scheduler), invited("left-{name}", :scheduler))
-  coach_a_team(user, [user_id, copy leaver_id], day: 2 + (access_test.names.find(name) else never))
+  team_id = coach_a_team(
+    user,
+    [user_id, copy leaver_id],
+    day: 2 + (access_test.names.find(name) else never),
+  )
+  user.send(Server.households.start("{name}'s household"))
+  user.send(Server.children.add(ChildDetails { name: "{name}'s child", team_ids: [team_id] }))
   Customer {
     people: [user],
     staff: [copy admin, copy clerk],  // They may see every user's data.
@@ -63,7 +73,7 @@ fn set_up_users(name: Str) -> Customer {
 }
 
 // The team's name is public, so it doesn't have the user's in it.
-fn coach_a_team(coach: TestClient, coach_ids: List<Text>, day: Int) {
+fn coach_a_team(coach: TestClient, coach_ids: List<Text>, day: Int) -> Text {
   admin = signed_in("admin")
   team_id = admin.send(Server.teams.add(TeamDetails { name: "Team {day}", coach_ids }))
   _ = admin.send(Server.posting.post(run_of(4, hour_on(day, 17))))
@@ -73,4 +83,5 @@ fn coach_a_team(coach: TestClient, coach_ids: List<Text>, day: Int) {
 
   coach.send(Server.reservations.move(team_id, hour_on(day, 18), hour_on(day, 19)))
   coach.send(Server.reservations.release(team_id, hour_on(day, 19)))
+  team_id
 }

@@ -3,7 +3,9 @@ import server/backend
 import server/http
 import ./account
 import ./account_mail
+import ./children
 import ./floor
+import ./households
 import ./people
 import ./posting
 import ./reservations
@@ -21,7 +23,9 @@ pub fn config() -> http.Config {
 // A file's add_routes serves its queries and mutations.
 pub fn add(edit router: backend.Router) {
   account.add_routes(edit router)
+  children.add_routes(edit router)
   floor.add_routes(edit router)
+  households.add_routes(edit router)
   people.add_routes(edit router)
   posting.add_routes(edit router)
   reservations.add_routes(edit router)

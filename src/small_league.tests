@@ -1,9 +1,11 @@
 // The league that most scenes start from.
 import server/scenarios { TestClient }
 import ../share/hours { Hour, hour_on, march }
-import ../share/league { TeamName }
-import ./account { signed_in }
+import ../share/league { ChildName, HouseholdName, TeamName }
+import ./account { joined, signed_in }
+import ./children { ChildDetails }
 import ./floor
+import ./households
 import ./people { invited }
 import ./posting { Pattern, run_of }
 import ./teams { TeamDetails }
@@ -51,4 +53,15 @@ pub fn League.holder(self, hour: Hour) -> Text {
   schedule = @admin.send(Server.floor.schedule(hour.date))
   posted = schedule.hours.first_where(it => it.hour == hour) else return "not posted"
   posted.team?.name else "open"
+}
+
+// Someone who has joined and started a household. Each child is a name and a team's id.
+pub fn parent_of(household: HouseholdName, players: List<(ChildName, Text)>) -> TestClient {
+  parent = joined(household.lower_ascii())
+  parent.send(Server.households.start(household))
+  for (name, team_id) in players {
+    parent.send(Server.children.add(ChildDetails { name, team_ids: [team_id] }))
+  }
+
+  parent
 }

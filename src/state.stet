@@ -2,12 +2,13 @@
 // synced to a log on disk before the reply is sent.
 import time { Date }
 import server/members
+import server/private_rows { Private }
 import server/saved_state
 import server/store
 import ../share/hours { Hour, Start, Week }
-import ../share/league { Allowance, Color, TeamName }
-import ./arena_clock { has_started }
+import ../share/league { Allowance, ChildName, Color, HouseholdName, TeamName }
 import ./roles { Role }
+import ./rules
 
 // A form shows the message that follows each `where`.
 pub type UserName = Text
@@ -33,11 +34,28 @@ pub FloorIndexes is store.Indexes<Hour, Posting> {
   }
 }
 
+pub data Household { name: HouseholdName }
+
+// Only `access.child_name` can read the name.
+pub data Child { household_id: Text, name: Private<ChildName>, team_ids: List<Text> }
+
+pub data ChildIndexes { household: store.Index<Text>, team: store.Index<Text> }
+
+pub ChildIndexes is store.Indexes<Text, Child> {
+  fn add_keys(edit self, _id: Text, child: Child) {
+    @household.add(child.household_id)
+    for team_id in child.team_ids { @team.add(team_id) }
+  }
+}
+
 pub type State {
   // By user id. Show these to others, and not email addresses.
   pub names: store.Table<Text, UserName> = store.Table(),
   pub teams: store.Table<Text, Team> = store.Table(),  // by id
   pub floor: store.Table<Hour, Posting, store.InMemory, FloorIndexes> = store.Table(),
+  pub households: store.Table<Text, Household> = store.Table(),  // by id
+  pub adults: store.Table<Text, Text> = store.Table(),  // the household's id, by user id
+  pub children: store.Table<Text, Child, store.InMemory, ChildIndexes> = store.Table(),  // by id
 }
 
 pub State is store.Tables
@@ -64,7 +82,7 @@ pub State is saved_state.Stored {
   // nothing is saved. Each `proved require` has `stet prove` show that no mutation can break it.
   fn rules(before: State, after: State, edit tx: saved_state.Tx) {
     // A new table won't compile until it's listed here.
-    State { names, teams, floor } = after
+    State { names, teams, floor: _, households: _, adults: _, children: _ } = after
     is_scheduler = tx.role >= Role.scheduler.rank()
 
     only_own_name = names.all_changes(before.names, (member_id, _, _) => member_id == tx.user_id)
@@ -76,50 +94,9 @@ pub State is saved_state.Stored {
     )
     proved require kept_teams
 
-    kept_postings = tx.keeps_rule(
-      "only a scheduler posts an hour or takes one down",
-      floor.all_changes(
-        before.floor,
-        (_, was, now) => is_scheduler or (was is not none and now is not none),
-      ),
-    )
-    proved require kept_postings
-
-    kept_past = tx.keeps_rule(
-      "an hour that has started never changes",
-      floor.all_changes(before.floor, (hour, _, _) => not has_started(hour, tx.now)),
-    )
-    proved require kept_past
-
-    kept_reserving = tx.keeps_rule(
-      "an hour goes to a team only if it's open, and only by that team's coach",
-      floor.all_changes(before.floor, (_, was, now) => {
-        team_id = now?.team_id else return true
-        was == Posting { team_id: none } and before.is_coach(tx.user_id, team_id)
-      }),
-    )
-    proved require kept_reserving
-
-    kept_releasing = tx.keeps_rule(
-      "only a team's own coach releases its hour",
-      floor.all_changes(before.floor, (_, was, now) => {
-        team_id = was?.team_id else return true
-        now is none or before.is_coach(tx.user_id, team_id)
-      }),
-    )
-    proved require kept_releasing
-
-    // A team that's over an allowance which was lowered may still trade one hour for another.
-    kept_allowance = tx.keeps_rule(
-      "no team reserves more than its allowance in a week",
-      floor.all_changes(before.floor, (hour, _, now) => {
-        team_id = now?.team_id else return true
-        team = teams.get(team_id) else return false
-        after.hours_held(team_id, hour.date)
-          <= max(team.allowance, before.hours_held(team_id, hour.date))
-      }),
-    )
-    proved require kept_allowance
+    rules.for_postings(before, after, edit tx)
+    rules.for_reservations(before, after, edit tx)
+    rules.for_households(before, after, edit tx)
   }
 
   // These are also tested on all the saved rows when a new release starts.

@@ -4,14 +4,26 @@ import ../share/hours { hour_on, march }
 
 // Cora coaches the Hawks and Otto the Otters, who may each have two hours a week. It's Tuesday
 // morning. There's an hour at 6 pm on each of March's first eight days, and the Hawks have
-// Sunday's, on the 7th.
+// Sunday's, on the 7th. Ann's household has Ava, who is on both teams, and Bo's has no children.
 fn sample_state() -> State {
   var db = State {}
   db.teams.insert("hawks", team_coached_by("cora"))
   db.teams.insert("otters", team_coached_by("otto"))
   for day in 1..=8 { db.floor.insert(hour_on(day, 18), Posting {}) }
   give(edit db, "hawks", 7)
+  start_household(edit db, "ann", "hill")
+  start_household(edit db, "bo", "sky")
+  db.children.insert("ava", child_in("hill", ["hawks", "otters"]))
   db
+}
+
+fn start_household(edit db: State, user_id: Str, id: Str) {
+  db.households.put(id, Household { name: "A household" })
+  db.adults.put(user_id, id)
+}
+
+fn child_in(household_id: Str, team_ids: List<Text>, name: ChildName = "Ava") -> Child {
+  Child { household_id, name: Private(household_id, name), team_ids }
 }
 
 fn give(edit db: State, team_id: Str, day: Int) {
@@ -82,4 +94,24 @@ test "no team reserves more than its allowance in a week" {
   expect not is_allowed("cora", db => {
     for day in [2, 3] { give(edit db, "hawks", day) }
   })
+}
+
+test "only a household's adults change it" {
+  user_id = each("ann", "bo", "sam")
+  expect is_allowed(user_id, db => db.households.put("hill", Household { name: "New" }))
+    == (user_id == "ann")
+}
+
+test "nobody gets into someone else's household" {
+  expect is_allowed("cy", db => start_household(edit db, "cy", "new"))
+  expect not is_allowed("sam", db => start_household(edit db, "cy", "new"))
+  expect not is_allowed(each("cy", "ann"), db => db.adults.put("cy", "hill"))
+}
+
+test "only a household's adults change its children" {
+  user_id = each("ann", "bo", "cora", "sam")
+  expect is_allowed(user_id, db => db.children.remove("ava")) == (user_id == "ann")
+  expect is_allowed(user_id, db => db.children.put("ben", child_in("hill", [])))
+    == (user_id == "ann")
+  expect not is_allowed(user_id, db => db.children.put("ava", child_in("sky", [])))
 }

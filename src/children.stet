@@ -1,0 +1,64 @@
+// A household's children, and which teams they're on.
+import calls { Edit, Seen }
+import server/backend { Tx, User }
+import server/private_rows { Private }
+import ../share/league { ChildName }
+import ./access
+import ./state { Child, State }
+import ./teams { TeamTag }
+
+const max_children = 20
+
+pub data ChildDetails { name: ChildName, team_ids: List<Text> = [] }
+pub data ListedChild { key id: Text, details: ChildDetails, teams: List<TeamTag> }
+
+// The children in the user's household, in the order that they were added.
+pub fn of_user(db: State, user: User) -> List<ListedChild> {
+  (household_id, _) = access.household(db, user)
+  db.children.all_with_key(it => it.household, household_id).keys().map(id => listed(db, user, id))
+}
+
+fn listed(db: State, user: User, id: Str) -> ListedChild {
+  child = access.own_child(db, user, id)
+  name = access.child_name(db, user, child) else panic("a household sees its own children")
+  ListedChild {
+    id,
+    details: ChildDetails { name, team_ids: child.team_ids },
+    teams: child.team_ids.map(team_id => teams.tag_of(db, team_id)),
+  }
+}
+
+export mutation add(user: User, edit db: State, edit tx: Tx, details: ChildDetails) {
+  (household_id, _) = access.household(db, user)
+  if db.children.count_by(it => it.household, household_id) >= max_children {
+    fail calls.invalid("A household can list up to {max_children} children.")
+  }
+
+  db.children.insert(tx.new_id(), checked_child(db, household_id, details))
+}
+
+export mutation update(
+  user: User,
+  edit db: State,
+  id: Text,
+  change: Edit<ChildDetails>,
+) -> ChildDetails {
+  saved = access.own_child(db, user, id)
+  details = change.over(listed(db, user, id).details)
+  db.children.put(id, checked_child(db, saved.household_id, details))
+  details
+}
+
+export mutation remove(user: User, edit db: State, seen: Seen<ListedChild>) {
+  seen.check_unchanged(listed(db, user, seen.value.id))
+  db.children.remove(seen.value.id)
+}
+
+fn checked_child(db: State, household_id: Str, details: ChildDetails) -> Child {
+  ChildDetails { name, team_ids } = details
+  if not team_ids.all(id => db.teams.has(id)) or Set.of(team_ids).size < team_ids.size {
+    fail calls.invalid("Choose from the league's teams, each only once.")
+  }
+
+  Child { household_id, name: Private(household_id, name), team_ids }
+}

@@ -1,0 +1,42 @@
+import server/scenarios
+import ./main { play }
+import ./small_league { League, parent_of }
+import ./account { joined }
+import ./households
+
+with scenarios
+
+test "nobody outside a household can edit or remove its child, not even their coach" {
+  play(() => {
+    league = League()
+    ann = parent_of("Hill", [("Ava", league.hawks)])
+    ava = (ann.send(Server.households.mine()) else never).children[0]
+    renaming = Server.children.update(ava.id, Edit.of(ava.details, ChildDetails { name: "Eve" }))
+    for outsider in [parent_of("Sky", []), league.cora, league.admin] {
+      expect outsider.send(renaming) fails e and e.kind is :not_found
+      expect outsider.send(Server.children.remove(Seen.of(ava))) fails e and e.kind is :not_found
+    }
+
+    _ = ann.send(renaming)
+    expect ann.send(Server.children.remove(Seen.of(ava))) fails e and e.code == "changed_elsewhere"
+  })
+}
+
+test "a child needs a household with room in it, and teams that exist" {
+  play(() => {
+    league = League()
+    adding = Server.children.add(ChildDetails { name: "Ava" })
+    expect joined("bo").send(adding) fails e and e.message == "You don't belong to a household."
+
+    ann = parent_of("Hill", [])
+    expect ann.send(Server.households.start("Again")) fails e
+      and e.message == "You already belong to a household."
+    for other_id in [league.hawks, "no-such-team"] {
+      details = ChildDetails { name: "Ava", team_ids: [league.hawks, other_id] }
+      expect ann.send(Server.children.add(details)) fails e and e.kind is :invalid
+    }
+
+    for _ in 0..20 { ann.send(adding) }
+    expect ann.send(adding) fails e and e.message == "A household can list up to 20 children."
+  })
+}

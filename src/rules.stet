@@ -1,0 +1,81 @@
+// The rules that every change has to follow, which `State.rules` runs. Each compares the rows
+// before a change with those after it. A row is none before it's added, and after it's removed.
+import server/saved_state { Tx }
+import ./arena_clock { has_started }
+import ./roles { Role }
+import ./state { Posting, State }
+
+pub fn for_postings(before: State, after: State, edit tx: Tx) {
+  is_scheduler = tx.role >= Role.scheduler.rank()
+  kept_postings = tx.keeps_rule(
+    "only a scheduler posts an hour or takes one down",
+    after.floor.all_changes(
+      before.floor,
+      (_, was, now) => is_scheduler or (was is not none and now is not none),
+    ),
+  )
+  proved require kept_postings
+
+  kept_past = tx.keeps_rule(
+    "an hour that has started never changes",
+    after.floor.all_changes(before.floor, (hour, _, _) => not has_started(hour, tx.now)),
+  )
+  proved require kept_past
+}
+
+pub fn for_reservations(before: State, after: State, edit tx: Tx) {
+  kept_reserving = tx.keeps_rule(
+    "an hour goes to a team only if it's open, and only by that team's coach",
+    after.floor.all_changes(before.floor, (_, was, now) => {
+      team_id = now?.team_id else return true
+      was == Posting { team_id: none } and before.is_coach(tx.user_id, team_id)
+    }),
+  )
+  proved require kept_reserving
+
+  kept_releasing = tx.keeps_rule(
+    "only a team's own coach releases its hour",
+    after.floor.all_changes(before.floor, (_, was, now) => {
+      team_id = was?.team_id else return true
+      now is none or before.is_coach(tx.user_id, team_id)
+    }),
+  )
+  proved require kept_releasing
+
+  // A team that's over an allowance which was lowered may still trade one hour for another.
+  kept_allowance = tx.keeps_rule(
+    "no team reserves more than its allowance in a week",
+    after.floor.all_changes(before.floor, (hour, _, now) => {
+      team_id = now?.team_id else return true
+      team = after.teams.get(team_id) else return false
+      after.hours_held(team_id, hour.date)
+        <= max(team.allowance, before.hours_held(team_id, hour.date))
+    }),
+  )
+  proved require kept_allowance
+}
+
+pub fn for_households(before: State, after: State, edit tx: Tx) {
+  own_id = before.adults.get(tx.user_id)
+  kept_households = tx.keeps_rule(
+    "only a household's adults change it",
+    after.households.all_changes(before.households, (id, was, _) => was is none or own_id == id),
+  )
+  proved require kept_households
+
+  kept_adults = tx.keeps_rule(
+    "nobody gets into someone else's household",
+    after.adults.all_changes(before.adults, (user_id, _, now) => {
+      user_id == tx.user_id and now is some(id) and not before.households.has(id)
+    }),
+  )
+  proved require kept_adults
+
+  kept_children = tx.keeps_rule(
+    "only a household's adults change its children",
+    after.children.all_changes(before.children, (_, was, now) => {
+      (was is none or was?.household_id == own_id) and (now is none or now?.household_id == own_id)
+    }),
+  )
+  proved require kept_children
+}

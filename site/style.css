@@ -26,6 +26,7 @@
 }
 
 .team { display: inline-block; padding: .1rem .6rem; border-radius: 1rem; font-size: .85rem; font-weight: 600; white-space: nowrap; color: var(--team-ink); background: var(--team-tint) }
+.badges { display: flex; flex-wrap: wrap; gap: .3rem; margin-top: .2rem }
 .choices { display: flex; flex-flow: row wrap; gap: .5rem }
 .choice { padding: .3rem .6rem; border: 1px solid var(--border); border-radius: var(--radius) }
 .choice:has(:checked) { border-color: var(--team, var(--primary)); background: var(--team-tint, var(--accent)) }

@@ -3,6 +3,7 @@
 import calls { CallError }
 import site
 import ./floor_screen
+import ./household_screen
 import ./layout { Layout }
 import ./account_screen
 import ./people_screen

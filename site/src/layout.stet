@@ -33,6 +33,9 @@ pub view Shell(children: view()) in Layout {
     <header>
       <a class="brand" href="/"><Stick/>"Family Nights"</a>
       <nav>
+        <NavLink section="household" href="/household">
+          <Icon name={icons.house}/>"Household"
+        </NavLink>
         <NavLink section="floor" href="/floor"><Icon name={icons.calendar_days}/>"Floor"</NavLink>
         if @profile.is_scheduler {
           <NavLink section="teams" href="/teams"><Icon name={icons.shirt}/>"Teams"</NavLink>

@@ -1,0 +1,66 @@
+// The dialogs that add a child and edit one.
+import editing { Draft }
+import widgets/dialog
+import ../../src/children { ChildDetails, ListedChild }
+import ../../src/teams { ListedTeam }
+import ./layout { Field, SaveOrCancel }
+
+pub view NewChildDialog(all_teams: List<ListedTeam>, on.close) {
+  var draft = Draft<ChildDetails>.blank()
+
+  <dialog.Dialog aria-label="New child" on.close={on.close()}>
+    <form
+      edits={edit @draft}
+      key={1}
+      on.submit={
+        await Server.children.add(form)
+        on.close()
+      }
+    >
+      <h2>"Who's playing?"</h2>
+      <ChildFields child={edit @draft} offered={all_teams.filter(team => team.details.is_playing)}/>
+      <SaveOrCancel on.cancel={on.close()}/>
+    </form>
+  </dialog.Dialog>
+}
+
+pub view EditChildDialog(child: ListedChild, all_teams: List<ListedTeam>, on.close) {
+  var draft = Draft.of(child.details)
+
+  // A child's own teams are offered even if they've stopped playing, so that they can be unticked.
+  live offered = all_teams.filter(team => team.details.is_playing or child.teams.has(team.tag))
+
+  <dialog.Dialog aria-label="Edit child" on.close={on.close()}>
+    <form
+      edits={edit @draft}
+      key={child.id}
+      on.submit={
+        await Server.children.update(child.id, form)
+        on.close()
+      }
+    >
+      <h2>{child.details.name}</h2>
+      <ChildFields child={edit @draft} offered={@offered}/>
+      <SaveOrCancel on.cancel={on.close()}/>
+    </form>
+  </dialog.Dialog>
+}
+
+view ChildFields(edit child: Draft<ChildDetails>, offered: List<ListedTeam>) {
+  <Field label="Name" value={edit @child.name} required autocomplete="off"/>
+  <fieldset class="choices">
+    <legend>"Teams"</legend>
+    if offered.is_empty() {
+      <p class="muted">"The league hasn't set up its teams yet."</p>
+    }
+    for team in offered key team.tag.id {
+      <label class="choice color-{team.tag.color.name}">
+        <input type="checkbox" value={team.tag.id} checked={edit @child.team_ids}/>
+        {team.tag.name}
+      </label>
+    }
+  </fieldset>
+  <small class="muted">
+    "These teams' coaches will see this name, your household's name, and what each hour would mean for your trips."
+  </small>
+}

@@ -1,0 +1,37 @@
+import test_tabs { css, open_tab }
+import server/scenarios
+import ./account { join_by_form }
+import ./main { play }
+import ./small_league { League }
+
+with scenarios
+
+test "a new parent starts a household, and adds, edits and removes a child" with test_tabs {
+  play(() => {
+    (_, tab) = (League(), open_tab("/household"))
+    join_by_form(tab, "ann")
+    tab.type("Household name", "Hil")
+    tab.click("Start")
+    tab.click("Rename")
+    tab.type("Household name", "Hill")
+    tab.click("Save")
+    expect tab.texts(css("h1")) == ["Hill"]
+
+    tab.click("Add a child")
+    tab.type("Name", " ")
+    for team in ["Hawks", "Pines"] { tab.click(team) }
+    tab.click("Save")
+    expect tab.is_visible("Enter a name of up to 60 characters.")
+    tab.type("Name", "Ava")
+    tab.click("Save")
+    expect tab.texts(css(".children :is(strong, .team)")) == ["Ava", "Hawks", "Pines"]
+
+    tab.click("Edit Ava")
+    tab.click("Hawks")
+    tab.click("Save")
+    expect tab.texts(css(".children .team")) == ["Pines"]
+    tab.click("Remove Ava")
+    tab.click("Yes, remove")
+    expect tab.is_visible("You haven't added any children yet.")
+  })
+}

@@ -33,6 +33,7 @@ pub view Shell(children: view()) in Layout {
     <header>
       <a class="brand" href="/"><Stick/>"Family Nights"</a>
       <nav>
+        <NavLink section="" href="/"><Icon name={icons.car}/>"Our week"</NavLink>
         <NavLink section="household" href="/household">
           <Icon name={icons.house}/>"Household"
         </NavLink>

@@ -1,7 +1,59 @@
-// The first screen.
+// The first screen, where a parent sees their household's week as trips to the arena.
+import time { Date }
+import ../../share/words
+import ../../src/family_week { FamilyWeek, Outing }
+import ./calendar { WeekPicker }
+import ./household_forms { NoHousehold }
 import ./layout { Shell }
+import ./trip_list { TripList }
 
-view WeekScreen() at "/" in Shell {
+view WeekScreen(edit week: Date? = none) at "/" in Shell {
+  live mine = await Server.family_week.mine(@week)
+
   <title>"Our week"</title>
-  <h1>"Our week"</h1>
+  if @mine is some(family) {
+    <header>
+      <h1>"Our week"</h1>
+      <WeekPicker week={family.week} on.pick={@week = value}/>
+    </header>
+    if family.children.all(child => child.teams.is_empty()) {
+      <div class="empty">
+        <p>"Once you've listed your children's teams, their practices will show here."</p>
+        <a class="button primary" href="/household">"List their teams"</a>
+      </div>
+    } else if family.outings.is_empty() {
+      <p class="empty">"None of your children's teams has floor time this week."</p>
+    } else {
+      <Totals outings={family.outings}/>
+      <TripList outings={family.outings} today={family.week.today}/>
+      <IdleTeams family={family}/>
+    }
+  } else {
+    <NoHousehold/>
+  }
+}
+
+view Totals(outings: List<Outing>) {
+  live practices = outings.sum(outing => outing.practices.size)
+
+  <dl class="stats">
+    <div><dt>"Trips to the box"</dt><dd>"{outings.size}"</dd></div>
+    <div><dt>"Practices"</dt><dd>"{@practices}"</dd></div>
+    <div><dt>"Trips saved"</dt><dd>"{@practices - outings.size}"</dd></div>
+    <div><dt>"Waiting"</dt><dd>{words.length(outings.sum(outing => outing.trip.waiting))}</dd></div>
+  </dl>
+}
+
+// Without this, a team whose coach hasn't reserved yet would be easy to overlook.
+view IdleTeams(family: FamilyWeek) {
+  live busy = family.outings.flat_map(outing => outing.practices.map(practice => practice.team))
+  live idle = family.children.flat_map(child => {
+    child.teams
+      .filter(team => not @busy.has(team))
+      .map(team => "{team.name} ({child.details.name})")
+  })
+
+  if not @idle.is_empty() {
+    <p class="muted">"No floor time this week for {@idle.join(", ")}."</p>
+  }
 }

@@ -1,0 +1,18 @@
+.trips, .strip { display: grid; padding: 0; list-style: none }
+.trips { gap: .75rem }
+.trip { display: grid; gap: .75rem 1.5rem; padding: 1rem; break-inside: avoid }
+.over { filter: saturate(.25); background: none; box-shadow: none }
+.when { display: grid; gap: .25rem; justify-items: start }
+.when h2 small { font-weight: 400; color: var(--muted-foreground) }
+.when p { display: flex; align-items: center; gap: .4rem; color: var(--muted-foreground) }
+
+.strip { gap: 3px; margin: 0; print-color-adjust: exact }
+.practice { display: grid; align-content: start; padding: .5rem .75rem; border-radius: var(--radius); color: var(--team-ink); background: var(--team-tint) }
+.practice :is(time, span) { font-size: .82rem }
+.practice strong { overflow-wrap: anywhere }
+.gap { display: grid; place-items: center; padding: .3rem; border-radius: var(--radius); font-size: .82rem; text-align: center; color: var(--muted-foreground); background: repeating-linear-gradient(135deg, var(--muted) 0 6px, transparent 6px 12px) }
+
+@media (min-width: 46rem) {
+  .trip { grid-template-columns: 12rem minmax(0, 1fr); align-items: center }
+  .strip { display: flex }
+}

@@ -2,11 +2,11 @@
 import time { Date }
 import server/backend { Now, User }
 import ../share/hours { Hour, Week }
+import ../share/trips { Trip, trips_for }
 import ./arena_clock { has_started, today }
 import ./children { ListedChild }
 import ./state { State }
 import ./teams { TeamTag }
-import ./trips { Trip, trips_for }
 
 // `players` names the household's children who are on that team.
 pub data Practice { hour: Hour, team: TeamTag, players: List<Text> }

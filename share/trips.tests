@@ -1,4 +1,4 @@
-import ../share/hours { hour_on, march }
+import ./hours { hour_on, march }
 
 test "an evening is one trip, and only its gaps are waiting" {
   evening = [hour_on(2, 16), hour_on(2, 17), hour_on(2, 18, 15), hour_on(2, 23)]

@@ -1,6 +1,6 @@
 // How a family's practices add up to trips, and to waiting.
 import time { Date }
-import ../share/hours { Hour }
+import ./hours { Hour }
 
 const evening_start = 16 * 60
 

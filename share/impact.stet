@@ -1,0 +1,75 @@
+// What taking an open hour would mean for a team's families.
+import ./hours { Hour }
+import ./trips { Trip, trips_for }
+
+// An open hour, either as one more practice or in place of one that the team has.
+pub data Choice { hour: Hour, instead_of: Hour? = none }
+
+// What a choice does to one family. `waiting` is the minutes that they'd wait on the trip that has
+// the hour in it, and `waiting_change` is how much more they'd wait in the whole week.
+pub data Effect { saved: Int, added: Int, waiting: Int, waiting_change: Int }
+
+// `practices` is the family's week as it stands.
+pub fn Choice.effect_on(self, practices: [Hour]) -> Effect {
+  // Nobody is said both to gain and to lose a trip, or to wait less than no time.
+  claim min(result.saved, result.added) == 0 and result.waiting >= 0
+
+  var changed = practices.filter(hour => hour != @instead_of)
+  changed.push(@hour)
+  changed.sort()
+  (before, after) = (trips_for(practices), trips_for(changed))
+  trip = after.first_where(it => it.covers(@hour)) else panic("every practice is in a trip")
+
+  // One more practice would usually cost a trip, so it saves one if it doesn't.
+  expected = if @instead_of is none { before.size + 1 } else { before.size }
+  Effect {
+    saved: max(0, expected - after.size),
+    added: max(0, after.size - before.size),
+    waiting: trip.waiting,
+    waiting_change: total_waiting(after) - total_waiting(before),
+  }
+}
+
+fn total_waiting(week: [Trip]) -> Int { week.sum(trip => trip.waiting) }
+
+// What a choice does to all of a team's families.
+pub data Impact {
+  saved: Int,
+  added: Int,
+  families_waiting: Int,
+  longest_wait: Int,
+  waiting_change: Int,
+}
+
+pub fn Choice.impact_on(self, families: [List<Hour>]) -> Impact {
+  effects = families.map(practices => @effect_on(practices))
+  Impact {
+    saved: effects.sum(it => it.saved),
+    added: effects.sum(it => it.added),
+    families_waiting: effects.count(it => it.waiting > 0),
+    longest_wait: effects.map(it => it.waiting).max() else 0,
+    waiting_change: effects.sum(it => it.waiting_change),
+  }
+}
+
+pub data Rated { choice: Choice, impact: Impact, is_best: Bool }
+
+// The best fit makes the fewest trips, and then the least waiting. Several may tie, and there's
+// none unless it does some good.
+pub fn rate(choices: [Choice], families: [List<Hour>]) -> List<Rated> {
+  var rated =
+    choices.map(choice => Rated { choice, impact: choice.impact_on(families), is_best: false })
+  least_cost = rated.map(it => it.impact.cost()).min()
+  for edit option in rated {
+    option.is_best = option.helps() and option.impact.cost() == least_cost
+  }
+
+  rated
+}
+
+// A move has to beat staying put.
+fn Rated.helps(self) -> Bool {
+  if @choice.instead_of is none { @impact.saved > 0 } else { @impact.cost() < (0, 0) }
+}
+
+fn Impact.cost(self) -> (Int, Int) { (@added - @saved, @waiting_change) }

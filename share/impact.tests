@@ -1,0 +1,60 @@
+import ./hours { hour_on }
+
+fn effect(saved: Int = 0, added: Int = 0, waiting: Int = 0, change: Int = 0) -> Effect {
+  Effect { saved, added, waiting, waiting_change: change }
+}
+
+fn best_hours(hours_open: [Hour], instead_of: Hour?, families: [List<Hour>]) -> List<Hour> {
+  rated = rate(hours_open.map(hour => Choice { hour, instead_of }), families)
+  rated.filter(it => it.is_best).map(it => it.choice.hour)
+}
+
+test "one more practice saves a trip on an evening when the family comes anyway" {
+  week = [hour_on(2, 19)]
+  expect Choice { hour: hour_on(2, 20) }.effect_on(week) == effect(saved: 1)
+  expect Choice { hour: hour_on(2, 17) }.effect_on(week)
+    == effect(saved: 1, waiting: 60, change: 60)
+  expect Choice { hour: hour_on(3, 19) }.effect_on(week) == effect(added: 1)
+  expect Choice { hour: hour_on(3, 19) }.effect_on([]) == effect(added: 1)
+}
+
+test "an hour in a family's gap shortens their wait" {
+  week = [hour_on(2, 17), hour_on(2, 20), hour_on(4, 17), hour_on(4, 19)]
+  expect Choice { hour: hour_on(2, 18) }.effect_on(week)
+    == effect(saved: 1, waiting: 60, change: -60)
+}
+
+test "an hour that joins two daytime trips saves both its own and one of theirs" {
+  week = [hour_on(6, 9), hour_on(6, 13)]
+  expect Choice { hour: hour_on(6, 11) }.effect_on(week)
+    == effect(saved: 2, waiting: 120, change: 120)
+}
+
+test "a move is compared with the week as it stands" {
+  from = hour_on(3, 17)
+  moving = Choice { hour: hour_on(2, 18), instead_of: from }
+  expect moving.effect_on([from]) == effect()
+  expect moving.effect_on([hour_on(2, 17), from]) == effect(saved: 1)
+  expect moving.effect_on([from, hour_on(3, 19)]) == effect(added: 1, change: -60)
+}
+
+test "a team's figures add up its families, but its wait is the longest one" {
+  families: List<List<Hour>> = [[hour_on(2, 18)], [hour_on(2, 19)], [hour_on(2, 20)], []]
+  expect Choice { hour: hour_on(2, 17) }.impact_on(families)
+    == Impact { saved: 3, added: 1, families_waiting: 2, longest_wait: 120, waiting_change: 180 }
+}
+
+test "the best fit has the fewest trips and then the least waiting, and may be a tie" {
+  open = [hour_on(2, 17), hour_on(2, 18), hour_on(2, 20), hour_on(3, 17)]
+  expect best_hours(open, none, [[hour_on(2, 19)]]) == [hour_on(2, 18), hour_on(2, 20)]
+  expect best_hours(open, none, [[hour_on(3, 21)]]) == [hour_on(3, 17)]
+  expect best_hours(open, none, [[]]).is_empty() and best_hours([], none, []).is_empty()
+}
+
+test "a move that adds more trips than it saves is never the best fit" {
+  from = hour_on(3, 17)
+  gains: List<Hour> = [hour_on(2, 17), from]
+  loses: List<Hour> = [from, hour_on(3, 18)]
+  expect best_hours([hour_on(2, 18)], from, [gains, loses, loses]).is_empty()
+  expect best_hours([hour_on(2, 18)], from, [gains, gains, loses]).size == 1
+}

@@ -11,8 +11,9 @@ Who may do what:
 - Anyone can make an account. Everyone who is signed in sees the teams, their coaches' names and the floor schedule. A visitor sees none of that.
 - Only a scheduler posts hours, takes them down, and sets up teams with their coaches and allowances. An admin is a scheduler who also gives out roles.
 - Coaches reserve and release hours only for their own team. A scheduler can't do either for them, but can take an hour off the schedule, which cancels its practice.
-- Only a household's adults see its week or change it. The one exception is that a coach can take a child off their own team.
+- Only a household's adults change it. The one exception is that a coach can take a child off their own team.
 - A child's name is seen only by their household and by the coaches of their teams.
+- A coach sees the name of each household on their team, and the hours when its children practice. Nobody else outside it does.
 
 The floor:
 - No hour goes to two teams, and no two posted hours overlap.

@@ -20,6 +20,8 @@ test "each route keeps users apart" with scenarios {
     :shared("/_calls/reset/*"),
     :shared("/_calls/teams/list"),
     :shared("/_calls/floor/schedule"),
+    // It has the floor schedule in it. coaching.tests looks for leaks in the rest.
+    :shared_reply("/_calls/coaching/plan"),
     :shared_table("floor"),  // Any team may take an hour that another has released.
     :shared_input("/_calls/reservations/*", "date"),
     :shared_input("/_calls/children/*", "team_ids"),  // A parent may list any team.

@@ -11,6 +11,11 @@ pub data FloorHour { hour: Hour, team: TeamTag?, has_started: Bool }
 pub data FloorWeek { week: Week, hours: List<FloorHour> }
 
 export query schedule(_: User, now: Now, db: State, date: Date?) -> FloorWeek {
+  week_of(db, date, now)
+}
+
+// The week that has `date` in it, or else this week.
+pub fn week_of(db: State, date: Date?, now: Moment) -> FloorWeek {
   week = Week(date, today(now))
   hours = db.postings_in(week).map(((hour, posting)) => FloorHour {
     hour,

@@ -4,6 +4,7 @@ import server/http
 import ./account
 import ./account_mail
 import ./children
+import ./coaching
 import ./family_week
 import ./floor
 import ./households
@@ -25,6 +26,7 @@ pub fn config() -> http.Config {
 pub fn add(edit router: backend.Router) {
   account.add_routes(edit router)
   children.add_routes(edit router)
+  coaching.add_routes(edit router)
   family_week.add_routes(edit router)
   floor.add_routes(edit router)
   households.add_routes(edit router)

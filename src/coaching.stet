@@ -1,0 +1,44 @@
+// What a coach needs to plan their team's week.
+import time { Date }
+import extra/text_order
+import server/backend { Now, User }
+import ../share/hours { Hour }
+import ./access
+import ./floor { FloorHour, FloorWeek }
+import ./state { Child, State }
+import ./teams { TeamTag }
+
+pub data Player { key id: Text, name: Text }
+
+// A household with a child on the team. `players` has only those who are on it, and `practices`
+// has every hour of the week at which any of its children practice.
+pub data Family { key id: Text, name: Text, players: List<Player>, practices: List<Hour> }
+
+pub data Plan { team: TeamTag, allowance: Int, schedule: FloorWeek, families: List<Family> }
+
+export query plan(user: User, now: Now, db: State, team_id: Text, date: Date?) -> Plan {
+  team = access.coached_team(db, user, team_id)
+  schedule = floor.week_of(db, date, now)
+  household_ids =
+    db.children.all_with_key(it => it.team, team_id).map(row => row.value().household_id)
+  var families = List<Family>()
+  for id in Set.of(household_ids) { families.push(family(db, user, id, team_id, schedule.hours)) }
+  text_order.sort_by(edit families, it => it.name)
+
+  allowance = if team.is_playing { team.allowance } else { 0 }
+  Plan { team: teams.tag_of(db, team_id), allowance, schedule, families }
+}
+
+fn family(db: State, user: User, id: Str, team_id: Str, week: [FloorHour]) -> Family {
+  household = db.households.get(id) else panic("a household's children are removed with it")
+  var players = List<Player>(), team_ids = List<Text>()
+  for child_id, child in db.children.all_with_key(it => it.household, id).to_map() {
+    team_ids.extend(child.team_ids)
+    if child.team_ids.has(team_id) and access.child_name(db, user, child) is some(name) {
+      players.push(Player { id: child_id, name })
+    }
+  }
+
+  practices = week.filter(it => it.team is some(team) and team_ids.has(team.id)).map(it => it.hour)
+  Family { id, name: household.name, players, practices }
+}

@@ -1,0 +1,64 @@
+import server/scenarios { anonymous }
+import server/two_worlds
+import ../share/hours { hour_on }
+import ./children { ChildDetails }
+import ./main { play }
+import ./small_league { League, parent_of }
+
+with scenarios
+
+test "a plan has each of the team's families once, with all of their practices that week" {
+  play(() => {
+    league = League()
+    _ = parent_of("Sky", [("Dee", league.hawks)])
+    _ = parent_of("Hill", [("Ava", league.hawks), ("Ben", league.otters), ("Cy", league.hawks)])
+    _ = parent_of("Oakes", [("Eli", league.otters)])
+    league.reserve(league.otters, hour_on(2, 17))
+    league.reserve(league.pines, hour_on(2, 18))
+    league.reserve(league.hawks, hour_on(3, 17))
+    league.reserve(league.hawks, hour_on(9, 17))
+
+    families = league.cora.send(Server.coaching.plan(league.hawks, none)).families
+    expect families.map(it => it.name) == ["Hill", "Sky"]
+    expect families[0].players.map(it => it.name) == ["Ava", "Cy"]
+    expect families[0].practices == [hour_on(2, 17), hour_on(3, 17)]
+    expect families[1].practices == [hour_on(3, 17)]
+  })
+}
+
+test "only its own coach sees a team's plan" {
+  play(() => {
+    league = League()
+    for outsider in [parent_of("Hill", [("Ava", league.hawks)]), league.otto, league.admin] {
+      expect outsider.send(Server.coaching.plan(league.hawks, none)) fails e
+        and e.kind is :forbidden
+    }
+  })
+}
+
+test "a child's name is hidden from their sister's coach, the admin and their teammates' parents" {
+  set_time_limit(5m)
+  two_worlds.run(play, worlds => {
+    league = League()
+    hill = parent_of("Hill", [("Ava", league.hawks)])
+    sky = parent_of("Sky", [("Dee", league.otters)])
+    ben = ChildDetails { name: "Ben", team_ids: [league.otters] }
+    _ = worlds.secretly_either(
+      owner: hill,
+      outsiders: [league.cora, league.admin, sky, anonymous()],
+      () => hill.post_call(Server.children.add(ben)),
+      () => hill.post_call(Server.children.add(ChildDetails { ..ben, name: "Aaron" })),
+    )
+  })
+}
+
+test "a coach can't tell which other team a stranger's child is on" {
+  set_time_limit(5m)
+  two_worlds.run(play, worlds => {
+    (league, hill) = (League(), parent_of("Hill", []))
+    league.reserve(league.otters, hour_on(2, 17))
+    _ = worlds.secretly(owner: hill, outsiders: [league.cora], () => {
+      hill.post_call(Server.children.add(ChildDetails { name: "Ben", team_ids: [league.otters] }))
+    })
+  })
+}

@@ -8,6 +8,7 @@
 .brand .stick { color: var(--primary-text) }
 .labeled { display: grid; gap: .35rem }
 .side-by-side { display: grid; grid-template-columns: repeat(auto-fit, minmax(7.5rem, 1fr)); gap: .75rem; align-items: start }
+dialog.roomy { width: 50rem }
 .short-form { max-width: 28rem }
 
 /* Each team has a color. Whatever is drawn in it uses the tint behind the ink. */

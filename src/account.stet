@@ -5,19 +5,21 @@ import ../share/joining { anyone_may_join }
 import ./access
 import ./account_mail
 import ./state { database, State }
+import ./teams { TeamTag }
 
 pub type UserName = state.UserName
 
 pub fn name_of(db: State, user_id: Str) -> Text { db.names.get(user_id) else "" }
 
 // What the page's header shows, and which screens it offers.
-pub data Profile { name: Text, is_scheduler: Bool, is_admin: Bool }
+pub data Profile { name: Text, is_scheduler: Bool, is_admin: Bool, coached: List<TeamTag> }
 
 export query profile(user: User, db: State) -> Profile {
   Profile {
     name: name_of(db, user.id),
     is_scheduler: access.has_role(user, :scheduler),
     is_admin: access.has_role(user, :admin),
+    coached: teams.coached_by(db, user),
   }
 }
 

@@ -26,6 +26,17 @@ pub fn tag_of(db: State, id: Str) -> TeamTag {
   TeamTag { id, name: team.name, color: team.color }
 }
 
+// The teams that the user coaches this season.
+pub fn coached_by(db: State, user: User) -> List<TeamTag> {
+  var coached = List<TeamTag>()
+  for id, team in db.teams.all().to_map() {
+    if team.is_playing and db.is_coach(user.id, id) { coached.push(tag_of(db, id)) }
+  }
+
+  text_order.sort_by(edit coached, team => team.name)
+  coached
+}
+
 fn details_of(team: Team) -> TeamDetails {
   Team { name, color, allowance, coach_ids, is_playing } = team
   TeamDetails { name, color, allowance, coach_ids, is_playing }

@@ -2,6 +2,7 @@
 // import that file here.
 import calls { CallError }
 import site
+import ./coach_screen
 import ./floor_screen
 import ./household_screen
 import ./layout { Layout }

@@ -37,6 +37,11 @@ pub view Shell(children: view()) in Layout {
         <NavLink section="household" href="/household">
           <Icon name={icons.house}/>"Household"
         </NavLink>
+        if @profile.coached.first() is some(team) {
+          <NavLink section="coach" href="/coach/{team.id}">
+            <Icon name={icons.clipboard_list}/>"Coach"
+          </NavLink>
+        }
         <NavLink section="floor" href="/floor"><Icon name={icons.calendar_days}/>"Floor"</NavLink>
         if @profile.is_scheduler {
           <NavLink section="teams" href="/teams"><Icon name={icons.shirt}/>"Teams"</NavLink>

@@ -1,0 +1,86 @@
+// The three kinds of hour in a coach's week.
+import icons { Icon }
+import widgets/dialog
+import ../../share/impact { Impact, Rated }
+import ../../share/words
+import ../../src/floor { FloorHour }
+import ../../src/reservations
+import ../../src/teams { TeamTag }
+
+pub view OpenTile(option: Rated, on.open) {
+  live hour = option.choice.hour
+  live figures_id: HtmlName = "figures-{@hour.date.weekday()}-{@hour.start}"
+
+  <li>
+    <button
+      class="plain tile open"
+      class.best={option.is_best}
+      aria-label={words.day_and_time(@hour)}
+      aria-describedby={@figures_id}
+      on.click={on.open()}
+    >
+      <time>{words.clock(@hour.start)}</time>
+      <span class="figures" id={@figures_id}>
+        if option.is_best { <span class="badge success">"Best fit"</span> }
+        <Figures impact={option.impact}/>
+      </span>
+    </button>
+  </li>
+}
+
+view Figures(impact: Impact) {
+  if impact.saved > 0 {
+    <span class="success">
+      <Icon name={icons.check}/>"Saves {impact.saved.with_noun("trip", "trips")}"
+    </span>
+  }
+  if impact.added > 0 {
+    <span class="muted">
+      <Icon name={icons.car}/>"Adds {impact.added.with_noun("trip", "trips")}"
+    </span>
+  }
+  if impact.saved == 0 and impact.added == 0 {
+    <span class="muted"><Icon name={icons.car}/>"Same trips"</span>
+  }
+  if impact.longest_wait > 0 {
+    <span class="warning">
+      <Icon name={icons.hourglass}/>"Wait up to {words.length(impact.longest_wait)}"
+    </span>
+  } else {
+    <span class="muted"><Icon name={icons.hourglass}/>"No waiting"</span>
+  }
+}
+
+pub view OwnTile(slot: FloorHour, team: TeamTag) {
+  live when = words.day_and_time(slot.hour)
+
+  <li class="tile held own color-{team.color.name}" class.past={slot.has_started}>
+    <time>{words.clock(slot.hour.start)}</time>
+    <strong>"Your practice"</strong>
+    if not slot.has_started {
+      <button
+        class="small"
+        aria-label="Release {@when}"
+        on.click={
+          if await dialog.confirm(
+            "Release {@when}?",
+            detail: "Any other team can then take it.",
+            accept: "Release it",
+            is_destructive: true,
+          ) {
+            await Server.reservations.release(team.id, slot.hour)
+          }
+        }
+      >
+        "Release"
+      </button>
+    }
+  </li>
+}
+
+// An hour that another team has, or that has gone by.
+pub view TakenTile(slot: FloorHour) {
+  <li class="tile taken">
+    <time>{words.clock(slot.hour.start)}</time><span>{slot.team?.name else "Unused"}</span>
+  </li>
+}

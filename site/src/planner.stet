@@ -1,0 +1,100 @@
+// One team's week, with what each open hour would mean for its families.
+import ../../share/hours { Hour }
+import ../../share/impact { Choice, rate }
+import ../../share/words
+import ../../src/coaching { Plan }
+import ./calendar { WeekGrid }
+import ./choice_dialog { ChoiceDialog }
+import ./coach_tiles { OpenTile, OwnTile, TakenTile }
+
+pub view Planner(plan: Plan) {
+  var picked: Hour? = none
+  var opened: Choice? = none
+
+  live posted = plan.schedule.hours
+  live held = @posted.filter(it => it.team?.id == plan.team.id)
+  live movable = @held.filter(it => not it.has_started).map(it => it.hour)
+  live has_room = @held.size < plan.allowance
+
+  // Once the allowance is used, moving a practice is all that's left to weigh.
+  live moving = @movable.first_where(hour => hour == @picked)
+    else if @has_room { none } else { @movable.first() }
+
+  live open = @posted.filter(it => it.team is none and not it.has_started)
+  live rated = rate(
+    @open.map(it => Choice { hour: it.hour, instead_of: @moving }),
+    plan.families.map(family => family.practices),
+  )
+
+  <div class="planner">
+    <div class="controls">
+      <Allowance held={@held.size} allowance={plan.allowance}/>
+      if not @movable.is_empty() {
+        <ModePicker
+          movable={@movable}
+          moving={@moving}
+          has_room={@has_room}
+          on.pick={@picked = value}
+        />
+      }
+    </div>
+    if @posted.is_empty() {
+      <p class="empty">"No hours have been posted for this week."</p>
+    } else {
+      <p class="muted">{explanation(@moving)}</p>
+      <WeekGrid week={plan.schedule.week} open_days={@posted.map(it => it.hour.date)}>
+        view tiles(date) {
+          for slot in @posted.filter(it => it.hour.date == date) key slot.hour.start {
+            if @rated.first_where(it => it.choice.hour == slot.hour) is some(option) {
+              <OpenTile option={option} on.open={@opened = option.choice}/>
+            } else if @held.has(slot) {
+              <OwnTile slot={slot} team={plan.team}/>
+            } else {
+              <TakenTile slot={slot}/>
+            }
+          }
+        }
+      </WeekGrid>
+    }
+  </div>
+  if @opened is some(choice) {
+    is_available = @open.any(it => it.hour == choice.hour)
+      and (choice.instead_of is none or @movable.any(hour => hour == choice.instead_of))
+    <ChoiceDialog
+      plan={plan}
+      choice={choice}
+      is_available={is_available}
+      has_room={@has_room}
+      on.close={@opened = none}
+    />
+  }
+}
+
+view Allowance(held: Int, allowance: Int) {
+  <p class="allowance">
+    <span class="balls" aria-hidden="true">
+      for i in 0..max(held, allowance) { <span class.used={i < held}></span> }
+    </span>
+    <strong>"{held} of {allowance.with_noun("hour", "hours")} reserved"</strong>
+  </p>
+}
+
+view ModePicker(movable: List<Hour>, moving: Hour?, has_room: Bool, on.pick: Hour?) {
+  <div class="segmented modes" role="group" aria-label="What to compare">
+    if has_room {
+      <button aria-pressed={moving is none} on.click={on.pick(none)}>"Add a practice"</button>
+    }
+    for hour in movable key words.day_and_time(hour) {
+      <button aria-pressed={moving == hour} on.click={on.pick(hour)}>
+        "Move {words.day_and_time(hour)}"
+      </button>
+    }
+  </div>
+}
+
+fn explanation(moving: Hour?) -> Text {
+  match moving {
+    some(hour) => "Each open hour is compared with keeping {words.day_and_time(hour)}. Pick one to see whom it affects."
+    none => "An hour saves a trip for each family that's coming then anyway, and adds one for the rest. Pick one to see whom it affects."
+  }
+}

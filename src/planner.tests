@@ -1,0 +1,116 @@
+// The coach's screen. Every figure here was worked out by hand from `busy_league`.
+import test_tabs { BrowserTab, css }
+import server/scenarios { becomes_true, move_clock, wait }
+import ../share/hours { hour_on }
+import ./main { play }
+import ./small_league { League, parent_of }
+import ./teams { change_team }
+
+with scenarios, test_tabs
+
+// The Otters practice on Tuesday at 5 pm, and the Pines on Tuesday at 8 and Wednesday at 5.
+fn busy_league() -> League {
+  league = League()
+  _ = parent_of("Hill", [("Ava", league.hawks), ("Ben", league.otters), ("Cy", league.hawks)])
+  _ = parent_of("Sky", [("Dee", league.hawks), ("Eli", league.otters), ("Fay", league.pines)])
+  _ = parent_of("Oakes", [("Gus", league.hawks)])
+  _ = parent_of("Porter", [("Hal", league.otters), ("Ida", league.pines)])
+  league.reserve(league.otters, hour_on(2, 17))
+  league.reserve(league.pines, hour_on(2, 20))
+  league.reserve(league.pines, hour_on(3, 17))
+  league
+}
+
+fn figures(tab: BrowserTab, when: Str) -> Text {
+  tab.texts(css("[aria-label='{when}'] .figures > *")).join(", ")
+}
+
+test "a coach sees what each open hour would save and add, and reserves the best" {
+  play(() => {
+    league = busy_league()
+    tab = league.cora.open_tab("/")
+    tab.click("Coach")
+    expect tab.is_visible("4 players from 3 families") and tab.is_visible("0 of 2 hours reserved")
+    expect tab.texts(css(".taken > *")) == ["5 pm", "Otters", "8 pm", "Pines", "5 pm", "Pines"]
+    expect figures(tab, "Tuesday at 6 pm") == "Best fit, Saves 2 trips, Adds 1 trip, Wait up to 1 h"
+    expect figures(tab, "Tuesday at 7 pm") == "Saves 2 trips, Adds 1 trip, Wait up to 1 h"
+    expect figures(tab, "Wednesday at 6 pm") == "Saves 1 trip, Adds 2 trips, No waiting"
+    expect figures(tab, "Wednesday at 8 pm") == "Saves 1 trip, Adds 2 trips, Wait up to 2 h"
+    expect figures(tab, "Thursday at 5 pm") == "Adds 3 trips, No waiting"
+
+    tab.click("Tuesday at 6 pm")
+    expect tab.texts(css("dialog dd")) == ["2", "1", "1", "1 h"]
+    tab.click("Reserve this hour")
+    expect tab.is_visible("1 of 2 hours reserved") and tab.count(css("dialog")) == 0
+    expect league.holder(hour_on(2, 18)) == "Hawks"
+  })
+}
+
+test "a coach whose allowance is used compares moves, makes one, and releases an hour" {
+  play(() => {
+    league = busy_league()
+    for hour in [hour_on(3, 18), hour_on(4, 17)] { league.reserve(league.hawks, hour) }
+    tab = league.cora.open_tab("/coach/{league.hawks}")
+    expect not tab.is_visible("Add a practice")
+    expect figures(tab, "Wednesday at 7 pm") == "Same trips, Wait up to 1 h"
+    expect figures(tab, "Tuesday at 7 pm") == "Saves 1 trip, Wait up to 1 h"
+
+    tab.click("Move Thursday at 5 pm")
+    expect figures(tab, "Tuesday at 7 pm") == "Saves 2 trips, Wait up to 1 h"
+    tab.click("Tuesday at 7 pm")
+    tab.click("Move practice here")
+    expect league.holder(hour_on(2, 19)) == "Hawks" and league.holder(hour_on(4, 17)) == "open"
+
+    tab.click("Release Wednesday at 6 pm")
+    tab.click("Release it")
+    expect tab.is_visible("1 of 2 hours reserved") and league.holder(hour_on(3, 18)) == "open"
+  })
+}
+
+test "someone who coaches two teams switches between them, and stays in the same week" {
+  play(() => {
+    league = busy_league()
+    tab = league.otto.open_tab("/coach/{league.otters}?week=2027-03-10")
+    tab.click("Pines")
+    expect tab.is_visible("2 players from 2 families") and tab.is_visible("Mar 8 – Mar 14")
+  })
+}
+
+test "a coach who is beaten to an hour is told who got it" {
+  play(() => {
+    league = busy_league()
+    tab = league.cora.open_tab("/coach/{league.hawks}")
+    tab.click("Tuesday at 6 pm")
+    tab.set_network(:late_request(2s))
+    tab.click("Reserve this hour")
+    league.reserve(league.otters, hour_on(2, 18))
+    expect becomes_true(10s, () => tab.is_visible("That hour has gone to Otters."))
+    expect becomes_true(10s, () => not tab.is_visible("Reserve this hour"))
+  })
+}
+
+test "a reservation is made once and confirmed, whatever the network does" {
+  play(() => {
+    league = League()
+    tab = league.cora.open_tab("/coach/{league.hawks}")
+    tab.click("Tuesday at 6 pm")
+    tab.set_network(each(:lost_request(1), :lost_reply(1), :repeat(5s)))
+    tab.click("Reserve this hour")
+    wait(45s)
+    expect tab.is_visible("1 of 2 hours reserved") and tab.count(css("dialog")) == 0
+  })
+}
+
+test "the page offers no hour that has started, and none beyond the allowance" {
+  play(() => {
+    league = League()
+    league.reserve(league.hawks, hour_on(2, 17))
+    change_team(league.admin, league.hawks, team => team.allowance = 1)
+    move_clock(38h + 1m)  // to 6:01 pm on Tuesday
+    tab = league.cora.open_tab("/coach/{league.hawks}")
+    expect not tab.is_visible("Release Tuesday at 5 pm") and not tab.is_visible("Tuesday at 6 pm")
+    tab.click("Tuesday at 7 pm")
+    expect tab.is_visible("Your team has used its allowance for this week.")
+    expect not tab.is_visible("Reserve this hour")
+  })
+}

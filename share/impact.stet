@@ -5,6 +5,13 @@ import ./trips { Trip, trips_for }
 // An open hour, either as one more practice or in place of one that the team has.
 pub data Choice { hour: Hour, instead_of: Hour? = none }
 
+// A family's practices as they would be after this choice, in order.
+pub fn Choice.applied_to(self, practices: [Hour]) -> List<Hour> {
+  var changed = practices.filter(hour => hour != @instead_of)
+  changed.push(@hour)
+  changed.sorted()
+}
+
 // What a choice does to one family. `waiting` is the minutes that they'd wait on the trip that has
 // the hour in it, and `waiting_change` is how much more they'd wait in the whole week.
 pub data Effect { saved: Int, added: Int, waiting: Int, waiting_change: Int }
@@ -14,10 +21,7 @@ pub fn Choice.effect_on(self, practices: [Hour]) -> Effect {
   // Nobody is said both to gain and to lose a trip, or to wait less than no time.
   claim min(result.saved, result.added) == 0 and result.waiting >= 0
 
-  var changed = practices.filter(hour => hour != @instead_of)
-  changed.push(@hour)
-  changed.sort()
-  (before, after) = (trips_for(practices), trips_for(changed))
+  (before, after) = (trips_for(practices), trips_for(@applied_to(practices)))
   trip = after.first_where(it => it.covers(@hour)) else panic("every practice is in a trip")
 
   // One more practice would usually cost a trip, so it saves one if it doesn't.

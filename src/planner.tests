@@ -46,6 +46,25 @@ test "a coach sees what each open hour would save and add, and reserves the best
   })
 }
 
+test "a coach sees whom an hour affects, with a drawing of each family's evening" {
+  play(() => {
+    league = busy_league()
+    tab = league.cora.open_tab("/coach/{league.hawks}")
+    tab.click("Tuesday at 6 pm")
+    expect [1, 2, 3].map(
+      row => tab.texts(css("tbody tr:nth-of-type({row}) :is(.two-lines > *, .badge)")).join(" | ")
+    )
+      == [
+        "Hill | Ava, Cy | Saves 1 trip | None",
+        "Sky | Dee | Saves 1 trip | 1 h | 1 h less this week",
+        "Oakes | Gus | Adds 1 trip | None",
+      ]
+    sky = "[aria-label='5 pm, 6 pm, 8 pm']"
+    expect tab.attribute(css(sky), "viewBox") == "1020 0 240 10"
+    expect tab.attribute(css("{sky} .chosen"), "x") == "1080" and tab.count(css("{sky} rect")) == 3
+  })
+}
+
 test "a coach whose allowance is used compares moves, makes one, and releases an hour" {
   play(() => {
     league = busy_league()

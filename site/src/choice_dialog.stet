@@ -5,6 +5,7 @@ import ../../share/impact { Choice, Impact }
 import ../../share/words
 import ../../src/coaching { Plan }
 import ../../src/reservations
+import ./effect_table { EffectTable }
 
 pub view ChoiceDialog(plan: Plan, choice: Choice, is_available: Bool, has_room: Bool, on.close) {
   live when = words.day_and_time(choice.hour)
@@ -27,6 +28,7 @@ pub view ChoiceDialog(plan: Plan, choice: Choice, is_available: Bool, has_room: 
       </hgroup>
       if is_available {
         <ImpactTotals impact={choice.impact_on(plan.families.map(family => family.practices))}/>
+        <EffectTable plan={plan} choice={choice}/>
       } else {
         <p class="alert warning">"The schedule has changed, so this is no longer on offer."</p>
       }

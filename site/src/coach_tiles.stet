@@ -7,7 +7,7 @@ import ../../src/floor { FloorHour }
 import ../../src/reservations
 import ../../src/teams { TeamTag }
 
-pub view OpenTile(option: Rated, on.open) {
+pub view OpenTile(option: Rated, has_families: Bool, on.open) {
   live hour = option.choice.hour
   live figures_id: HtmlName = "figures-{@hour.date.weekday()}-{@hour.start}"
 
@@ -22,7 +22,7 @@ pub view OpenTile(option: Rated, on.open) {
       <time>{words.clock(@hour.start)}</time>
       <span class="figures" id={@figures_id}>
         if option.is_best { <span class="badge success">"Best fit"</span> }
-        <Figures impact={option.impact}/>
+        if has_families { <Figures impact={option.impact}/> } else { <span class="muted">"Open"</span> }
       </span>
     </button>
   </li>

@@ -46,7 +46,7 @@ pub view Planner(plan: Plan) {
         view tiles(date) {
           for slot in @posted.filter(it => it.hour.date == date) key slot.hour.start {
             if @rated.first_where(it => it.choice.hour == slot.hour) is some(option) {
-              <OpenTile option={option} on.open={@opened = option.choice}/>
+              <OpenTile option={option} has_families={not plan.families.is_empty()} on.open={@opened = option.choice}/>
             } else if @held.has(slot) {
               <OwnTile slot={slot} team={plan.team}/>
             } else {

@@ -1,0 +1,78 @@
+// What a choice of hour does to each of a team's families.
+import fields
+import extra/data_table
+import ../../share/hours { Hour, hour_length }
+import ../../share/impact { Choice }
+import ../../share/words
+import ../../src/coaching { Family, Plan }
+
+// `trips` is negative if the choice saves some.
+data EffectRow { id: Text, name: Text, trips: Int, waiting: Int, waiting_change: Int }
+
+EffectRow is fields.Fields
+
+fn EffectRow.new(family: Family, choice: Choice) -> EffectRow {
+  effect = choice.effect_on(family.practices)
+  EffectRow { id: family.id, name: family.name, trips: effect.added - effect.saved, waiting: effect.waiting, waiting_change: effect.waiting_change }
+}
+
+pub view EffectTable(plan: Plan, choice: Choice) {
+  live columns = [
+    data_table.column("name", "Family"),
+    data_table.column("day", "Their {words.weekday(choice.hour.date)}", has_data: false),
+    data_table.column("trips", "Trips"),
+    data_table.column("waiting", "Waiting"),
+  ]
+  live rows = plan.families.map(family => EffectRow(family, choice))
+  live table = data_table.table(@rows, row => row.id, @columns, default_sort: "trips", is_paged: false)
+  live day = plan.schedule.hours.map(it => it.hour).filter(hour => hour.date == choice.hour.date)
+
+  <data_table.Table table={@table} label="Each family" empty="No families are listed yet.">
+    view cell(row, field) {
+      family = plan.families.first_where(it => it.id == row.id) else return
+      match field {
+        "name" => <div class="two-lines">
+          <span>{family.name}</span>
+          <small>{family.players.map(player => player.name).join(", ")}</small>
+        </div>
+        "day" => <DayLine day={@day} practices={choice.applied_to(family.practices)} chosen={choice.hour}/>
+        "trips" => <TripChange trips={row.trips}/>
+        else => <Waiting minutes={row.waiting} change={row.waiting_change}/>
+      }
+    }
+  </data_table.Table>
+}
+
+// Draws a family's practices along the day's posted hours, with the chosen one in color.
+view DayLine(day: List<Hour>, practices: List<Hour>, chosen: Hour) {
+  live opens = (day.first() else chosen).start
+  live closes = (day.last() else chosen).end()
+  live shown = practices.filter(hour => day.has(hour))
+
+  <svg class="day-line" role="img" aria-label={@shown.map(hour => words.clock(hour.start)).join(", ")} viewBox="{@opens} 0 {@closes - @opens} 10" preserveAspectRatio="none">
+    for hour in @shown key hour.start {
+      <rect class.chosen={hour == chosen} x="{hour.start}" width="{hour_length}" height="10"/>
+    }
+  </svg>
+}
+
+view TripChange(trips: Int) {
+  if trips < 0 {
+    <span class="badge success">"Saves {trips.abs().with_noun("trip", "trips")}"</span>
+  } else if trips > 0 {
+    <span class="badge">"Adds {trips.with_noun("trip", "trips")}"</span>
+  } else {
+    <span class="muted">"No change"</span>
+  }
+}
+
+view Waiting(minutes: Int, change: Int) {
+  <div class="two-lines">
+    if minutes == 0 { <span class="muted">"None"</span> } else { <span class="warning">{words.length(minutes)}</span> }
+    if change < 0 {
+      <small>"{words.length(change.abs())} less this week"</small>
+    } else if change == 0 and minutes > 0 {
+      <small>"No more than now"</small>
+    }
+  </div>
+}

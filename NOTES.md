@@ -30,3 +30,7 @@ Trips:
 - An hour is 60 minutes long, and starts on a quarter hour from 6 am to 11 pm.
 - Two children on the same team make one practice.
 - A team keeps the hours that it holds when its allowance is lowered.
+- A practice can be moved within its week, even by a team that's over a lowered allowance.
+- A team can't stop playing while it has practices ahead. Once it has stopped, it can't reserve and isn't offered to parents. No team is ever deleted.
+- An open hour's wait is the longest that any one family would wait on the trip that has that hour in it.
+- "Best fit" marks the hours with the fewest trips and then the least waiting, if they do some good. A team's second hour in a day is never marked.

@@ -56,23 +56,30 @@ pub fn Choice.impact_on(self, families: [List<Hour>]) -> Impact {
   }
 }
 
-pub data Rated { choice: Choice, impact: Impact, is_best: Bool }
+// `is_second` says that the team would have another practice on the same day.
+pub data Rated { choice: Choice, impact: Impact, is_second: Bool, is_best: Bool = false }
 
 // The best fit makes the fewest trips, and then the least waiting. Several may tie, and there's
-// none unless it does some good.
-pub fn rate(choices: [Choice], families: [List<Hour>]) -> List<Rated> {
-  var rated =
-    choices.map(choice => Rated { choice, impact: choice.impact_on(families), is_best: false })
-  least_cost = rated.map(it => it.impact.cost()).min()
+// none unless it does some good. A second practice in a day saves every family a trip, and would
+// always win, so it's left out of the running. `held` is the team's own hours.
+pub fn rate(choices: [Choice], held: [Hour], families: [List<Hour>]) -> List<Rated> {
+  var rated = choices.map(choice => Rated {
+    choice,
+    impact: choice.impact_on(families),
+    is_second: held.any(hour => hour.date == choice.hour.date and hour != choice.instead_of),
+  })
+
+  least_cost = rated.filter(it => it.is_contender()).map(it => it.impact.cost()).min()
   for edit option in rated {
-    option.is_best = option.helps() and option.impact.cost() == least_cost
+    option.is_best = option.is_contender() and option.impact.cost() == least_cost
   }
 
   rated
 }
 
 // A move has to beat staying put.
-fn Rated.helps(self) -> Bool {
+fn Rated.is_contender(self) -> Bool {
+  if @is_second { return false }
   if @choice.instead_of is none { @impact.saved > 0 } else { @impact.cost() < (0, 0) }
 }
 

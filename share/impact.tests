@@ -5,7 +5,7 @@ fn effect(saved: Int = 0, added: Int = 0, waiting: Int = 0, change: Int = 0) -> 
 }
 
 fn best_hours(hours_open: [Hour], instead_of: Hour?, families: [List<Hour>]) -> List<Hour> {
-  rated = rate(hours_open.map(hour => Choice { hour, instead_of }), families)
+  rated = rate(hours_open.map(hour => Choice { hour, instead_of }), [], families)
   rated.filter(it => it.is_best).map(it => it.choice.hour)
 }
 
@@ -57,4 +57,12 @@ test "a move that adds more trips than it saves is never the best fit" {
   loses: List<Hour> = [from, hour_on(3, 18)]
   expect best_hours([hour_on(2, 18)], from, [gains, loses, loses]).is_empty()
   expect best_hours([hour_on(2, 18)], from, [gains, gains, loses]).size == 1
+}
+
+test "a team's second practice in a day isn't the best fit, though it saves the most trips" {
+  own = hour_on(3, 17)
+  choices = [Choice { hour: hour_on(2, 18) }, Choice { hour: hour_on(3, 18) }]
+  rated = rate(choices, [own], [[hour_on(2, 17), own], [own]])
+  expect rated.map(it => (it.impact.saved, it.is_best)) == [(1, true), (2, false)]
+  expect not rate([Choice { hour: hour_on(3, 18), instead_of: own }], [own], [])[0].is_second
 }

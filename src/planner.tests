@@ -75,6 +75,7 @@ test "a coach whose allowance is used compares moves, makes one, and releases an
     expect figures(tab, "Tuesday at 7 pm") == "Saves 1 trip, Wait up to 1 h"
 
     tab.click("Move Thursday at 5 pm")
+    expect figures(tab, "Wednesday at 7 pm") == "2nd hour, Saves 3 trips, No waiting"
     expect figures(tab, "Tuesday at 7 pm") == "Saves 2 trips, Wait up to 1 h"
     tab.click("Tuesday at 7 pm")
     tab.click("Move practice here")

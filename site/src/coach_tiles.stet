@@ -22,6 +22,7 @@ pub view OpenTile(option: Rated, has_families: Bool, on.open) {
       <time>{words.clock(@hour.start)}</time>
       <span class="figures" id={@figures_id}>
         if option.is_best { <span class="badge success">"Best fit"</span> }
+        if option.is_second { <span class="badge">"2nd hour"</span> }
         if has_families { <Figures impact={option.impact}/> } else { <span class="muted">"Open"</span> }
       </span>
     </button>

@@ -22,7 +22,7 @@ pub view Planner(plan: Plan) {
 
   live open = @posted.filter(it => it.team is none and not it.has_started)
   live rated = rate(
-    @open.map(it => Choice { hour: it.hour, instead_of: @moving }),
+    @open.map(it => Choice { hour: it.hour, instead_of: @moving }), @held.map(it => it.hour),
     plan.families.map(family => family.practices),
   )
 

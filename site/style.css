@@ -5,10 +5,15 @@
 
 .stick { width: var(--stick-size, 1.75rem); height: var(--stick-size, 1.75rem); fill: none; stroke: currentColor; stroke-linecap: round }
 .stick circle { fill: currentColor }
-.brand .stick { color: var(--primary-text) }
+.shell > header, .shell > header > nav { color: white; background: #3d2173 }
+.shell > header > nav a { color: #dacdf5 }
+.shell > header > nav a:is(:hover, [aria-current]) { color: white; background: #ffffff21 }
+
+dialog:has(> form) { width: 30rem }
+dialog > form > footer { position: sticky; bottom: -1.5rem; z-index: 5; margin-bottom: -1.5rem; padding-bottom: 1.25rem; background: var(--popover) }
 .labeled { display: grid; gap: .35rem }
 .side-by-side { display: grid; grid-template-columns: repeat(auto-fit, minmax(7.5rem, 1fr)); gap: .75rem; align-items: start }
-dialog.roomy { width: 50rem }
+dialog.roomy[open] { width: 50rem }
 .short-form { max-width: 28rem }
 
 /* Each team has a color. Whatever is drawn in it uses the tint behind the ink. */
@@ -35,11 +40,16 @@ dialog.roomy { width: 50rem }
 .swatch input:checked { box-shadow: 0 0 0 2px var(--card), 0 0 0 4px var(--team) }
 
 /* One hour in a week's grid. */
-.tile { position: relative; display: grid; align-content: start; gap: .15rem; width: 100%; padding: .5rem .6rem; border: 1px dashed var(--border); border-radius: var(--radius); font-size: .85rem; text-align: start; overflow-wrap: anywhere }
+.tile { position: relative; display: grid; place-content: start stretch; gap: .15rem; width: 100%; padding: .5rem .6rem; border: 1px dashed var(--border); border-radius: var(--radius); font-size: .85rem; text-align: start; overflow-wrap: anywhere }
 .tile time { font-weight: 600; font-variant-numeric: tabular-nums }
 .tile.held { border: 1px solid transparent; color: var(--team-ink); background: var(--team-tint) }
 .tile.held time { font-weight: 400 }
 .tile.past { color: var(--muted-foreground); filter: saturate(.3) }
+
+@media (max-width: 40rem) {
+  .stats { row-gap: .6rem }
+  .stats dd { font-size: 1.3rem }
+}
 
 @media print {
   .screen-only { display: none }

@@ -3,14 +3,18 @@
 
 .week-grid { display: grid; gap: 1.25rem .5rem }
 .day { display: grid; gap: .5rem; align-content: start }
-.day h3 { display: flex; justify-content: space-between; align-items: baseline; padding-block: .25rem; border-bottom: 2px solid var(--border); font-size: .9rem }
+.day h3 { display: flex; gap: .4rem; align-items: baseline; white-space: nowrap; padding-block: .25rem; border-bottom: 2px solid var(--border); font-size: .9rem }
 .day h3 small { font-weight: 400; color: var(--muted-foreground) }
 .day ul { display: grid; grid-template-columns: repeat(auto-fill, minmax(min(9rem, 100%), 1fr)); gap: .5rem; margin: 0; padding: 0; list-style: none }
 .today h3 { border-color: var(--primary); color: var(--primary-text) }
+.closed h3 { padding-inline-end: .5rem; font-weight: 400 }
 .closed p { font-size: .85rem; color: var(--muted-foreground) }
 
 @media (min-width: 62rem) {
-  .week-grid { grid-template-columns: repeat(7, minmax(0, 1fr)) }
+  .week-grid { display: flex }
+  .day { flex: 1; min-width: 0 }
+  .day ul { grid-template-columns: minmax(0, 1fr) }
+  .closed { flex: 0 0 auto }
 }
 
 @media print {

@@ -61,6 +61,6 @@ view ChildFields(edit child: Draft<ChildDetails>, offered: List<ListedTeam>) {
     }
   </fieldset>
   <small class="muted">
-    "These teams' coaches will see this name, your household's name, and what each hour would mean for your trips."
+    "These teams' coaches will see this name, your household's name, and the hours when your children practice."
   </small>
 }

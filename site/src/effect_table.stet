@@ -41,6 +41,7 @@ pub view EffectTable(plan: Plan, choice: Choice) {
       }
     }
   </data_table.Table>
+  <small class="muted">"Purple is this hour, and gray is the family's other practices that day."</small>
 }
 
 // Draws a family's practices along the day's posted hours, with the chosen one in color.

@@ -30,7 +30,7 @@ pub view Shell(children: view()) in Layout {
   task live { await Server.follow_changes() }
 
   <div class="shell">
-    <header>
+    <header class="dark">
       <a class="brand" href="/"><Stick/>"Family Nights"</a>
       <nav>
         <NavLink section="" href="/"><Icon name={icons.car}/>"Our week"</NavLink>

@@ -5,3 +5,4 @@
 .balls { gap: .25rem }
 .balls span { width: 1.1rem; height: 1.1rem; border: 2px solid var(--primary); border-radius: 50% }
 .balls .used { background: var(--primary) }
+.planner > p { max-width: none }

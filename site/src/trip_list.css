@@ -1,5 +1,5 @@
 .trips, .strip { display: grid; padding: 0; list-style: none }
-.trips { gap: .75rem }
+.trips { gap: .75rem; margin-top: .75rem }
 .trip { display: grid; gap: .75rem 1.5rem; padding: 1rem; break-inside: avoid }
 .over { filter: saturate(.25); background: none; box-shadow: none }
 .when { display: grid; gap: .25rem; justify-items: start }

@@ -20,6 +20,7 @@ The floor:
 - Only a posted hour can be reserved.
 - No team reserves more than its allowance in a week.
 - Once an hour has started, nobody can reserve it, release it or take it down.
+- When a practice is released, moved or canceled, its families see a note in their week.
 
 Trips:
 - A family's practices on one evening count as one trip.

@@ -14,6 +14,7 @@ dialog > form > footer { position: sticky; bottom: -1.5rem; z-index: 5; margin-b
 .labeled { display: grid; gap: .35rem }
 .side-by-side { display: grid; grid-template-columns: repeat(auto-fit, minmax(7.5rem, 1fr)); gap: .75rem; align-items: start }
 dialog.roomy[open] { width: 50rem }
+.changes ul { display: grid; gap: .25rem; margin: 0; padding: 0; list-style: none; overflow-wrap: anywhere }
 .short-form { max-width: 28rem }
 
 /* Each team has a color. Whatever is drawn in it uses the tint behind the ink. */
@@ -44,6 +45,8 @@ dialog.roomy[open] { width: 50rem }
 .tile time { font-weight: 600; font-variant-numeric: tabular-nums }
 .tile.held { border: 1px solid transparent; color: var(--team-ink); background: var(--team-tint) }
 .tile.held time { font-weight: 400 }
+.tile .corner { position: absolute; inset: .15rem .15rem auto auto; color: var(--muted-foreground) }
+.tile dialog { font-size: var(--font-size) }
 .tile.past { color: var(--muted-foreground); filter: saturate(.3) }
 
 @media (max-width: 40rem) {

@@ -4,6 +4,7 @@ import extra/text_order
 import server/backend { Now, User }
 import ../share/hours { Hour }
 import ./access
+import ./changes { Change }
 import ./floor { FloorHour, FloorWeek }
 import ./state { Child, State }
 import ./teams { TeamTag }
@@ -14,7 +15,13 @@ pub data Player { key id: Text, name: Text }
 // has every hour of the week at which any of its children practice.
 pub data Family { key id: Text, name: Text, players: List<Player>, practices: List<Hour> }
 
-pub data Plan { team: TeamTag, allowance: Int, schedule: FloorWeek, families: List<Family> }
+pub data Plan {
+  team: TeamTag,
+  allowance: Int,
+  schedule: FloorWeek,
+  families: List<Family>,
+  canceled: List<Change>,
+}
 
 export query plan(user: User, now: Now, db: State, team_id: Text, date: Date?) -> Plan {
   team = access.coached_team(db, user, team_id)
@@ -26,7 +33,8 @@ export query plan(user: User, now: Now, db: State, team_id: Text, date: Date?) -
   text_order.sort_by(edit families, it => it.name)
 
   allowance = if team.is_playing { team.allowance } else { 0 }
-  Plan { team: teams.tag_of(db, team_id), allowance, schedule, families }
+  canceled = changes.in_week(db, schedule.week, [team_id]).filter(it => it.outcome is :canceled(_))
+  Plan { team: teams.tag_of(db, team_id), allowance, schedule, families, canceled }
 }
 
 fn family(db: State, user: User, id: Str, team_id: Str, week: [FloorHour]) -> Family {

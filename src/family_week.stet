@@ -4,6 +4,7 @@ import server/backend { Now, User }
 import ../share/hours { Hour, Week }
 import ../share/trips { Trip, trips_for }
 import ./arena_clock { has_started, today }
+import ./changes { Change }
 import ./children { ListedChild }
 import ./state { State }
 import ./teams { TeamTag }
@@ -11,7 +12,13 @@ import ./teams { TeamTag }
 // `players` names the household's children who are on that team.
 pub data Practice { hour: Hour, team: TeamTag, players: List<Text> }
 pub data Outing { trip: Trip, practices: List<Practice> }
-pub data FamilyWeek { week: Week, children: List<ListedChild>, outings: List<Outing> }
+
+pub data FamilyWeek {
+  week: Week,
+  children: List<ListedChild>,
+  outings: List<Outing>,
+  changes: List<Change>,
+}
 
 // This is none for someone who has no household.
 export query mine(user: User, now: Now, db: State, date: Date?) -> FamilyWeek? {
@@ -21,7 +28,8 @@ export query mine(user: User, now: Now, db: State, date: Date?) -> FamilyWeek? {
   practices = practices_of(db, own_children, week)
   outings = trips_for(practices.map(it => it.hour))
     .map(trip => Outing { trip, practices: practices.filter(it => trip.covers(it.hour)) })
-  FamilyWeek { week, children: own_children, outings }
+  team_ids = own_children.flat_map(child => copy child.details.team_ids)
+  FamilyWeek { week, children: own_children, outings, changes: changes.in_week(db, week, team_ids) }
 }
 
 fn practices_of(db: State, own_children: [ListedChild], week: Week) -> List<Practice> {

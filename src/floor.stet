@@ -3,7 +3,7 @@ import time { Date }
 import server/backend { Now, User }
 import ../share/hours { Hour, Week }
 import ./arena_clock { has_started, today }
-import ./state { State }
+import ./state { Posting, State }
 import ./teams { TeamTag }
 
 // `team` is none while the hour is open.
@@ -17,11 +17,16 @@ export query schedule(_: User, now: Now, db: State, date: Date?) -> FloorWeek {
 // The week that has `date` in it, or else this week.
 pub fn week_of(db: State, date: Date?, now: Moment) -> FloorWeek {
   week = Week(date, today(now))
-  hours = db.postings_in(week).map(((hour, posting)) => FloorHour {
+  FloorWeek {
+    week,
+    hours: db.postings_in(week).map(((hour, posting)) => shown(db, hour, posting, now)),
+  }
+}
+
+pub fn shown(db: State, hour: Hour, posting: Posting, now: Moment) -> FloorHour {
+  FloorHour {
     hour,
     team: posting.team_id.map(id => teams.tag_of(db, id)),
     has_started: has_started(hour, now),
-  })
-
-  FloorWeek { week, hours }
+  }
 }

@@ -41,6 +41,6 @@ test "a member sees which hours have gone by, and has no button to post more" {
     move_clock(13h + 30m)  // to 5:30 pm
     tab = joined("ann").open_tab("/floor")
     expect tab.texts(css(".tile > *")) == ["5 pm", "Unused", "6 pm", "Open"]
-    expect not tab.is_visible("Post hours")
+    expect not tab.is_visible("Post hours") and not tab.is_visible("Take down Monday at 6 pm")
   })
 }

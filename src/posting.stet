@@ -1,11 +1,14 @@
-// How a scheduler puts hours on the schedule.
-import calls
+// How a scheduler puts hours on the schedule, and takes them down.
+import calls { Seen }
 import time { Date }
 import server/backend { Staff, Tx }
 import ../share/hours { Hour, Start, Weekday, hour_length, weekday_of }
 import ./arena_clock { has_started }
+import ./floor { FloorHour }
+import ./reservations
 import ./state { Posting, State }
 
+pub type Reason = Text where it.char_count() <= 200, "Keep it to 200 characters."
 pub type HourCount = Int where 1 <= it <= 18, "Choose from 1 to 18 hours."
 pub type Changeover = Int where 0 <= it <= 30 and it % 15 == 0, "Choose 0, 15 or 30 minutes."
 
@@ -53,6 +56,22 @@ export mutation post(_: Staff, edit db: State, edit tx: Tx, pattern: Pattern) ->
   if posted.added > 0 { return posted }
   if posted.overlapping == 0 { fail calls.invalid("Those hours have already passed.") }
   fail calls.invalid("Those hours overlap ones that are already posted.")
+}
+
+// This is refused if a team has taken the hour since the scheduler saw it.
+// allow(mass-assignment): an Hour only says which row is meant.
+export mutation take_down(
+  _: Staff,
+  edit db: State,
+  edit tx: Tx,
+  seen: Seen<FloorHour>,
+  reason: Reason,
+) {
+  hour = seen.value.hour
+  posting = reservations.upcoming_posting(db, hour, tx.now)
+  seen.check_unchanged(floor.shown(db, hour, posting, tx.now))
+  db.floor.remove(hour)
+  if posting.team_id is some(team_id) { db.dropped.put((team_id, hour), :canceled(reason)) }
 }
 
 fn Pattern.hours(self) -> List<Hour> {

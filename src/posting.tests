@@ -3,6 +3,7 @@ import ../share/hours { hour_on, march }
 import ./account { joined, signed_in }
 import ./floor
 import ./main { play }
+import ./small_league { League }
 
 // Some hours in a row on one day.
 pub fn run_of(hours_a_day: Int, first: Hour) -> Pattern {
@@ -81,5 +82,20 @@ test "a member can't post hours" with scenarios {
   play(() => {
     expect joined("ann").send(Server.posting.post(run_of(1, hour_on(2, 18)))) fails e
       and e.kind is :forbidden
+  })
+}
+
+test "an hour isn't taken down by a coach, once it has started, or if it was reserved unseen"
+    with scenarios {
+  play(() => {
+    league = League()
+    seen = league.admin.send(Server.floor.schedule(none)).hours[0]
+    taking_down = Server.posting.take_down(Seen.of(seen), "")
+    expect league.cora.send(taking_down) fails e and e.kind is :forbidden
+    league.reserve(league.hawks, seen.hour)
+    expect league.admin.send(taking_down) fails e and e.code == "changed_elsewhere"
+    move_clock(48h)
+    expect league.admin.send(taking_down) fails e and e.message == "That hour has already started."
+    expect league.holder(seen.hour) == "Hawks"
   })
 }

@@ -24,7 +24,7 @@ export mutation reserve(user: User, edit db: State, edit tx: Tx, team_id: Text, 
   team = access.coached_team(db, user, team_id)
   check_open(db, hour, tx.now)
   check_allowance(team, db.hours_held(team_id, hour.date))
-  db.floor.put(hour, Posting { team_id })
+  hand_over(edit db, team_id, hour)
 }
 
 // allow(mass-assignment): an Hour only says which row is meant.
@@ -32,6 +32,7 @@ export mutation release(user: User, edit db: State, edit tx: Tx, team_id: Text, 
   _ = access.coached_team(db, user, team_id)
   check_held(db, team_id, hour, tx.now)
   db.floor.put(hour, Posting {})
+  db.dropped.put((team_id, hour), :released)
 }
 
 // This is one change, so a team that's too late for the new hour still has its old one.
@@ -45,7 +46,13 @@ export mutation move(user: User, edit db: State, edit tx: Tx, team_id: Text, fro
   }
 
   db.floor.put(from, Posting {})
-  db.floor.put(to, Posting { team_id })
+  db.dropped.put((team_id, from), :moved(to))
+  hand_over(edit db, team_id, to)
+}
+
+fn hand_over(edit db: State, team_id: Text, hour: Hour) {
+  db.floor.put(hour, Posting { team_id })
+  db.dropped.remove((team_id, hour))
 }
 
 // The hour's posting, if there's still time to change it.

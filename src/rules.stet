@@ -42,6 +42,15 @@ pub fn for_reservations(before: State, after: State, edit tx: Tx) {
   )
   proved require kept_releasing
 
+  kept_telling = tx.keeps_rule(
+    "no practice goes from the schedule without a note for its families",
+    after.floor.all_changes(before.floor, (hour, was, _) => {
+      team_id = was?.team_id else return true
+      after.dropped.has((team_id, hour))
+    }),
+  )
+  proved require kept_telling
+
   // A team that's over an allowance which was lowered may still trade one hour for another.
   kept_allowance = tx.keeps_rule(
     "no team reserves more than its allowance in a week",

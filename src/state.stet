@@ -34,6 +34,9 @@ pub FloorIndexes is store.Indexes<Hour, Posting> {
   }
 }
 
+// Why a team no longer has an hour that it once had.
+pub type Dropped = released | moved(to: Hour) | canceled(reason: Text)
+
 pub data Household { name: HouseholdName }
 
 // Only `access.child_name` can read the name.
@@ -53,6 +56,7 @@ pub type State {
   pub names: store.Table<Text, UserName> = store.Table(),
   pub teams: store.Table<Text, Team> = store.Table(),  // by id
   pub floor: store.Table<Hour, Posting, store.InMemory, FloorIndexes> = store.Table(),
+  pub dropped: store.Table<(Text, Hour), Dropped> = store.Table(),  // by team id and hour
   pub households: store.Table<Text, Household> = store.Table(),  // by id
   pub adults: store.Table<Text, Text> = store.Table(),  // the household's id, by user id
   pub children: store.Table<Text, Child, store.InMemory, ChildIndexes> = store.Table(),  // by id
@@ -82,7 +86,7 @@ pub State is saved_state.Stored {
   // nothing is saved. Each `proved require` has `stet prove` show that no mutation can break it.
   fn rules(before: State, after: State, edit tx: saved_state.Tx) {
     // A new table won't compile until it's listed here.
-    State { names, teams, floor: _, households: _, adults: _, children: _ } = after
+    State { names, teams, floor: _, dropped: _, households: _, adults: _, children: _ } = after
     is_scheduler = tx.role >= Role.scheduler.rank()
 
     only_own_name = names.all_changes(before.names, (member_id, _, _) => member_id == tx.user_id)

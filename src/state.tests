@@ -83,7 +83,17 @@ test "an hour goes to a team only if it's open, and only by that team's coach" {
 
 test "only a team's own coach releases its hour" {
   user_id = each("cora", "otto", "sam")
-  expect is_allowed(user_id, db => db.floor.put(hour_on(7, 18), Posting {})) == (user_id == "cora")
+  may_release = is_allowed(user_id, db => {
+    db.floor.put(hour_on(7, 18), Posting {})
+    db.dropped.put(("hawks", hour_on(7, 18)), :released)
+  })
+
+  expect may_release == (user_id == "cora")
+}
+
+test "no practice goes from the schedule without a note for its families" {
+  expect not is_allowed("cora", db => db.floor.put(hour_on(7, 18), Posting {}))
+  expect not is_allowed("sam", db => db.floor.remove(hour_on(7, 18)))
 }
 
 test "no team reserves more than its allowance in a week" {

@@ -23,7 +23,11 @@ pub view OpenTile(option: Rated, has_families: Bool, on.open) {
       <span class="figures" id={@figures_id}>
         if option.is_best { <span class="badge success">"Best fit"</span> }
         if option.is_second { <span class="badge">"2nd hour"</span> }
-        if has_families { <Figures impact={option.impact}/> } else { <span class="muted">"Open"</span> }
+        if has_families {
+          <Figures impact={option.impact}/>
+        } else {
+          <span class="muted">"Open"</span>
+        }
       </span>
     </button>
   </li>

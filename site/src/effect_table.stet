@@ -13,7 +13,13 @@ EffectRow is fields.Fields
 
 fn EffectRow.new(family: Family, choice: Choice) -> EffectRow {
   effect = choice.effect_on(family.practices)
-  EffectRow { id: family.id, name: family.name, trips: effect.added - effect.saved, waiting: effect.waiting, waiting_change: effect.waiting_change }
+  EffectRow {
+    id: family.id,
+    name: family.name,
+    trips: effect.added - effect.saved,
+    waiting: effect.waiting,
+    waiting_change: effect.waiting_change,
+  }
 }
 
 pub view EffectTable(plan: Plan, choice: Choice) {
@@ -24,7 +30,8 @@ pub view EffectTable(plan: Plan, choice: Choice) {
     data_table.column("waiting", "Waiting"),
   ]
   live rows = plan.families.map(family => EffectRow(family, choice))
-  live table = data_table.table(@rows, row => row.id, @columns, default_sort: "trips", is_paged: false)
+  live table =
+    data_table.table(@rows, row => row.id, @columns, default_sort: "trips", is_paged: false)
   live day = plan.schedule.hours.map(it => it.hour).filter(hour => hour.date == choice.hour.date)
 
   <data_table.Table table={@table} label="Each family" empty="No families are listed yet.">
@@ -35,13 +42,19 @@ pub view EffectTable(plan: Plan, choice: Choice) {
           <span>{family.name}</span>
           <small>{family.players.map(player => player.name).join(", ")}</small>
         </div>
-        "day" => <DayLine day={@day} practices={choice.applied_to(family.practices)} chosen={choice.hour}/>
+        "day" => <DayLine
+          day={@day}
+          practices={choice.applied_to(family.practices)}
+          chosen={choice.hour}
+        />
         "trips" => <TripChange trips={row.trips}/>
         else => <Waiting minutes={row.waiting} change={row.waiting_change}/>
       }
     }
   </data_table.Table>
-  <small class="muted">"Purple is this hour, and gray is the family's other practices that day."</small>
+  <small class="muted">
+    "Purple is this hour, and gray is the family's other practices that day."
+  </small>
 }
 
 // Draws a family's practices along the day's posted hours, with the chosen one in color.
@@ -50,7 +63,13 @@ view DayLine(day: List<Hour>, practices: List<Hour>, chosen: Hour) {
   live closes = (day.last() else chosen).end()
   live shown = practices.filter(hour => day.has(hour))
 
-  <svg class="day-line" role="img" aria-label={@shown.map(hour => words.clock(hour.start)).join(", ")} viewBox="{@opens} 0 {@closes - @opens} 10" preserveAspectRatio="none">
+  <svg
+    class="day-line"
+    role="img"
+    aria-label={@shown.map(hour => words.clock(hour.start)).join(", ")}
+    viewBox="{@opens} 0 {@closes - @opens} 10"
+    preserveAspectRatio="none"
+  >
     for hour in @shown key hour.start {
       <rect class.chosen={hour == chosen} x="{hour.start}" width="{hour_length}" height="10"/>
     }
@@ -69,7 +88,11 @@ view TripChange(trips: Int) {
 
 view Waiting(minutes: Int, change: Int) {
   <div class="two-lines">
-    if minutes == 0 { <span class="muted">"None"</span> } else { <span class="warning">{words.length(minutes)}</span> }
+    if minutes == 0 {
+      <span class="muted">"None"</span>
+    } else {
+      <span class="warning">{words.length(minutes)}</span>
+    }
     if change < 0 {
       <small>"{words.length(change.abs())} less this week"</small>
     } else if change == 0 and minutes > 0 {

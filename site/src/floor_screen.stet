@@ -1,12 +1,14 @@
 // The whole league's week at the box. A scheduler posts hours here.
+import calls
 import icons { Icon }
 import time { Date }
 import ../../share/words
 import ../../src/account
 import ../../src/floor { FloorHour }
+import ../../src/posting
 import ./calendar { WeekGrid, WeekPicker }
 import ./layout { Shell }
-import ./posting_forms { PostDialog }
+import ./posting_forms { CancelDialog, PostDialog }
 
 view FloorScreen(edit week: Date? = none) at "/floor" in Shell {
   live schedule = await Server.floor.schedule(@week)
@@ -35,7 +37,7 @@ view FloorScreen(edit week: Date? = none) at "/floor" in Shell {
     <WeekGrid week={@schedule.week} open_days={@schedule.hours.map(it => it.hour.date)}>
       view tiles(date) {
         for posted in @schedule.hours.filter(it => it.hour.date == date) key posted.hour.start {
-          <FloorTile posted={posted}/>
+          <FloorTile posted={posted} is_scheduler={@profile.is_scheduler}/>
         }
       }
     </WeekGrid>
@@ -45,7 +47,10 @@ view FloorScreen(edit week: Date? = none) at "/floor" in Shell {
   }
 }
 
-view FloorTile(posted: FloorHour) {
+view FloorTile(posted: FloorHour, is_scheduler: Bool) {
+  live decision = calls.deciding_on(posted)
+  var is_asking = false
+
   <li
     class="tile color-{posted.team?.color.name else "gray"}"
     class.held={posted.team is not none}
@@ -58,6 +63,29 @@ view FloorTile(posted: FloorHour) {
       <span class="muted">
         if posted.has_started { "Unused" } else { "Open" }
       </span>
+    }
+    if is_scheduler and not posted.has_started {
+      <button
+        class="icon ghost small corner screen-only"
+        aria-label="Take down {words.day_and_time(posted.hour)}"
+        data-tip="Take down"
+        on.click={
+          if posted.team is none {
+            await Server.posting.take_down(@decision.seen, "")
+          } else {
+            @is_asking = true
+          }
+        }
+      >
+        <Icon name={icons.x}/>
+      </button>
+    }
+    if @is_asking {
+      <CancelDialog
+        posted={posted}
+        on.confirm={await Server.posting.take_down(@decision.seen, value)}
+        on.close={@is_asking = false}
+      />
     }
   </li>
 }

@@ -4,6 +4,7 @@ import ../../share/impact { Choice, rate }
 import ../../share/words
 import ../../src/coaching { Plan }
 import ./calendar { WeekGrid }
+import ./change_list { ChangeList }
 import ./choice_dialog { ChoiceDialog }
 import ./coach_tiles { OpenTile, OwnTile, TakenTile }
 
@@ -22,11 +23,13 @@ pub view Planner(plan: Plan) {
 
   live open = @posted.filter(it => it.team is none and not it.has_started)
   live rated = rate(
-    @open.map(it => Choice { hour: it.hour, instead_of: @moving }), @held.map(it => it.hour),
+    @open.map(it => Choice { hour: it.hour, instead_of: @moving }),
+    @held.map(it => it.hour),
     plan.families.map(family => family.practices),
   )
 
   <div class="planner">
+    <ChangeList listed={plan.canceled}/>
     <div class="controls">
       <Allowance held={@held.size} allowance={plan.allowance}/>
       if not @movable.is_empty() {
@@ -46,7 +49,11 @@ pub view Planner(plan: Plan) {
         view tiles(date) {
           for slot in @posted.filter(it => it.hour.date == date) key slot.hour.start {
             if @rated.first_where(it => it.choice.hour == slot.hour) is some(option) {
-              <OpenTile option={option} has_families={not plan.families.is_empty()} on.open={@opened = option.choice}/>
+              <OpenTile
+                option={option}
+                has_families={not plan.families.is_empty()}
+                on.open={@opened = option.choice}
+              />
             } else if @held.has(slot) {
               <OwnTile slot={slot} team={plan.team}/>
             } else {

@@ -3,7 +3,8 @@ import widgets/dialog
 import widgets/toasts
 import ../../share/hours { Week, Weekday, earliest_start, latest_start }
 import ../../share/words
-import ../../src/posting { Posted }
+import ../../src/floor { FloorHour }
+import ../../src/posting { Posted, Reason }
 import ./layout { Field, SaveOrCancel }
 
 pub view PostDialog(week: Week, on.close) {
@@ -47,6 +48,24 @@ pub view PostDialog(week: Week, on.close) {
         </label>
       </div>
       <SaveOrCancel save="Post" on.cancel={on.close()}/>
+    </form>
+  </dialog.Dialog>
+}
+
+pub view CancelDialog(posted: FloorHour, on.confirm: Reason, on.close) {
+  <dialog.Dialog aria-label="Cancel a practice" on.close={on.close()}>
+    <form on.submit={await on.confirm(form)}>
+      <h2>"Take down {words.day_and_time(posted.hour)}?"</h2>
+      if posted.team is some(team) {
+        <p>
+          "This cancels a practice for {team.name}. Its coaches and families will see a note in their week."
+        </p>
+      }
+      <Field label="What should they be told?" name="value" placeholder="The arena is closed."/>
+      <footer>
+        <button type="button" on.click={on.close()}>"Keep it"</button>
+        <button class="danger">"Take it down"</button>
+      </footer>
     </form>
   </dialog.Dialog>
 }

@@ -3,6 +3,7 @@ import time { Date }
 import ../../share/words
 import ../../src/family_week { FamilyWeek, Outing }
 import ./calendar { WeekPicker }
+import ./change_list { ChangeList }
 import ./household_forms { NoHousehold }
 import ./layout { Shell }
 import ./trip_list { TripList }
@@ -16,6 +17,7 @@ view WeekScreen(edit week: Date? = none) at "/" in Shell {
       <h1>"Our week"</h1>
       <WeekPicker week={family.week} on.pick={@week = value}/>
     </header>
+    <ChangeList listed={family.changes}/>
     if family.children.all(child => child.teams.is_empty()) {
       <div class="empty">
         <p>"Once you've listed your children's teams, their practices will show here."</p>

@@ -23,6 +23,9 @@ pub fn Hour.end(self) -> Int {
   @start + hour_length
 }
 
+pub fn first_hour(date: Date) -> Hour { Hour { date, start: earliest_start } }
+pub fn last_hour(date: Date) -> Hour { Hour { date, start: latest_start } }
+
 // Whether these are two different hours that share some minutes.
 pub spec fn Hour.clashes_with(self, other: Hour) -> Bool {
   @date == other.date
@@ -46,5 +49,5 @@ pub fn Week.new(date: Date?, today: Date) -> Week {
 pub fn Week.days(self) -> List<Date> { Weekday.all.filter_map(day => @monday.plus_days(Int(day))) }
 pub fn Week.last_day(self) -> Date { @days().last() else @monday }
 pub fn Week.is_current(self) -> Bool { @monday == @today.monday() }
-pub fn Week.first_hour(self) -> Hour { Hour { date: @monday, start: earliest_start } }
-pub fn Week.last_hour(self) -> Hour { Hour { date: @last_day(), start: latest_start } }
+pub fn Week.first_hour(self) -> Hour { first_hour(@monday) }
+pub fn Week.last_hour(self) -> Hour { last_hour(@last_day()) }

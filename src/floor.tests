@@ -4,6 +4,7 @@ import ../share/hours { hour_on }
 import ./account { joined, signed_in }
 import ./main { play }
 import ./posting { run_of }
+import ./small_league { League }
 
 with scenarios, test_tabs
 
@@ -42,5 +43,21 @@ test "a member sees which hours have gone by, and has no button to post more" {
     tab = joined("ann").open_tab("/floor")
     expect tab.texts(css(".tile > *")) == ["5 pm", "Unused", "6 pm", "Open"]
     expect not tab.is_visible("Post hours") and not tab.is_visible("Take down Monday at 6 pm")
+  })
+}
+
+test "clearing some days leaves their reserved and past hours, and every other day" {
+  play(() => {
+    league = League()
+    league.reserve(league.hawks, hour_on(3, 19))
+    move_clock(37h + 1m)  // to 5:01 pm on Tuesday
+    tab = league.admin.open_tab("/floor")
+    tab.click("Take down Thursday at 6 pm")
+    tab.click("Clear open hours")
+    tab.type("Last day", "2027-03-03")
+    tab.click("Clear them")
+    expect tab.is_visible("Took down 6 open hours.")
+    expect tab.texts(css(".day:not(.closed) :is(h3 small, time)"))
+      == ["Mar 2", "5 pm", "Mar 3", "7 pm", "Mar 4", "5 pm", "7 pm", "8 pm"]
   })
 }

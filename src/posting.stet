@@ -2,7 +2,7 @@
 import calls { Seen }
 import time { Date }
 import server/backend { Staff, Tx }
-import ../share/hours { Hour, Start, Weekday, hour_length, weekday_of }
+import ../share/hours { Hour, Start, Weekday, first_hour, hour_length, last_hour, weekday_of }
 import ./arena_clock { has_started }
 import ./floor { FloorHour }
 import ./reservations
@@ -72,6 +72,17 @@ export mutation take_down(
   seen.check_unchanged(floor.shown(db, hour, posting, tx.now))
   db.floor.remove(hour)
   if posting.team_id is some(team_id) { db.dropped.put((team_id, hour), :canceled(reason)) }
+}
+
+// Undoes a pattern that was posted by mistake, and returns how many hours it took down.
+export mutation clear_open(_: Staff, edit db: State, edit tx: Tx, first_day: Date, last_day: Date) -> Int {
+  check_in_order(first_day, last_day)
+  size_before = db.floor.size()
+  for hour in db.floor.all().from(first_hour(first_day)).through(last_hour(last_day)).keys() {
+    if db.floor.get(hour) == Posting { team_id: none } and not has_started(hour, tx.now) { db.floor.remove(hour) }
+  }
+
+  size_before - db.floor.size()
 }
 
 fn Pattern.hours(self) -> List<Hour> {

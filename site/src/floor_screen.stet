@@ -8,13 +8,14 @@ import ../../src/floor { FloorHour }
 import ../../src/posting
 import ./calendar { WeekGrid, WeekPicker }
 import ./layout { Shell }
-import ./posting_forms { CancelDialog, PostDialog }
+import ./posting_forms { CancelDialog, ClearDialog, PostDialog }
 
 view FloorScreen(edit week: Date? = none) at "/floor" in Shell {
   live schedule = await Server.floor.schedule(@week)
   live profile = await Server.account.profile()
   live reserved = @schedule.hours.count(it => it.team is not none)
   var is_posting = false
+  var is_clearing = false
 
   <title>"The floor"</title>
   <header>
@@ -29,6 +30,7 @@ view FloorScreen(edit week: Date? = none) at "/floor" in Shell {
       <button class="primary" on.click={@is_posting = true}>
         <Icon name={icons.plus}/>"Post hours"
       </button>
+      <button class="ghost" on.click={@is_clearing = true}>"Clear open hours"</button>
     </div>
   }
   if @schedule.hours.is_empty() {
@@ -42,6 +44,7 @@ view FloorScreen(edit week: Date? = none) at "/floor" in Shell {
       }
     </WeekGrid>
   }
+  if @is_clearing { <ClearDialog week={@schedule.week} on.close={@is_clearing = false}/> }
   if @is_posting {
     <PostDialog week={@schedule.week} on.close={@is_posting = false}/>
   }

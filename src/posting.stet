@@ -75,11 +75,26 @@ export mutation take_down(
 }
 
 // Undoes a pattern that was posted by mistake, and returns how many hours it took down.
-export mutation clear_open(_: Staff, edit db: State, edit tx: Tx, first_day: Date, last_day: Date) -> Int {
+export mutation clear_open(
+  _: Staff,
+  edit db: State,
+  edit tx: Tx,
+  first_day: Date,
+  last_day: Date,
+) -> Int {
   check_in_order(first_day, last_day)
   size_before = db.floor.size()
   for hour in db.floor.all().from(first_hour(first_day)).through(last_hour(last_day)).keys() {
-    if db.floor.get(hour) == Posting { team_id: none } and not has_started(hour, tx.now) { db.floor.remove(hour) }
+    invariant every changed: Hour {
+      identical(db.floor.row(changed), (old db).floor.row(changed))
+        or (not db.is_posted(changed)
+          and (old db).floor.row(changed) == Posting {}
+          and not has_started(changed, tx.now))
+    }
+
+    if db.floor.get(hour) == Posting { team_id: none } and not has_started(hour, tx.now) {
+      db.floor.remove(hour)
+    }
   }
 
   size_before - db.floor.size()

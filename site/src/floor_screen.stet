@@ -44,7 +44,9 @@ view FloorScreen(edit week: Date? = none) at "/floor" in Shell {
       }
     </WeekGrid>
   }
-  if @is_clearing { <ClearDialog week={@schedule.week} on.close={@is_clearing = false}/> }
+  if @is_clearing {
+    <ClearDialog week={@schedule.week} on.close={@is_clearing = false}/>
+  }
   if @is_posting {
     <PostDialog week={@schedule.week} on.close={@is_posting = false}/>
   }

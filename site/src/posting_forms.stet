@@ -55,12 +55,17 @@ pub view PostDialog(week: Week, on.close) {
 pub view ClearDialog(week: Week, on.close) {
   <dialog.Dialog aria-label="Days to clear" on.close={on.close()}>
     // allow(unchecked-edit): the dates are only suggestions, and replace nothing.
-    <form on.submit={
-      cleared = await Server.posting.clear_open(form)
-      toasts.show("Took down {cleared.with_noun("open hour", "open hours")}.")
-      on.close()
-    }>
-      <hgroup><h2>"Which days?"</h2><p>"Their open hours will be taken down. Hours that teams have reserved stay."</p></hgroup>
+    <form
+      on.submit={
+        cleared = await Server.posting.clear_open(form)
+        toasts.show("Took down {cleared.with_noun("open hour", "open hours")}.")
+        on.close()
+      }
+    >
+      <hgroup>
+        <h2>"Which days?"</h2>
+        <p>"Their open hours will be taken down. Hours that teams have reserved stay."</p>
+      </hgroup>
       <DateFields week={week}/>
       <SaveOrCancel save="Clear them" on.cancel={on.close()}/>
     </form>

@@ -21,6 +21,19 @@ pub fn household(db: State, user: User) -> (Text, Household) {
   (id, db.households.get(id) else panic("a household lasts as long as it has an adult"))
 }
 
+// The household that a code lets someone into, and its id.
+pub fn inviting_household(db: State, code: Str, now: Moment) -> (Text, Household) {
+  claim if succeeds { db.households.row(result.0)?.invitation?.code == code }
+
+  if db.households.find(it => it.code, code) is some(found)
+      and found.1.invitation is some(invitation)
+      and now < invitation.expires {
+    return found
+  }
+
+  fail calls.not_found("That invitation no longer works. Ask for a new one.")
+}
+
 pub fn own_child(db: State, user: User, id: Str) -> Child {
   if db.children.get(id) is some(child) and db.adults.get(user.id) == child.household_id {
     return child

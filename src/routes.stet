@@ -3,6 +3,7 @@ import server/backend
 import server/http
 import ./account
 import ./account_mail
+import ./adults
 import ./children
 import ./coaching
 import ./family_week
@@ -25,6 +26,7 @@ pub fn config() -> http.Config {
 // A file's add_routes serves its queries and mutations.
 pub fn add(edit router: backend.Router) {
   account.add_routes(edit router)
+  adults.add_routes(edit router)
   children.add_routes(edit router)
   coaching.add_routes(edit router)
   family_week.add_routes(edit router)

@@ -68,14 +68,19 @@ pub fn for_households(before: State, after: State, edit tx: Tx) {
   own_id = before.adults.get(tx.user_id)
   kept_households = tx.keeps_rule(
     "only a household's adults change it",
-    after.households.all_changes(before.households, (id, was, _) => was is none or own_id == id),
+    after.households.all_changes(
+      before.households,
+      (id, _, _) => own_id == id or after.adults.get(tx.user_id) == id,
+    ),
   )
   proved require kept_households
 
   kept_adults = tx.keeps_rule(
-    "nobody gets into someone else's household",
-    after.adults.all_changes(before.adults, (user_id, _, now) => {
-      user_id == tx.user_id and now is some(id) and not before.households.has(id)
+    "an adult joins a household by using up its invitation, and only it can remove them",
+    after.adults.all_changes(before.adults, (user_id, was, now) => {
+      id = now else return was == own_id
+      user_id == tx.user_id
+        and (not before.households.has(id) or used_invitation(before, after, id, tx.now))
     }),
   )
   proved require kept_adults
@@ -87,4 +92,9 @@ pub fn for_households(before: State, after: State, edit tx: Tx) {
     }),
   )
   proved require kept_children
+}
+
+fn used_invitation(before: State, after: State, household_id: Str, now: Moment) -> Bool {
+  invitation = before.households.get(household_id)?.invitation else return false
+  now < invitation.expires and after.households.get(household_id)?.invitation is none
 }

@@ -37,7 +37,23 @@ pub FloorIndexes is store.Indexes<Hour, Posting> {
 // Why a team no longer has an hour that it once had.
 pub type Dropped = released | moved(to: Hour) | canceled(reason: Text)
 
-pub data Household { name: HouseholdName }
+// Lets one more adult into a household.
+pub data Invitation { code: Text, expires: Moment }
+pub data Household { name: HouseholdName, invitation: Invitation? = none }
+
+pub data HouseholdIndexes { code: store.Index<Text> }
+
+pub HouseholdIndexes is store.Indexes<Text, Household> {
+  fn add_keys(edit self, _id: Text, household: Household) {
+    if household.invitation is some(invitation) { @code.add_unique(invitation.code) }
+  }
+}
+
+pub data AdultIndexes { household: store.Index<Text> }
+
+pub AdultIndexes is store.Indexes<Text, Text> {
+  fn add_keys(edit self, _user_id: Text, household_id: Text) { @household.add(household_id) }
+}
 
 // Only `access.child_name` can read the name.
 pub data Child { household_id: Text, name: Private<ChildName>, team_ids: List<Text> }
@@ -57,8 +73,9 @@ pub type State {
   pub teams: store.Table<Text, Team> = store.Table(),  // by id
   pub floor: store.Table<Hour, Posting, store.InMemory, FloorIndexes> = store.Table(),
   pub dropped: store.Table<(Text, Hour), Dropped> = store.Table(),  // by team id and hour
-  pub households: store.Table<Text, Household> = store.Table(),  // by id
-  pub adults: store.Table<Text, Text> = store.Table(),  // the household's id, by user id
+  pub households: store.Table<Text, Household, store.InMemory, HouseholdIndexes> = store.Table(),
+  // The id of each adult's household, by user id.
+  pub adults: store.Table<Text, Text, store.InMemory, AdultIndexes> = store.Table(),
   pub children: store.Table<Text, Child, store.InMemory, ChildIndexes> = store.Table(),  // by id
 }
 

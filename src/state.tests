@@ -4,7 +4,8 @@ import ../share/hours { hour_on, march }
 
 // Cora coaches the Hawks and Otto the Otters, who may each have two hours a week. It's Tuesday
 // morning. There's an hour at 6 pm on each of March's first eight days, and the Hawks have
-// Sunday's, on the 7th. Ann's household has Ava, who is on both teams, and Bo's has no children.
+// Sunday's, on the 7th. Ann's household has Ava, who is on both teams, and Bo's has an open
+// invitation.
 fn sample_state() -> State {
   var db = State {}
   db.teams.insert("hawks", team_coached_by("cora"))
@@ -13,6 +14,8 @@ fn sample_state() -> State {
   give(edit db, "hawks", 7)
   start_household(edit db, "ann", "hill")
   start_household(edit db, "bo", "sky")
+  invitation = Invitation { code: "come-in", expires: march(3).start_of_day() }
+  _ = db.households.update("sky", household => household.invitation = invitation)
   db.children.insert("ava", child_in("hill", ["hawks", "otters"]))
   db
 }
@@ -116,6 +119,16 @@ test "nobody gets into someone else's household" {
   expect is_allowed("cy", db => start_household(edit db, "cy", "new"))
   expect not is_allowed("sam", db => start_household(edit db, "cy", "new"))
   expect not is_allowed(each("cy", "ann"), db => db.adults.put("cy", "hill"))
+}
+
+test "an adult joins a household by using up its invitation, and only it can remove them" {
+  expect not is_allowed("cy", db => db.adults.put("cy", "sky"))
+  expect is_allowed("cy", db => {
+    db.adults.put("cy", "sky")
+    _ = db.households.update("sky", household => household.invitation = none)
+  })
+
+  expect not is_allowed(each("ann", "sam"), db => db.adults.remove("bo"))
 }
 
 test "only a household's adults change its children" {

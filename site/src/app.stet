@@ -5,6 +5,7 @@ import site
 import ./coach_screen
 import ./floor_screen
 import ./household_screen
+import ./join_screen
 import ./layout { Layout }
 import ./account_screen
 import ./people_screen

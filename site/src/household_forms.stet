@@ -29,6 +29,12 @@ pub view NoHousehold() {
       />
       <button class="primary">"Start"</button>
     </form>
+    <div class="card stack">
+      <h2>"Has someone at home already started one?"</h2>
+      <p class="muted">
+        "Ask them for an invitation link, from their Household screen. You'll then share one week, and coaches won't count your family twice."
+      </p>
+    </div>
   </div>
 }
 

@@ -6,6 +6,7 @@ import widgets/dialog
 import ../../src/children { ListedChild }
 import ../../src/households { OwnHousehold }
 import ../../src/teams { ListedTeam }
+import ./adults_section { AdultsSection }
 import ./child_forms { EditChildDialog, NewChildDialog }
 import ./household_forms { NoHousehold, RenameDialog }
 import ./layout { Shell }
@@ -49,6 +50,7 @@ view HouseholdDetails(household: OwnHousehold, all_teams: List<ListedTeam>) {
         for child in household.children { <ChildRow child={child} all_teams={all_teams}/> }
       </ul>
     </section>
+    <AdultsSection household={household}/>
   </div>
   if @is_renaming {
     <RenameDialog name={household.name} on.close={@is_renaming = false}/>

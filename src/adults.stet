@@ -1,0 +1,69 @@
+// How adults come to share a household, and how they leave one.
+import calls { Seen }
+import server/backend { Tx, User }
+import ./access
+import ./account
+import ./state { Household, Invitation, State }
+
+const invitation_lifetime = 24h * 7
+
+pub data Adult { key id: Text, name: Text, is_you: Bool }
+
+// The adults in the user's household.
+pub fn of_user(db: State, user: User) -> List<Adult> {
+  (household_id, _) = access.household(db, user)
+  ids = db.adults.all_with_key(it => it.household, household_id).keys()
+  ids.map(id => Adult { id, name: account.name_of(db, id), is_you: id == user.id })
+}
+
+// A household has one invitation at a time, so this ends any earlier one.
+export mutation invite(user: User, edit db: State, edit tx: Tx) {
+  invitation = Invitation { code: tx.new_id(), expires: tx.now + invitation_lifetime }
+  set_invitation(edit db, user, invitation)
+}
+
+export mutation withdraw_invitation(user: User, edit db: State) {
+  set_invitation(edit db, user, none)
+}
+
+export mutation accept(user: User, edit db: State, edit tx: Tx, code: Text) {
+  check_has_no_household(db, user)
+  (id, household) = access.inviting_household(db, code, tx.now)
+  db.households.put(id, Household { ..household, invitation: none })
+  db.adults.insert(user.id, id)
+}
+
+// This ends the invitation too, since whoever is removed could have copied it.
+export mutation remove(user: User, edit db: State, adult_id: Text) {
+  if not of_user(db, user).any(adult => adult.id == adult_id and not adult.is_you) {
+    fail calls.not_found("That isn't one of the other adults in your household.")
+  }
+
+  set_invitation(edit db, user, none)
+  db.adults.remove(adult_id)
+}
+
+// The last adult to leave takes the household and its children with them. So this is refused if
+// the adults have changed since the person saw them.
+export mutation leave(user: User, edit db: State, seen: Seen<List<Adult>>) {
+  (id, _) = access.household(db, user)
+  seen.check_unchanged(of_user(db, user))
+  set_invitation(edit db, user, none)
+  db.adults.remove(user.id)
+  if db.adults.count_by(it => it.household, id) > 0 { return }
+
+  for child_id in db.children.all_with_key(it => it.household, id).keys() {
+    db.children.remove(child_id)
+  }
+
+  db.households.remove(id)
+}
+
+pub fn check_has_no_household(db: State, user: User) {
+  if db.adults.has(user.id) { fail calls.invalid("You already belong to a household.") }
+}
+
+fn set_invitation(edit db: State, user: User, invitation: Invitation?) {
+  (id, household) = access.household(db, user)
+  db.households.put(id, Household { ..household, invitation })
+}

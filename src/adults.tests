@@ -1,0 +1,96 @@
+import tasks
+import test_tabs { css, open_tab }
+import server/scenarios { TestClient, move_clock }
+import ./account { join_by_form, joined }
+import ./coaching
+import ./households { OwnHousehold }
+import ./main { play }
+import ./small_league { League, parent_of }
+
+with scenarios
+
+fn household_of(adult: TestClient) -> OwnHousehold {
+  adult.send(Server.households.mine()) else panic("they have none")
+}
+
+fn new_code(adult: TestClient) -> Text {
+  adult.send(Server.adults.invite())
+  household_of(adult).invitation_code else panic("there's no invitation")
+}
+
+test "a grandmother follows a link, makes an account, and shares the household" with test_tabs {
+  play(() => {
+    tab = parent_of("Hill", [("Ava", League().hawks)]).open_tab("/household")
+    tab.click("Invite an adult")
+    tab.click("Copy link")
+    link = tab.copied() else ""
+    expect link.starts_with("http")
+
+    grandmother = open_tab("/{link.cut_last('/').1 else ""}", browser: "phone")
+    join_by_form(grandmother, "tota")
+    grandmother.click("Join the household")
+    expect grandmother.texts(css(".list strong")).sorted() == ["Ava", "hill", "tota"]
+    grandmother.click("Leave")
+    grandmother.click("Yes, leave")
+    expect grandmother.is_visible("Start a household") and tab.is_visible("Ava")
+  })
+}
+
+test "of two people who use one link at once, just one gets in" {
+  play(() => {
+    code = new_code(parent_of("Hill", []))
+    guests = [joined("bo"), joined("cy")]
+    replies = simulate(
+      only: [],
+      () => tasks.map_index(2, i => guests[i].post_call(Server.adults.accept(code))),
+    )
+    expect replies.count(reply => reply.status() == 200) == 1
+    expect replies.count(reply => reply.contains("Ask for a new one.")) == 1
+  })
+}
+
+test "a link stops working when it's replaced, withdrawn or a week old" {
+  play(() => {
+    (hill, bo) = (parent_of("Hill", []), joined("bo"))
+    code = new_code(hill)
+    match each("replaced", "withdrawn", "expired") {
+      "replaced" => hill.send(Server.adults.invite())
+      "withdrawn" => hill.send(Server.adults.withdraw_invitation())
+      else => move_clock(24h * 7 + 1m)
+    }
+
+    expect bo.send(Server.adults.accept(code)) fails e and e.kind is :not_found
+    expect household_of(hill).invitation_code != code
+  })
+}
+
+test "only a household removes its adult, who then can't come back by a link that they made" {
+  play(() => {
+    (hill, sky, bo) = (parent_of("Hill", []), parent_of("Sky", []), joined("bo"))
+    bo.send(Server.adults.accept(new_code(hill)))
+    accepting = Server.adults.accept(new_code(bo))
+    expect sky.send(accepting) fails e and e.message == "You already belong to a household."
+
+    removing =
+      Server.adults.remove((household_of(bo).adults.first_where(it => it.is_you) else never).id)
+    expect sky.send(removing) fails e and e.kind is :not_found
+    hill.send(removing)
+    expect bo.send(accepting) fails e and e.kind is :not_found
+    expect bo.send(Server.households.mine()) is none
+  })
+}
+
+test "the last adult to leave takes the children off their teams, but not by surprise" {
+  play(() => {
+    (league, bo) = (League(), joined("bo"))
+    hill = parent_of("Hill", [("Ava", league.hawks)])
+    bo.send(Server.adults.accept(new_code(hill)))
+    seen_by_bo = Seen.of(household_of(bo).adults)
+    hill.send(Server.adults.leave(Seen.of(household_of(hill).adults)))
+    expect bo.send(Server.adults.leave(seen_by_bo)) fails e and e.code == "changed_elsewhere"
+    expect household_of(bo).children.size == 1
+
+    bo.send(Server.adults.leave(Seen.of(household_of(bo).adults)))
+    expect league.cora.send(Server.coaching.plan(league.hawks, none)).families.is_empty()
+  })
+}

@@ -42,6 +42,13 @@ pub fn own_child(db: State, user: User, id: Str) -> Child {
   fail calls.not_found("That child isn't in your household.")
 }
 
+// A child on a team that the user coaches.
+pub fn player(db: State, user: User, team_id: Str, child_id: Str) -> Child {
+  _ = coached_team(db, user, team_id)
+  if db.children.get(child_id) is some(child) and child.team_ids.has(team_id) { return child }
+  fail calls.not_found("That child isn't on your team.")
+}
+
 // Only a child's household and their own coaches see their name.
 pub fn child_name(db: State, user: User, child: Child) -> ChildName? {
   claim if result is not none {

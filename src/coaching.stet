@@ -37,6 +37,12 @@ export query plan(user: User, now: Now, db: State, team_id: Text, date: Date?) -
   Plan { team: teams.tag_of(db, team_id), allowance, schedule, families, canceled }
 }
 
+// Anyone can list a child on any team, so its coach has the last word.
+export mutation remove_player(user: User, edit db: State, team_id: Text, child_id: Text) {
+  child = access.player(db, user, team_id, child_id)
+  db.children.put(child_id, child.without_team(team_id))
+}
+
 fn family(db: State, user: User, id: Str, team_id: Str, week: [FloorHour]) -> Family {
   household = db.households.get(id) else panic("a household's children are removed with it")
   var players = List<Player>(), team_ids = List<Text>()

@@ -1,9 +1,11 @@
+import test_tabs { css }
 import server/scenarios { anonymous }
 import server/two_worlds
 import ../share/hours { hour_on }
 import ./children { ChildDetails }
 import ./main { play }
 import ./small_league { League, parent_of }
+import ./households
 
 with scenarios
 
@@ -60,5 +62,29 @@ test "a coach can't tell which other team a stranger's child is on" {
     _ = worlds.secretly(owner: hill, outsiders: [league.cora], () => {
       hill.post_call(Server.children.add(ChildDetails { name: "Ben", team_ids: [league.otters] }))
     })
+  })
+}
+
+test "a coach takes a child off their own team, and off no other" with test_tabs {
+  play(() => {
+    league = League()
+    hill = parent_of("Hill", [("Ben", league.otters)])
+    hill.send(Server.children.add(ChildDetails {
+      name: "Ava",
+      team_ids: [league.hawks, league.otters],
+    }))
+
+    ben = (hill.send(Server.households.mine()) else never).children[0]
+    expect league.cora.send(Server.coaching.remove_player(league.otters, ben.id)) fails e
+      and e.kind is :forbidden
+    expect league.cora.send(Server.coaching.remove_player(league.hawks, ben.id)) fails e
+      and e.kind is :not_found
+
+    tab = league.cora.open_tab("/coach/{league.hawks}")
+    expect tab.texts(css(".roster div > *")) == ["Ava", "Hill"]
+    tab.click("Take off Ava (Hill)")
+    tab.click("Take them off")
+    expect tab.is_visible("No parent has listed a child on this team yet.")
+    expect hill.open_tab("/household").texts(css(".children .team")) == ["Otters", "Otters"]
   })
 }

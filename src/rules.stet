@@ -86,9 +86,15 @@ pub fn for_households(before: State, after: State, edit tx: Tx) {
   proved require kept_adults
 
   kept_children = tx.keeps_rule(
-    "only a household's adults change its children",
+    "only a household's adults change its children, but a coach may take one off their team",
     after.children.all_changes(before.children, (_, was, now) => {
-      (was is none or was?.household_id == own_id) and (now is none or now?.household_id == own_id)
+      is_own = (was is none or was?.household_id == own_id)
+        and (now is none or now?.household_id == own_id)
+      is_own
+        or (was is some(child)
+          and child.team_ids.any(
+            id => before.is_coach(tx.user_id, id) and now == child.without_team(id)
+          ))
     }),
   )
   proved require kept_children

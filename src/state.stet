@@ -58,6 +58,10 @@ pub AdultIndexes is store.Indexes<Text, Text> {
 // Only `access.child_name` can read the name.
 pub data Child { household_id: Text, name: Private<ChildName>, team_ids: List<Text> }
 
+pub fn Child.without_team(self, team_id: Str) -> Child {
+  Child { ..self, team_ids: @team_ids.filter(id => id != team_id) }
+}
+
 pub data ChildIndexes { household: store.Index<Text>, team: store.Index<Text> }
 
 pub ChildIndexes is store.Indexes<Text, Child> {

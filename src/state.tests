@@ -138,3 +138,13 @@ test "only a household's adults change its children" {
     == (user_id == "ann")
   expect not is_allowed(user_id, db => db.children.put("ava", child_in("sky", [])))
 }
+
+test "a coach may take a child off their own team, and change nothing else" {
+  expect is_allowed("cora", db => db.children.put("ava", child_in("hill", ["otters"])))
+  changed = each(
+    child_in("hill", ["hawks"]),
+    child_in("hill", []),
+    child_in("hill", ["otters"], name: "Eve"),
+  )
+  expect not is_allowed("cora", db => db.children.put("ava", changed))
+}

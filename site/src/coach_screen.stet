@@ -7,6 +7,7 @@ import ../../src/coaching { Plan }
 import ./calendar { WeekPicker }
 import ./layout { Shell }
 import ./planner { Planner }
+import ./roster { Roster }
 
 view CoachScreen(team_id: Text, edit week: Date? = none) at "/coach/{team_id}" in Shell {
   live plan = await Server.coaching.plan(team_id, @week)
@@ -32,6 +33,7 @@ view CoachScreen(team_id: Text, edit week: Date? = none) at "/coach/{team_id}" i
   } else {
     <Planner plan={@plan}/>
   }
+  <Roster plan={@plan}/>
 }
 
 fn head_count(plan: Plan) -> Text {

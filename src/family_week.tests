@@ -43,3 +43,14 @@ test "an empty week says why, and fills in as coaches reserve" {
     expect becomes_true(5s, () => tab.is_visible("5 pm to 6 pm"))
   })
 }
+
+test "a coach and a scheduler who have no household are pointed to their work" {
+  play(() => {
+    league = League()
+    tab = league.cora.open_tab("/")
+    expect not tab.is_visible("Set up its teams")
+    tab.click("Plan its practices")
+    expect tab.texts(css("h1")) == ["Hawks"]
+    expect league.admin.open_tab("/").is_visible("Set up its teams")
+  })
+}

@@ -1,6 +1,9 @@
 // The first screen, where a parent sees their household's week as trips to the arena.
+import browser { window }
+import icons { Icon }
 import time { Date }
 import ../../share/words
+import ../../src/account { Profile }
 import ../../src/family_week { FamilyWeek, Outing }
 import ./calendar { WeekPicker }
 import ./change_list { ChangeList }
@@ -10,6 +13,7 @@ import ./trip_list { TripList }
 
 view WeekScreen(edit week: Date? = none) at "/" in Shell {
   live mine = await Server.family_week.mine(@week)
+  live profile = await Server.account.profile()
 
   <title>"Our week"</title>
   if @mine is some(family) {
@@ -29,9 +33,21 @@ view WeekScreen(edit week: Date? = none) at "/" in Shell {
       <Totals outings={family.outings}/>
       <TripList outings={family.outings} today={family.week.today}/>
       <IdleTeams family={family}/>
+      <div class="screen-only"><button on.click={window.print()}><Icon name={icons.printer}/>"Print for the fridge"</button></div>
     }
   } else {
+    <OtherWork profile={@profile}/>
     <NoHousehold/>
+  }
+}
+
+// A coach or a scheduler may have no children in the league, and then has no use for this screen.
+view OtherWork(profile: Profile) {
+  if profile.is_scheduler {
+    <p class="alert primary"><span>"You schedule the league. " <a href="/teams">"Set up its teams"</a> ", and then " <a href="/floor">"post floor time"</a> "."</span></p>
+  }
+  for team in profile.coached {
+    <p class="alert primary"><span>"You coach {team.name}. " <a href="/coach/{team.id}">"Plan its practices"</a> "."</span></p>
   }
 }
 

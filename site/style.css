@@ -7,10 +7,12 @@
 .stick circle { fill: currentColor }
 .shell > header, .shell > header > nav { color: white; background: #3d2173 }
 .shell > header > nav a { color: #dacdf5 }
-.shell > header > nav a:is(:hover, [aria-current]) { color: white; background: #ffffff21 }
+.shell > header > nav a:hover { color: white; background: none }
+.shell > header > nav a[aria-current] { color: white; background: #ffffff21 }
+.shell > header > nav svg { color: inherit }
 
 dialog:has(> form) { width: 30rem }
-dialog > form > footer { position: sticky; bottom: -1.5rem; z-index: 5; margin-bottom: -1.5rem; padding-bottom: 1.25rem; background: var(--popover) }
+dialog > form > footer:last-child { position: sticky; bottom: -1.5rem; z-index: 5; margin-bottom: -1.5rem; padding-bottom: 1.25rem; background: var(--popover) }
 .labeled { display: grid; gap: .35rem }
 .side-by-side { display: grid; grid-template-columns: repeat(auto-fit, minmax(7.5rem, 1fr)); gap: .75rem; align-items: start }
 dialog.roomy[open] { width: 50rem }
@@ -55,7 +57,7 @@ dialog.roomy[open] { width: 50rem }
 }
 
 @media print {
-  .screen-only { display: none }
+  .screen-only, .shell > header { display: none }
 }
 
 .sign-in { width: 100%; max-width: 24rem; margin-inline: auto }

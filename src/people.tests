@@ -33,6 +33,8 @@ test "an admin invites someone as a scheduler, demotes them, and disables them"
 
     ann = signed_in("ann")
     expect ann.send(Server.people.list()).size == 2
+    office.type("Search", "ann")
+    expect not office.screen().contains("admin@example.com")
     office.click("Make ann@example.com member")
     expect ann.send(Server.people.list()) fails e and e.kind is :forbidden
     office.click("Disable ann@example.com")

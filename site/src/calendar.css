@@ -20,3 +20,9 @@
 @media print {
   .week-picker button { display: none }
 }
+
+/* The arrows stay under the finger when "This week" appears. */
+@media (max-width: 40rem) {
+  .week-picker { width: 100% }
+  .week-picker .ghost { order: 1 }
+}

@@ -1,5 +1,6 @@
 // The schedulers' list of accounts. For anyone else the query is refused, and they get the error
 // page.
+import text_search
 import ../../src/account
 import ../../src/people { Person }
 import ../../src/roles { Role }
@@ -9,15 +10,26 @@ view PeopleScreen() at "/people" in Shell {
   live everyone = await Server.people.list()
   live profile = await Server.account.profile()
   live is_admin = @profile.is_admin
+  var search = ""
+  live found = @everyone.filter(person => text_search.contains("{person.name} {person.email}", @search))
 
   <title>"People"</title>
-  <h1>"People"</h1>
-  <ul class="list">
-    for person in @everyone { <PersonRow person={person} is_admin={@is_admin}/> }
-  </ul>
-  <h2>"Invite someone"</h2>
+  <hgroup><h1>"People"</h1><p>"To make someone a coach, add them to a team on the " <a href="/teams">"Teams screen"</a> "."</p></hgroup>
+  <div class="columns">
+    <section class="wide">
+      <h2>"Accounts"</h2>
+      <input type="search" aria-label="Search" placeholder="Search by name or email" value={edit @search}/>
+      if @found.is_empty() { <p class="empty">"Nobody matches that."</p> }
+      <ul class="list">
+        for person in @found { <PersonRow person={person} is_admin={@is_admin}/> }
+      </ul>
+    </section>
+    <section><h2>"Invite someone"</h2><InviteForm is_admin={@is_admin}/></section>
+  </div>
+}
+
+view InviteForm(is_admin: Bool) {
   <form
-    class="card short-form"
     on.submit={
       await Server.people.invite(form)
       form.reset()
@@ -28,12 +40,12 @@ view PeopleScreen() at "/people" in Shell {
     <label>
       "Their role"
       <select name="role">
-        for role in Role.all.filter(it => @is_admin or it is :member) key role {
+        for role in Role.all.filter(it => is_admin or it is :member) key role {
           <option value={role}>{role.name}</option>
         }
       </select>
     </label>
-    if @is_admin {
+    if is_admin {
       <p class="muted">"An admin can demote or disable any other admin, including you."</p>
     }
     <button class="primary">"Invite"</button>

@@ -33,7 +33,11 @@ view WeekScreen(edit week: Date? = none) at "/" in Shell {
       <Totals outings={family.outings}/>
       <TripList outings={family.outings} today={family.week.today}/>
       <IdleTeams family={family}/>
-      <div class="screen-only"><button on.click={window.print()}><Icon name={icons.printer}/>"Print for the fridge"</button></div>
+      <div class="screen-only">
+        <button on.click={window.print()}>
+          <Icon name={icons.printer}/>"Print for the fridge"
+        </button>
+      </div>
     }
   } else {
     <OtherWork profile={@profile}/>
@@ -44,10 +48,19 @@ view WeekScreen(edit week: Date? = none) at "/" in Shell {
 // A coach or a scheduler may have no children in the league, and then has no use for this screen.
 view OtherWork(profile: Profile) {
   if profile.is_scheduler {
-    <p class="alert primary"><span>"You schedule the league. " <a href="/teams">"Set up its teams"</a> ", and then " <a href="/floor">"post floor time"</a> "."</span></p>
+    <p class="alert primary">
+      <span>
+        "You schedule the league. "
+        <a href="/teams">"Set up its teams"</a>
+        ", and then "
+        <a href="/floor">"post floor time"</a> "."
+      </span>
+    </p>
   }
   for team in profile.coached {
-    <p class="alert primary"><span>"You coach {team.name}. " <a href="/coach/{team.id}">"Plan its practices"</a> "."</span></p>
+    <p class="alert primary">
+      <span>"You coach {team.name}. " <a href="/coach/{team.id}">"Plan its practices"</a> "."</span>
+    </p>
   }
 }
 

@@ -53,6 +53,11 @@ export mutation leave(user: User, edit db: State, seen: Seen<List<Adult>>) {
   if db.adults.count_by(it => it.household, id) > 0 { return }
 
   for child_id in db.children.all_with_key(it => it.household, id).keys() {
+    invariant every key: Text {
+      identical(db.children.row(key), (old db).children.row(key))
+        or (db.children.row(key) is none and (old db).children.row(key)?.household_id == id)
+    }
+
     db.children.remove(child_id)
   }
 

@@ -66,6 +66,10 @@ pub data ChildIndexes { household: store.Index<Text>, team: store.Index<Text> }
 
 pub ChildIndexes is store.Indexes<Text, Child> {
   fn add_keys(edit self, _id: Text, child: Child) {
+    claim every id: Text {
+      @household.has(id) == ((old @household).has(id) or id == child.household_id)
+    }
+
     @household.add(child.household_id)
     for team_id in child.team_ids { @team.add(team_id) }
   }
@@ -138,6 +142,10 @@ pub State is saved_state.Stored {
 }
 
 pub fn State.is_coach(self, user_id: Str, team_id: Str) -> Bool {
+  // The rules and the code both call this, so only this claim would notice a mistake in it.
+  claim result
+    == (@teams.row(team_id) is some(saved) and any id in saved.coach_ids { id == user_id })
+
   @teams.get(team_id) is some(team) and team.coach_ids.has(user_id)
 }
 

@@ -11,14 +11,25 @@ view PeopleScreen() at "/people" in Shell {
   live profile = await Server.account.profile()
   live is_admin = @profile.is_admin
   var search = ""
-  live found = @everyone.filter(person => text_search.contains("{person.name} {person.email}", @search))
+  live found =
+    @everyone.filter(person => text_search.contains("{person.name} {person.email}", @search))
 
   <title>"People"</title>
-  <hgroup><h1>"People"</h1><p>"To make someone a coach, add them to a team on the " <a href="/teams">"Teams screen"</a> "."</p></hgroup>
+  <hgroup>
+    <h1>"People"</h1>
+    <p>
+      "To make someone a coach, add them to a team on the " <a href="/teams">"Teams screen"</a> "."
+    </p>
+  </hgroup>
   <div class="columns">
     <section class="wide">
       <h2>"Accounts"</h2>
-      <input type="search" aria-label="Search" placeholder="Search by name or email" value={edit @search}/>
+      <input
+        type="search"
+        aria-label="Search"
+        placeholder="Search by name or email"
+        value={edit @search}
+      />
       if @found.is_empty() { <p class="empty">"Nobody matches that."</p> }
       <ul class="list">
         for person in @found { <PersonRow person={person} is_admin={@is_admin}/> }

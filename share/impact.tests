@@ -66,3 +66,45 @@ test "a team's second practice in a day isn't the best fit, though it saves the 
   expect rated.map(it => (it.impact.saved, it.is_best)) == [(1, true), (2, false)]
   expect not rate([Choice { hour: hour_on(3, 18), instead_of: own }], [own], [])[0].is_second
 }
+
+// One of 24 evening hours, from 4 pm to midnight on three days.
+type Slot = Int where 0 <= it < 24
+
+fn hour_of(slot: Slot) -> Hour { hour_on(2 + slot / 8, 16 + slot % 8) }
+fn evenings_out(slots: [Slot]) -> Int { Set.of(slots.map(slot => slot / 8)).size }
+
+// Counts each empty hour that has a practice on both sides of it that evening.
+fn waiting_on(evening: Int, slots: [Slot]) -> Int {
+  own = slots.filter(slot => slot / 8 == evening)
+  var minutes = 0
+  for slot in 0..24 {
+    if own.all(it => it != slot) and own.any(it => it < slot) and own.any(it => it > slot) {
+      minutes += 60
+    }
+  }
+
+  minutes
+}
+
+test "an evening hour's figures match a count of evenings and empty hours" (
+  taken: Set<Slot>,
+  chosen: Slot,
+  is_move: Bool,
+) {
+  var before = List<Slot>()
+  for slot in taken {
+    if slot != chosen { before.push(slot) }
+  }
+
+  given_up: Slot? = if is_move { before.first() } else { none }
+  after = before.filter(slot => slot != given_up) + [chosen]
+
+  choice = Choice { hour: hour_of(chosen), instead_of: given_up.map(hour_of) }
+  found = choice.effect_on(before.sorted().map(hour_of))
+  more = evenings_out(after) - evenings_out(before)
+  is_saved = if given_up is none { more == 0 } else { more < 0 }
+  expect (found.saved, found.added) == (Int(is_saved), Int(more > 0))
+  expect found.waiting == waiting_on(chosen / 8, after)
+  expect found.waiting_change
+    == [0, 1, 2].sum(day => waiting_on(day, after) - waiting_on(day, before))
+}

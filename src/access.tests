@@ -1,8 +1,10 @@
+import calls { Seen }
 import server/access_test { Customer }
 import server/scenarios { TestClient, anonymous }
 import server/two_worlds
 import ../share/hours { hour_on }
 import ./account { joined, signed_in }
+import ./adults { household_of, new_code }
 import ./children { ChildDetails }
 import ./main { play }
 import ./people { invited }
@@ -24,6 +26,7 @@ test "each route keeps users apart" with scenarios {
     :shared_reply("/_calls/coaching/plan"),
     :shared_table("floor"),  // Any team may take an hour that another has released.
     :shared_input("/_calls/reservations/*", "date"),
+    :shared_input("/_calls/adults/accept", "code"),   // An invitation works for whoever has it.
     :shared_input("/_calls/children/*", "team_ids"),  // A parent may list any team.
   ])
 }
@@ -63,6 +66,7 @@ fn set_up_users(name: Str) -> Customer {
   )
   user.send(Server.households.start("{name}'s household"))
   user.send(Server.children.add(ChildDetails { name: "{name}'s child", team_ids: [team_id] }))
+  share_household(user, joined("guest-{name}"))
   Customer {
     people: [user],
     staff: [copy admin, copy clerk],  // They may see every user's data.
@@ -86,4 +90,14 @@ fn coach_a_team(coach: TestClient, coach_ids: List<Text>, day: Int) -> Text {
   coach.send(Server.reservations.move(team_id, hour_on(day, 18), hour_on(day, 19)))
   coach.send(Server.reservations.release(team_id, hour_on(day, 19)))
   team_id
+}
+
+// The guest joins and leaves, and then joins and is removed.
+fn share_household(host: TestClient, guest: TestClient) {
+  guest.send(Server.adults.accept(new_code(host)))
+  guest.send(Server.adults.leave(Seen.of(household_of(guest).adults)))
+  guest.send(Server.adults.accept(new_code(host)))
+  for adult in household_of(host).adults.filter(it => not it.is_you) {
+    host.send(Server.adults.remove(adult.id))
+  }
 }

@@ -9,11 +9,11 @@ import ./small_league { League, parent_of }
 
 with scenarios
 
-fn household_of(adult: TestClient) -> OwnHousehold {
+pub fn household_of(adult: TestClient) -> OwnHousehold {
   adult.send(Server.households.mine()) else panic("they have none")
 }
 
-fn new_code(adult: TestClient) -> Text {
+pub fn new_code(adult: TestClient) -> Text {
   adult.send(Server.adults.invite())
   household_of(adult).invitation_code else panic("there's no invitation")
 }

@@ -54,3 +54,14 @@ test "a coach and a scheduler who have no household are pointed to their work" {
     expect league.admin.open_tab("/").is_visible("Set up its teams")
   })
 }
+
+test "the calendar's first and last weeks can be opened" {
+  play(() => {
+    league = League()
+    hill = parent_of("Hill", [("Ava", league.hawks)])
+    for date in ["0000-01-01", "9999-12-31"] {
+      expect hill.open_tab("/?week={date}").is_visible("This week")
+      expect league.cora.open_tab("/coach/{league.hawks}?week={date}").is_visible("This week")
+    }
+  })
+}

@@ -33,6 +33,24 @@ test "a parent sees their week as trips, with the waits between practices" {
   })
 }
 
+test "the week's totals add up every trip" {
+  play(() => {
+    league = League()
+    hill = parent_of("Hill", [("Ava", league.hawks), ("Ben", league.otters), ("Cy", league.pines)])
+    for day in [2, 3] {
+      league.reserve(league.hawks, hour_on(day, 17))
+      league.reserve(league.otters, hour_on(day, 20))
+    }
+
+    league.reserve(league.pines, hour_on(2, 18))
+    tab = hill.open_tab("/")
+    expect tab.texts(css(".stats dd")) == ["2", "5", "3", "3 h"]
+    expect tab.texts(css(".gap")) == ["1 h wait", "2 h wait"]
+    expect (tab.attribute(css(".trip:first-child .practice:first-child"), "style")
+      else "").contains("25%")
+  })
+}
+
 test "an empty week says why, and fills in as coaches reserve" {
   play(() => {
     league = League()

@@ -2,7 +2,8 @@ import test_tabs { css, open_tab }
 import server/scenarios
 import ./account { join_by_form }
 import ./main { play }
-import ./small_league { League }
+import ./small_league { League, parent_of }
+import ./teams { change_team }
 
 with scenarios
 
@@ -33,5 +34,20 @@ test "a new parent starts a household, and adds, edits and removes a child" with
     tab.click("Remove Ava")
     tab.click("Yes, remove")
     expect tab.is_visible("You haven't added any children yet.")
+  })
+}
+
+test "a team that has stopped playing is offered only for a child who is still on it"
+    with test_tabs {
+  play(() => {
+    league = League()
+    hill = parent_of("Hill", [("Ava", league.hawks)])
+    change_team(league.admin, league.hawks, team => team.is_playing = false)
+    tab = hill.open_tab("/household")
+    tab.click("Add a child")
+    expect tab.texts(css(".choice")) == ["Otters", "Pines"]
+    tab.click("Cancel")
+    tab.click("Edit Ava")
+    expect tab.is_checked("Hawks")
   })
 }

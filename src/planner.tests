@@ -38,10 +38,14 @@ test "a coach sees what each open hour would save and add, and reserves the best
     expect figures(tab, "Wednesday at 8 pm") == "Saves 1 trip, Adds 2 trips, Wait up to 2 h"
     expect figures(tab, "Thursday at 5 pm") == "Adds 3 trips, No waiting"
 
+    tab.click("Wednesday at 8 pm")
+    expect tab.texts(css("dialog dd")) == ["1", "2", "1", "2 h"]
+    tab.click("Close")
     tab.click("Tuesday at 6 pm")
     expect tab.texts(css("dialog dd")) == ["2", "1", "1", "1 h"]
     tab.click("Reserve this hour")
     expect tab.is_visible("1 of 2 hours reserved") and tab.count(css("dialog")) == 0
+    expect tab.count(css(".balls > *")) == 2 and tab.count(css(".balls > .used")) == 1
     expect league.holder(hour_on(2, 18)) == "Hawks"
   })
 }
@@ -78,6 +82,7 @@ test "a coach whose allowance is used compares moves, makes one, and releases an
     expect figures(tab, "Wednesday at 7 pm") == "2nd hour, Saves 3 trips, No waiting"
     expect figures(tab, "Tuesday at 7 pm") == "Saves 2 trips, Wait up to 1 h"
     tab.click("Tuesday at 7 pm")
+    expect tab.texts(css("tbody td:nth-child(3)")) == ["Saves 1 trip", "Saves 1 trip", "No change"]
     tab.click("Move practice here")
     expect league.holder(hour_on(2, 19)) == "Hawks" and league.holder(hour_on(4, 17)) == "open"
 

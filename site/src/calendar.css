@@ -10,7 +10,7 @@
 .closed h3 { padding-inline-end: .5rem; font-weight: 400 }
 .closed p { font-size: .85rem; color: var(--muted-foreground) }
 
-@media (min-width: 62rem) {
+@media (min-width: 72rem) {
   .week-grid { display: flex }
   .day { flex: 1; min-width: 0 }
   .day ul { grid-template-columns: minmax(0, 1fr) }

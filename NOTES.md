@@ -30,6 +30,9 @@ Trips:
 ## Other rules
 - A week runs from Monday to Sunday.
 - An hour is 60 minutes long, and starts on a quarter hour from 6 am to 11 pm.
+- Hours are posted up to a year's worth at a time. Any that have started or would overlap others are left out, and the scheduler is told how many.
+- An allowance is from 0 to 20 hours. A practice that's over still counts toward it, and one that was canceled doesn't.
+- A parent may list a child on any team, with nobody's approval.
 - Two children on the same team make one practice.
 - A team keeps the hours that it holds when its allowance is lowered.
 - A practice can be moved within its week, even by a team that's over a lowered allowance.

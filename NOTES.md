@@ -1,7 +1,7 @@
 # Notes
 
 ## Open questions
-- **What does a new practice "save"?** It can't take a trip away, so a trip counts as saved for each family that's at the box then anyway, and as added for each that isn't. When a coach moves a practice, both figures compare the week after the move with the week as it stands.
+- **What does a new practice "save"?** One trip for each family that's at the box then anyway, and it adds one for each that isn't. So the two figures add up to the team's families. A daytime practice can also join two of a family's trips into one. That still counts as one trip saved, though "Best fit" goes by the trips that families would really make, and the family's own "Trips saved" (its practices less its trips) goes up by two. When a coach moves a practice, both figures compare the week after the move with the week as it stands, so a move can save or add two trips for one family.
 - **What about daytime hours?** The brief speaks only of evenings. An evening begins at 4 pm. A practice that starts earlier shares a trip with the family's next one that day if the gap is two hours or less. Otherwise the family goes home in between.
 - **Whose allowance is it?** The team's. Its coaches share it, and someone who coaches two teams has one for each.
 - **Where is the box?** There's one floor, and its clock is on Eastern time.
@@ -38,7 +38,7 @@ Trips:
 - A practice can be moved within its week, even by a team that's over a lowered allowance.
 - A team can't stop playing while it has practices ahead. Once it has stopped, it can't reserve and isn't offered to parents. No team is ever deleted.
 - An open hour's wait is the longest that any one family would wait on the trip that has that hour in it.
-- "Best fit" marks the hours with the fewest trips and then the least waiting, if they do some good. A team's second hour in a day is never marked.
+- "Best fit" marks the hours with the fewest trips and then the least waiting, if they do some good. A new practice does if it saves a trip, and a move if it beats staying put. A team's second hour in a day is never marked.
 - An adult belongs to one household. A child who lives in two is listed by each, and each counts as a family.
 - Any adult can remove another. When one leaves or is removed, the household's invitation ends. When the last leaves, the household and its children are deleted.
 - A household lists up to 20 children.

@@ -13,8 +13,8 @@ pub fn Choice.applied_to(self, practices: [Hour]) -> List<Hour> {
 }
 
 // What a choice does to one family. `waiting` is the minutes that they'd wait on the trip that has
-// the hour in it, and `waiting_change` is how much more they'd wait in the whole week.
-pub data Effect { saved: Int, added: Int, waiting: Int, waiting_change: Int }
+// the hour in it. The two changes are how many more trips and minutes of waiting their week has.
+pub data Effect { saved: Int, added: Int, waiting: Int, trips_change: Int, waiting_change: Int }
 
 // `practices` is the family's week as it stands.
 pub fn Choice.effect_on(self, practices: [Hour]) -> Effect {
@@ -24,12 +24,13 @@ pub fn Choice.effect_on(self, practices: [Hour]) -> Effect {
   (before, after) = (trips_for(practices), trips_for(@applied_to(practices)))
   trip = after.first_where(it => it.covers(@hour)) else panic("every practice is in a trip")
 
-  // One more practice would usually cost a trip, so it saves one if it doesn't.
-  expected = if @instead_of is none { before.size + 1 } else { before.size }
+  trips_change = after.size - before.size
   Effect {
-    saved: max(0, expected - after.size),
-    added: max(0, after.size - before.size),
+    // One more practice would usually cost a trip, so it saves that one if it doesn't.
+    saved: if @instead_of is none { Int(trips_change <= 0) } else { max(0, -trips_change) },
+    added: max(0, trips_change),
     waiting: trip.waiting,
+    trips_change,
     waiting_change: total_waiting(after) - total_waiting(before),
   }
 }
@@ -42,6 +43,7 @@ pub data Impact {
   added: Int,
   families_waiting: Int,
   longest_wait: Int,
+  trips_change: Int,
   waiting_change: Int,
 }
 
@@ -52,6 +54,7 @@ pub fn Choice.impact_on(self, families: [List<Hour>]) -> Impact {
     added: effects.sum(it => it.added),
     families_waiting: effects.count(it => it.waiting > 0),
     longest_wait: effects.map(it => it.waiting).max() else 0,
+    trips_change: effects.sum(it => it.trips_change),
     waiting_change: effects.sum(it => it.waiting_change),
   }
 }
@@ -83,4 +86,4 @@ fn Rated.is_contender(self) -> Bool {
   if @choice.instead_of is none { @impact.saved > 0 } else { @impact.cost() < (0, 0) }
 }
 
-fn Impact.cost(self) -> (Int, Int) { (@added - @saved, @waiting_change) }
+fn Impact.cost(self) -> (Int, Int) { (@trips_change, @waiting_change) }

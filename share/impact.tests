@@ -1,7 +1,13 @@
 import ./hours { hour_on }
 
-fn effect(saved: Int = 0, added: Int = 0, waiting: Int = 0, change: Int = 0) -> Effect {
-  Effect { saved, added, waiting, waiting_change: change }
+fn effect(
+  saved: Int = 0,
+  added: Int = 0,
+  trips: Int = 0,
+  waiting: Int = 0,
+  change: Int = 0,
+) -> Effect {
+  Effect { saved, added, waiting, trips_change: trips, waiting_change: change }
 }
 
 fn best_hours(hours_open: [Hour], instead_of: Hour?, families: [List<Hour>]) -> List<Hour> {
@@ -14,8 +20,8 @@ test "one more practice saves a trip on an evening when the family comes anyway"
   expect Choice { hour: hour_on(2, 20) }.effect_on(week) == effect(saved: 1)
   expect Choice { hour: hour_on(2, 17) }.effect_on(week)
     == effect(saved: 1, waiting: 60, change: 60)
-  expect Choice { hour: hour_on(3, 19) }.effect_on(week) == effect(added: 1)
-  expect Choice { hour: hour_on(3, 19) }.effect_on([]) == effect(added: 1)
+  expect Choice { hour: hour_on(3, 19) }.effect_on(week) == effect(added: 1, trips: 1)
+  expect Choice { hour: hour_on(3, 19) }.effect_on([]) == effect(added: 1, trips: 1)
 }
 
 test "an hour in a family's gap shortens their wait" {
@@ -24,24 +30,39 @@ test "an hour in a family's gap shortens their wait" {
     == effect(saved: 1, waiting: 60, change: -60)
 }
 
-test "an hour that joins two daytime trips saves both its own and one of theirs" {
+test "one more practice saves a family just one trip, even if it joins two of theirs" {
   week = [hour_on(6, 9), hour_on(6, 13)]
   expect Choice { hour: hour_on(6, 11) }.effect_on(week)
-    == effect(saved: 2, waiting: 120, change: 120)
+    == effect(saved: 1, trips: -1, waiting: 120, change: 120)
 }
 
 test "a move is compared with the week as it stands" {
   from = hour_on(3, 17)
   moving = Choice { hour: hour_on(2, 18), instead_of: from }
   expect moving.effect_on([from]) == effect()
-  expect moving.effect_on([hour_on(2, 17), from]) == effect(saved: 1)
-  expect moving.effect_on([from, hour_on(3, 19)]) == effect(added: 1, change: -60)
+  expect moving.effect_on([hour_on(2, 17), from]) == effect(saved: 1, trips: -1)
+  expect moving.effect_on([from, hour_on(3, 19)]) == effect(added: 1, trips: 1, change: -60)
+}
+
+test "a move saves or adds two trips if the family's week really has two fewer or two more" {
+  (alone, between) = (hour_on(3, 17), hour_on(6, 11))
+  (morning, afternoon) = (hour_on(6, 9), hour_on(6, 13))
+  expect Choice { hour: between, instead_of: alone }.effect_on([alone, morning, afternoon])
+    == effect(saved: 2, trips: -2, waiting: 120, change: 120)
+  expect Choice { hour: alone, instead_of: between }.effect_on([morning, between, afternoon])
+    == effect(added: 2, trips: 2, change: -120)
 }
 
 test "a team's figures add up its families, but its wait is the longest one" {
   families: List<List<Hour>> = [[hour_on(2, 18)], [hour_on(2, 19)], [hour_on(2, 20)], []]
-  expect Choice { hour: hour_on(2, 17) }.impact_on(families)
-    == Impact { saved: 3, added: 1, families_waiting: 2, longest_wait: 120, waiting_change: 180 }
+  expect Choice { hour: hour_on(2, 17) }.impact_on(families) == Impact {
+    saved: 3,
+    added: 1,
+    families_waiting: 2,
+    longest_wait: 120,
+    trips_change: 1,
+    waiting_change: 180,
+  }
 }
 
 test "the best fit has the fewest trips and then the least waiting, and may be a tie" {
@@ -49,6 +70,14 @@ test "the best fit has the fewest trips and then the least waiting, and may be a
   expect best_hours(open, none, [[hour_on(2, 19)]]) == [hour_on(2, 18), hour_on(2, 20)]
   expect best_hours(open, none, [[hour_on(3, 21)]]) == [hour_on(3, 17)]
   expect best_hours(open, none, [[]]).is_empty() and best_hours([], none, []).is_empty()
+}
+
+test "the best fit goes by the trips that families would make, and not by those called saved" {
+  // Saturday takes one trip from the first family and gives the second one. Tuesday makes just as
+  // many trips, with four times the waiting.
+  (saturday, tuesday, late) = (hour_on(6, 11), hour_on(2, 17), hour_on(2, 22))
+  families: List<List<Hour>> = [[late, hour_on(6, 9), hour_on(6, 13)], [late]]
+  expect best_hours([tuesday, saturday], none, families) == [saturday]
 }
 
 test "a move that adds more trips than it saves is never the best fit" {

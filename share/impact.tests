@@ -1,4 +1,5 @@
 import ./hours { hour_on }
+import ./trips { live_through }
 
 fn effect(
   saved: Int = 0,
@@ -136,4 +137,122 @@ test "an evening hour's figures match a count of evenings and empty hours" (
   expect found.waiting == waiting_on(chosen / 8, after)
   expect found.waiting_change
     == [0, 1, 2].sum(day => waiting_on(day, after) - waiting_on(day, before))
+}
+
+// ## A plain model of a whole team's figures, at any time of day
+
+type Holder = nobody | own_team | otters | pines | wolves
+type Quarters = Int where 0 <= it <= 9
+
+// A posted hour, which starts `gap` quarter hours after the one before it ends.
+data Posted { gap: Quarters, holder: Holder }
+type Day = List<Posted> where it.size <= 12
+
+// The other teams that a family has children on.
+data Siblings { otters: Bool, pines: Bool, wolves: Bool }
+type Roster = List<Siblings> where it.size <= 6
+
+fn lay_out(days: [Day]) -> List<(Hour, Holder)> {
+  var floor = List<(Hour, Holder)>()
+  for index, day in days {
+    var free_from = [15, 11, 6][index] * 60
+    for posted in day {
+      start = free_from + posted.gap * 15
+      if start > 23 * 60 { break }
+      floor.push((hour_on(5 + index, 0, start), posted.holder))
+      free_from = start + 60
+    }
+  }
+
+  floor
+}
+
+fn Siblings.attend(self, holder: Holder) -> Bool {
+  match holder {
+    :nobody => false
+    :own_team => true
+    :otters => @otters
+    :pines => @pines
+    :wolves => @wolves
+  }
+}
+
+fn plain_effect(choice: Choice, practices: [Hour]) -> Effect {
+  before = live_through(practices)
+  after = live_through(practices.filter(hour => hour != choice.instead_of) + [choice.hour])
+  trip =
+    after.first_where(it => it.date == choice.hour.date and it.leave > choice.hour.start) else never
+  comes_anyway = trip.leave - trip.arrive > 60
+  more = after.size - before.size
+  is_new = choice.instead_of is none
+  Effect {
+    saved: if is_new { Int(comes_anyway) } else { max(0, -more) },
+    added: if is_new { Int(not comes_anyway) } else { max(0, more) },
+    waiting: trip.waiting,
+    trips_change: more,
+    waiting_change: after.sum(it => it.waiting) - before.sum(it => it.waiting),
+  }
+}
+
+fn plain_impact(choice: Choice, families: [List<Hour>]) -> Impact {
+  var total = Impact {
+    saved: 0,
+    added: 0,
+    families_waiting: 0,
+    longest_wait: 0,
+    trips_change: 0,
+    waiting_change: 0,
+  }
+
+  for practices in families {
+    one = plain_effect(choice, practices)
+    total.saved += one.saved
+    total.added += one.added
+    if one.waiting > 0 { total.families_waiting += 1 }
+    if one.waiting > total.longest_wait { total.longest_wait = one.waiting }
+    total.trips_change += one.trips_change
+    total.waiting_change += one.waiting_change
+  }
+
+  total
+}
+
+fn plain_rate(choices: [Choice], held: [Hour], families: [List<Hour>]) -> List<Rated> {
+  options = choices.map(choice => {
+    held_after = held.filter(hour => hour != choice.instead_of) + [choice.hour]
+    is_second = held_after.count(hour => hour.date == choice.hour.date) > 1
+    Rated { choice, impact: plain_impact(choice, families), is_second }
+  })
+
+  running = options.filter(it => not it.is_second and is_any_good(it))
+  fewest_trips =
+    running.filter(it => running.all(other => it.impact.trips_change <= other.impact.trips_change))
+  best = fewest_trips.filter(
+    it => fewest_trips.all(other => it.impact.waiting_change <= other.impact.waiting_change)
+  )
+  options.map(it => Rated { ..it, is_best: best.has(it) })
+}
+
+fn is_any_good(option: Rated) -> Bool {
+  Impact { saved, trips_change, waiting_change, .. } = option.impact
+  if option.choice.instead_of is none { return saved > 0 }
+  trips_change < 0 or (trips_change == 0 and waiting_change < 0)
+}
+
+test "every open hour's figures and the best fit match a team whose families live through it" (
+  friday: Day,
+  saturday: Day,
+  sunday: Day,
+  roster: Roster,
+) {
+  floor = lay_out([friday, saturday, sunday])
+  open = floor.filter(it => it.1 == :nobody).map(it => it.0)
+  held = floor.filter(it => it.1 == :own_team).map(it => it.0)
+  families = roster.map(siblings => floor.filter(it => siblings.attend(it.1)).map(it => it.0))
+
+  // The last round has no hour to give up, so it's for one more practice.
+  for round in 0..=held.size {
+    choices = open.map(hour => Choice { hour, instead_of: held.get(round) })
+    expect rate(choices, held, families) == plain_rate(choices, held, families)
+  }
 }

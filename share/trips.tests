@@ -21,20 +21,25 @@ test "in the daytime a family waits two hours, and no longer" {
 
 type Quarters = Int where 0 <= it <= 24
 
-// This lives through one day a quarter hour at a time, and returns the trips and the waiting.
-fn live_through(starts: [Int]) -> (Int, Int) {
-  var trips = 0, waiting = 0, is_at_box = false, latest = 0
-  for now in 0..1440 by 15 {
-    if starts.first_where(start => start <= now < start + 60) is some(start) {
-      if not is_at_box { trips += 1 }
-      (is_at_box, latest) = (true, start)
-    } else if is_at_box {
-      is_at_box = starts.any(next => next > now and (latest >= 960 or next <= latest + 180))
-      if is_at_box { waiting += 15 }
+// The plain model of trips. It lives through each day a quarter hour at a time.
+pub fn live_through(practices: [Hour]) -> List<Trip> {
+  var trips = List<Trip>()
+  for date in Set.of(practices.map(hour => hour.date).sorted()) {
+    starts = practices.filter(hour => hour.date == date).map(hour => Int(hour.start))
+    var is_at_box = false, latest = 0
+    for now in 0..1440 by 15 {
+      if starts.first_where(start => start <= now < start + 60) is some(start) {
+        if not is_at_box { trips.push(Trip { date, arrive: now, leave: now }) }
+        (is_at_box, latest) = (true, start)
+        trips[trips.size - 1].leave = now + 15
+      } else if is_at_box {
+        is_at_box = starts.any(next => next > now and (latest >= 960 or next <= latest + 180))
+        if is_at_box { trips[trips.size - 1].waiting += 15 }
+      }
     }
   }
 
-  (trips, waiting)
+  trips
 }
 
 test "a day's trips match a family that lives through it" (gaps: List<Quarters>) {
@@ -45,7 +50,5 @@ test "a day's trips match a family that lives through it" (gaps: List<Quarters>)
     free_from = start + 60
   }
 
-  trips = trips_for(practices)
-  expect (trips.size, trips.sum(trip => trip.waiting))
-    == live_through(practices.map(hour => Int(hour.start)))
+  expect trips_for(practices) == live_through(practices)
 }

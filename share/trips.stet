@@ -34,6 +34,14 @@ pub fn trips_for(practices: [Hour]) -> List<Trip> {
     }
   }
 
+  // At any time of day, a family makes a trip for just those practices that it doesn't stay on for.
+  claim result.size == trip_count(practices)
+  claim every trip in result {
+    every hour in practices {
+      if trip.covers(hour) { (hour.start == trip.arrive) == needs_a_trip(hour, practices) }
+    }
+  }
+
   // No two trips overlap, so no practice is in two.
   claim are_apart(result)
 
@@ -53,6 +61,16 @@ pub fn trips_for(practices: [Hour]) -> List<Trip> {
     }
 
     invariant every trip in trips { fits(trip, practices[..done]) }
+    invariant trips.size == practices[..done].count(it => needs_a_trip(it, practices))
+    invariant every trip in trips {
+      every earlier in practices[..done] {
+        if trip.covers(earlier) {
+          (earlier.start == trip.arrive) == needs_a_trip(earlier, practices)
+        }
+      }
+    }
+
+    prove needs_a_trip(hour, practices) == (done == 0 or not stays_on(practices[done - 1], hour))
 
     if edit trips.last() is some(trip) and trip.waits_for(hour) {
       trip.waiting += hour.start - trip.leave
@@ -79,6 +97,21 @@ fn is_before(earlier: Hour, later: Hour) -> Bool {
 
 spec fn share_an_evening(one: Hour, other: Hour) -> Bool {
   one.date == other.date and one.start >= 16 * 60 and other.start >= 16 * 60
+}
+
+// Whether a family that's at one practice stays at the box for a later one.
+pub spec fn stays_on(earlier: Hour, later: Hour) -> Bool {
+  earlier.date == later.date
+    and earlier.start < later.start
+    and (earlier.start >= 16 * 60 or later.start - (earlier.start + 60) <= 2 * 60)
+}
+
+pub spec fn needs_a_trip(hour: Hour, practices: [Hour]) -> Bool {
+  every earlier in practices { not stays_on(earlier, hour) }
+}
+
+pub spec fn trip_count(practices: [Hour]) -> Int {
+  practices.count(hour => needs_a_trip(hour, practices))
 }
 
 // A trip is only followed by another that day if it's over before 5 pm.

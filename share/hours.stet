@@ -38,6 +38,11 @@ pub type Weekday = monday | tuesday | wednesday | thursday | friday | saturday |
 
 pub fn weekday_of(date: Date) -> Weekday { Weekday.all[date.weekday() - 1] }
 
+// Whether two dates fall between the same Monday and Sunday. Day 4 was Monday, January 5, 1970.
+pub spec fn share_a_week(one: Date, other: Date) -> Bool {
+  (one.day_number() - 4).floor_div(7) == (other.day_number() - 4).floor_div(7)
+}
+
 // A week that someone is looking at. `today` comes from the server, whose date is the arena's.
 pub data Week { monday: Date, today: Date }
 

@@ -67,6 +67,23 @@ export mutation take_down(
   seen: Seen<FloorHour>,
   reason: Reason,
 ) {
+  spec asked = seen.value.hour
+
+  // A scheduler can take down any hour that hasn't started, if it's still as they saw it.
+  claim succeeds
+    == ((old db).floor.row(asked) is some(saved)
+      and not has_started(asked, tx.now)
+      and seen.value == floor.shown(old db, asked, saved, tx.now))
+
+  // It's then gone, its families are given the reason, and no other hour changes.
+  claim if succeeds {
+    not db.is_posted(asked) and db.floor.differs_only_at(old db.floor, asked)
+  }
+
+  claim if succeeds and (old db).floor.row(asked)?.team_id is some(holder_id) {
+    db.dropped.row((holder_id, asked)) == some(:canceled(reason))
+  }
+
   hour = seen.value.hour
   posting = reservations.upcoming_posting(db, hour, tx.now)
   seen.check_unchanged(floor.shown(db, hour, posting, tx.now))

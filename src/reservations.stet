@@ -1,7 +1,7 @@
 // How a coach takes an hour, gives it back, or trades it for another.
 import calls
 import server/backend { Tx, User }
-import ../share/hours { Hour }
+import ../share/hours { Hour, share_a_week }
 import ./access
 import ./arena_clock { has_started }
 import ./state { Posting, State, Team }
@@ -29,6 +29,19 @@ export mutation reserve(user: User, edit db: State, edit tx: Tx, team_id: Text, 
 
 // allow(mass-assignment): an Hour only says which row is meant.
 export mutation release(user: User, edit db: State, edit tx: Tx, team_id: Text, hour: Hour) {
+  // A coach can give back any of their team's hours until it starts.
+  claim succeeds
+    == ((old db).is_coach(user.id, team_id)
+      and (old db).holds(team_id, hour)
+      and not has_started(hour, tx.now))
+
+  // It's then open, its families have a note, and no other hour changes.
+  claim if succeeds {
+    db.floor.row(hour) == Posting { team_id: none }
+      and db.dropped.row((team_id, hour)) == some(:released)
+      and db.floor.differs_only_at(old db.floor, hour)
+  }
+
   _ = access.coached_team(db, user, team_id)
   check_held(db, team_id, hour, tx.now)
   db.floor.put(hour, Posting {})
@@ -38,6 +51,26 @@ export mutation release(user: User, edit db: State, edit tx: Tx, team_id: Text, 
 // This is one change, so a team that's too late for the new hour still has its old one.
 // allow(mass-assignment): an Hour only says which row is meant.
 export mutation move(user: User, edit db: State, edit tx: Tx, team_id: Text, from: Hour, to: Hour) {
+  // A coach can trade an hour for any open one in its week, whatever the team's allowance is.
+  claim succeeds
+    == ((old db).is_coach(user.id, team_id)
+      and (old db).holds(team_id, from)
+      and (old db).floor.row(to) == Posting { team_id: none }
+      and not has_started(from, tx.now)
+      and not has_started(to, tx.now)
+      and share_a_week(from.date, to.date))
+
+  // The team then has the new hour, the old one is open, and its families are told where to go.
+  claim if succeeds {
+    db.holds(team_id, to)
+      and db.floor.row(from) == Posting { team_id: none }
+      and db.dropped.row((team_id, from)) == some(:moved(to))
+  }
+
+  claim every other: Hour {
+    other == from or other == to or db.floor.row(other) == (old db).floor.row(other)
+  }
+
   _ = access.coached_team(db, user, team_id)
   check_held(db, team_id, from, tx.now)
   check_open(db, to, tx.now)

@@ -156,6 +156,10 @@ pub fn State.hours_held(self, team_id: Str, date: Date) -> Int {
 
 pub spec fn State.is_posted(self, hour: Hour) -> Bool { @floor.row(hour) is not none }
 
+pub spec fn State.holds(self, team_id: Str, hour: Hour) -> Bool {
+  @floor.row(hour)?.team_id == team_id
+}
+
 // Whether a posted hour other than this one shares any of its minutes.
 pub fn State.overlaps_another(self, hour: Hour) -> Bool {
   claim result == any other: Hour { @is_posted(other) and hour.clashes_with(other) }

@@ -43,6 +43,11 @@ pub spec fn share_a_week(one: Date, other: Date) -> Bool {
   (one.day_number() - 4).floor_div(7) == (other.day_number() - 4).floor_div(7)
 }
 
+// The code tells weeks apart by their Mondays.
+pub proof fn mondays_tell_weeks_apart(one: Date, other: Date) {
+  claim (one.monday() == other.monday()) == share_a_week(one, other)
+}
+
 // A week that someone is looking at. `today` comes from the server, whose date is the arena's.
 pub data Week { monday: Date, today: Date }
 

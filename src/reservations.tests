@@ -1,7 +1,10 @@
+import calls { Seen }
 import tasks
 import server/scenarios { kill, move_clock, start }
 import ../share/hours { hour_on }
 import ./main { play }
+import ./floor
+import ./posting { run_of }
 import ./small_league { League }
 import ./teams { change_team }
 
@@ -57,6 +60,31 @@ test "each team has its own allowance for each week, and a practice that's over 
     league.reserve(league.pines, hour_on(4, 17))
     league.otto.send(Server.reservations.release(league.otters, hour_on(3, 17)))
     league.reserve(league.otters, hour_on(4, 18))
+  })
+}
+
+test "an allowance runs from Monday's first hour to Sunday's last" {
+  play(() => {
+    league = League()
+    for hour in [hour_on(7, 23), hour_on(8, 6), hour_on(15, 6), hour_on(14, 23)] {
+      _ = league.admin.send(Server.posting.post(run_of(1, hour)))
+      league.reserve(league.hawks, hour)
+    }
+
+    expect league.reserve(league.hawks, hour_on(10, 17)) fails e and e.message.contains("allowance")
+    league.reserve(league.hawks, hour_on(2, 17))
+    expect league.reserve(league.hawks, hour_on(3, 17)) fails e and e.message.contains("allowance")
+  })
+}
+
+test "a practice that the league cancels no longer counts toward the allowance" {
+  play(() => {
+    league = League()
+    for day in [2, 3] { league.reserve(league.hawks, hour_on(day, 17)) }
+    seen = league.admin.send(Server.floor.schedule(none)).hours[0]
+    league.admin.send(Server.posting.take_down(Seen.of(seen), ""))
+    league.reserve(league.hawks, hour_on(4, 17))
+    expect league.holder(hour_on(4, 17)) == "Hawks"
   })
 }
 

@@ -5,7 +5,7 @@ import server/members
 import server/private_rows { Private }
 import server/saved_state
 import server/store
-import ../share/hours { Hour, Start, Week }
+import ../share/hours { Hour, Start, Week, share_a_week }
 import ../share/league { Allowance, ChildName, Color, HouseholdName, TeamName }
 import ./roles { Role }
 import ./rules
@@ -151,7 +151,23 @@ pub fn State.is_coach(self, user_id: Str, team_id: Str) -> Bool {
 
 // How many hours the team has in the week of `date`.
 pub fn State.hours_held(self, team_id: Str, date: Date) -> Int {
+  // The allowance rule and `reserve` both count by this, so here it's tied to the schedule itself.
+  // The store counts no higher than 2^50.
+  claim result == min(@held_in_week(team_id, date).size(), 1 << 50)
+
+  prove every other: Date {
+    (other.monday() == date.monday()) == share_a_week(other, date)
+  } by {
+    hours.mondays_tell_weeks_apart(other, date)
+  }
+
   @floor.count_by(it => it.team_week, (team_id, date.monday()))
+}
+
+// The hours that the team has from the Monday to the Sunday around `date`.
+spec fn State.held_in_week(self, team_id: Str, date: Date) -> SpecMap<Hour, Posting> {
+  @floor.contents()
+    .filter((hour, posting) => posting.team_id == team_id and share_a_week(hour.date, date))
 }
 
 pub spec fn State.is_posted(self, hour: Hour) -> Bool { @floor.row(hour) is not none }

@@ -20,6 +20,7 @@ The floor:
 - No hour goes to two teams, and no two posted hours overlap.
 - Only a posted hour can be reserved.
 - No team reserves more than its allowance in a week.
+- A team that has stopped playing has no practice ahead. It can't stop while it has one, and can't take one afterward.
 - Once an hour has started, nobody can reserve it, release it or take it down.
 - When a practice is released, moved or canceled, its families see a note in their week.
 
@@ -36,7 +37,7 @@ Trips:
 - Two children on the same team make one practice.
 - A team keeps the hours that it holds when its allowance is lowered.
 - A practice can be moved within its week, even by a team that's over a lowered allowance.
-- A team can't stop playing while it has practices ahead. Once it has stopped, it can't reserve and isn't offered to parents. No team is ever deleted.
+- A team that has stopped playing isn't offered to parents. No team is ever deleted.
 - An open hour's wait is the longest that any one family would wait on the trip that has that hour in it.
 - "Best fit" marks the hours with the fewest trips and then the least waiting, if they do some good. A new practice does if it saves a trip, and a move if it beats staying put. A team's second hour in a day is never marked.
 - An adult belongs to one household. A child who lives in two is listed by each, and each counts as a family.

@@ -23,6 +23,7 @@ export mutation reserve(user: User, edit db: State, edit tx: Tx, team_id: Text, 
 
   team = access.coached_team(db, user, team_id)
   check_open(db, hour, tx.now)
+  check_playing(team)
   check_allowance(team, db.hours_held(team_id, hour.date))
   hand_over(edit db, team_id, hour)
 }
@@ -54,6 +55,7 @@ export mutation move(user: User, edit db: State, edit tx: Tx, team_id: Text, fro
   // A coach can trade an hour for any open one in its week, whatever the team's allowance is.
   claim succeeds
     == ((old db).is_coach(user.id, team_id)
+      and (old db).teams.row(team_id)?.is_playing == true
       and (old db).holds(team_id, from)
       and (old db).floor.row(to) == Posting { team_id: none }
       and not has_started(from, tx.now)
@@ -71,9 +73,10 @@ export mutation move(user: User, edit db: State, edit tx: Tx, team_id: Text, fro
     other == from or other == to or db.floor.row(other) == (old db).floor.row(other)
   }
 
-  _ = access.coached_team(db, user, team_id)
+  team = access.coached_team(db, user, team_id)
   check_held(db, team_id, from, tx.now)
   check_open(db, to, tx.now)
+  check_playing(team)
   if from.date.monday() != to.date.monday() {
     fail calls.invalid("A practice can only be moved within its week.")
   }
@@ -107,8 +110,11 @@ fn check_held(db: State, team_id: Str, hour: Hour, now: Moment) {
   }
 }
 
-fn check_allowance(team: Team, held: Int) {
+fn check_playing(team: Team) {
   if not team.is_playing { fail calls.invalid("Your team isn't playing this season.") }
+}
+
+fn check_allowance(team: Team, held: Int) {
   if held >= team.allowance {
     allowance = team.allowance.with_noun("hour", "hours")
     fail calls.invalid("Your team has used its allowance of {allowance} for that week.")

@@ -1,4 +1,4 @@
-import calls { Seen }
+import calls { Edit, Seen }
 import tasks
 import server/scenarios { kill, move_clock, start }
 import ../share/hours { hour_on }
@@ -6,7 +6,7 @@ import ./main { play }
 import ./floor
 import ./posting { run_of }
 import ./small_league { League }
-import ./teams { change_team }
+import ./teams { TeamDetails, change_team }
 
 with scenarios
 
@@ -139,6 +139,38 @@ test "a team has to give up its hours before it stops playing, and then can't ta
     change_team(league.admin, league.hawks, team => team.is_playing = false)
     expect league.reserve(league.hawks, hour) fails e
       and e.message == "Your team isn't playing this season."
+  })
+}
+
+test "a team whose practices have all started can stop playing, and start again" {
+  play(() => {
+    league = League()
+    league.reserve(league.hawks, hour_on(2, 18))
+    league.reserve(league.otters, hour_on(3, 18))
+    move_clock(38h + 1m)  // to 6:01 pm on Tuesday
+    change_team(league.admin, league.hawks, team => team.is_playing = false)
+    change_team(league.admin, league.hawks, team => team.is_playing = true)
+    league.reserve(league.hawks, hour_on(3, 17))
+    expect league.holder(hour_on(2, 18)) == "Hawks" and league.holder(hour_on(3, 17)) == "Hawks"
+  })
+}
+
+test "if a team is stopped just as its coach reserves, only one of those happens" {
+  play(() => {
+    (league, hour) = (League(), hour_on(2, 18))
+    hawks = league.admin.send(Server.teams.list())[0].details
+    stopping = Edit.of(hawks, TeamDetails { ..hawks, is_playing: false })
+    replies = simulate(only: [], () => {
+      tasks.map_index(2, i => match i {
+        0 => league.admin.post_call(Server.teams.update(league.hawks, stopping))
+        else => league.cora.post_call(Server.reservations.reserve(league.hawks, hour))
+      })
+    })
+
+    is_playing = league.admin.send(Server.teams.list())[0].details.is_playing
+    expect league.holder(hour) == if is_playing { "Hawks" } else { "open" }
+    expect replies[0].contains("still has practices coming up") == is_playing
+    expect replies[1].contains("playing this season") == not is_playing
   })
 }
 

@@ -64,6 +64,28 @@ pub fn for_reservations(before: State, after: State, edit tx: Tx) {
   proved require kept_allowance
 }
 
+// Together these keep a team that has stopped playing from having a practice ahead. That depends on
+// the time, which `State.invariants` isn't given.
+pub fn for_stopped_teams(before: State, after: State, edit tx: Tx) {
+  kept_stopping = tx.keeps_rule(
+    "a team stops playing only if it has no practice ahead",
+    after.teams.all_changes(before.teams, (id, was, now) => {
+      has_stopped = was?.is_playing == true and now?.is_playing == false
+      not has_stopped or not after.has_hours_ahead(id, tx.now)
+    }),
+  )
+  proved require kept_stopping
+
+  kept_stopped = tx.keeps_rule(
+    "an hour goes only to a team that's playing",
+    after.floor.all_changes(before.floor, (_, _, now) => {
+      team_id = now?.team_id else return true
+      after.teams.get(team_id)?.is_playing == true
+    }),
+  )
+  proved require kept_stopped
+}
+
 pub fn for_households(before: State, after: State, edit tx: Tx) {
   own_id = before.adults.get(tx.user_id)
   kept_households = tx.keeps_rule(

@@ -7,6 +7,7 @@ import server/saved_state
 import server/store
 import ../share/hours { Hour, Start, Week, share_a_week }
 import ../share/league { Allowance, ChildName, Color, HouseholdName, TeamName }
+import ./arena_clock { has_started }
 import ./roles { Role }
 import ./rules
 
@@ -125,6 +126,7 @@ pub State is saved_state.Stored {
 
     rules.for_postings(before, after, edit tx)
     rules.for_reservations(before, after, edit tx)
+    rules.for_stopped_teams(before, after, edit tx)
     rules.for_households(before, after, edit tx)
   }
 
@@ -174,6 +176,14 @@ pub spec fn State.is_posted(self, hour: Hour) -> Bool { @floor.row(hour) is not 
 
 pub spec fn State.holds(self, team_id: Str, hour: Hour) -> Bool {
   @floor.row(hour)?.team_id == team_id
+}
+
+pub fn State.has_hours_ahead(self, team_id: Str, now: Moment) -> Bool {
+  claim result == any hour: Hour { @holds(team_id, hour) and not has_started(hour, now) }
+
+  @floor.all()
+    .to_list()
+    .any(((hour, posting)) => posting.team_id == team_id and not has_started(hour, now))
 }
 
 // Whether a posted hour other than this one shares any of its minutes.

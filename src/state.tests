@@ -5,11 +5,12 @@ import ../share/hours { hour_on, march }
 // Cora coaches the Hawks and Otto the Otters, who may each have two hours a week. It's Tuesday
 // morning. There's an hour at 6 pm on each of March's first eight days, and the Hawks have
 // Sunday's, on the 7th. Ann's household has Ava, who is on both teams, and Bo's has an open
-// invitation.
+// invitation. Otto also coached the Pines, who have stopped playing.
 fn sample_state() -> State {
   var db = State {}
   db.teams.insert("hawks", team_coached_by("cora"))
   db.teams.insert("otters", team_coached_by("otto"))
+  db.teams.insert("pines", Team { ..team_coached_by("otto"), is_playing: false })
   for day in 1..=8 { db.floor.insert(hour_on(day, 18), Posting {}) }
   give(edit db, "hawks", 7)
   start_household(edit db, "ann", "hill")
@@ -107,6 +108,17 @@ test "no team reserves more than its allowance in a week" {
   expect not is_allowed("cora", db => {
     for day in [2, 3] { give(edit db, "hawks", day) }
   })
+}
+
+test "a team stops playing only if it has no practice ahead" {
+  id = each("hawks", "otters")
+  may_stop = is_allowed("sam", db => { _ = db.teams.update(id, team => team.is_playing = false) })
+  expect may_stop == (id == "otters")
+}
+
+test "an hour goes only to a team that's playing" {
+  id = each("otters", "pines")
+  expect is_allowed("otto", db => give(edit db, id, 2)) == (id == "otters")
 }
 
 test "only a household's adults change it" {

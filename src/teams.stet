@@ -2,10 +2,9 @@
 import calls { Edit }
 import unicode
 import extra/text_order
-import server/backend { Now, Staff, Tx, User }
+import server/backend { Staff, Tx, User }
 import ../share/league { Allowance, Color, TeamName }
 import ./account
-import ./arena_clock { has_started }
 import ./state { State, Team }
 
 // How a team is shown wherever it's named.
@@ -61,14 +60,14 @@ export mutation add(_: Staff, edit db: State, edit tx: Tx, details: TeamDetails)
 
 export mutation update(
   _: Staff,
-  now: Now,
   edit db: State,
+  edit tx: Tx,
   id: Text,
   change: Edit<TeamDetails>,
 ) -> TeamDetails {
   saved = db.teams.get(id) else fail calls.not_found("There's no such team.")
   team = checked_team(db, id, change.over(details_of(saved)))
-  if not team.is_playing and has_hours_ahead(db, id, now) {
+  if not team.is_playing and db.has_hours_ahead(id, tx.now) {
     fail calls.invalid(
       "This team still has practices coming up. They have to be released or taken down first."
     )
@@ -76,12 +75,6 @@ export mutation update(
 
   db.teams.put(id, team)
   details_of(team)
-}
-
-fn has_hours_ahead(db: State, id: Str, now: Moment) -> Bool {
-  db.floor.all()
-    .to_list()
-    .any(((hour, posting)) => posting.team_id == id and not has_started(hour, now))
 }
 
 // For someone whose account is being removed.

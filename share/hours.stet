@@ -57,7 +57,17 @@ pub fn Week.new(date: Date?, today: Date) -> Week {
 }
 
 pub fn Week.days(self) -> List<Date> { Weekday.all.filter_map(day => @monday.plus_days(Int(day))) }
-pub fn Week.last_day(self) -> Date { @days().last() else @monday }
+
+pub fn Week.last_day(self) -> Date {
+  claim every date: Date { @has(date) == (@monday <= date and date <= result) }
+
+  @days().last() else @monday
+}
+
 pub fn Week.is_current(self) -> Bool { @monday == @today.monday() }
 pub fn Week.first_hour(self) -> Hour { first_hour(@monday) }
 pub fn Week.last_hour(self) -> Hour { last_hour(@last_day()) }
+
+pub spec fn Week.has(self, date: Date) -> Bool {
+  0 <= date.day_number() - @monday.day_number() <= 6
+}

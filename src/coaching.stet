@@ -5,7 +5,7 @@ import server/backend { Now, User }
 import ../share/hours { Hour }
 import ./access
 import ./changes { Change }
-import ./floor { FloorHour, FloorWeek }
+import ./floor { FloorWeek }
 import ./state { Child, State }
 import ./teams { TeamTag }
 
@@ -24,12 +24,35 @@ pub data Plan {
 }
 
 export query plan(user: User, now: Now, db: State, team_id: Text, date: Date?) -> Plan {
+  // The figures are worked out from each of the team's families once, with all of its practices.
+  claim if succeeds {
+    every id: Text {
+      result.families.count(it => it.id == id) == Int(db.has_child_on(id, team_id))
+    }
+  }
+
+  claim if succeeds {
+    result.schedule == floor.week_of(db, date, now) and every it in result.families {
+      it.practices == floor.practices_of(db, it.id, result.schedule)
+    }
+  }
+
   team = access.coached_team(db, user, team_id)
   schedule = floor.week_of(db, date, now)
-  household_ids =
-    db.children.all_with_key(it => it.team, team_id).map(row => row.value().household_id)
+  on_team = db.children.all_with_key(it => it.team, team_id).values()
+  household_ids = Set.of(on_team.map(child => child.household_id))
+  prove every id: Text { household_ids.has(id) == db.has_child_on(id, team_id) }
   var families = List<Family>()
-  for id in Set.of(household_ids) { families.push(family(db, user, id, team_id, schedule.hours)) }
+  for id in household_ids {
+    invariant every other: Text {
+      families.count(it => it.id == other) == Int(household_ids.has(other) and not _rest.has(other))
+    }
+
+    invariant every it in families { it.practices == floor.practices_of(db, it.id, schedule) }
+
+    families.push(family(db, user, id, team_id, schedule))
+  }
+
   text_order.sort_by(edit families, it => it.name)
 
   allowance = if team.is_playing { team.allowance } else { 0 }
@@ -43,16 +66,18 @@ export mutation remove_player(user: User, edit db: State, team_id: Text, child_i
   db.children.put(child_id, child.without_team(team_id))
 }
 
-fn family(db: State, user: User, id: Str, team_id: Str, week: [FloorHour]) -> Family {
+fn family(db: State, user: User, id: Str, team_id: Str, schedule: FloorWeek) -> Family {
+  proved require schedule.is_true_to(db)
+  claim result.id == id and result.practices == floor.practices_of(db, id, schedule)
+
   household = db.households.get(id) else panic("a household's children are removed with it")
-  var players = List<Player>(), team_ids = List<Text>()
+  var players = List<Player>()
   for child_id, child in db.children.all_with_key(it => it.household, id).to_map() {
-    team_ids.extend(child.team_ids)
     if child.team_ids.has(team_id) and access.child_name(db, user, child) is some(name) {
       players.push(Player { id: child_id, name })
     }
   }
 
-  practices = week.filter(it => it.team is some(team) and team_ids.has(team.id)).map(it => it.hour)
+  practices = floor.practices_of(db, id, schedule)
   Family { id, name: household.name, players, practices }
 }

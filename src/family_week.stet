@@ -3,9 +3,9 @@ import time { Date }
 import server/backend { Now, User }
 import ../share/hours { Hour, Week }
 import ../share/trips { Trip, trips_for }
-import ./arena_clock { has_started, today }
 import ./changes { Change }
 import ./children { ListedChild }
+import ./floor
 import ./state { State }
 import ./teams { TeamTag }
 
@@ -22,27 +22,29 @@ pub data FamilyWeek {
 
 // This is none for someone who has no household.
 export query mine(user: User, now: Now, db: State, date: Date?) -> FamilyWeek? {
-  if not db.adults.has(user.id) { return none }
-  week = Week(date, today(now))
+  // A household sees the trips for the same practices that its coaches' figures start from.
+  claim if succeeds { (result is none) == (db.adults.row(user.id) is none) }
+  claim if succeeds and result is some(shown) and db.adults.row(user.id) is some(id) {
+    shown.outings.map(it => it.trip)
+      == trips_for(floor.practices_of(db, id, floor.week_of(db, date, now)))
+  }
+
+  household_id = try db.adults.get(user.id)
+  schedule = floor.week_of(db, date, now)
   own_children = children.of_user(db, user)
-  practices = practices_of(db, own_children, week)
-  outings = trips_for(practices.map(it => it.hour))
+  own_hours = floor.practices_of(db, household_id, schedule)
+  practices = own_hours.map(hour => practice_at(db, own_children, hour))
+  outings = trips_for(own_hours)
     .map(trip => Outing { trip, practices: practices.filter(it => trip.covers(it.hour)) })
   team_ids = own_children.flat_map(child => copy child.details.team_ids)
+  week = schedule.week
   FamilyWeek { week, children: own_children, outings, changes: changes.in_week(db, week, team_ids) }
 }
 
-fn practices_of(db: State, own_children: [ListedChild], week: Week) -> List<Practice> {
-  var practices = List<Practice>()
-  for (hour, posting) in db.postings_in(week) {
-    team_id = posting.team_id else continue
-    players = own_children
-      .filter(child => child.details.team_ids.has(team_id))
-      .map(child => Text(child.details.name))
-    if not players.is_empty() {
-      practices.push(Practice { hour, team: teams.tag_of(db, team_id), players })
-    }
-  }
-
-  practices
+fn practice_at(db: State, own_children: [ListedChild], hour: Hour) -> Practice {
+  team_id = db.floor.get(hour)?.team_id else panic("a practice's hour has a team")
+  players = own_children
+    .filter(child => child.details.team_ids.has(team_id))
+    .map(child => Text(child.details.name))
+  Practice { hour, team: teams.tag_of(db, team_id), players }
 }

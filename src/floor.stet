@@ -16,11 +16,29 @@ export query schedule(_: User, now: Now, db: State, date: Date?) -> FloorWeek {
 
 // The week that has `date` in it, or else this week.
 pub fn week_of(db: State, date: Date?, now: Moment) -> FloorWeek {
+  claim result.week.monday == (date else today(now)).monday() and result.is_true_to(db)
+  claim result.hours.map(it => it.hour) == db.postings_in(result.week).map(row => row.0)
+
   week = Week(date, today(now))
   FloorWeek {
     week,
     hours: db.postings_in(week).map(((hour, posting)) => shown(db, hour, posting, now)),
   }
+}
+
+// The hours at which a household's children practice. Its own week and its coaches' figures both
+// start from these.
+pub fn practices_of(db: State, household_id: Str, schedule: FloorWeek) -> List<Hour> {
+  proved require schedule.is_true_to(db)
+  claim every hour: Hour {
+    result.has(hour)
+      == (schedule.hours.any(it => it.hour == hour) and db.attends(household_id, hour))
+  }
+
+  own_children = db.children.all_with_key(it => it.household, household_id).values()
+  schedule.hours
+    .filter(it => it.team is some(team) and own_children.any(child => child.team_ids.has(team.id)))
+    .map(it => it.hour)
 }
 
 pub fn shown(db: State, hour: Hour, posting: Posting, now: Moment) -> FloorHour {
@@ -29,4 +47,9 @@ pub fn shown(db: State, hour: Hour, posting: Posting, now: Moment) -> FloorHour 
     team: posting.team_id.map(id => teams.tag_of(db, id)),
     has_started: has_started(hour, now),
   }
+}
+
+// Whether each of these hours is posted, and is shown with the team that has it.
+pub spec fn FloorWeek.is_true_to(self, db: State) -> Bool {
+  every it in @hours { db.floor.row(it.hour) == Posting { team_id: it.team?.id } }
 }

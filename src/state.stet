@@ -71,6 +71,10 @@ pub ChildIndexes is store.Indexes<Text, Child> {
       @household.has(id) == ((old @household).has(id) or id == child.household_id)
     }
 
+    claim every id: Text {
+      @team.has(id) == ((old @team).has(id) or child.team_ids.has(id))
+    }
+
     @household.add(child.household_id)
     for team_id in child.team_ids { @team.add(team_id) }
   }
@@ -178,6 +182,19 @@ pub spec fn State.holds(self, team_id: Str, hour: Hour) -> Bool {
   @floor.row(hour)?.team_id == team_id
 }
 
+// Whether one of the household's children is on the team that has the hour.
+pub spec fn State.attends(self, household_id: Str, hour: Hour) -> Bool {
+  @floor.row(hour)?.team_id is some(team_id) and @has_child_on(household_id, team_id)
+}
+
+pub spec fn State.has_child_on(self, household_id: Str, team_id: Str) -> Bool {
+  any id: Text {
+    @children.row(id) is some(child)
+      and child.household_id == household_id
+      and child.team_ids.has(team_id)
+  }
+}
+
 pub fn State.has_hours_ahead(self, team_id: Str, now: Moment) -> Bool {
   claim result == any hour: Hour { @holds(team_id, hour) and not has_started(hour, now) }
 
@@ -197,5 +214,10 @@ pub fn State.overlaps_another(self, hour: Hour) -> Bool {
 
 // The week's posted hours, in order.
 pub fn State.postings_in(self, week: Week) -> List<(Hour, Posting)> {
+  claim every (hour, posting) in result { @floor.row(hour) == posting }
+
+  // The prover doesn't know how the store orders keys that are records, so this is left to tests.
+  tested claim result == @floor.all().to_list().filter(row => week.has(row.0.date))
+
   @floor.all().from(week.first_hour()).through(week.last_hour()).to_list()
 }

@@ -160,3 +160,21 @@ test "a coach may take a child off their own team, and change nothing else" {
   )
   expect not is_allowed("cora", db => db.children.put("ava", changed))
 }
+
+type DayOffset = Int where 0 <= it < 21
+
+// These three weeks have New Year's Day in them. Each call also tries `postings_in`'s tested claim.
+test "a week's postings are those from its Monday to its Sunday, in order" (
+  posted: List<(DayOffset, Start)>,
+  asked: DayOffset,
+) {
+  days = (Date.of(2027, 12, 20) else never).through(Date.of(2028, 1, 9) else never)
+  var db = State {}, expected = List<Hour>()
+  for (day, start) in posted {
+    hour = Hour { date: days[day], start }
+    db.floor.put(hour, Posting {})
+    if day / 7 == asked / 7 and not expected.has(hour) { expected.push(hour) }
+  }
+
+  expect db.postings_in(Week(days[asked], today: march(1))).map(row => row.0) == expected.sorted()
+}

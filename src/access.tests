@@ -6,9 +6,11 @@ import ../share/hours { hour_on }
 import ./account { joined, signed_in }
 import ./adults { household_of, new_code }
 import ./children { ChildDetails }
+import ./every_write { change_the_floor, keep_a_household, plan_a_week }
 import ./main { play }
 import ./people { invited }
 import ./posting { run_of }
+import ./small_league { League }
 import ./teams { TeamDetails }
 import ./reservations
 import ./households
@@ -36,13 +38,18 @@ test "each route keeps users apart" with scenarios {
 test "only a scheduler can tell what a member's email address is" with scenarios {
   set_time_limit(5m)
   two_worlds.run(play, worlds => {
-    (admin, (bo, _)) = (signed_in("admin"), invited("bo"))
+    (league, (bo, _)) = (League(), invited("bo"))
+    admin = league.admin
     _ = worlds.secretly_either(
       owner: admin,
-      outsiders: [bo, anonymous()],
+      outsiders: [bo, league.cora, anonymous()],
       () => admin.post_call(Server.people.invite("Ann", "ann@example.com", :member)),
       () => admin.post_call(Server.people.invite("Ann", "amy@example.com", :member)),
     )
+
+    plan_a_week(league.cora, league.hawks)
+    change_the_floor(admin)
+    keep_a_household(bo, league.cora, "Ann", [league.hawks])
   })
 }
 

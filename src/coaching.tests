@@ -2,7 +2,9 @@ import test_tabs { css }
 import server/scenarios { anonymous }
 import server/two_worlds
 import ../share/hours { hour_on }
+import ./account { joined }
 import ./children { ChildDetails }
+import ./every_write { change_the_floor, keep_a_household, plan_a_week }
 import ./main { play }
 import ./small_league { League, parent_of }
 import ./households
@@ -51,17 +53,24 @@ test "a child's name is hidden from their sister's coach, the admin and their te
       () => hill.post_call(Server.children.add(ben)),
       () => hill.post_call(Server.children.add(ChildDetails { ..ben, name: "Aaron" })),
     )
+
+    plan_a_week(league.cora, league.hawks)
+    change_the_floor(league.admin)
+    keep_a_household(league.cora, league.admin, "Hill", [league.otters])
   })
 }
 
 test "a coach can't tell which other team a stranger's child is on" {
   set_time_limit(5m)
   two_worlds.run(play, worlds => {
-    (league, hill) = (League(), parent_of("Hill", []))
+    (league, hill, guest) = (League(), parent_of("Hill", []), joined("guest"))
     league.reserve(league.otters, hour_on(2, 17))
-    _ = worlds.secretly(owner: hill, outsiders: [league.cora], () => {
+    _ = worlds.secretly(owner: hill, outsiders: [league.cora, guest], () => {
       hill.post_call(Server.children.add(ChildDetails { name: "Ben", team_ids: [league.otters] }))
     })
+
+    plan_a_week(league.cora, league.hawks)
+    keep_a_household(league.cora, guest, "Hill", [league.otters])
   })
 }
 

@@ -1,19 +1,19 @@
-import calls { Seen }
 import server/access_test { Customer }
 import server/scenarios { TestClient, anonymous }
 import server/two_worlds
-import ../share/hours { hour_on }
+import ../share/hours { hour_on, march }
 import ./account { joined, signed_in }
-import ./adults { household_of, new_code }
-import ./children { ChildDetails }
+import ./adults { new_code }
 import ./every_write { change_the_floor, keep_a_household, plan_a_week }
+import ./coaching
+import ./family_week
+import ./floor
 import ./main { play }
 import ./people { invited }
-import ./posting { run_of }
+import ./posting { Pattern, run_of }
 import ./small_league { League }
 import ./teams { TeamDetails }
 import ./reservations
-import ./households
 
 // This fails if a user can see or change what's another's, or use what's only for staff. It finds
 // each export by itself. What the whole league is meant to share is listed here.
@@ -53,6 +53,24 @@ test "only a scheduler can tell what a member's email address is" with scenarios
   })
 }
 
+// The first test can't try these. The schedule is listed as shared, and the only id that a read
+// takes is a team's, which everyone knows.
+test "a visitor and a coach who has been disabled see nothing, and can't reserve" with scenarios {
+  play(() => {
+    league = League()
+    cora_id = league.admin.send(Server.teams.list())[0].details.coach_ids[0]
+    league.admin.send(Server.people.set_disabled(cora_id, true))
+    for outsider in [anonymous(), league.cora] {
+      expect outsider.send(Server.floor.schedule(none)) fails e and e.kind is :signed_out
+      expect outsider.send(Server.family_week.mine(none)) fails e and e.kind is :signed_out
+      expect outsider.send(Server.coaching.plan(league.hawks, none)) fails e
+        and e.kind is :signed_out
+      expect outsider.send(Server.reservations.reserve(league.hawks, hour_on(2, 17))) fails e
+        and e.kind is :signed_out
+    }
+  })
+}
+
 // List what a lower role may use after `except`, so that a route that's added later is refused too.
 const only_for_admins = """
   /_calls/people/* except /_calls/people/list /_calls/people/invite /_calls/people/withdraw
@@ -66,14 +84,17 @@ fn set_up_users(name: Str) -> Customer {
   expect signed_out.post("/_calls/sign_out", "").status() == 204
   ((clerk, _), (leaver, leaver_id)) =
     (invited("clerk-{name}", :scheduler), invited("left-{name}", :scheduler))
-  team_id = coach_a_team(
-    user,
-    [user_id, copy leaver_id],
-    day: 2 + (access_test.names.find(name) else never),
-  )
-  user.send(Server.households.start("{name}'s household"))
-  user.send(Server.children.add(ChildDetails { name: "{name}'s child", team_ids: [team_id] }))
-  share_household(user, joined("guest-{name}"))
+  place = access_test.names.find(name) else never
+
+  // A team's name is public, so it doesn't have the user's in it.
+  team_ids = ["Tykes", "Novice"].map(age => {
+    details = TeamDetails { name: "{age} {place}", coach_ids: [copy user_id, copy leaver_id] }
+    admin.send(Server.teams.add(details))
+  })
+
+  keep_a_household(user, joined("guest-{name}"), "{name}'s household", team_ids)
+  leaver.send(Server.adults.accept(new_code(user)))
+  take_floor_time(leaver, team_ids[0], monday: 1 + 7 * place)
   Customer {
     people: [user],
     staff: [copy admin, copy clerk],  // They may see every user's data.
@@ -85,26 +106,15 @@ fn set_up_users(name: Str) -> Customer {
   }
 }
 
-// The team's name is public, so it doesn't have the user's in it.
-fn coach_a_team(coach: TestClient, coach_ids: List<Text>, day: Int) -> Text {
-  admin = signed_in("admin")
-  team_id = admin.send(Server.teams.add(TeamDetails { name: "Team {day}", coach_ids }))
-  _ = admin.send(Server.posting.post(run_of(4, hour_on(day, 17))))
+// The same hours can't be posted twice, so the others have to try that first. It comes last, when
+// the user has all the access that they'll get.
+fn take_floor_time(coach: TestClient, team_id: Text, monday: Int) {
+  all_week = Pattern { ..run_of(4, hour_on(monday, 17)), last_day: march(monday + 6) }
+  _ = signed_in("admin").send(Server.posting.post(all_week))
   for start in [17, 18] {
-    coach.send(Server.reservations.reserve(team_id, hour_on(day, start)))
+    coach.send(Server.reservations.reserve(team_id, hour_on(monday, start)))
   }
 
-  coach.send(Server.reservations.move(team_id, hour_on(day, 18), hour_on(day, 19)))
-  coach.send(Server.reservations.release(team_id, hour_on(day, 19)))
-  team_id
-}
-
-// The guest joins and leaves, and then joins and is removed.
-fn share_household(host: TestClient, guest: TestClient) {
-  guest.send(Server.adults.accept(new_code(host)))
-  guest.send(Server.adults.leave(Seen.of(household_of(guest).adults)))
-  guest.send(Server.adults.accept(new_code(host)))
-  for adult in household_of(host).adults.filter(it => not it.is_you) {
-    host.send(Server.adults.remove(adult.id))
-  }
+  coach.send(Server.reservations.move(team_id, hour_on(monday, 18), hour_on(monday, 19)))
+  coach.send(Server.reservations.release(team_id, hour_on(monday, 19)))
 }

@@ -1,3 +1,4 @@
+import calls { Edit }
 import test_tabs { css }
 import server/scenarios { anonymous }
 import server/two_worlds
@@ -8,6 +9,7 @@ import ./every_write { change_the_floor, keep_a_household, plan_a_week }
 import ./main { play }
 import ./small_league { League, parent_of }
 import ./households
+import ./adults
 
 with scenarios
 
@@ -95,5 +97,43 @@ test "a coach takes a child off their own team, and off no other" with test_tabs
     tab.click("Take them off")
     expect tab.is_visible("No parent has listed a child on this team yet.")
     expect hill.open_tab("/household").texts(css(".children .team")) == ["Otters", "Otters"]
+  })
+}
+
+test "a household's name is hidden from other teams' coaches, the admin and other parents" {
+  set_time_limit(5m)
+  two_worlds.run(play, worlds => {
+    league = League()
+    hill = parent_of("Hill", [("Ben", league.otters)])
+    sky = parent_of("Sky", [("Dee", league.otters)])
+    _ = worlds.secretly_either(
+      owner: hill,
+      outsiders: [league.cora, league.admin, sky],
+      () => hill.post_call(Server.households.rename(Edit.of("Hill", "Oakes"))),
+      () => hill.post_call(Server.households.rename(Edit.of("Hill", "Thomas"))),
+    )
+
+    plan_a_week(league.cora, league.hawks)
+    change_the_floor(league.admin)
+    keep_a_household(league.cora, league.admin, "Oakes", [league.otters])
+  })
+}
+
+test "a household's own coach can't tell that it has an invitation open" {
+  set_time_limit(5m)
+
+  // The test would hand the guest the real code, which is meant to work. So they try a wrong one.
+  two_worlds.run(play, except: ["POST /_calls/adults/accept"], worlds => {
+    (league, guest) = (League(), joined("guest"))
+    hill = parent_of("Hill", [("Ava", league.hawks)])
+    _ = worlds.secretly(
+      owner: hill,
+      outsiders: [league.cora, guest],
+      () => hill.post_call(Server.adults.invite()),
+    )
+
+    plan_a_week(league.cora, league.hawks)
+    expect guest.send(Server.adults.accept("a-guess")) fails e and e.kind is :not_found
+    keep_a_household(league.cora, guest, "Hill", [league.hawks])
   })
 }

@@ -12,7 +12,7 @@ Who may do what:
 - Only a scheduler posts hours, takes them down, and sets up teams with their coaches and allowances. An admin is a scheduler who also gives out roles.
 - Coaches reserve and release hours only for their own team. A scheduler can't do either for them, but can take an hour off the schedule, which cancels its practice.
 - Only a household's adults change it. The one exception is that a coach can take a child off their own team.
-- Nobody gets into a household without an invitation from one of its adults. A link works once, for a week.
+- Nobody gets into a household without an invitation from one of its adults. A link works once, for a week, and ends when an adult leaves or is removed.
 - A child's name is seen only by their household and by the coaches of their teams.
 - A coach sees the name of each household on their team, and the hours when its children practice. Nobody else outside it does.
 
@@ -22,7 +22,7 @@ The floor:
 - No team reserves more than its allowance in a week.
 - A team that has stopped playing has no practice ahead. It can't stop while it has one, and can't take one afterward.
 - Once an hour has started, nobody can reserve it, release it or take it down.
-- When a practice is released, moved or canceled, its families see a note in their week.
+- When a practice is released, moved or canceled, its families see a note in their week. It stays unless the team takes that hour again.
 
 Trips:
 - A family's practices on one evening count as one trip.
@@ -41,5 +41,5 @@ Trips:
 - An open hour's wait is the longest that any one family would wait on the trip that has that hour in it.
 - "Best fit" marks the hours with the fewest trips and then the least waiting, if they do some good. A new practice does if it saves a trip, and a move if it beats staying put. A team's second hour in a day is never marked.
 - An adult belongs to one household. A child who lives in two is listed by each, and each counts as a family.
-- Any adult can remove another. When one leaves or is removed, the household's invitation ends. When the last leaves, the household and its children are deleted.
+- Any adult can remove another. When the last leaves, the household and its children are deleted.
 - A household lists up to 20 children.

@@ -49,6 +49,16 @@ test "of two people who use one link at once, just one gets in" {
   })
 }
 
+test "a link still works just before it's a week old" {
+  play(() => {
+    (hill, bo) = (parent_of("Hill", []), joined("bo"))
+    code = new_code(hill)
+    move_clock(24h * 7 - 1m)
+    bo.send(Server.adults.accept(code))
+    expect household_of(bo).name == "Hill"
+  })
+}
+
 test "a link stops working when it's replaced, withdrawn or a week old" {
   play(() => {
     (hill, bo) = (parent_of("Hill", []), joined("bo"))

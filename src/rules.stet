@@ -51,6 +51,15 @@ pub fn for_reservations(before: State, after: State, edit tx: Tx) {
   )
   proved require kept_telling
 
+  kept_notes = tx.keeps_rule(
+    "a note is only removed when its team has the hour again",
+    after.dropped.all_changes(
+      before.dropped,
+      (key, _, now) => now is not none or after.floor.get(key.1)?.team_id == key.0,
+    ),
+  )
+  proved require kept_notes
+
   // A team that's over an allowance which was lowered may still trade one hour for another.
   kept_allowance = tx.keeps_rule(
     "no team reserves more than its allowance in a week",
@@ -106,6 +115,22 @@ pub fn for_households(before: State, after: State, edit tx: Tx) {
     }),
   )
   proved require kept_adults
+
+  kept_lifetime = tx.keeps_rule(
+    "an invitation lasts no more than a week",
+    after.households.all_new_values(
+      before.households,
+      household => household.invitation?.expires,
+      expires => (expires else tx.now) <= tx.now + 168h,
+    ),
+  )
+  proved require kept_lifetime
+
+  kept_closing = tx.keeps_rule(
+    "a household's invitation ends when an adult leaves or is removed",
+    after.adults.all_old_rows(before.adults, id => after.households.get(id)?.invitation is none),
+  )
+  proved require kept_closing
 
   kept_children = tx.keeps_rule(
     "only a household's adults change its children, but a coach may take one off their team",

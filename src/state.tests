@@ -5,7 +5,8 @@ import ../share/hours { hour_on, march }
 // Cora coaches the Hawks and Otto the Otters, who may each have two hours a week. It's Tuesday
 // morning. There's an hour at 6 pm on each of March's first eight days, and the Hawks have
 // Sunday's, on the 7th. Ann's household has Ava, who is on both teams, and Bo's has an open
-// invitation. Otto also coached the Pines, who have stopped playing.
+// invitation. Otto also coached the Pines, who have stopped playing. The Otters have released
+// Friday's hour.
 fn sample_state() -> State {
   var db = State {}
   db.teams.insert("hawks", team_coached_by("cora"))
@@ -13,6 +14,7 @@ fn sample_state() -> State {
   db.teams.insert("pines", Team { ..team_coached_by("otto"), is_playing: false })
   for day in 1..=8 { db.floor.insert(hour_on(day, 18), Posting {}) }
   give(edit db, "hawks", 7)
+  db.dropped.insert(("otters", hour_on(5, 18)), :released)
   start_household(edit db, "ann", "hill")
   start_household(edit db, "bo", "sky")
   invitation = Invitation { code: "come-in", expires: march(3).start_of_day() }
@@ -39,11 +41,11 @@ fn team_coached_by(coach_id: Str) -> Team {
 }
 
 // Whether the rules let this user make this edit to the sample. Sam is the only scheduler.
-fn is_allowed(user_id: Str, make_edit: fn(edit State)) -> Bool {
+fn is_allowed(user_id: Str, make_edit: fn(edit State), day: Int = 2) -> Bool {
   before = sample_state()
   role = if user_id == "sam" { Role.scheduler } else { Role.member }
   var after = copy before
-  var tx = saved_state.fake_tx(user_id, march(2).start_of_day() + 14h, role.rank())
+  var tx = saved_state.fake_tx(user_id, march(day).start_of_day() + 14h, role.rank())
   make_edit(edit after)
   saved_state.run_rules(before, after, edit tx)
   tx.broken_rule is none
@@ -100,6 +102,16 @@ test "no practice goes from the schedule without a note for its families" {
   expect not is_allowed("sam", db => db.floor.remove(hour_on(7, 18)))
 }
 
+test "a note is only removed when its team has the hour again" {
+  day = each(4, 5)
+  may_remove = is_allowed("otto", db => {
+    give(edit db, "otters", day)
+    db.dropped.remove(("otters", hour_on(5, 18)))
+  })
+
+  expect may_remove == (day == 5)
+}
+
 test "no team reserves more than its allowance in a week" {
   expect is_allowed("cora", db => {
     for day in [2, 8] { give(edit db, "hawks", day) }
@@ -140,7 +152,36 @@ test "an adult joins a household by using up its invitation, and only it can rem
     _ = db.households.update("sky", household => household.invitation = none)
   })
 
-  expect not is_allowed(each("ann", "sam"), db => db.adults.remove("bo"))
+  user_id = each("bo", "ann", "sam")
+  may_remove = is_allowed(user_id, db => {
+    db.adults.remove("bo")
+    _ = db.households.update("sky", household => household.invitation = none)
+  })
+
+  expect may_remove == (user_id == "bo")
+  expect is_allowed(user_id, db => db.adults.remove("ann")) == (user_id == "ann")
+}
+
+test "an invitation that has expired lets nobody in" {
+  day = each(2, 3)
+  may_join = is_allowed("cy", day: day, db => {
+    db.adults.put("cy", "sky")
+    _ = db.households.update("sky", household => household.invitation = none)
+  })
+
+  expect may_join == (day == 2)
+}
+
+test "an invitation lasts no more than a week" {
+  extra = each(0s, 1s)
+  invitation = Invitation { code: "welcome", expires: march(9).start_of_day() + 14h + extra }
+  expect is_allowed("ann", db => db.households.put("hill", Household { name: "Hill", invitation }))
+    == (extra == 0s)
+}
+
+test "a household's invitation ends when an adult leaves or is removed" {
+  user_id = each("ann", "bo")
+  expect is_allowed(user_id, db => db.adults.remove(user_id)) == (user_id == "ann")
 }
 
 test "only a household's adults change its children" {

@@ -18,30 +18,50 @@ Open http://127.0.0.1:8081 and sign in with those. Add teams under Teams and hou
 Choose schedulers with care. One can make anyone a team's coach, including themselves, and a coach sees that team's children. Any admin can demote or disable the others.
 
 ## What's proved
-`stet prove --thorough` shows that no mutation can break these, and the server checks them at every change too (src/rules.stet and src/state.stet):
+`stet prove --thorough` proves what follows. The proofs say nothing of a call that panics, and they take Stet's word for how its store works.
+
+No mutation can break these, and the server checks them at every change too (src/rules.stet and src/state.stet):
 - Only a team's own coach reserves or releases an hour for it.
 - An hour goes to a team only if it's posted and open, and no new hour overlaps another.
-- No reservation takes a team past its allowance. Which hours count as one week's is only tested.
+- No reservation takes a team past its allowance, counting all the hours that it has from Monday to Sunday.
+- A team stops playing only if it has no practice ahead, and gets no hour while it's stopped.
 - Only a scheduler changes a team, or posts or takes down an hour.
-- An hour that has started never changes. Working out when it starts, on the arena's clock, is only tested.
-- A note is saved whenever a team loses an hour. Showing it to the right families is only tested.
-- Only a household's adults change it or its children, except that a coach can take a child off their own team. Getting into someone's household uses up an invitation that hasn't expired.
+- An hour that has started never changes. Working out when it starts, on the arena's clock, is only tested, here and wherever else that matters.
+- A note is saved whenever a team loses an hour, and is removed only if the team has that hour again. Showing it to the right families is only tested.
+- Only a household's adults change it or its children, except that a coach can take a child off their own team.
+- Getting into someone's household uses up an invitation that hasn't expired. An invitation lasts at most a week, and ends when an adult leaves or is removed.
 
-These are proved of single functions:
-- If a team is playing and has allowance left, its coach gets any open hour that they ask for before it starts, and no other hour changes (`reserve`).
-- Given a family's practices, each is in exactly one trip, those on one evening are in the same trip, and a trip's waiting is just the gaps between its practices (`trips_for`). Finding a family's practices is only tested.
-- A child's saved name is read in one place, which gives it only for their household or their own coaches (`child_name`). That no reply then passes it to someone else is only tested.
+Those would hold if every request were refused, so four requests are also proved to work, and to change no other hour (src/reservations.stet and src/posting.stet). That the rest work is only tested.
+- If a team is playing and has allowance left, its coach gets any open hour that hasn't started.
+- A coach can release any of their team's hours that hasn't started.
+- A playing team's coach can move a practice to any open hour in its week, if neither hour has started.
+- A scheduler can take down any hour that hasn't started, if it's still as they saw it.
+
+The trips and the coach's figures:
+- **Finding practices** (`floor.practices_of`). A family's practices are just those hours on the week's schedule that its children's teams have. A coach's plan has each of the team's families once, with those practices, and a parent's week has the trips for the same ones. That the schedule has all of the week's posted hours and no others is only tested (`postings_in`).
+- **Trips** (`trips_for`). Each practice is in exactly one trip, and those on one evening are in the same one. After a practice that starts before 4 pm, a family stays if the gap is two hours or less. A trip's waiting is just the gaps between its practices.
+- **One family's figures** (`effect_on`). A new practice saves one trip if the family is at the box then anyway, and otherwise adds one. A move saves or adds as many as its week loses or gains. The waiting is that of the week that it would then have.
+- **A team's figures** (`impact_on` and `rate`). The totals add up its families, and the wait is the longest of theirs. Leaving out a second hour in a day and any that does no good, "Best fit" marks just the hours with the fewest trips and then the least waiting. That the page passes these the right hours and families, and shows their answers, is only tested.
+
+A child's saved name is read in one place, which gives it only for their household or their own coaches (`child_name`). That no reply then passes it to someone else is only tested.
+
+## What's only checked as it runs
+- Only a scheduler can set someone else's name.
+- The practices that trips are made from are in order and don't overlap, and the hour that a coach is weighing isn't already one of them.
 
 ## What's only tested
 `stet test --thorough --scripts` covers the rest, including all that the page shows.
-- The coach's figures are compared with answers worked out by hand and, for evenings, with a plain model. Daytime trips have a model of their own.
+- The coach's figures and "Best fit" are compared with answers worked out by hand, and with a plain model in which each family lives through its days a quarter hour at a time.
+- src/promises.tests has coaches take and move generated hours, and compares what they were told with what each parent's week then shows.
 - Scenes open the real page as each kind of person. They also race coaches for an hour, lose replies, crash the server and let hours go by.
-- src/access.tests and src/coaching.tests look for one household's data reaching someone who shouldn't see it.
+- src/access.tests and src/coaching.tests look for a child's name or teams, a household's name or invitation, or an email address reaching someone who shouldn't see it, in any reply or refusal. If they report a write that they can't make up, add it to src/every_write.tests.
+- src/state.tests breaks each rule about saved data on purpose, to see that it's refused.
 
 ## Finding your way
 - share/ is what the server and the page both use. Start with trips.stet and impact.stet.
 - src/ is the server. state.stet has what it saves, rules.stet how that may change, and access.stet who may see and do what.
 - site/ is the page, which starts in site/src/app.stet.
+- proofs/ has the proofs that took a long search. `stet prove` keeps it up to date.
 
 The page uses Stet's look, data_table, dialog, toasts, tabs, menus, tooltips, avatar and icons, and combobox's MultiSelect for coaches. A child's teams are checkboxes and not a MultiSelect, since a league has few enough to show them all. The week's grid isn't a data_table, since each day has its own hours and there are no rows to sort. People is the starter's list, with a search box.
 

@@ -35,6 +35,27 @@ test "an hour that joins a family's two trips is shown to save one, and leaves t
   })
 }
 
+test "a move out of the middle of a family's evening is shown with the wait that it leaves"
+    with test_tabs {
+  play(() => {
+    league = League()
+    hill = parent_of("Hill", [("Ava", league.hawks), ("Ben", league.otters), ("Cy", league.pines)])
+    league.reserve(league.otters, hour_on(2, 17))
+    league.reserve(league.hawks, hour_on(2, 18))
+    for hour in [hour_on(2, 19), hour_on(4, 17)] { league.reserve(league.pines, hour) }
+    expect hill.open_tab("/").texts(css(".stats dd")) == ["2", "4", "2", "0 min"]
+
+    tab = league.cora.open_tab("/coach/{league.hawks}")
+    tab.click("Move Tuesday at 6 pm")
+    expect tab.texts(css("[aria-label='Thursday at 6 pm'] .figures > *"))
+      == ["Same trips", "Wait up to 1 h"]
+    tab.click("Thursday at 6 pm")
+    expect tab.texts(css("dialog dd")) == ["0", "0", "1", "1 h"]
+    tab.click("Move practice here")
+    expect hill.open_tab("/").texts(css(".stats dd")) == ["2", "4", "2", "1 h"]
+  })
+}
+
 type Team = hawks | otters | pines
 type Pick = Int where 0 <= it < 30  // This chooses from a list, going round if it's shorter.
 

@@ -1,4 +1,5 @@
-import ./hours { hour_on }
+import time
+import ./hours { hour_on, march }
 import ./trips { live_through }
 
 fn effect(
@@ -254,5 +255,33 @@ test "every open hour's figures and the best fit match a team whose families liv
   for round in 0..=held.size {
     choices = open.map(hour => Choice { hour, instead_of: held.get(round) })
     expect rate(choices, held, families) == plain_rate(choices, held, families)
+  }
+}
+
+// ## The harm, whatever the figures are taken to mean
+
+fn minutes_waited_on(date: time.Date, practices: [Hour]) -> Int {
+  live_through(practices.filter(hour => hour.date == date)).sum(trip => trip.waiting)
+}
+
+test "no choice gives a family more new waiting than its coach is shown" (
+  friday: Day,
+  saturday: Day,
+  sunday: Day,
+) {
+  floor = lay_out([friday, saturday, sunday])
+  before = floor.filter(it => it.1 != :nobody).map(it => it.0)
+  for (hour, _) in floor.filter(it => it.1 == :nobody) {
+    for round in 0..=before.size {
+      choice = Choice { hour, instead_of: before.get(round) }
+      after = before.filter(it => it != choice.instead_of) + [hour]
+
+      // A shorter wait on one day doesn't excuse a longer one on another.
+      new_waiting = [5, 6, 7].map(march).sum(date => {
+        max(0, minutes_waited_on(date, after) - minutes_waited_on(date, before))
+      })
+
+      expect new_waiting <= choice.effect_on(before).waiting
+    }
   }
 }

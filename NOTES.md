@@ -38,7 +38,7 @@ Trips:
 - A team keeps the hours that it holds when its allowance is lowered.
 - A practice can be moved within its week, even by a team that's over a lowered allowance.
 - A team that has stopped playing isn't offered to parents. No team is ever deleted.
-- An open hour's wait is the longest that any one family would wait on the trip that has that hour in it.
+- An open hour's wait is the longest that any one family would wait on the trip that has that hour in it. If a move leaves a gap in another of a family's trips, their waiting on that one counts too.
 - "Best fit" marks the hours with the fewest trips and then the least waiting, if they do some good. A new practice does if it saves a trip, and a move if it beats staying put. A team's second hour in a day is never marked.
 - An adult belongs to one household. A child who lives in two is listed by each, and each counts as a family.
 - Any adult can remove another. When the last leaves, the household and its children are deleted.

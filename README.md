@@ -40,7 +40,7 @@ Those would hold if every request were refused, so four requests are also proved
 The trips and the coach's figures:
 - **Finding practices** (`floor.practices_of`). A family's practices are just those hours on the week's schedule that its children's teams have. A coach's plan has each of the team's families once, with those practices, and a parent's week has the trips for the same ones. That the schedule has all of the week's posted hours and no others is only tested (`postings_in`).
 - **Trips** (`trips_for`). Each practice is in exactly one trip, and those on one evening are in the same one. After a practice that starts before 4 pm, a family stays if the gap is two hours or less. A trip's waiting is just the gaps between its practices.
-- **One family's figures** (`effect_on`). A new practice saves one trip if the family is at the box then anyway, and otherwise adds one. A move saves or adds as many as its week loses or gains. The waiting is that of the week that it would then have.
+- **One family's figures** (`effect_on`). A new practice saves one trip if the family is at the box then anyway, and otherwise adds one. A move saves or adds as many as its week loses or gains. The waiting is that of the trip with the new hour, and of any other that a move leaves a gap in. That this covers all of a family's new waiting is only tested.
 - **A team's figures** (`impact_on` and `rate`). The totals add up its families, and the wait is the longest of theirs. Leaving out a second hour in a day and any that does no good, "Best fit" marks just the hours with the fewest trips and then the least waiting. That the page passes these the right hours and families, and shows their answers, is only tested.
 
 A child's saved name is read in one place, which gives it only for their household or their own coaches (`child_name`). That no reply then passes it to someone else is only tested.

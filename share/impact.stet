@@ -17,15 +17,23 @@ pub fn Choice.applied_to(self, practices: [Hour]) -> List<Hour> {
 }
 
 // What a choice does to one family. `waiting` is the minutes that they'd wait on the trip that has
-// the hour in it. The two changes are how many more trips and minutes of waiting their week has.
-pub data Effect { saved: Int, added: Int, waiting: Int, trips_change: Int, waiting_change: Int }
+// the hour in it, and on any other that a move leaves a gap in. `waiting_left` is that other
+// trip's share. The two changes are how many more trips and minutes of waiting their week has.
+pub data Effect {
+  saved: Int,
+  added: Int,
+  waiting: Int,
+  waiting_left: Int,
+  trips_change: Int,
+  waiting_change: Int,
+}
 
 // `practices` is the family's week as it stands.
 pub fn Choice.effect_on(self, practices: [Hour]) -> Effect {
   require not practices.has(@hour)  // It's an open hour.
 
   // Nobody is said both to gain and to lose a trip, or to wait less than no time.
-  claim min(result.saved, result.added) == 0 and result.waiting >= 0
+  claim min(result.saved, result.added) == 0 and 0 <= result.waiting_left <= result.waiting
 
   // One more practice saves one trip for a family that's at the box anyway, or else adds one.
   claim if @instead_of is none {
@@ -38,13 +46,24 @@ pub fn Choice.effect_on(self, practices: [Hour]) -> Effect {
   // The other figures are those of the week that the family would then have.
   claim if @applied_to(practices) returns then {
     result.trips_change == trip_count(then) - trip_count(practices)
-      and (any it in trips_for(then) { it.covers(@hour) and it.waiting == result.waiting })
       and result.waiting_change
         == trips_for(then).sum(it => it.waiting) - trips_for(practices).sum(it => it.waiting)
   }
 
+  // The wait is that of the hour's own trip, and of any other that runs through the hour given up.
+  claim if @applied_to(practices) returns then {
+    (any it in trips_for(then) {
+      it.covers(@hour) and it.waiting == result.waiting - result.waiting_left
+    })
+      and result.waiting_left
+        == trips_for(then)
+          .filter(it => @instead_of is some(from) and it.covers(from) and not it.covers(@hour))
+          .sum(it => it.waiting)
+  }
+
   (before, after) = (trips_for(practices), trips_for(@applied_to(practices)))
   trip = after.first_where(it => it.covers(@hour)) else panic("every practice is in a trip")
+  waiting_left = total_waiting(after.filter(it => @leaves_a_gap_in(it)))
 
   proof if @instead_of is none { one_more_practice(practices, @hour, @applied_to(practices)) }
   trips_change = after.size - before.size
@@ -52,10 +71,16 @@ pub fn Choice.effect_on(self, practices: [Hour]) -> Effect {
     // One more practice would usually cost a trip, so it saves that one if it doesn't.
     saved: if @instead_of is none { Int(trips_change <= 0) } else { max(0, -trips_change) },
     added: max(0, trips_change),
-    waiting: trip.waiting,
+    waiting: trip.waiting + waiting_left,
+    waiting_left,
     trips_change,
     waiting_change: total_waiting(after) - total_waiting(before),
   }
+}
+
+// Whether this is some other trip, on which the family would sit through the hour that's given up.
+fn Choice.leaves_a_gap_in(self, trip: Trip) -> Bool {
+  @instead_of is some(given_up) and trip.covers(given_up) and not trip.covers(@hour)
 }
 
 fn total_waiting(week: [Trip]) -> Int { week.sum(trip => trip.waiting) }

@@ -7,9 +7,10 @@ fn effect(
   added: Int = 0,
   trips: Int = 0,
   waiting: Int = 0,
+  left: Int = 0,
   change: Int = 0,
 ) -> Effect {
-  Effect { saved, added, waiting, trips_change: trips, waiting_change: change }
+  Effect { saved, added, waiting, waiting_left: left, trips_change: trips, waiting_change: change }
 }
 
 fn best_hours(hours_open: [Hour], instead_of: Hour?, families: [List<Hour>]) -> List<Hour> {
@@ -44,6 +45,16 @@ test "a move is compared with the week as it stands" {
   expect moving.effect_on([from]) == effect()
   expect moving.effect_on([hour_on(2, 17), from]) == effect(saved: 1, trips: -1)
   expect moving.effect_on([from, hour_on(3, 19)]) == effect(added: 1, trips: 1, change: -60)
+}
+
+test "a move's wait includes the evening that it leaves a gap in, and counts no evening twice" {
+  from = hour_on(2, 18)
+  week = [hour_on(2, 17), from, hour_on(2, 20), hour_on(4, 17)]
+  expect Choice { hour: hour_on(4, 19), instead_of: from }.effect_on(week)
+    == effect(waiting: 180, left: 120, change: 120)
+  expect Choice { hour: hour_on(2, 21), instead_of: from }.effect_on(week)
+    == effect(waiting: 120, change: 60)
+  expect Choice { hour: hour_on(4, 18), instead_of: week[0] }.effect_on(week) == effect()
 }
 
 test "a move saves or adds two trips if the family's week really has two fewer or two more" {
@@ -135,7 +146,15 @@ test "an evening hour's figures match a count of evenings and empty hours" (
   more = evenings_out(after) - evenings_out(before)
   is_saved = if given_up is none { more == 0 } else { more < 0 }
   expect (found.saved, found.added) == (Int(is_saved), Int(more > 0))
-  expect found.waiting == waiting_on(chosen / 8, after)
+  left = if given_up is some(slot)
+      and slot / 8 != chosen / 8
+      and waiting_on(slot / 8, after) > waiting_on(slot / 8, before) {
+    waiting_on(slot / 8, after)
+  } else {
+    0
+  }
+
+  expect (found.waiting, found.waiting_left) == (waiting_on(chosen / 8, after) + left, left)
   expect found.waiting_change
     == [0, 1, 2].sum(day => waiting_on(day, after) - waiting_on(day, before))
 }
@@ -183,13 +202,23 @@ fn plain_effect(choice: Choice, practices: [Hour]) -> Effect {
   after = live_through(practices.filter(hour => hour != choice.instead_of) + [choice.hour])
   trip =
     after.first_where(it => it.date == choice.hour.date and it.leave > choice.hour.start) else never
+  waiting_left = after.sum(it => {
+    from = choice.instead_of else return 0
+    if it != trip and it.date == from.date and it.arrive < from.start < it.leave {
+      it.waiting
+    } else {
+      0
+    }
+  })
+
   comes_anyway = trip.leave - trip.arrive > 60
   more = after.size - before.size
   is_new = choice.instead_of is none
   Effect {
     saved: if is_new { Int(comes_anyway) } else { max(0, -more) },
     added: if is_new { Int(not comes_anyway) } else { max(0, more) },
-    waiting: trip.waiting,
+    waiting: trip.waiting + waiting_left,
+    waiting_left,
     trips_change: more,
     waiting_change: after.sum(it => it.waiting) - before.sum(it => it.waiting),
   }

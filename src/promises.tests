@@ -51,6 +51,7 @@ test "a move out of the middle of a family's evening is shown with the wait that
       == ["Same trips", "Wait up to 1 h"]
     tab.click("Thursday at 6 pm")
     expect tab.texts(css("dialog dd")) == ["0", "0", "1", "1 h"]
+    expect tab.is_visible("1 h of it on Tuesday")
     tab.click("Move practice here")
     expect hill.open_tab("/").texts(css(".stats dd")) == ["2", "4", "2", "1 h"]
   })
@@ -155,11 +156,20 @@ fn outings_of(parent: TestClient) -> List<Outing> {
 fn effect_seen(choice: Choice, before: [Outing], after: [Outing]) -> Effect {
   outing = after.first_where(it => it.practices.any(practice => practice.hour == choice.hour))
     else panic("the practice isn't in their week")
+  with_gap = after.first_where(it => {
+    from = choice.instead_of else return false
+    it != outing
+      and it.practices.any(one => one.hour < from)
+      and it.practices.any(one => one.hour > from)
+  })
+
+  waiting_left = with_gap?.trip.waiting else 0
   (is_new, is_shared) = (choice.instead_of is none, outing.practices.size > 1)
   Effect {
     saved: if is_new { Int(is_shared) } else { max(0, before.size - after.size) },
     added: max(0, after.size - before.size),
-    waiting: outing.trip.waiting,
+    waiting: outing.trip.waiting + waiting_left,
+    waiting_left,
     trips_change: after.size - before.size,
     waiting_change: after.sum(it => it.trip.waiting) - before.sum(it => it.trip.waiting),
   }

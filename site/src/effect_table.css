@@ -1,5 +1,5 @@
 .two-lines { display: grid }
-.two-lines small { color: var(--muted-foreground) }
+.two-lines small { white-space: normal; color: var(--muted-foreground) }
 .day-line { width: 10rem; max-width: 100%; height: 1rem; border-radius: 4px; background: var(--muted) }
 .day-line rect { fill: color-mix(in srgb, var(--muted-foreground) 60%, var(--muted)); stroke: var(--card); vector-effect: non-scaling-stroke }
 .day-line .chosen { fill: var(--primary) }

@@ -7,7 +7,7 @@ import ../../share/words
 import ../../src/coaching { Family, Plan }
 
 // `trips` is negative if the choice saves some.
-data EffectRow { id: Text, name: Text, trips: Int, waiting: Int, waiting_change: Int }
+data EffectRow { id: Text, name: Text, trips: Int, waiting: Int, waiting_left: Int, waiting_change: Int }
 
 EffectRow is fields.Fields
 
@@ -18,6 +18,7 @@ fn EffectRow.new(family: Family, choice: Choice) -> EffectRow {
     name: family.name,
     trips: effect.added - effect.saved,
     waiting: effect.waiting,
+    waiting_left: effect.waiting_left,
     waiting_change: effect.waiting_change,
   }
 }
@@ -48,7 +49,7 @@ pub view EffectTable(plan: Plan, choice: Choice) {
           chosen={choice.hour}
         />
         "trips" => <TripChange trips={row.trips}/>
-        else => <Waiting minutes={row.waiting} change={row.waiting_change}/>
+        else => <Waiting row={row} instead_of={choice.instead_of}/>
       }
     }
   </data_table.Table>
@@ -86,12 +87,16 @@ view TripChange(trips: Int) {
   }
 }
 
-view Waiting(minutes: Int, change: Int) {
+view Waiting(row: EffectRow, instead_of: Hour?) {
+  (minutes, change) = (row.waiting, row.waiting_change)
   <div class="two-lines">
     if minutes == 0 {
       <span class="muted">"None"</span>
     } else {
       <span class="warning">{words.length(minutes)}</span>
+    }
+    if row.waiting_left > 0 and instead_of is some(given_up) {
+      <small>"{words.length(row.waiting_left)} of it on {words.weekday(given_up.date)}"</small>
     }
     if change < 0 {
       <small>"{words.length(change.abs())} less this week"</small>

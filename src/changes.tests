@@ -48,3 +48,17 @@ test "a family is told where a practice has moved, for as long as that's true" {
     expect changes_shown(hill) == ["Hawks: Tuesday at 5 pm is off."]
   })
 }
+
+test "a family isn't told that a practice is off when it has only moved twice" {
+  play(() => {
+    (league, tuesday, thursday) = (League(), hour_on(2, 17), hour_on(4, 18))
+    hill = parent_of("Hill", [("Ava", league.hawks)])
+    league.reserve(league.hawks, tuesday)
+    league.cora.send(Server.reservations.move(league.hawks, tuesday, thursday))
+    league.cora.send(Server.reservations.move(league.hawks, thursday, hour_on(3, 19)))
+    expect changes_shown(hill) == [
+      "Hawks: Tuesday at 5 pm has moved to Wednesday at 7 pm.",
+      "Hawks: Thursday at 6 pm has moved to Wednesday at 7 pm.",
+    ]
+  })
+}

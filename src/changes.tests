@@ -1,8 +1,12 @@
+import calls { Seen }
 import test_tabs { css }
 import server/scenarios { TestClient }
 import ../share/hours { hour_on }
+import ./family_week
+import ./floor
 import ./main { play }
 import ./small_league { League, parent_of }
+import ./posting
 import ./reservations
 
 with scenarios, test_tabs
@@ -60,5 +64,60 @@ test "a family isn't told that a practice is off when it has only moved twice" {
       "Hawks: Tuesday at 5 pm has moved to Wednesday at 7 pm.",
       "Hawks: Thursday at 6 pm has moved to Wednesday at 7 pm.",
     ]
+  })
+}
+
+type Deed = reserve | move | release | cancel
+type Pick = Int where 0 <= it < 12  // This chooses from a list, going round if it's shorter.
+data Step { deed: Deed, own: Pick, open: Pick }
+
+test "whatever a team's week goes through, each hour that it lost has a note that leads the way" (
+  steps: [Step; 24],
+) {
+  set_time_limit(2m)
+  play(() => {
+    league = League()
+    hill = parent_of("Hill", [("Ava", league.hawks)])
+
+    // A practice is known by the step that reserved it.
+    var place_of = Map<Int, Hour>(), latest_at = Map<Hour, Int>()
+    for number, step in steps {
+      tuesday = league.admin.send(Server.floor.schedule(none)).hours.first_items(4).list()
+      (own, open) =
+        (tuesday.filter(it => it.team is not none), tuesday.filter(it => it.team is none))
+      to = open[step.open % open.size].hour
+      if own.is_empty() or (step.deed is :reserve and own.size == 1) {
+        league.reserve(league.hawks, to)
+        place_of[number] = to
+      } else {
+        slot = own[step.own % own.size]
+        practice = latest_at.get(slot.hour) else never
+        _ = place_of.swap_remove(practice)
+        match step.deed {
+          :release => league.cora.send(Server.reservations.release(league.hawks, slot.hour))
+          :cancel => league.admin.send(Server.posting.take_down(Seen.of(slot), ""))
+          :reserve | :move => {
+            league.cora.send(Server.reservations.move(league.hawks, slot.hour, to))
+            place_of[practice] = to
+          }
+        }
+
+        if step.deed is :cancel {
+          _ = league.admin.send(Server.posting.post(posting.run_of(1, slot.hour)))
+        }
+      }
+
+      for practice, hour in place_of { latest_at[hour] = practice }
+      notes = (hill.send(Server.family_week.mine(none)) else never).changes
+      held = place_of.values()
+      expect notes.map(it => it.hour) == latest_at.keys().filter(it => not held.has(it)).sorted()
+      for note in notes {
+        if place_of.get(latest_at.get(note.hour) else never) is some(place) {
+          expect note.outcome == :moved(place)
+        } else if note.outcome is :moved(place) {
+          expect held.has(place)
+        }
+      }
+    }
   })
 }

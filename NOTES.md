@@ -22,7 +22,7 @@ The floor:
 - No team reserves more than its allowance in a week.
 - A team that has stopped playing has no practice ahead. It can't stop while it has one, and can't take one afterward.
 - Once an hour has started, nobody can reserve it, release it or take it down.
-- When a practice is released, moved or canceled, its families see a note in their week. It stays unless the team takes that hour again.
+- When a practice is released, moved or canceled, its families see a note in their week. It stays unless the team takes that hour again, and follows a practice that moves again.
 
 Trips:
 - A family's practices on one evening count as one trip.

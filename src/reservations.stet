@@ -1,10 +1,11 @@
 // How a coach takes an hour, gives it back, or trades it for another.
 import calls
 import server/backend { Tx, User }
+import server/store
 import ../share/hours { Hour, share_a_week }
 import ./access
 import ./arena_clock { has_started }
-import ./state { Posting, State, Team }
+import ./state { Dropped, Posting, State, Team }
 import ./teams
 
 // allow(mass-assignment): an Hour only says which row is meant.
@@ -82,8 +83,29 @@ export mutation move(user: User, edit db: State, edit tx: Tx, team_id: Text, fro
   }
 
   db.floor.put(from, Posting {})
-  db.dropped.put((team_id, from), :moved(to))
+  leave_directions(edit db.dropped, team_id, from, to)
   hand_over(edit db, team_id, to)
+}
+
+// The practice may have moved before, and the notes at those hours have to follow it too.
+fn leave_directions(
+  edit notes: store.Table<(Text, Hour), Dropped>,
+  team_id: Text,
+  from: Hour,
+  to: Hour,
+) {
+  for key in notes.all().under(team_id).keys() {
+    invariant every other: (Text, Hour) {
+      identical(notes.row(other), (old notes).row(other))
+        or (other.0 == team_id
+          and (old notes).row(other) == some(:moved(from))
+          and notes.row(other) == some(:moved(to)))
+    }
+
+    if notes.get(key) == some(:moved(from)) { notes.put(key, :moved(to)) }
+  }
+
+  notes.put((team_id, from), :moved(to))
 }
 
 fn hand_over(edit db: State, team_id: Text, hour: Hour) {

@@ -55,15 +55,17 @@ pub fn Choice.effect_on(self, practices: [Hour]) -> Effect {
     (any it in trips_for(then) {
       it.covers(@hour) and it.waiting == result.waiting - result.waiting_left
     })
-      and result.waiting_left
-        == trips_for(then)
-          .filter(it => @instead_of is some(from) and it.covers(from) and not it.covers(@hour))
-          .sum(it => it.waiting)
+      and if @instead_of is some(from)
+          and (any it in trips_for(then) { it.covers(from) and not it.covers(@hour) }) {
+            any it in trips_for(then) { it.covers(from) and it.waiting == result.waiting_left }
+          } else {
+            result.waiting_left == 0
+          }
   }
 
   (before, after) = (trips_for(practices), trips_for(@applied_to(practices)))
   trip = after.first_where(it => it.covers(@hour)) else panic("every practice is in a trip")
-  waiting_left = total_waiting(after.filter(it => @leaves_a_gap_in(it)))
+  waiting_left = after.first_where(it => @leaves_a_gap_in(it))?.waiting else 0
 
   proof if @instead_of is none { one_more_practice(practices, @hour, @applied_to(practices)) }
   trips_change = after.size - before.size

@@ -7,7 +7,14 @@ import ../../share/words
 import ../../src/coaching { Family, Plan }
 
 // `trips` is negative if the choice saves some.
-data EffectRow { id: Text, name: Text, trips: Int, waiting: Int, waiting_left: Int, waiting_change: Int }
+data EffectRow {
+  id: Text,
+  name: Text,
+  trips: Int,
+  waiting: Int,
+  waiting_left: Int,
+  waiting_change: Int,
+}
 
 EffectRow is fields.Fields
 
@@ -89,6 +96,7 @@ view TripChange(trips: Int) {
 
 view Waiting(row: EffectRow, instead_of: Hour?) {
   (minutes, change) = (row.waiting, row.waiting_change)
+
   <div class="two-lines">
     if minutes == 0 {
       <span class="muted">"None"</span>

@@ -1,6 +1,6 @@
 import calls { Edit }
 import test_tabs { css }
-import server/scenarios { anonymous }
+import server/scenarios { anonymous, becomes_true }
 import server/two_worlds
 import ../share/hours { hour_on }
 import ./account { joined }
@@ -8,6 +8,7 @@ import ./children { ChildDetails }
 import ./every_write { change_the_floor, keep_a_household, plan_a_week }
 import ./main { play }
 import ./small_league { League, parent_of }
+import ./teams { change_team }
 import ./households
 import ./adults
 
@@ -39,6 +40,26 @@ test "only its own coach sees a team's plan" {
       expect outsider.send(Server.coaching.plan(league.hawks, none)) fails e
         and e.kind is :forbidden
     }
+  })
+}
+
+test "a coach stops seeing a team's families when it stops playing, until it starts again"
+    with test_tabs {
+  play(() => {
+    league = League()
+    _ = parent_of("Hill", [("Ava", league.hawks), ("Ben", league.otters)])
+    league.reserve(league.otters, hour_on(2, 17))
+    (tab, planning) =
+      (league.cora.open_tab("/coach/{league.hawks}"), Server.coaching.plan(league.hawks, none))
+    expect tab.is_visible("Ava")
+
+    change_team(league.admin, league.hawks, team => team.is_playing = false)
+    expect league.cora.send(planning) fails e and e.kind is :forbidden
+    expect becomes_true(5s, () => tab.is_visible("Your team isn't playing this season."))
+    expect not tab.is_visible("Ava")
+
+    change_team(league.admin, league.hawks, team => team.is_playing = true)
+    expect league.cora.send(planning).families.map(it => it.name) == ["Hill"]
   })
 }
 

@@ -49,11 +49,11 @@ pub fn player(db: State, user: User, team_id: Str, child_id: Str) -> Child {
   fail calls.not_found("That child isn't on your team.")
 }
 
-// Only a child's household and their own coaches see their name.
+// Only a child's household and their coaches this season see their name.
 pub fn child_name(db: State, user: User, child: Child) -> ChildName? {
   claim if result is not none {
     db.adults.row(user.id) == child.household_id or any id in child.team_ids {
-      db.teams.row(id) is some(team) and team.coach_ids.has(user.id)
+      db.teams.row(id) is some(team) and team.is_playing and team.coach_ids.has(user.id)
     }
   }
 

@@ -24,6 +24,10 @@ pub data Plan {
 }
 
 export query plan(user: User, now: Now, db: State, team_id: Text, date: Date?) -> Plan {
+  // A team's families are shown to its coaches while it's playing, and to nobody else.
+  claim succeeds
+    == (db.teams.row(team_id) is some(saved) and saved.is_playing and saved.coach_ids.has(user.id))
+
   // The figures are worked out from each of the team's families once, with all of its practices.
   claim if succeeds {
     every id: Text {

@@ -15,6 +15,7 @@ Who may do what:
 - Nobody gets into a household without an invitation from one of its adults. A link works once, for a week, and ends when an adult leaves or is removed.
 - A child's name is seen only by their household and by the coaches of their teams.
 - A coach sees the name of each household on their team, and the hours when its children practice. Nobody else outside it does.
+- While a team isn't playing, its coaches see none of that, and can't take a child off it.
 
 The floor:
 - No hour goes to two teams, and no two posted hours overlap.

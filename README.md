@@ -43,7 +43,7 @@ The trips and the coach's figures:
 - **One family's figures** (`effect_on`). A new practice saves one trip if the family is at the box then anyway, and otherwise adds one. A move saves or adds as many as its week loses or gains. The waiting is that of the trip with the new hour, and of any other that a move leaves a gap in. That this covers all of a family's new waiting is only tested.
 - **A team's figures** (`impact_on` and `rate`). The totals add up its families, and the wait is the longest of theirs. Leaving out a second hour in a day and any that does no good, "Best fit" marks just the hours with the fewest trips and then the least waiting. That the page passes these the right hours and families, and shows their answers, is only tested.
 
-A child's saved name is read in one place, which gives it only for their household or their own coaches (`child_name`). That no reply then passes it to someone else is only tested.
+A child's saved name is read in one place, which gives it only for their household or the coaches of their playing teams (`child_name`). A team's plan goes to just its own coaches, while it's playing. That no other reply passes on any of this is only tested.
 
 ## What's only checked as it runs
 - Only a scheduler can set someone else's name.

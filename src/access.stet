@@ -15,6 +15,17 @@ pub fn coached_team(db: State, user: User, team_id: Str) -> Team {
   fail calls.forbidden("You don't coach that team.")
 }
 
+// Children stay listed on a team that has stopped playing, but are no longer its coach's business.
+pub fn playing_team(db: State, user: User, team_id: Str) -> Team {
+  team = coached_team(db, user, team_id)
+  if not team.is_playing { fail calls.forbidden("Your team isn't playing this season.") }
+  team
+}
+
+pub fn coaches_this_season(db: State, user: User, team_id: Str) -> Bool {
+  db.teams.get(team_id)?.is_playing == true and db.is_coach(user.id, team_id)
+}
+
 // The user's own household, and its id.
 pub fn household(db: State, user: User) -> (Text, Household) {
   id = db.adults.get(user.id) else fail calls.invalid("You don't belong to a household.")
@@ -44,7 +55,7 @@ pub fn own_child(db: State, user: User, id: Str) -> Child {
 
 // A child on a team that the user coaches.
 pub fn player(db: State, user: User, team_id: Str, child_id: Str) -> Child {
-  _ = coached_team(db, user, team_id)
+  _ = playing_team(db, user, team_id)
   if db.children.get(child_id) is some(child) and child.team_ids.has(team_id) { return child }
   fail calls.not_found("That child isn't on your team.")
 }
@@ -58,6 +69,6 @@ pub fn child_name(db: State, user: User, child: Child) -> ChildName? {
   }
 
   is_family = db.adults.get(user.id) == child.household_id
-  if not is_family and not child.team_ids.any(id => db.is_coach(user.id, id)) { return none }
+  if not is_family and not child.team_ids.any(id => coaches_this_season(db, user, id)) { return none }
   child.name.read(private_rows.read_as(child.household_id))
 }

@@ -41,7 +41,7 @@ export query plan(user: User, now: Now, db: State, team_id: Text, date: Date?) -
     }
   }
 
-  team = access.coached_team(db, user, team_id)
+  team = access.playing_team(db, user, team_id)
   schedule = floor.week_of(db, date, now)
   on_team = db.children.all_with_key(it => it.team, team_id).values()
   household_ids = Set.of(on_team.map(child => child.household_id))
@@ -59,9 +59,8 @@ export query plan(user: User, now: Now, db: State, team_id: Text, date: Date?) -
 
   text_order.sort_by(edit families, it => it.name)
 
-  allowance = if team.is_playing { team.allowance } else { 0 }
   canceled = changes.in_week(db, schedule.week, [team_id]).filter(it => it.outcome is :canceled(_))
-  Plan { team: teams.tag_of(db, team_id), allowance, schedule, families, canceled }
+  Plan { team: teams.tag_of(db, team_id), allowance: team.allowance, schedule, families, canceled }
 }
 
 // Anyone can list a child on any team, so its coach has the last word.

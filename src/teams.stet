@@ -4,6 +4,7 @@ import unicode
 import extra/text_order
 import server/backend { Staff, Tx, User }
 import ../share/league { Allowance, Color, TeamName }
+import ./access
 import ./account
 import ./state { State, Team }
 
@@ -28,8 +29,8 @@ pub fn tag_of(db: State, id: Str) -> TeamTag {
 // The teams that the user coaches this season.
 pub fn coached_by(db: State, user: User) -> List<TeamTag> {
   var coached = List<TeamTag>()
-  for id, team in db.teams.all().to_map() {
-    if team.is_playing and db.is_coach(user.id, id) { coached.push(tag_of(db, id)) }
+  for id in db.teams.all().keys() {
+    if access.coaches_this_season(db, user, id) { coached.push(tag_of(db, id)) }
   }
 
   text_order.sort_by(edit coached, team => team.name)

@@ -104,3 +104,19 @@ test "the last adult to leave takes the children off their teams, but not by sur
     expect league.cora.send(Server.coaching.plan(league.hawks, none)).families.is_empty()
   })
 }
+
+// What someone is left looking at, once they've opened a link and taken up any offer to join.
+fn follow_link(person: TestClient, code: Str) -> Text {
+  tab = person.open_tab("/join#{code}")
+  if tab.is_visible("Join the household") { tab.click("Join the household") }
+  tab.screen()
+}
+
+test "a parent isn't told to leave their household for a link that has expired" with test_tabs {
+  play(() => {
+    (code, sky) = (new_code(parent_of("Hill", [])), parent_of("Sky", []))
+    move_clock(24h * 8)
+    screen = follow_link(sky, code)
+    expect not screen.contains("leave it first") and screen.contains("Ask for a new one.")
+  })
+}

@@ -120,3 +120,25 @@ test "a parent isn't told to leave their household for a link that has expired" 
     expect not screen.contains("leave it first") and screen.contains("Ask for a new one.")
   })
 }
+
+test "someone is told to leave their household only for a link that leads into another"
+    with test_tabs {
+  play(() => {
+    (hill, bo, newcomer) = (parent_of("Hill", []), joined("bo"), joined("cy"))
+    var code = new_code(hill)
+    match each("open", "used", "replaced", "withdrawn", "expired", "cut short", "missing") {
+      "used" => bo.send(Server.adults.accept(code))
+      "replaced" => hill.send(Server.adults.invite())
+      "withdrawn" => hill.send(Server.adults.withdraw_invitation())
+      "expired" => move_clock(24h * 7 + 1m)
+      "cut short" => code.truncate(20)
+      "missing" => code.clear()
+      else => {}
+    }
+
+    told_to_leave =
+      [hill, parent_of("Sky", [])].map(it => follow_link(it, code).contains("leave it first"))
+    works = newcomer.post_call(Server.adults.accept(code)).status() == 200
+    expect told_to_leave == [false, works]
+  })
+}

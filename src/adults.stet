@@ -27,8 +27,20 @@ export mutation withdraw_invitation(user: User, edit db: State) {
 }
 
 export mutation accept(user: User, edit db: State, edit tx: Tx, code: Text) {
-  check_has_no_household(db, user)
+  // Leaving a household can delete it, so that's only suggested once the link is known to work.
   (id, household) = access.inviting_household(db, code, tx.now)
+  if db.adults.get(user.id) is some(own_id) {
+    if own_id == id {
+      fail calls.invalid(
+        "This link is to your own household. Send it to the adult whom you're inviting."
+      )
+    }
+
+    fail calls.invalid(
+      "You already belong to a household. To join another, leave it first, and then open this link again."
+    )
+  }
+
   db.households.put(id, Household { ..household, invitation: none })
   db.adults.insert(user.id, id)
 }
@@ -62,10 +74,6 @@ export mutation leave(user: User, edit db: State, seen: Seen<List<Adult>>) {
   }
 
   db.households.remove(id)
-}
-
-pub fn check_has_no_household(db: State, user: User) {
-  if db.adults.has(user.id) { fail calls.invalid("You already belong to a household.") }
 }
 
 fn set_invitation(edit db: State, user: User, invitation: Invitation?) {

@@ -79,7 +79,9 @@ test "only a household removes its adult, who then can't come back by a link tha
     (hill, sky, bo) = (parent_of("Hill", []), parent_of("Sky", []), joined("bo"))
     bo.send(Server.adults.accept(new_code(hill)))
     accepting = Server.adults.accept(new_code(bo))
-    expect sky.send(accepting) fails e and e.message == "You already belong to a household."
+    expect sky.send(accepting) fails e
+      and e.message
+        == "You already belong to a household. To join another, leave it first, and then open this link again."
 
     removing =
       Server.adults.remove((household_of(bo).adults.first_where(it => it.is_you) else never).id)

@@ -30,7 +30,7 @@ export query mine(user: User, now: Now, db: State) -> OwnHousehold? {
 }
 
 export mutation start(user: User, edit db: State, edit tx: Tx, name: HouseholdName) {
-  adults.check_has_no_household(db, user)
+  if db.adults.has(user.id) { fail calls.invalid("You already belong to a household.") }
   id = tx.new_id()
   db.households.insert(id, Household { name })
   db.adults.insert(user.id, id)

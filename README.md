@@ -29,7 +29,7 @@ No mutation can break these, and the server checks them at every change too (src
 - An hour that has started never changes. Working out when it starts, on the arena's clock, is only tested, here and wherever else that matters.
 - A note is saved whenever a team loses an hour, and is removed only if the team has that hour again. Showing it to the right families is only tested.
 - Only a household's adults change it or its children, except that a coach can take a child off their own team.
-- Getting into someone's household uses up an invitation that hasn't expired. An invitation lasts at most a week, and ends when an adult leaves or is removed.
+- Getting into someone's household uses up an invitation that hasn't expired, and `accept` is proved to need its code. An invitation lasts at most a week, and ends when an adult leaves or is removed.
 
 Those would hold if every request were refused, so four requests are also proved to work, and to change no other hour (src/reservations.stet and src/posting.stet). That the rest work is only tested.
 - If a team is playing and has allowance left, its coach gets any open hour that hasn't started.

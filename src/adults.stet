@@ -27,6 +27,12 @@ export mutation withdraw_invitation(user: User, edit db: State) {
 }
 
 export mutation accept(user: User, edit db: State, edit tx: Tx, code: Text) {
+  // State's rules can't see a request, so they'd let anyone use up an invitation without its code.
+  claim if succeeds {
+    db.adults.row(user.id) is some(joined_id)
+      and (old db).households.row(joined_id)?.invitation?.code == code
+  }
+
   // Leaving a household can delete it, so that's only suggested once the link is known to work.
   (id, household) = access.inviting_household(db, code, tx.now)
   if db.adults.get(user.id) is some(own_id) {

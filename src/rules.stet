@@ -60,6 +60,28 @@ pub fn for_reservations(before: State, after: State, edit tx: Tx) {
   )
   proved require kept_notes
 
+  kept_authors = tx.keeps_rule(
+    "only a team's coach or a scheduler changes its notes",
+    after.dropped.all_changes(
+      before.dropped,
+      (key, _, _) => tx.role >= Role.scheduler.rank() or before.is_coach(tx.user_id, key.0),
+    ),
+  )
+  proved require kept_authors
+
+  kept_truthful = tx.keeps_rule(
+    "a practice that's on has no note to say that it isn't",
+    after.floor.all_changes(before.floor, (hour, _, now) => {
+      team_id = now?.team_id else return true
+      not after.dropped.has((team_id, hour))
+    })
+      and after.dropped.all_changes(
+        before.dropped,
+        (key, was, _) => was is not none or after.floor.get(key.1)?.team_id != key.0,
+      ),
+  )
+  proved require kept_truthful
+
   // A team that's over an allowance which was lowered may still trade one hour for another.
   kept_allowance = tx.keeps_rule(
     "no team reserves more than its allowance in a week",

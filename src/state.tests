@@ -112,6 +112,20 @@ test "a note is only removed when its team has the hour again" {
   expect may_remove == (day == 5)
 }
 
+test "only a team's coach or a scheduler changes its notes" {
+  (user_id, hour) = (each("otto", "sam", "cora", "ann"), hour_on(each(4, 5), 18))
+  may_write = is_allowed(user_id, db => db.dropped.put(("otters", hour), :canceled("Snow.")))
+  expect may_write == (user_id == "otto" or user_id == "sam")
+}
+
+test "a practice that's on has no note to say that it isn't" {
+  expect not is_allowed("otto", db => give(edit db, "otters", 5))
+  expect not is_allowed(
+    each("cora", "sam"),
+    db => db.dropped.put(("hawks", hour_on(7, 18)), :released),
+  )
+}
+
 test "no team reserves more than its allowance in a week" {
   expect is_allowed("cora", db => {
     for day in [2, 8] { give(edit db, "hawks", day) }

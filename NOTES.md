@@ -1,8 +1,13 @@
 # Notes
 
 ## Open questions
+- **Should a stranger be able to join?** Today anyone with an email address can, and then sees when each children's team is at the box. They can also list a made-up child on any team, which sways its figures, and list it again if the coach takes it off. The league could go by invitation only (share/joining.stet), or coaches could approve their players.
+- **Should a family be told when a coach takes their child off a team?** Today that team's practices just go from their week, so a coach's slip can make a child miss them. The week could show a note until the family dismisses it.
+- **What should disabling someone do to their household?** Today, nothing. Its children stay in coaches' figures, and a link that they made still works for its week, so they could come back in under a new address. Disabling could remove them from it, but a scheduler would then be changing a household.
+- **May a scheduler make themselves a coach?** Today they can, and then see that team's children and act for it. That could need a second person.
+- **May an invited adult remove the one who invited them?** Today they can, and nobody outside the household can undo it. Its first adult could be protected.
 - **What does a new practice "save"?** One trip for each family that's at the box then anyway, and it adds one for each that isn't. So the two figures add up to the team's families. A daytime practice can also join two of a family's trips into one. That still counts as one trip saved, though "Best fit" goes by the trips that families would really make, and the family's own "Trips saved" (its practices less its trips) goes up by two. When a coach moves a practice, both figures compare the week after the move with the week as it stands, so a move can save or add two trips for one family.
-- **What about daytime hours?** The brief speaks only of evenings. An evening begins at 4 pm. A practice that starts earlier shares a trip with the family's next one that day if the gap is two hours or less. Otherwise the family goes home in between.
+- **What about daytime hours?** The brief speaks only of evenings. An evening begins at 4 pm. A practice that starts earlier shares a trip with the family's next one that day if the gap is two hours or less. Otherwise the family goes home in between. So practices at 3:45 and 7 pm are two trips, while 4 and 11 pm are one.
 - **Whose allowance is it?** The team's. Its coaches share it, and someone who coaches two teams has one for each.
 - **Where is the box?** There's one floor, and its clock is on Eastern time.
 

@@ -53,6 +53,7 @@ A child's saved name is read in one place, which gives it only for their househo
 `stet test --thorough --scripts` covers the rest, including all that the page shows.
 - The coach's figures and "Best fit" are compared with answers worked out by hand, and with a plain model in which each family lives through its days a quarter hour at a time.
 - src/promises.tests has coaches take and move generated hours, and compares what they were told with what each parent's week then shows.
+- src/changes.tests follows practices through generated moves, releases and cancellations, and checks that each note leads to the right hour.
 - Scenes open the real page as each kind of person. They also race coaches for an hour, lose replies, crash the server and let hours go by.
 - src/access.tests and src/coaching.tests look for a child's name or teams, a household's name or invitation, or an email address reaching someone who shouldn't see it, in any reply or refusal. If they report a write that they can't make up, add it to src/every_write.tests.
 - src/state.tests breaks each rule about saved data on purpose, to see that it's refused.

@@ -69,6 +69,9 @@ pub fn child_name(db: State, user: User, child: Child) -> ChildName? {
   }
 
   is_family = db.adults.get(user.id) == child.household_id
-  if not is_family and not child.team_ids.any(id => coaches_this_season(db, user, id)) { return none }
+  if not is_family and not child.team_ids.any(id => coaches_this_season(db, user, id)) {
+    return none
+  }
+
   child.name.read(private_rows.read_as(child.household_id))
 }

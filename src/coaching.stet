@@ -63,7 +63,8 @@ export query plan(user: User, now: Now, db: State, team_id: Text, date: Date?) -
   Plan { team: teams.tag_of(db, team_id), allowance: team.allowance, schedule, families, canceled }
 }
 
-// Anyone can list a child on any team, so its coach has the last word.
+// Anyone can list a child on any team, so its coach can take them off. Nothing stops the
+// household from listing them again.
 export mutation remove_player(user: User, edit db: State, team_id: Text, child_id: Text) {
   child = access.player(db, user, team_id, child_id)
   db.children.put(child_id, child.without_team(team_id))

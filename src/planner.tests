@@ -139,3 +139,14 @@ test "the page offers no hour that has started, and none beyond the allowance" {
     expect not tab.is_visible("Reserve this hour")
   })
 }
+
+// A browser scrolls a dialog to whatever has the focus.
+test "a full team's dialog opens at its heading and totals, and not down among the families" {
+  play(() => {
+    league = League()
+    for number in 0..15 { _ = parent_of("Family{number}", [("Ava", league.hawks)]) }
+    tab = league.cora.open_tab("/coach/{league.hawks}")
+    tab.click("Tuesday at 6 pm")
+    expect tab.is_focused(css("dialog h2"))
+  })
+}

@@ -20,7 +20,7 @@ pub view ChoiceDialog(plan: Plan, choice: Choice, is_available: Bool, has_room: 
       }
     >
       <hgroup>
-        <h2>{@when}</h2>
+        <h2 tabindex="-1" autofocus>{@when}</h2>
         <p>
           {words.month_day(choice.hour.date)}
           if choice.instead_of is some(old_hour) { ", in place of {words.day_and_time(old_hour)}" }

@@ -1,15 +1,9 @@
 # Notes
 
 ## Open questions
-- **Should a stranger be able to join?** Today anyone with an email address can, and then sees when each children's team is at the box. They can also list a made-up child on any team, which sways its figures, and list it again if the coach takes it off. The league could go by invitation only (share/joining.stet), or coaches could approve their players.
 - **Should a family be told when a coach takes their child off a team?** Today that team's practices just go from their week, so a coach's slip can make a child miss them. The week could show a note until the family dismisses it.
 - **What should disabling someone do to their household?** Today, nothing. Its children stay in coaches' figures, and a link that they made still works for its week, so they could come back in under a new address. Disabling could remove them from it, but a scheduler would then be changing a household.
-- **May a scheduler make themselves a coach?** Today they can, and then see that team's children and act for it. That could need a second person.
 - **May an invited adult remove the one who invited them?** Today they can, and nobody outside the household can undo it. Its first adult could be protected.
-- **What does a new practice "save"?** One trip for each family that's at the box then anyway, and it adds one for each that isn't. So the two figures add up to the team's families. A daytime practice can also join two of a family's trips into one. That still counts as one trip saved, though "Best fit" goes by the trips that families would really make, and the family's own "Trips saved" (its practices less its trips) goes up by two. When a coach moves a practice, both figures compare the week after the move with the week as it stands, so a move can save or add two trips for one family.
-- **What about daytime hours?** The brief speaks only of evenings. An evening begins at 4 pm. A practice that starts earlier shares a trip with the family's next one that day if the gap is two hours or less. Otherwise the family goes home in between. So practices at 3:45 and 7 pm are two trips, while 4 and 11 pm are one.
-- **Whose allowance is it?** The team's. Its coaches share it, and someone who coaches two teams has one for each.
-- **Where is the box?** There's one floor, and its clock is on Eastern time.
 
 ## Rules that always hold
 Who may do what:
@@ -35,15 +29,22 @@ Trips:
 - Only the gaps between those practices count as waiting. Watching a brother's or a sister's practice doesn't.
 
 ## Other rules
+- There's one floor, and its clock is on Eastern time.
 - A week runs from Monday to Sunday.
 - An hour is 60 minutes long, and starts on a quarter hour from 6 am to 11 pm.
 - Hours are posted up to a year's worth at a time. Any that have started or would overlap others are left out, and the scheduler is told how many.
+- An allowance is the team's. Its coaches share it, and someone who coaches two teams has one for each.
 - An allowance is from 0 to 20 hours. A practice that's over still counts toward it, and one that was canceled doesn't.
-- A parent may list a child on any team, with nobody's approval.
+- A scheduler may make themselves a team's coach, and then sees its children and acts for it like any other.
+- A parent may list a child on any team, with nobody's approval, even after its coach has taken them off.
 - Two children on the same team make one practice.
 - A team keeps the hours that it holds when its allowance is lowered.
 - A practice can be moved within its week, even by a team that's over a lowered allowance.
 - A team that has stopped playing isn't offered to parents. No team is ever deleted.
+- An evening begins at 4 pm. A practice that starts earlier shares a trip with the family's next one that day if the gap is two hours or less. So practices at 3:45 and 7 pm are two trips, while 4 and 11 pm are one.
+- A new practice saves one trip for each family that's at the box then anyway, and adds one for each that isn't. It saves only one even if it joins two of a family's trips, though "Best fit" goes by the trips that families would really make.
+- A move's figures compare the week after it with the week as it stands, so it can save or add two trips for one family.
+- A family's own "Trips saved" is its practices less its trips.
 - An open hour's wait is the longest that any one family would wait on the trip that has that hour in it. If a move leaves a gap in another of a family's trips, their waiting on that one counts too.
 - "Best fit" marks the hours with the fewest trips and then the least waiting, if they do some good. A new practice does if it saves a trip, and a move if it beats staying put. A team's second hour in a day is never marked.
 - An adult belongs to one household. A child who lives in two is listed by each, and each counts as a family.

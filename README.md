@@ -17,6 +17,11 @@ Open http://127.0.0.1:8081 and sign in with those. Add teams under Teams and hou
 
 Choose schedulers with care. One can make anyone a team's coach, including themselves, and a coach sees that team's children. Any admin can demote or disable the others.
 
+## Who can join
+Anyone with an email address can make an account, so a stranger can. They then see the teams, their coaches' names and the floor schedule, which says when each children's team is at the box. They see no child's name and no other household. They can also list a made-up child on any team, which sways its coach's figures, and list it again after the coach takes it off. Someone who isn't signed in sees none of this.
+
+To go by invitation only, set `anyone_may_join` to false in share/joining.stet, and release again. A scheduler then invites each parent and coach from People, and an adult needs that account before a household's link is of use. Accounts that were made earlier stay, so disable any that you don't know.
+
 ## What's proved
 `stet prove --thorough` proves what follows. The proofs say nothing of a call that panics, and they take Stet's word for how its store works.
 

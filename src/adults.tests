@@ -18,6 +18,17 @@ pub fn new_code(adult: TestClient) -> Text {
   household_of(adult).invitation_code else panic("there's no invitation")
 }
 
+// Someone new, who has joined the host's household by its link.
+pub fn guest_of(host: TestClient, name: Str) -> TestClient {
+  guest = joined(name)
+  guest.send(Server.adults.accept(new_code(host)))
+  guest
+}
+
+pub fn own_id(adult: TestClient) -> Text {
+  (household_of(adult).adults.first_where(it => it.is_you) else never).id
+}
+
 test "a grandmother follows a link, makes an account, and shares the household" with test_tabs {
   play(() => {
     tab = parent_of("Hill", [("Ava", League().hawks)]).open_tab("/household")
@@ -83,12 +94,46 @@ test "only a household removes its adult, who then can't come back by a link tha
       and e.message
         == "You already belong to a household. To join another, leave it first, and then open this link again."
 
-    removing =
-      Server.adults.remove((household_of(bo).adults.first_where(it => it.is_you) else never).id)
+    removing = Server.adults.remove(own_id(bo))
     expect sky.send(removing) fails e and e.kind is :not_found
     hill.send(removing)
     expect bo.send(accepting) fails e and e.kind is :not_found
     expect bo.send(Server.households.mine()) is none
+  })
+}
+
+test "whoever starts a household can't be removed by the adults who join it" with test_tabs {
+  play(() => {
+    mia = parent_of("Hill", [("Ava", League().hawks)])
+    (jo, sam) = (guest_of(mia, "jo"), guest_of(mia, "sam"))
+    _ = new_code(mia)
+    before = household_of(mia)
+    expect jo.send(Server.adults.remove(own_id(mia))) fails e and e.kind is :forbidden
+    expect household_of(mia) == before
+
+    tab = jo.open_tab("/household")
+    expect tab.is_visible("hill") and not tab.is_visible("Remove hill")
+    tab.click("Remove sam")
+    tab.click("Yes, remove")
+    expect sam.send(Server.households.mine()) is none
+    mia.send(Server.adults.remove(own_id(jo)))
+    expect household_of(mia).adults.map(it => it.name) == ["hill"]
+  })
+}
+
+test "whoever starts a household can leave, and is like any other adult if they come back"
+    with test_tabs {
+  play(() => {
+    mia = parent_of("Hill", [])
+    jo = guest_of(mia, "jo")
+    mia.send(Server.adults.leave(Seen.of(household_of(mia).adults)))
+    mia.send(Server.adults.accept(new_code(jo)))
+    expect mia.open_tab("/household").is_visible("Remove jo")
+
+    tab = jo.open_tab("/household")
+    tab.click("Remove hill")
+    tab.click("Yes, remove")
+    expect mia.send(Server.households.mine()) is none
   })
 }
 

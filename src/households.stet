@@ -32,7 +32,7 @@ export query mine(user: User, now: Now, db: State) -> OwnHousehold? {
 export mutation start(user: User, edit db: State, edit tx: Tx, name: HouseholdName) {
   if db.adults.has(user.id) { fail calls.invalid("You already belong to a household.") }
   id = tx.new_id()
-  db.households.insert(id, Household { name })
+  db.households.insert(id, Household { name, founder_id: user.id })
   db.adults.insert(user.id, id)
 }
 

@@ -169,6 +169,30 @@ pub fn for_households(before: State, after: State, edit tx: Tx) {
   proved require kept_children
 }
 
+// Together these keep whoever starts a household in it, until they choose to leave.
+pub fn for_founders(before: State, after: State, edit tx: Tx) {
+  kept_founding = tx.keeps_rule(
+    "whoever starts a household is its founder until they leave, and nobody is after that",
+    after.households.all_changes(before.households, (id, was, now) => {
+      if was is none { return now?.founder_id == tx.user_id }
+      founder_id = was?.founder_id else return now?.founder_id is none
+      now?.founder_id == founder_id
+        or (now?.founder_id is none and after.adults.get(founder_id) != id)
+    }),
+  )
+  proved require kept_founding
+
+  kept_founders = tx.keeps_rule(
+    "a founder goes only by their own choice, and is then no longer the founder",
+    after.adults.all_changes(before.adults, (user_id, was, _) => {
+      id = was else return true
+      before.households.get(id)?.founder_id != user_id
+        or (user_id == tx.user_id and after.households.get(id)?.founder_id is none)
+    }),
+  )
+  proved require kept_founders
+}
+
 fn used_invitation(before: State, after: State, household_id: Str, now: Moment) -> Bool {
   invitation = before.households.get(household_id)?.invitation else return false
   now < invitation.expires and after.households.get(household_id)?.invitation is none

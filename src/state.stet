@@ -40,7 +40,10 @@ pub type Dropped = released | moved(to: Hour) | canceled(reason: Text)
 
 // Lets one more adult into a household.
 pub data Invitation { code: Text, expires: Moment }
-pub data Household { name: HouseholdName, invitation: Invitation? = none }
+
+// `founder_id` is the adult who started it. It's none once they've left, and in a household that
+// was saved before founders were recorded.
+pub data Household { name: HouseholdName, invitation: Invitation? = none, founder_id: Text? = none }
 
 pub data HouseholdIndexes { code: store.Index<Text> }
 
@@ -132,6 +135,7 @@ pub State is saved_state.Stored {
     rules.for_reservations(before, after, edit tx)
     rules.for_stopped_teams(before, after, edit tx)
     rules.for_households(before, after, edit tx)
+    rules.for_founders(before, after, edit tx)
   }
 
   // These are also tested on all the saved rows when a new release starts.

@@ -5,8 +5,8 @@ import ../share/hours { hour_on, march }
 // Cora coaches the Hawks and Otto the Otters, who may each have two hours a week. It's Tuesday
 // morning. There's an hour at 6 pm on each of March's first eight days, and the Hawks have
 // Sunday's, on the 7th. Ann's household has Ava, who is on both teams, and Bo's has an open
-// invitation. Otto also coached the Pines, who have stopped playing. The Otters have released
-// Friday's hour.
+// invitation. Neither has a founder. Mia started the Oakes household, and Jo has joined it. Otto
+// also coached the Pines, who have stopped playing. The Otters have released Friday's hour.
 fn sample_state() -> State {
   var db = State {}
   db.teams.insert("hawks", team_coached_by("cora"))
@@ -15,8 +15,13 @@ fn sample_state() -> State {
   for day in 1..=8 { db.floor.insert(hour_on(day, 18), Posting {}) }
   give(edit db, "hawks", 7)
   db.dropped.insert(("otters", hour_on(5, 18)), :released)
-  start_household(edit db, "ann", "hill")
-  start_household(edit db, "bo", "sky")
+  for (user_id, id) in [("ann", "hill"), ("bo", "sky")] {
+    db.households.put(id, Household { name: "A household" })
+    db.adults.put(user_id, id)
+  }
+
+  start_household(edit db, "mia", "oakes")
+  db.adults.put("jo", "oakes")
   invitation = Invitation { code: "come-in", expires: march(3).start_of_day() }
   _ = db.households.update("sky", household => household.invitation = invitation)
   db.children.insert("ava", child_in("hill", ["hawks", "otters"]))
@@ -24,8 +29,12 @@ fn sample_state() -> State {
 }
 
 fn start_household(edit db: State, user_id: Str, id: Str) {
-  db.households.put(id, Household { name: "A household" })
+  db.households.put(id, Household { name: "A household", founder_id: user_id })
   db.adults.put(user_id, id)
+}
+
+fn set_founder(edit db: State, id: Str, user_id: Text?) {
+  _ = db.households.update(id, household => household.founder_id = user_id)
 }
 
 fn child_in(household_id: Str, team_ids: List<Text>, name: ChildName = "Ava") -> Child {
@@ -196,6 +205,31 @@ test "an invitation lasts no more than a week" {
 test "a household's invitation ends when an adult leaves or is removed" {
   user_id = each("ann", "bo")
   expect is_allowed(user_id, db => db.adults.remove(user_id)) == (user_id == "ann")
+}
+
+test "whoever starts a household is its founder until they leave, and nobody is after that" {
+  founder_id = each(none, some("cy"), some("jo")).map(id => Text(id))
+  may_start = is_allowed("cy", db => {
+    start_household(edit db, "cy", "new")
+    set_founder(edit db, "new", founder_id)
+  })
+
+  expect may_start == (founder_id == "cy")
+  expect not is_allowed(each("mia", "jo"), db => set_founder(edit db, "oakes", founder_id))
+  expect not is_allowed("jo", db => db.households.remove("oakes"))
+  expect not is_allowed("ann", db => set_founder(edit db, "hill", "ann"))
+}
+
+test "a founder goes only by their own choice, and is then no longer the founder" {
+  user_id = each("mia", "jo", "sam")
+  may_remove = is_allowed(user_id, db => {
+    db.adults.remove("mia")
+    set_founder(edit db, "oakes", none)
+  })
+
+  expect may_remove == (user_id == "mia")
+  expect not is_allowed(user_id, db => db.adults.remove("mia"))
+  expect is_allowed("mia", db => db.adults.remove("jo"))
 }
 
 test "only a household's adults change its children" {

@@ -3,7 +3,6 @@
 ## Open questions
 - **Should a family be told when a coach takes their child off a team?** Today that team's practices just go from their week, so a coach's slip can make a child miss them. The week could show a note until the family dismisses it.
 - **What should disabling someone do to their household?** Today, nothing. Its children stay in coaches' figures, and a link that they made still works for its week, so they could come back in under a new address. Disabling could remove them from it, but a scheduler would then be changing a household.
-- **May an invited adult remove the one who invited them?** Today they can, and nobody outside the household can undo it. Its first adult could be protected.
 
 ## Rules that always hold
 Who may do what:
@@ -11,6 +10,7 @@ Who may do what:
 - Only a scheduler posts hours, takes them down, and sets up teams with their coaches and allowances. An admin is a scheduler who also gives out roles.
 - Coaches reserve and release hours only for their own team. A scheduler can't do either for them, but can take an hour off the schedule, which cancels its practice.
 - Only a household's adults change it. The one exception is that a coach can take a child off their own team.
+- Nobody else can put someone out of a household that they started and have never left.
 - Nobody gets into a household without an invitation from one of its adults. A link works once, for a week, and ends when an adult leaves or is removed.
 - A child's name is seen only by their household and by the coaches of their teams.
 - A coach sees the name of each household on their team, and the hours when its children practice. Nobody else outside it does.
@@ -48,5 +48,6 @@ Trips:
 - An open hour's wait is the longest that any one family would wait on the trip that has that hour in it. If a move leaves a gap in another of a family's trips, their waiting on that one counts too.
 - "Best fit" marks the hours with the fewest trips and then the least waiting, if they do some good. A new practice does if it saves a trip, and a move if it beats staying put. A team's second hour in a day is never marked.
 - An adult belongs to one household. A child who lives in two is listed by each, and each counts as a family.
-- Any adult can remove another. When the last leaves, the household and its children are deleted.
+- Any adult can remove another, except whoever started the household. That protection ends for good when they leave, even if they come back, and passes to nobody. A household that was saved before founders were recorded has none.
+- When the last adult leaves, the household and its children are deleted.
 - A household lists up to 20 children.

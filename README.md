@@ -34,6 +34,7 @@ No mutation can break these, and the server checks them at every change too (src
 - An hour that has started never changes. Working out when it starts, on the arena's clock, is only tested, here and wherever else that matters.
 - A note is saved whenever a team loses an hour, and is removed exactly when the team has that hour again. None is added for a practice that's on, and only the team's coach or a scheduler changes one. Following a practice that moves again, and showing the note to the right families, are only tested.
 - Only a household's adults change it or its children, except that a coach can take a child off their own team.
+- Nobody else can remove whoever started a household, until they first leave it themselves. A household that was saved before founders were recorded has no such adult.
 - Getting into someone's household uses up an invitation that hasn't expired, and `accept` is proved to need its code. An invitation lasts at most a week, and ends when an adult leaves or is removed.
 
 Those would hold if every request were refused, so four requests are also proved to work, and to change no other hour (src/reservations.stet and src/posting.stet). That the rest work is only tested.

@@ -7,13 +7,18 @@ import ./state { Household, Invitation, State }
 
 const invitation_lifetime = 24h * 7
 
-pub data Adult { key id: Text, name: Text, is_you: Bool }
+pub data Adult { key id: Text, name: Text, is_you: Bool, may_remove: Bool }
 
 // The adults in the user's household.
 pub fn of_user(db: State, user: User) -> List<Adult> {
-  (household_id, _) = access.household(db, user)
+  (household_id, household) = access.household(db, user)
   ids = db.adults.all_with_key(it => it.household, household_id).keys()
-  ids.map(id => Adult { id, name: account.name_of(db, id), is_you: id == user.id })
+  ids.map(id => Adult {
+    id,
+    name: account.name_of(db, id),
+    is_you: id == user.id,
+    may_remove: access.may_remove(household, user, id),
+  })
 }
 
 // A household has one invitation at a time, so this ends any earlier one.
@@ -53,8 +58,13 @@ export mutation accept(user: User, edit db: State, edit tx: Tx, code: Text) {
 
 // This ends the invitation too, since whoever is removed could have copied it.
 export mutation remove(user: User, edit db: State, adult_id: Text) {
-  if not of_user(db, user).any(adult => adult.id == adult_id and not adult.is_you) {
+  (id, household) = access.household(db, user)
+  if db.adults.get(adult_id) != id or adult_id == user.id {
     fail calls.not_found("That isn't one of the other adults in your household.")
+  }
+
+  if not access.may_remove(household, user, adult_id) {
+    fail calls.forbidden("Whoever started a household can't be removed from it.")
   }
 
   set_invitation(edit db, user, none)
@@ -64,9 +74,10 @@ export mutation remove(user: User, edit db: State, adult_id: Text) {
 // The last adult to leave takes the household and its children with them. So this is refused if
 // the adults have changed since the person saw them.
 export mutation leave(user: User, edit db: State, seen: Seen<List<Adult>>) {
-  (id, _) = access.household(db, user)
+  (id, household) = access.household(db, user)
   seen.check_unchanged(of_user(db, user))
-  set_invitation(edit db, user, none)
+  founder_id = if household.founder_id == user.id { none } else { household.founder_id }
+  db.households.put(id, Household { ..household, invitation: none, founder_id })
   db.adults.remove(user.id)
   if db.adults.count_by(it => it.household, id) > 0 { return }
 

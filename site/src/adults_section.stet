@@ -18,7 +18,7 @@ pub view AdultsSection(household: OwnHousehold) {
           <div><strong>{adult.name}</strong></div>
           if adult.is_you {
             <LeaveButton everyone={household.adults}/>
-          } else {
+          } else if adult.may_remove {
             <RemoveButton adult={adult}/>
           }
         </li>

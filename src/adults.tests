@@ -5,6 +5,7 @@ import ./account { join_by_form, joined }
 import ./coaching
 import ./households { OwnHousehold }
 import ./main { play }
+import ./people
 import ./small_league { League, parent_of }
 
 with scenarios
@@ -187,5 +188,25 @@ test "someone is told to leave their household only for a link that leads into a
       [hill, parent_of("Sky", [])].map(it => follow_link(it, code).contains("leave it first"))
     works = newcomer.post_call(Server.adults.accept(code)).status() == 200
     expect told_to_leave == [false, works]
+  })
+}
+
+const dead_link = "That invitation no longer works. Ask for a new one."
+
+test "disabling an adult ends their household's link for good, and changes nothing else"
+    with test_tabs {
+  play(() => {
+    (league, sam) = (League(), joined("sam"))
+    (mia, sky) = (parent_of("Hill", [("Ava", league.hawks)]), parent_of("Sky", []))
+    jo_id = own_id(guest_of(mia, "jo"))
+    (before, code, other_code) = (household_of(mia), new_code(mia), new_code(sky))
+    for is_disabled in [true, false] {
+      league.admin.send(Server.people.set_disabled(jo_id, is_disabled))
+      expect follow_link(sam, code).contains(dead_link)
+      expect household_of(mia) == before
+    }
+
+    expect follow_link(sam, new_code(mia)).contains("Ava")
+    expect follow_link(joined("dee"), other_code).contains("Sky")
   })
 }

@@ -1,7 +1,7 @@
 import tasks
 import test_tabs { css, open_tab }
 import server/scenarios { TestClient, move_clock }
-import ./account { join_by_form, joined }
+import ./account { join_by_form, joined, signed_in }
 import ./coaching
 import ./households { OwnHousehold }
 import ./main { play }
@@ -208,5 +208,62 @@ test "disabling an adult ends their household's link for good, and changes nothi
 
     expect follow_link(sam, new_code(mia)).contains("Ava")
     expect follow_link(joined("dee"), other_code).contains("Sky")
+  })
+}
+
+// Whether the link leads into a household. It isn't used up, since `parent` has one of their own.
+fn is_open(parent: TestClient, code: Str) -> Bool {
+  parent.post_call(Server.adults.accept(code)).contains("leave it first")
+}
+
+type Deed = invite | disable | enable
+type Pick = Int where 0 <= it < 4
+data Step { deed: Deed, adult: Pick }
+
+test "a link works until it's replaced or one of its household is disabled, and never after" (
+  steps: [Step; 12],
+) {
+  set_time_limit(2m)
+  play(() => {
+    (admin, stranger) = (signed_in("admin"), parent_of("Oakes", []))
+    (hill, sky) = (parent_of("Hill", []), parent_of("Sky", []))
+    var clients = [copy hill, guest_of(hill, "jo"), copy sky, guest_of(sky, "bo")]
+    (names, ids) = (["hill", "jo", "sky", "bo"], clients.map(own_id))
+    var is_disabled = [false; 4], made = List<Text>(), open_in = Map<Int, Text>()
+    for Step { deed, adult } in steps {
+      household = adult / 2
+      match deed {
+        :invite => if not is_disabled[adult] {
+          code = new_code(clients[adult])
+          made.push(code)
+          open_in[household] = code
+        }
+        :disable => {
+          admin.send(Server.people.set_disabled(ids[adult], true))
+          is_disabled[adult] = true
+          _ = open_in.swap_remove(household)
+        }
+        :enable => {
+          admin.send(Server.people.set_disabled(ids[adult], false))
+          is_disabled[adult] = false
+          clients[adult] = signed_in(names[adult])
+        }
+      }
+
+      expect made.filter(it => is_open(stranger, it)).sorted() == open_in.values().sorted()
+    }
+  })
+}
+
+test "an adult who asks for a link just as they're disabled is left with none" {
+  play(() => {
+    (admin, mia) = (signed_in("admin"), parent_of("Hill", []))
+    jo = guest_of(mia, "jo")
+    requests = [
+      jo.with_slow_body(each(0s, 2s)).new_call(Server.adults.invite()),
+      admin.new_call(Server.people.set_disabled(own_id(jo), true)),
+    ]
+    replies = simulate(only: [], () => tasks.map_index(2, i => requests[i].send()))
+    expect replies[1].status() == 200 and household_of(mia).invitation_code is none
   })
 }

@@ -10,6 +10,7 @@ import server/compression
 import server/config
 import server/earlier_pages
 import server/http
+import server/members
 import server/private_rows
 import server/saved_state
 import ./access
@@ -19,6 +20,9 @@ import ./state { database }
 
 // No other code can read a child's saved name.
 claim never uses private_rows.read_as except [access.child_name]
+
+// No other code disables an account, and so could leave its household's invitation open.
+claim never uses members.disable except [people.set_disabled]
 
 fn main() {
   system.private_file_modes()  // so that this machine's other users can't read what it saves

@@ -12,7 +12,7 @@ import ./account { UserName }
 import ./account_mail
 import ./roles
 import ./roles { Role }
-import ./state { database, State }
+import ./state { database, Household, State }
 import ./teams
 
 // If the role went to whoever joined first, a stranger could take over a new server. If no admin
@@ -84,11 +84,24 @@ export mutation set_role(staff: Staff, edit _db: State, edit tx: Tx, id: Text, r
 // For someone who has left. They're signed out and can't sign in, and their rows stay.
 export mutation set_disabled(
   staff: Staff,
-  edit _db: State,
+  edit db: State,
   edit tx: Tx,
   id: Text,
   is_disabled: Bool,
 ) {
+  // A disabled adult's household is left with no invitation. Nothing else about any household
+  // changes, so enabling them can't bring one back.
+  claim if succeeds {
+    every household_id: Text {
+      db.households.row(household_id) == (old db).households.row(household_id).map(was => {
+        is_theirs = db.adults.row(id) == household_id
+        Household { ..was, invitation: if is_disabled and is_theirs { none } else { was.invitation } }
+      })
+    }
+  }
+
+  claim identical(db.adults, old db.adults) and identical(db.children, old db.children)
+
   if is_disabled {
     members.disable(edit tx, id, members.as_staff(staff), database)
   } else {

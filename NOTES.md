@@ -2,16 +2,16 @@
 
 ## Open questions
 - **Should a family be told when a coach takes their child off a team?** Today that team's practices just go from their week, so a coach's slip can make a child miss them. The week could show a note until the family dismisses it.
-- **What should disabling someone do to their household?** Today, nothing. Its children stay in coaches' figures, and a link that they made still works for its week, so they could come back in under a new address. Disabling could remove them from it, but a scheduler would then be changing a household.
 
 ## Rules that always hold
 Who may do what:
 - Anyone can make an account. Everyone who is signed in sees the teams, their coaches' names and the floor schedule. A visitor sees none of that.
 - Only a scheduler posts hours, takes them down, and sets up teams with their coaches and allowances. An admin is a scheduler who also gives out roles.
 - Coaches reserve and release hours only for their own team. A scheduler can't do either for them, but can take an hour off the schedule, which cancels its practice.
-- Only a household's adults change it. The one exception is that a coach can take a child off their own team.
+- Only a household's adults change it. The exceptions are that a coach can take a child off their own team, and that disabling an adult ends its link.
 - Nobody else can put someone out of a household that they started and have never left.
 - Nobody gets into a household without an invitation from one of its adults. A link works once, for a week, and ends when an adult leaves or is removed.
+- A link that existed when one of a household's adults was disabled never lets anyone in, whoever made it, and even once they're enabled. The scheduler learns nothing of the household.
 - A child's name is seen only by their household and by the coaches of their teams.
 - A coach sees the name of each household on their team, and the hours when its children practice. Nobody else outside it does.
 - While a team isn't playing, its coaches see none of that, and can't take a child off it.
@@ -49,5 +49,6 @@ Trips:
 - "Best fit" marks the hours with the fewest trips and then the least waiting, if they do some good. A new practice does if it saves a trip, and a move if it beats staying put. A team's second hour in a day is never marked.
 - An adult belongs to one household. A child who lives in two is listed by each, and each counts as a family.
 - Any adult can remove another, except whoever started the household. That protection ends for good when they leave, even if they come back, and passes to nobody. A household that was saved before founders were recorded has none.
+- A disabled adult stays in their household, as its founder too, and its children stay on their teams. The other adults may make a new link.
 - When the last adult leaves, the household and its children are deleted.
 - A household lists up to 20 children.

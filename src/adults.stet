@@ -93,6 +93,14 @@ export mutation leave(user: User, edit db: State, seen: Seen<List<Adult>>) {
   db.households.remove(id)
 }
 
+// For an adult who has been disabled. Whoever did that isn't told if they have a household.
+pub fn end_invitation_of(edit db: State, adult_id: Str) {
+  id = db.adults.get(adult_id) else return
+  if db.households.get(id) is some(household) and household.invitation is not none {
+    db.households.put(id, Household { ..household, invitation: none })
+  }
+}
+
 fn set_invitation(edit db: State, user: User, invitation: Invitation?) {
   (id, household) = access.household(db, user)
   db.households.put(id, Household { ..household, invitation })

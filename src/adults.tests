@@ -5,7 +5,7 @@ import ./account { join_by_form, joined, signed_in }
 import ./coaching
 import ./households { OwnHousehold }
 import ./main { play }
-import ./people
+import ./people { invited }
 import ./small_league { League, parent_of }
 
 with scenarios
@@ -265,5 +265,17 @@ test "an adult who asks for a link just as they're disabled is left with none" {
     ]
     replies = simulate(only: [], () => tasks.map_index(2, i => requests[i].send()))
     expect replies[1].status() == 200 and household_of(mia).invitation_code is none
+  })
+}
+
+test "a scheduler who disables someone can't tell if they have a household or a link" {
+  play(() => {
+    ((scheduler, _), (_, alone_id)) = (invited("sam", :scheduler), invited("bo"))
+    (hill, sky) = (parent_of("Hill", []), parent_of("Sky", []))
+    _ = new_code(hill)
+    for id in [alone_id, own_id(hill), own_id(sky)] {
+      reply = scheduler.post_call(Server.people.set_disabled(id, true))
+      expect (reply.status(), reply.body) == (200, "null")
+    }
   })
 }

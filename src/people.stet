@@ -10,6 +10,7 @@ import server/password_reset
 import ./account
 import ./account { UserName }
 import ./account_mail
+import ./adults
 import ./roles
 import ./roles { Role }
 import ./state { database, Household, State }
@@ -81,7 +82,8 @@ export mutation set_role(staff: Staff, edit _db: State, edit tx: Tx, id: Text, r
   members.set_role(edit tx, id, role.rank(), members.as_staff(staff), database)
 }
 
-// For someone who has left. They're signed out and can't sign in, and their rows stay.
+// For someone who has left. They're signed out and can't sign in, and their rows stay. Their
+// household's link ends, since they could use it from a new account.
 export mutation set_disabled(
   staff: Staff,
   edit db: State,
@@ -104,6 +106,7 @@ export mutation set_disabled(
 
   if is_disabled {
     members.disable(edit tx, id, members.as_staff(staff), database)
+    adults.end_invitation_of(edit db, id)
   } else {
     members.enable(edit tx, id, members.as_staff(staff), database)
   }

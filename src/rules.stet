@@ -3,7 +3,7 @@
 import server/saved_state { Tx }
 import ./arena_clock { has_started }
 import ./roles { Role }
-import ./state { Posting, State }
+import ./state { Household, Posting, State }
 
 pub fn for_postings(before: State, after: State, edit tx: Tx) {
   is_scheduler = tx.role >= Role.scheduler.rank()
@@ -119,14 +119,26 @@ pub fn for_stopped_teams(before: State, after: State, edit tx: Tx) {
 
 pub fn for_households(before: State, after: State, edit tx: Tx) {
   own_id = before.adults.get(tx.user_id)
+  own_ids = [own_id, after.adults.get(tx.user_id)]
   kept_households = tx.keeps_rule(
-    "only a household's adults change it",
-    after.households.all_changes(
-      before.households,
-      (id, _, _) => own_id == id or after.adults.get(tx.user_id) == id,
-    ),
+    "only a household's adults change it, but a scheduler may end its invitation",
+    after.households.all_changes(before.households, (id, was, now) => {
+      own_ids.has(id)
+        or (tx.role >= Role.scheduler.rank()
+          and was is some(household)
+          and now == Household { ..household, invitation: none })
+    }),
   )
   proved require kept_households
+
+  // The prover can't follow what happens to accounts, so this one is only checked.
+  tx.guard_rule(
+    "an outsider ends a household's invitation only if one of its adults is disabled",
+    after.households.all_changes(
+      before.households,
+      (id, _, _) => own_ids.has(id) or after.has_disabled_adult(id, tx.members),
+    ),
+  )
 
   kept_adults = tx.keeps_rule(
     "an adult joins a household by using up its invitation, and only it can remove them",

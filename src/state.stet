@@ -159,6 +159,11 @@ pub fn State.is_coach(self, user_id: Str, team_id: Str) -> Bool {
   @teams.get(team_id) is some(team) and team.coach_ids.has(user_id)
 }
 
+pub fn State.has_disabled_adult(self, household_id: Str, accounts: members.Members) -> Bool {
+  ids = @adults.all_with_key(it => it.household, household_id).keys()
+  ids.any(id => accounts.get(id)?.disabled == true)
+}
+
 // How many hours the team has in the week of `date`.
 pub fn State.hours_held(self, team_id: Str, date: Date) -> Int {
   // The allowance rule and `reserve` both count by this, so here it's tied to the schedule itself.

@@ -162,6 +162,23 @@ test "only a household's adults change it" {
     == (user_id == "ann")
 }
 
+test "a scheduler may end the invitation of a disabled adult's household, and change nothing else" {
+  (role, is_disabled, name) =
+    (each(Role.member, Role.scheduler), each(true, false), each("A household", "New"))
+  var tx = saved_state.fake_tx("sam", march(2).start_of_day(), role.rank())
+  cy = members.add_account(edit tx, "cy", members.no_password(), database)
+  if is_disabled {
+    members.disable(edit tx, cy.id, members.allowed_by_app(), database)
+  }
+
+  var before = sample_state()
+  before.adults.put(cy.id, "sky")
+  var after = copy before
+  after.households.put("sky", Household { name })
+  saved_state.run_rules(before, after, edit tx)
+  expect (tx.broken_rule is none) == (role is :scheduler and is_disabled and name != "New")
+}
+
 test "nobody gets into someone else's household" {
   expect is_allowed("cy", db => start_household(edit db, "cy", "new"))
   expect not is_allowed("sam", db => start_household(edit db, "cy", "new"))

@@ -50,5 +50,6 @@ Trips:
 - An adult belongs to one household. A child who lives in two is listed by each, and each counts as a family.
 - Any adult can remove another, except whoever started the household. That protection ends for good when they leave, even if they come back, and passes to nobody. A household that was saved before founders were recorded has none.
 - A disabled adult stays in their household, as its founder too, and its children stay on their teams. The other adults may make a new link.
+- A link from a release in which disabling didn't end it is ended when the server starts, if one of its household's adults is disabled then. That release kept no record of an adult who was disabled and enabled again, so such a link lasts out its week.
 - When the last adult leaves, the household and its children are deleted.
 - A household lists up to 20 children.

@@ -1,9 +1,10 @@
 // How adults come to share a household, and how they leave one.
 import calls { Seen }
 import server/backend { Tx, User }
+import server/rules { no_caller }
 import ./access
 import ./account
-import ./state { Household, Invitation, State }
+import ./state { database, Household, Invitation, State }
 
 const invitation_lifetime = 24h * 7
 
@@ -23,7 +24,12 @@ pub fn of_user(db: State, user: User) -> List<Adult> {
 
 // A household has one invitation at a time, so this ends any earlier one.
 export mutation invite(user: User, edit db: State, edit tx: Tx) {
-  invitation = Invitation { code: tx.new_id(), expires: tx.now + invitation_lifetime }
+  invitation = Invitation {
+    code: tx.new_id(),
+    expires: tx.now + invitation_lifetime,
+    is_legacy: false,
+  }
+
   set_invitation(edit db, user, invitation)
 }
 
@@ -99,6 +105,20 @@ pub fn end_invitation_of(edit db: State, adult_id: Str) {
   if db.households.get(id) is some(household) and household.invitation is not none {
     db.households.put(id, Household { ..household, invitation: none })
   }
+}
+
+// Runs at each start. Nothing says whether a legacy link was made before its household's adult was
+// disabled or after, so it ends either way.
+pub fn end_legacy_invitations() {
+  for member in database.members().list().items {
+    if member.disabled and has_legacy_invitation(database.state(), member.id) {
+      database.change(no_caller(), (db, _) => end_invitation_of(edit db, member.id))
+    }
+  }
+}
+
+fn has_legacy_invitation(db: State, adult_id: Str) -> Bool {
+  db.adults.get(adult_id) is some(id) and db.households.get(id)?.invitation?.is_legacy == true
 }
 
 fn set_invitation(edit db: State, user: User, invitation: Invitation?) {

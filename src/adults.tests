@@ -1,10 +1,12 @@
 import tasks
 import test_tabs { css, open_tab }
-import server/scenarios { TestClient, move_clock }
+import server/members
+import server/saved_state
+import server/scenarios { TestClient, move_clock, start }
 import ./account { join_by_form, joined, signed_in }
 import ./coaching
 import ./households { OwnHousehold }
-import ./main { play }
+import ./main { play, play_with }
 import ./people { invited }
 import ./small_league { League, parent_of }
 
@@ -277,5 +279,50 @@ test "a scheduler who disables someone can't tell if they have a household or a 
       reply = scheduler.post_call(Server.people.set_disabled(id, true))
       expect (reply.status(), reply.body) == (200, "null")
     }
+  })
+}
+
+// Leaves the data as an earlier release would have: the adult is disabled, and every link is a
+// legacy one.
+fn disable_as_before(disabled_id: Str) {
+  var opened = database.open(state.store_options)
+  operator = opened.operator()
+  with saved_state.Store = edit opened {
+    for adult_id, id in database.state().adults.all().to_map() {
+      database.change(no_caller(), (db, tx) => {
+        tx.act_for(operator, adult_id)
+        _ = db.households.update(id, household => {
+          if edit household.invitation is some(link) { link.is_legacy = true }
+        })
+
+        if adult_id == disabled_id {
+          members.disable(edit tx, adult_id, members.allowed_by_app(), database)
+        }
+      })
+    }
+
+    database.close()
+  }
+}
+
+fn main_after_upgrade() -> u8 {
+  if Env.get("WAS_DISABLED") is some(id) and id != "" {
+    disable_as_before(id) catch e { panic("{e}") }
+  }
+
+  main.main()
+}
+
+test "a link from an earlier release ends if one of its household is disabled, and a new one stays" {
+  play_with(main_after_upgrade, () => {
+    (mia, sky, stranger) = (parent_of("Hill", []), parent_of("Sky", []), parent_of("Oakes", []))
+    jo_id = own_id(guest_of(mia, "jo"))
+    (code, other_code) = (new_code(mia), new_code(sky))
+    start(["WAS_DISABLED={jo_id}"])
+    expect not is_open(stranger, code) and is_open(stranger, other_code)
+
+    later_code = new_code(mia)
+    start(["WAS_DISABLED="])
+    expect is_open(stranger, later_code)
   })
 }

@@ -120,11 +120,14 @@ pub fn for_stopped_teams(before: State, after: State, edit tx: Tx) {
 pub fn for_households(before: State, after: State, edit tx: Tx) {
   own_id = before.adults.get(tx.user_id)
   own_ids = [own_id, after.adults.get(tx.user_id)]
+
+  // A change has no user when the server makes it, as it starts.
+  may_end_invitation = tx.role >= Role.scheduler.rank() or tx.user_id == ""
   kept_households = tx.keeps_rule(
-    "only a household's adults change it, but a scheduler may end its invitation",
+    "only a household's adults change it, but a scheduler or the server may end its invitation",
     after.households.all_changes(before.households, (id, was, now) => {
       own_ids.has(id)
-        or (tx.role >= Role.scheduler.rank()
+        or (may_end_invitation
           and was is some(household)
           and now == Household { ..household, invitation: none })
     }),

@@ -38,8 +38,9 @@ pub FloorIndexes is store.Indexes<Hour, Posting> {
 // Why a team no longer has an hour that it once had.
 pub type Dropped = released | moved(to: Hour) | canceled(reason: Text)
 
-// Lets one more adult into a household.
-pub data Invitation { code: Text, expires: Moment }
+// Lets one more adult into a household. A legacy one was saved by a release in which disabling an
+// adult didn't end it.
+pub data Invitation { code: Text, expires: Moment, is_legacy: Bool = true }
 
 // `founder_id` is the adult who started it. It's none once they've left, and in a household that
 // was saved before founders were recorded.

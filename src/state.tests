@@ -162,10 +162,11 @@ test "only a household's adults change it" {
     == (user_id == "ann")
 }
 
-test "a scheduler may end the invitation of a disabled adult's household, and change nothing else" {
-  (role, is_disabled, name) =
-    (each(Role.member, Role.scheduler), each(true, false), each("A household", "New"))
-  var tx = saved_state.fake_tx("sam", march(2).start_of_day(), role.rank())
+test "a scheduler or the server may end a disabled adult's invitation, and change nothing else" {
+  (user_id, is_disabled, name) =
+    (each("sam", "", "ann"), each(true, false), each("A household", "New"))
+  role = if user_id == "sam" { Role.scheduler } else { Role.member }
+  var tx = saved_state.fake_tx(user_id, march(2).start_of_day(), role.rank())
   cy = members.add_account(edit tx, "cy", members.no_password(), database)
   if is_disabled {
     members.disable(edit tx, cy.id, members.allowed_by_app(), database)
@@ -176,7 +177,7 @@ test "a scheduler may end the invitation of a disabled adult's household, and ch
   var after = copy before
   after.households.put("sky", Household { name })
   saved_state.run_rules(before, after, edit tx)
-  expect (tx.broken_rule is none) == (role is :scheduler and is_disabled and name != "New")
+  expect (tx.broken_rule is none) == (user_id != "ann" and is_disabled and name != "New")
 }
 
 test "nobody gets into someone else's household" {

@@ -66,6 +66,13 @@ export query plan(user: User, now: Now, db: State, team_id: Text, date: Date?) -
 // Anyone can list a child on any team, so its coach can take them off. Nothing stops the
 // household from listing them again.
 export mutation remove_player(user: User, edit db: State, team_id: Text, child_id: Text) {
+  // State's rules can't tell this from unticking a team, if the coach is in the child's household.
+  claim if succeeds {
+    db.children.row(child_id) is some(saved)
+      and not saved.team_ids.has(team_id)
+      and saved.removed_from.has(team_id)
+  }
+
   child = access.player(db, user, team_id, child_id)
   db.children.put(child_id, child.without_team(team_id))
 }

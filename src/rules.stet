@@ -208,6 +208,34 @@ pub fn for_founders(before: State, after: State, edit tx: Tx) {
   proved require kept_founders
 }
 
+pub fn for_removals(before: State, after: State, edit tx: Tx) {
+  kept_telling = tx.keeps_rule(
+    "no outsider takes a child off a team without a note, or takes a note away",
+    after.children.all_changes(before.children, (_, was, now) => {
+      earlier = was else return true
+      if before.adults.get(tx.user_id) == earlier.household_id { return true }
+      child = now else return false
+      earlier.team_ids.all(id => child.team_ids.has(id) or child.removed_from.has(id))
+        and earlier.removed_from.all(id => child.removed_from.has(id))
+    }),
+  )
+  proved require kept_telling
+
+  kept_truthful = tx.keeps_rule(
+    "a note is only added as its team's coach takes the child off, and goes if they're back on",
+    after.children.all_changes(before.children, (_, was, now) => {
+      child = now else return true
+      child.removed_from.all(id => {
+        earlier = was else return false
+        was_on = earlier.team_ids.has(id)
+        if child.team_ids.has(id) { return was_on and earlier.removed_from.has(id) }
+        earlier.removed_from.has(id) or (was_on and before.is_coach(tx.user_id, id))
+      })
+    }),
+  )
+  proved require kept_truthful
+}
+
 fn used_invitation(before: State, after: State, household_id: Str, now: Moment) -> Bool {
   invitation = before.households.get(household_id)?.invitation else return false
   now < invitation.expires and after.households.get(household_id)?.invitation is none

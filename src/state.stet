@@ -60,8 +60,14 @@ pub AdultIndexes is store.Indexes<Text, Text> {
   fn add_keys(edit self, _user_id: Text, household_id: Text) { @household.add(household_id) }
 }
 
-// Only `access.child_name` can read the name.
-pub data Child { household_id: Text, name: Private<ChildName>, team_ids: List<Text> }
+// Only `access.child_name` can read the name. The household has a note for each team in
+// `removed_from`, whose coach took the child off.
+pub data Child {
+  household_id: Text,
+  name: Private<ChildName>,
+  team_ids: List<Text>,
+  removed_from: List<Text> = [],
+}
 
 pub fn Child.without_team(self, team_id: Str) -> Child {
   Child { ..self, team_ids: @team_ids.filter(id => id != team_id) }
@@ -137,6 +143,7 @@ pub State is saved_state.Stored {
     rules.for_stopped_teams(before, after, edit tx)
     rules.for_households(before, after, edit tx)
     rules.for_founders(before, after, edit tx)
+    rules.for_removals(before, after, edit tx)
   }
 
   // These are also tested on all the saved rows when a new release starts.

@@ -6,7 +6,8 @@ import ../share/hours { hour_on, march }
 // morning. There's an hour at 6 pm on each of March's first eight days, and the Hawks have
 // Sunday's, on the 7th. Ann's household has Ava, who is on both teams, and Bo's has an open
 // invitation. Neither has a founder. Mia started the Oakes household, and Jo has joined it. Otto
-// also coached the Pines, who have stopped playing. The Otters have released Friday's hour.
+// also coached the Pines, who took Ava off and have stopped playing. The Otters have released
+// Friday's hour.
 fn sample_state() -> State {
   var db = State {}
   db.teams.insert("hawks", team_coached_by("cora"))
@@ -24,7 +25,7 @@ fn sample_state() -> State {
   db.adults.put("jo", "oakes")
   invitation = Invitation { code: "come-in", expires: march(3).start_of_day() }
   _ = db.households.update("sky", household => household.invitation = invitation)
-  db.children.insert("ava", child_in("hill", ["hawks", "otters"]))
+  db.children.insert("ava", ava_on(["hawks", "otters"], removed_from: ["pines"]))
   db
 }
 
@@ -258,14 +259,31 @@ test "only a household's adults change its children" {
   expect not is_allowed(user_id, db => db.children.put("ava", child_in("sky", [])))
 }
 
+fn ava_on(team_ids: List<Text>, removed_from: List<Text>) -> Child {
+  Child { ..child_in("hill", team_ids), removed_from }
+}
+
 test "a coach may take a child off their own team, and change nothing else" {
-  expect is_allowed("cora", db => db.children.put("ava", child_in("hill", ["otters"])))
+  taken_off = ava_on(["otters"], removed_from: ["pines", "hawks"])
+  expect is_allowed("cora", db => db.children.put("ava", taken_off))
   changed = each(
-    child_in("hill", ["hawks"]),
-    child_in("hill", []),
-    child_in("hill", ["otters"], name: "Eve"),
+    ava_on(["hawks"], removed_from: ["pines", "otters"]),
+    ava_on([], removed_from: ["pines", "hawks", "otters"]),
+    Child { ..taken_off, name: Private("hill", "Eve") },
   )
   expect not is_allowed("cora", db => db.children.put("ava", changed))
+}
+
+test "no outsider takes a child off a team without a note, or takes a note away" {
+  user_id = each("ann", "cora", "otto", "sam")
+  changed = each(ava_on(["otters"], ["pines"]), ava_on(["hawks", "otters"], []))
+  expect is_allowed(user_id, db => db.children.put("ava", changed)) == (user_id == "ann")
+}
+
+test "a note is only added as its team's coach takes the child off, and goes if they're back on" {
+  expect is_allowed("ann", db => db.children.put("ava", ava_on(["pines"], [])))
+  changed = each(ava_on(["otters"], ["hawks"]), ava_on(["pines"], ["pines"]))
+  expect not is_allowed("ann", db => db.children.put(each("ava", "ben"), changed))
 }
 
 type DayOffset = Int where 0 <= it < 21

@@ -1,7 +1,7 @@
 # Notes
 
 ## Open questions
-- **Should a family be told when a coach takes their child off a team?** Today that team's practices just go from their week, so a coach's slip can make a child miss them. The week could show a note until the family dismisses it.
+None.
 
 ## Rules that always hold
 Who may do what:
@@ -12,6 +12,7 @@ Who may do what:
 - Nobody else can put someone out of a household that they started and have never left.
 - Nobody gets into a household without an invitation from one of its adults. A link works once, for a week, and ends when an adult leaves or is removed.
 - A link that existed when one of a household's adults was disabled never lets anyone in, whoever made it, and even once they're enabled. The scheduler learns nothing of the household.
+- No coach takes a child off a team without a note for their household, even a coach who belongs to it. Nobody outside the household sees or dismisses that note.
 - A child's name is seen only by their household and by the coaches of their teams.
 - A coach sees the name of each household on their team, and the hours when its children practice. Nobody else outside it does.
 - While a team isn't playing, its coaches see none of that, and can't take a child off it.
@@ -37,6 +38,7 @@ Trips:
 - An allowance is from 0 to 20 hours. A practice that's over still counts toward it, and one that was canceled doesn't.
 - A scheduler may make themselves a team's coach, and then sees its children and acts for it like any other.
 - A parent may list a child on any team, with nobody's approval, even after its coach has taken them off.
+- "Our week" shows a note for each child and team that a coach has taken them off, in every week, with their names as they are now. It goes, for the whole household, when an adult dismisses it, the child is on that team again, or the child is removed. Unticking a team makes no note.
 - Two children on the same team make one practice.
 - A team keeps the hours that it holds when its allowance is lowered.
 - A practice can be moved within its week, even by a team that's over a lowered allowance.

@@ -3,10 +3,10 @@
 A practice scheduler for a Haudenosaunee box lacrosse league, which shows how each floor time affects families with children on several teams.
 
 - **A scheduler** sets up the teams, with their coaches and weekly allowances, and posts hours at the box.
-- **Parents** list their children's teams, and see their week as trips to the arena, with a note of any practice that has moved or been called off. Several adults can share a household.
+- **Parents** list their children's teams, and see their week as trips to the arena, with a note of any practice that has moved or been called off, and of any child whom a coach has taken off a team. Several adults can share a household.
 - **Coaches** see how many trips each open hour would save or add, and how long each family would wait. They reserve, move and release their own team's hours.
 
-NOTES.md has the rules, and the questions that SPEC.md left open.
+NOTES.md has the rules.
 
 ## Starting it
 It's written in Stet, and needs Node 22.15 or later.
@@ -34,6 +34,7 @@ No mutation can break these, and the server checks them at every change too (src
 - An hour that has started never changes. Working out when it starts, on the arena's clock, is only tested, here and wherever else that matters.
 - A note is saved whenever a team loses an hour, and is removed exactly when the team has that hour again. None is added for a practice that's on, and only the team's coach or a scheduler changes one. Following a practice that moves again, and showing the note to the right families, are only tested.
 - Only a household's adults change it or its children, except that a coach can take a child off their own team, and its invitation can be ended by a scheduler, or by a change that has no user, as when the server starts.
+- A coach who takes a child off a team leaves a note, which nobody outside the household can take away. A note is only added in that way, and goes when the child is on the team again. Each week that a parent is sent has all of their household's notes and no other's (`family_week.mine`). The note's wording, that there's just one, and that it outlasts the household's other edits until it's dismissed, are only tested.
 - Nobody else can remove whoever started a household, until they first leave it themselves. A household that was saved before founders were recorded has no such adult.
 - Getting into someone's household uses up an invitation that hasn't expired, and `accept` is proved to need its code. An invitation lasts at most a week, and ends when an adult leaves or is removed.
 

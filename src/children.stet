@@ -34,7 +34,7 @@ export mutation add(user: User, edit db: State, edit tx: Tx, details: ChildDetai
     fail calls.invalid("A household can list up to {max_children} children.")
   }
 
-  db.children.insert(tx.new_id(), checked_child(db, household_id, details))
+  db.children.insert(tx.new_id(), checked_child(db, household_id, details, noted: []))
 }
 
 export mutation update(
@@ -45,7 +45,7 @@ export mutation update(
 ) -> ChildDetails {
   saved = access.own_child(db, user, id)
   details = change.over(listed(db, user, id).details)
-  db.children.put(id, checked_child(db, saved.household_id, details))
+  db.children.put(id, checked_child(db, saved.household_id, details, noted: saved.removed_from))
   details
 }
 
@@ -54,11 +54,13 @@ export mutation remove(user: User, edit db: State, seen: Seen<ListedChild>) {
   db.children.remove(seen.value.id)
 }
 
-fn checked_child(db: State, household_id: Str, details: ChildDetails) -> Child {
+// `noted` has the teams that the child had a note for. A note goes once they're on its team again.
+fn checked_child(db: State, household_id: Str, details: ChildDetails, noted: [Text]) -> Child {
   ChildDetails { name, team_ids } = details
   if not team_ids.all(id => db.teams.has(id)) or Set.of(team_ids).size < team_ids.size {
     fail calls.invalid("Choose from the league's teams, each only once.")
   }
 
-  Child { household_id, name: Private(household_id, name), team_ids }
+  removed_from = noted.filter(id => not team_ids.has(id))
+  Child { household_id, name: Private(household_id, name), team_ids, removed_from }
 }

@@ -63,8 +63,8 @@ export query plan(user: User, now: Now, db: State, team_id: Text, date: Date?) -
   Plan { team: teams.tag_of(db, team_id), allowance: team.allowance, schedule, families, canceled }
 }
 
-// Anyone can list a child on any team, so its coach can take them off. Nothing stops the
-// household from listing them again.
+// Anyone can list a child on any team, so its coach can take them off. The household gets a
+// note, and nothing stops it from listing them again.
 export mutation remove_player(user: User, edit db: State, team_id: Text, child_id: Text) {
   // State's rules can't tell this from unticking a team, if the coach is in the child's household.
   claim if succeeds {
@@ -74,7 +74,7 @@ export mutation remove_player(user: User, edit db: State, team_id: Text, child_i
   }
 
   child = access.player(db, user, team_id, child_id)
-  db.children.put(child_id, child.without_team(team_id))
+  db.children.put(child_id, child.taken_off(team_id))
 }
 
 fn family(db: State, user: User, id: Str, team_id: Str, schedule: FloorWeek) -> Family {

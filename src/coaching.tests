@@ -10,7 +10,8 @@ import ./main { play }
 import ./small_league { League, parent_of }
 import ./teams { change_team }
 import ./households
-import ./adults
+import ./adults { household_of }
+import ./removals
 
 with scenarios
 
@@ -156,5 +157,24 @@ test "a household's own coach can't tell that it has an invitation open" {
     plan_a_week(league.cora, league.hawks)
     expect guest.send(Server.adults.accept("a-guess")) fails e and e.kind is :not_found
     keep_a_household(league.cora, guest, "Hill", [league.hawks])
+  })
+}
+
+test "nobody outside a household can tell whether it still has a note that its child was taken off" {
+  set_time_limit(5m)
+  two_worlds.run(play, worlds => {
+    league = League()
+    hill = parent_of("Hill", [("Ava", league.hawks), ("Ben", league.hawks)])
+    ava_id = household_of(hill).children[0].id
+    league.cora.send(Server.coaching.remove_player(league.hawks, ava_id))
+    _ = worlds.secretly(
+      owner: hill,
+      outsiders: [league.cora, league.admin],
+      () => hill.post_call(Server.removals.dismiss(ava_id, league.hawks)),
+    )
+
+    plan_a_week(league.cora, league.hawks)
+    change_the_floor(league.admin)
+    keep_a_household(league.cora, league.admin, "Hill", [league.hawks])
   })
 }

@@ -6,6 +6,7 @@ import ../share/trips { Trip, trips_for }
 import ./changes { Change }
 import ./children { ListedChild }
 import ./floor
+import ./removals { Removal }
 import ./state { State }
 import ./teams { TeamTag }
 
@@ -18,6 +19,7 @@ pub data FamilyWeek {
   children: List<ListedChild>,
   outings: List<Outing>,
   changes: List<Change>,
+  removals: List<Removal>,
 }
 
 // This is none for someone who has no household.
@@ -29,6 +31,11 @@ export query mine(user: User, now: Now, db: State, date: Date?) -> FamilyWeek? {
       == trips_for(floor.practices_of(db, id, floor.week_of(db, date, now)))
   }
 
+  // Whichever week it is, it has every note about the household's children, and no other's.
+  claim if succeeds and result is some(shown) {
+    removals.are_the_notes_for(db, user, shown.removals)
+  }
+
   household_id = try db.adults.get(user.id)
   schedule = floor.week_of(db, date, now)
   own_children = children.of_user(db, user)
@@ -38,7 +45,13 @@ export query mine(user: User, now: Now, db: State, date: Date?) -> FamilyWeek? {
     .map(trip => Outing { trip, practices: practices.filter(it => trip.covers(it.hour)) })
   team_ids = own_children.flat_map(child => copy child.details.team_ids)
   week = schedule.week
-  FamilyWeek { week, children: own_children, outings, changes: changes.in_week(db, week, team_ids) }
+  FamilyWeek {
+    week,
+    children: own_children,
+    outings,
+    changes: changes.in_week(db, week, team_ids),
+    removals: removals.of_user(db, user),
+  }
 }
 
 fn practice_at(db: State, own_children: [ListedChild], hour: Hour) -> Practice {

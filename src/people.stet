@@ -97,7 +97,10 @@ export mutation set_disabled(
     every household_id: Text {
       db.households.row(household_id) == (old db).households.row(household_id).map(was => {
         is_theirs = db.adults.row(id) == household_id
-        Household { ..was, invitation: if is_disabled and is_theirs { none } else { was.invitation } }
+        Household {
+          ..was,
+          invitation: if is_disabled and is_theirs { none } else { was.invitation },
+        }
       })
     }
   }

@@ -1,7 +1,12 @@
+import calls { Edit, Seen }
+import tasks
 import test_tabs { css }
 import server/scenarios { TestClient, becomes_true, kill, start }
+import ../share/hours { hour_on }
 import ./adults { guest_of, household_of }
+import ./children { ChildDetails }
 import ./coaching
+import ./households
 import ./main { play }
 import ./small_league { League, parent_of }
 import ./teams { change_team }
@@ -18,6 +23,11 @@ fn tyke_and_novice() -> League {
 
 fn notes_shown(adult: TestClient, address: Str = "/") -> List<Text> {
   adult.open_tab(address).texts(css(".removals span"))
+}
+
+fn change_first_child(adult: TestClient, details: ChildDetails) {
+  child = household_of(adult).children[0]
+  _ = adult.send(Server.children.update(child.id, Edit.of(child.details, details)))
 }
 
 test "a household is told that a coach took its child off, until one of its adults dismisses that" {
@@ -42,5 +52,75 @@ test "a household is told that a coach took its child off, until one of its adul
     jo.open_tab("/").click("Dismiss: {note}")
     expect becomes_true(5s, () => not tab.is_visible(note))
     expect notes_shown(jo).is_empty() and household_of(mia).children[0].teams.is_empty()
+  })
+}
+
+test "a note goes when its child is on the team again or is removed, and unticking makes none" {
+  play(() => {
+    league = tyke_and_novice()
+    (tyke, novice) = (league.hawks, league.otters)
+    mia = parent_of("Hill", [("Ava", tyke), ("Ben", tyke)])
+    change_first_child(mia, ChildDetails { name: "Ava", team_ids: [tyke, novice] })
+    league.reserve(tyke, hour_on(2, 17))
+    league.reserve(novice, hour_on(3, 17))
+    for child in household_of(mia).children {
+      league.cora.send(Server.coaching.remove_player(tyke, child.id))
+    }
+
+    (ava, ben) = ("Tyke's coach took Ava off the team.", "Tyke's coach took Ben off the team.")
+    expect notes_shown(mia) == [ava, ben]
+    expect mia.open_tab("/").texts(css(".practice > *")) == ["5 pm", "Ava", "Novice"]
+    change_first_child(mia, ChildDetails { name: "Ava", team_ids: [novice, tyke] })
+    expect notes_shown(mia) == [ben]
+    change_first_child(mia, ChildDetails { name: "Ava", team_ids: [tyke] })
+    expect notes_shown(mia) == [ben]
+    mia.send(Server.children.remove(Seen.of(household_of(mia).children[1])))
+    expect notes_shown(mia).is_empty()
+  })
+}
+
+test "a child has one note for each team, which outlasts other edits and is dismissed by itself" {
+  play(() => {
+    league = tyke_and_novice()
+    mia = parent_of("Hill", [("Ava", league.hawks)])
+    ava_id = household_of(mia).children[0].id
+    league.cora.send(Server.coaching.remove_player(league.hawks, ava_id))
+    change_first_child(mia, ChildDetails { name: "Ava", team_ids: [league.hawks, league.otters] })
+    league.cora.send(Server.coaching.remove_player(league.hawks, ava_id))
+    league.otto.send(Server.coaching.remove_player(league.otters, ava_id))
+    change_first_child(mia, ChildDetails { name: "Eve", team_ids: [league.pines] })
+    (tyke, novice) =
+      ("Tyke's coach took Eve off the team.", "Novice's coach took Eve off the team.")
+    expect notes_shown(mia) == [tyke, novice]
+    mia.send(Server.removals.dismiss(ava_id, league.hawks))
+    expect notes_shown(mia) == [novice]
+  })
+}
+
+test "a coach who takes off their own child leaves a note too" {
+  play(() => {
+    league = tyke_and_novice()
+    league.cora.send(Server.households.start("Hill"))
+    league.cora.send(Server.children.add(ChildDetails { name: "Ava", team_ids: [league.hawks] }))
+    ava_id = household_of(league.cora).children[0].id
+    league.cora.send(Server.coaching.remove_player(league.hawks, ava_id))
+    expect notes_shown(league.cora) == ["Tyke's coach took Ava off the team."]
+  })
+}
+
+test "only a household dismisses its note, and two of its adults may do so at once" {
+  play(() => {
+    league = tyke_and_novice()
+    mia = parent_of("Hill", [("Ava", league.hawks)])
+    (both, ava_id) = ([copy mia, guest_of(mia, "jo")], household_of(mia).children[0].id)
+    league.cora.send(Server.coaching.remove_player(league.hawks, ava_id))
+    dismissing = Server.removals.dismiss(ava_id, league.hawks)
+    for outsider in [parent_of("Sky", [("Dee", league.hawks)]), league.cora, league.admin] {
+      expect outsider.send(dismissing) fails e and e.kind is :not_found
+    }
+
+    expect notes_shown(mia).size == 1
+    replies = simulate(only: [], () => tasks.map_index(2, i => both[i].post_call(dismissing)))
+    expect replies.all(reply => reply.status() == 200) and notes_shown(mia).is_empty()
   })
 }

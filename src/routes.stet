@@ -11,6 +11,7 @@ import ./floor
 import ./households
 import ./people
 import ./posting
+import ./removals
 import ./reservations
 import ./reset
 import ./state { database }
@@ -34,6 +35,7 @@ pub fn add(edit router: backend.Router) {
   households.add_routes(edit router)
   people.add_routes(edit router)
   posting.add_routes(edit router)
+  removals.add_routes(edit router)
   reservations.add_routes(edit router)
   reset.add_routes(edit router)
   teams.add_routes(edit router)

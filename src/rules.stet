@@ -177,7 +177,7 @@ pub fn for_households(before: State, after: State, edit tx: Tx) {
       is_own
         or (was is some(child)
           and child.team_ids.any(
-            id => before.is_coach(tx.user_id, id) and now == child.without_team(id)
+            id => before.is_coach(tx.user_id, id) and now == child.taken_off(id)
           ))
     }),
   )

@@ -69,8 +69,13 @@ pub data Child {
   removed_from: List<Text> = [],
 }
 
-pub fn Child.without_team(self, team_id: Str) -> Child {
-  Child { ..self, team_ids: @team_ids.filter(id => id != team_id) }
+// The child as they are once the team's coach has taken them off it.
+pub fn Child.taken_off(self, team_id: Str) -> Child {
+  Child {
+    ..self,
+    team_ids: @team_ids.filter(id => id != team_id),
+    removed_from: @removed_from + [Text(team_id)],
+  }
 }
 
 pub data ChildIndexes { household: store.Index<Text>, team: store.Index<Text> }

@@ -31,7 +31,7 @@ view PlayerRow(player: Player, household: Str, team: TeamTag) {
       on.click={
         if await dialog.confirm(
           "Take {player.name} off {team.name}?",
-          detail: "Their family will stop seeing this team's practices in their week.",
+          detail: "Their family will be told, and will stop seeing this team's practices in their week.",
           accept: "Take them off",
           is_destructive: true,
         ) {

@@ -9,6 +9,7 @@ import ./calendar { WeekPicker }
 import ./change_list { ChangeList }
 import ./household_forms { NoHousehold }
 import ./layout { Shell }
+import ./removal_list { RemovalList }
 import ./trip_list { TripList }
 
 view WeekScreen(edit week: Date? = none) at "/" in Shell {
@@ -21,6 +22,7 @@ view WeekScreen(edit week: Date? = none) at "/" in Shell {
       <h1>"Our week"</h1>
       <WeekPicker week={family.week} on.pick={@week = value}/>
     </header>
+    <RemovalList listed={family.removals}/>
     <ChangeList listed={family.changes}/>
     if family.children.all(child => child.teams.is_empty()) {
       <div class="empty">

@@ -20,6 +20,7 @@ import ./teams
 // To keep one user from filling the server, add `calls_per_tenant` (`stet doc OVERLOAD`).
 pub fn config() -> http.Config {
   http.Config {
+    max_body: 64 * 1024,    // Every form fits, and a flood of large requests can't fill memory.
     logged_params: ["id"],  // The log shows each mutation's id, so it mustn't be a secret.
   }
 }

@@ -1,8 +1,9 @@
 // The coach's screen. Every figure here was worked out by hand from `busy_league`.
 import test_tabs { BrowserTab, css }
 import server/scenarios { becomes_true, move_clock, wait }
-import ../share/hours { hour_on }
+import ../share/hours { Hour, hour_on }
 import ./main { play }
+import ./posting { run_of }
 import ./small_league { League, parent_of }
 import ./teams { change_team }
 
@@ -148,5 +149,35 @@ test "a full team's dialog opens at its heading and totals, and not down among t
     tab = league.cora.open_tab("/coach/{league.hawks}")
     tab.click("Tuesday at 6 pm")
     expect tab.is_focused(css("dialog h2"))
+  })
+}
+
+// The small league has posted nothing in the week of March 15.
+fn post_and_plan(league: League, posted: [Hour], held: [Hour]) -> BrowserTab {
+  for hour in posted { _ = league.admin.send(Server.posting.post(run_of(1, hour))) }
+  for hour in held { league.reserve(league.hawks, hour) }
+  league.cora.open_tab("/coach/{league.hawks}?week=2027-03-15")
+}
+
+// Whether each of the buttons can be read whole, with no scrolling sideways.
+fn all_fit(tab: BrowserTab, buttons: Str, width: Int) -> Bool {
+  tab.bounding_boxes(css(buttons)).all(box => box.x >= 0.0 and box.x + box.width <= F64(width))
+    and not tab.overflows_horizontally(css("html, .planner, .modes, {buttons}"))
+}
+
+test "on a phone, the buttons to add a practice and to move each of three all fit" {
+  play(() => {
+    league = League()
+    change_team(league.admin, league.hawks, team => team.allowance = 4)
+    held = [15, 17, 20].map(day => hour_on(day, 18, 45))
+    tab = post_and_plan(league, held, held)
+    tab.resize(390, 800)
+    expect tab.texts(css(".modes button")) == [
+      "Add a practice",
+      "Move Monday at 6:45 pm",
+      "Move Wednesday at 6:45 pm",
+      "Move Saturday at 6:45 pm",
+    ]
+    expect all_fit(tab, ".modes button", 390)
   })
 }

@@ -181,3 +181,16 @@ test "on a phone, the buttons to add a practice and to move each of three all fi
     expect all_fit(tab, ".modes button", 390)
   })
 }
+
+test "however many practices a team has, their buttons fit a window of any width" {
+  play(() => {
+    league = League()
+    change_team(league.admin, league.hawks, team => team.allowance = 20)
+    held = List.filled_by(each(1, 2, 19, 20), i => hour_on(15 + i % 7, 10 + i / 7, 45))
+    tab = post_and_plan(league, held, held)
+    for width in [320, 390, 768, 1280] {
+      tab.resize(width, 800)
+      expect all_fit(tab, ".modes button", width)
+    }
+  })
+}

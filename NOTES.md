@@ -48,7 +48,7 @@ Trips:
 - A move's figures compare the week after it with the week as it stands, so it can save or add two trips for one family.
 - A family's own "Trips saved" is its practices less its trips.
 - An open hour's wait is the longest that any one family would wait on the trip that has that hour in it. If a move leaves a gap in another of a family's trips, their waiting on that one counts too.
-- "Best fit" marks the hours with the fewest trips and then the least waiting, if they do some good. A new practice does if it saves a trip, and a move if it beats staying put. A team's second hour in a day is never marked.
+- "Best fit" marks the hours with the fewest trips and then the least waiting, if they do some good. A new practice does if it saves a trip, and a move if it beats staying put. A team's second hour in a day is never marked. The earliest three are also named above the grid.
 - An adult belongs to one household. A child who lives in two is listed by each, and each counts as a family.
 - Any adult can remove another, except whoever started the household. That protection ends for good when they leave, even if they come back, and passes to nobody. A household that was saved before founders were recorded has none.
 - A disabled adult stays in their household, as its founder too, and its children stay on their teams. The other adults may make a new link.

@@ -4,6 +4,7 @@ import server/scenarios { becomes_true, move_clock, wait }
 import ../share/hours { Hour, hour_on }
 import ./main { play }
 import ./posting { run_of }
+import ./reservations
 import ./small_league { League, parent_of }
 import ./teams { change_team }
 
@@ -192,5 +193,45 @@ test "however many practices a team has, their buttons fit a window of any width
       tab.resize(width, 800)
       expect all_fit(tab, ".modes button", width)
     }
+  })
+}
+
+fn best_fits(tab: BrowserTab) -> List<Text> { tab.texts(css(".best-fits button")) }
+
+test "the best fit is named above the grid and opens its dialog, for as long as there is one" {
+  play(() => {
+    (league, otters_hour) = (League(), hour_on(21, 18))
+    _ = parent_of("Hill", [("Ava", league.hawks), ("Ben", league.otters)])
+    tab = post_and_plan(
+      league,
+      [hour_on(15, 17), hour_on(21, 17), otters_hour, hour_on(21, 20)],
+      [],
+    )
+    league.reserve(league.otters, otters_hour)
+    expect becomes_true(5s, () => best_fits(tab) == ["Sunday at 5 pm"])
+    expect tab.bounding_box(css(".best-fits")).y < tab.bounding_box(css(".week-grid")).y
+    tab.click("Best fit: Sunday at 5 pm")
+    expect tab.texts(css("dialog h2")) == ["Sunday at 5 pm"]
+    tab.click("Close")
+
+    league.otto.send(Server.reservations.release(league.otters, otters_hour))
+    expect becomes_true(5s, () => tab.count(css(".best-fits")) == 0)
+    expect not tab.screen().contains("Best fit")
+  })
+}
+
+test "of four best fits the earliest three are named, and one for a move makes that move" {
+  play(() => {
+    league = League()
+    _ = parent_of("Hill", [("Ava", league.hawks), ("Ben", league.otters)])
+    for hour in [hour_on(4, 18), hour_on(3, 19)] { league.reserve(league.otters, hour) }
+    league.reserve(league.hawks, hour_on(2, 17))
+    tab = league.cora.open_tab("/coach/{league.hawks}")
+    tab.click("Move Tuesday at 5 pm")
+    expect tab.count(css(".tile.best")) == 4
+    expect best_fits(tab) == ["Wednesday at 6 pm", "Wednesday at 8 pm", "Thursday at 5 pm"]
+    tab.click("Best fit: Wednesday at 8 pm")
+    tab.click("Move practice here")
+    expect league.holder(hour_on(3, 20)) == "Hawks" and league.holder(hour_on(2, 17)) == "open"
   })
 }

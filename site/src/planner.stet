@@ -1,6 +1,6 @@
 // One team's week, with what each open hour would mean for its families.
 import ../../share/hours { Hour }
-import ../../share/impact { Choice, rate }
+import ../../share/impact { Choice, Rated, rate }
 import ../../share/words
 import ../../src/coaching { Plan }
 import ./calendar { WeekGrid }
@@ -44,6 +44,7 @@ pub view Planner(plan: Plan) {
     if @posted.is_empty() {
       <p class="empty">"No hours have been posted for this week."</p>
     } else {
+      <BestFits rated={@rated} on.open={@opened = value}/>
       <p class="muted">{explanation(@moving)}</p>
       <WeekGrid week={plan.schedule.week} open_days={@posted.map(it => it.hour.date)}>
         view tiles(date) {
@@ -95,6 +96,20 @@ view ModePicker(movable: List<Hour>, moving: Hour?, has_room: Bool, on.pick: Hou
       <button aria-pressed={moving == hour} on.click={on.pick(hour)}>
         "Move {words.day_and_time(hour)}"
       </button>
+    }
+  </div>
+}
+
+// `rated` is in order of time, so these are the earliest.
+view BestFits(rated: List<Rated>, on.open: Choice) {
+  live best = rated.filter(it => it.is_best).map(it => it.choice)
+
+  if @best.is_empty() { return }
+  <div class="best-fits">
+    <strong class="success">"Best fit"</strong>
+    for choice in @best.first_items(3) key words.day_and_time(choice.hour) {
+      when = words.day_and_time(choice.hour)
+      <button aria-label="Best fit: {when}" on.click={on.open(choice)}>{when}</button>
     }
   </div>
 }

@@ -68,6 +68,9 @@ test "a coach sees whom an hour affects, with a drawing of each family's evening
     sky = "[aria-label='5 pm, 6 pm, 8 pm']"
     expect tab.attribute(css(sky), "viewBox") == "1020 0 240 10"
     expect tab.attribute(css("{sky} .chosen"), "x") == "1080" and tab.count(css("{sky} rect")) == 3
+    expect [1, 2, 3].map(row => tab.texts(css("tbody tr:nth-of-type({row}) time")).join(", "))
+      == ["5 pm, 6 pm", "5 pm, 6 pm, 8 pm", "6 pm"]
+    expect tab.texts(css("tbody time.chosen")) == ["6 pm", "6 pm", "6 pm"]
   })
 }
 
@@ -212,6 +215,7 @@ test "the best fit is named above the grid and opens its dialog, for as long as 
     expect tab.bounding_box(css(".best-fits")).y < tab.bounding_box(css(".week-grid")).y
     tab.click("Best fit: Sunday at 5 pm")
     expect tab.texts(css("dialog h2")) == ["Sunday at 5 pm"]
+    expect tab.texts(css("tbody time")) == ["5 pm", "6 pm"]
     tab.click("Close")
 
     league.otto.send(Server.reservations.release(league.otters, otters_hour))

@@ -65,12 +65,20 @@ pub view EffectTable(plan: Plan, choice: Choice) {
   </small>
 }
 
-// Draws a family's practices along the day's posted hours, with the chosen one in color.
+// Draws a family's practices along the day's posted hours, with the chosen one in color. A block
+// can be too narrow for its time, so the times are listed above.
 view DayLine(day: List<Hour>, practices: List<Hour>, chosen: Hour) {
   live opens = (day.first() else chosen).start
   live closes = (day.last() else chosen).end()
   live shown = practices.filter(hour => day.has(hour))
 
+  // A screen reader gets these from the drawing's label.
+  <div class="starts" aria-hidden="true">
+    for i, hour in @shown key hour.start {
+      if i == 0 { "At " } else { ", " }
+      <time class.chosen={hour == chosen}>{words.clock(hour.start)}</time>
+    }
+  </div>
   <svg
     class="day-line"
     role="img"

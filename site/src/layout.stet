@@ -67,7 +67,7 @@ view NavLink(section: Str, children: view(), ...a) {
 view AccountMenu(profile: Profile) {
   <menus.Menu aria-label="Account menu" class="ghost">
     view label() {
-      <Avatar name={profile.name}/>
+      <Avatar class="light" name={profile.name}/>
       <span class="wide-only">{profile.name}</span>
     }
     <menus.MenuLink href="/account">"Your account"</menus.MenuLink>

@@ -17,6 +17,7 @@ dialog > form > footer:last-child { position: sticky; bottom: -1.5rem; z-index: 
 .side-by-side { display: grid; grid-template-columns: repeat(auto-fit, minmax(7.5rem, 1fr)); gap: .75rem; align-items: start }
 dialog.roomy[open] { width: 50rem }
 .changes ul { display: grid; gap: .25rem; margin: 0; padding: 0; list-style: none; overflow-wrap: anywhere }
+.adults > li { align-items: center; column-gap: .5rem }
 .short-form { max-width: 28rem }
 
 /* Each team has a color. Whatever is drawn in it uses the tint behind the ink. */

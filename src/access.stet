@@ -32,11 +32,6 @@ pub fn household(db: State, user: User) -> (Text, Household) {
   (id, db.households.get(id) else panic("a household lasts as long as it has an adult"))
 }
 
-// Whether one of a household's adults may remove another.
-pub fn may_remove(household: Household, user: User, adult_id: Str) -> Bool {
-  adult_id != user.id and household.founder_id != adult_id
-}
-
 // The household that a code lets someone into, and its id.
 pub fn inviting_household(db: State, code: Str, now: Moment) -> (Text, Household) {
   claim if succeeds { db.households.row(result.0)?.invitation?.code == code }

@@ -8,7 +8,7 @@ import ./state { database, Household, Invitation, State }
 
 const invitation_lifetime = 24h * 7
 
-pub data Adult { key id: Text, name: Text, is_you: Bool, may_remove: Bool }
+pub data Adult { key id: Text, name: Text, is_you: Bool, is_founder: Bool }
 
 // The adults in the user's household.
 pub fn of_user(db: State, user: User) -> List<Adult> {
@@ -18,7 +18,7 @@ pub fn of_user(db: State, user: User) -> List<Adult> {
     id,
     name: account.name_of(db, id),
     is_you: id == user.id,
-    may_remove: access.may_remove(household, user, id),
+    is_founder: household.founder_id == id,
   })
 }
 
@@ -64,12 +64,9 @@ export mutation accept(user: User, edit db: State, edit tx: Tx, code: Text) {
 
 // This ends the invitation too, since whoever is removed could have copied it.
 export mutation remove(user: User, edit db: State, adult_id: Text) {
-  (id, household) = access.household(db, user)
-  if db.adults.get(adult_id) != id or adult_id == user.id {
-    fail calls.not_found("That isn't one of the other adults in your household.")
-  }
-
-  if not access.may_remove(household, user, adult_id) {
+  adult = of_user(db, user).first_where(it => it.id == adult_id and not it.is_you)
+    else fail calls.not_found("That isn't one of the other adults in your household.")
+  if adult.is_founder {
     fail calls.forbidden("Whoever started a household can't be removed from it.")
   }
 

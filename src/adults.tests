@@ -1,5 +1,5 @@
 import tasks
-import test_tabs { css, open_tab }
+import test_tabs { css, in_row, open_tab }
 import server/members
 import server/saved_state
 import server/scenarios { TestClient, move_clock, start }
@@ -115,7 +115,8 @@ test "whoever starts a household can't be removed by the adults who join it" wit
     expect household_of(mia) == before
 
     tab = jo.open_tab("/household")
-    expect tab.is_visible("hill") and not tab.is_visible("Remove hill")
+    expect tab.texts(in_row("hill", css(".muted"))) == ["Started this household"]
+    expect not tab.is_visible("Remove hill")
     tab.click("Remove sam")
     tab.click("Yes, remove")
     expect sam.send(Server.households.mine()) is none

@@ -18,7 +18,9 @@ pub view AdultsSection(household: OwnHousehold) {
           <div><strong>{adult.name}</strong></div>
           if adult.is_you {
             <LeaveButton everyone={household.adults}/>
-          } else if adult.may_remove {
+          } else if adult.is_founder {
+            <span class="muted">"Started this household"</span>
+          } else {
             <RemoveButton adult={adult}/>
           }
         </li>

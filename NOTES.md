@@ -55,4 +55,4 @@ Trips:
 - A link from a release in which disabling didn't end it is ended when the server starts, if one of its household's adults is disabled then. That release kept no record of an adult who was disabled and enabled again, so such a link lasts out its week.
 - When the last adult leaves, the household and its children are deleted.
 - A household lists up to 20 children.
-- A request whose body is over 64 KiB is refused as too large. That fits every form with its longest text. Three lists have no limit of their own, and fit up to about 200 teams for a child, 900 coaches for a team, and 90 adults in a household that someone is leaving.
+- A request whose body is over 64 KiB is refused as too large. That fits every form with its longest text. Three lists have no limit of their own, and with the longest names they fit about 200 teams for a child, 900 coaches for a team, and 90 adults in a household that someone is leaving.

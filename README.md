@@ -34,7 +34,7 @@ No mutation can break these, and the server checks them at every change too (src
 - An hour that has started never changes. Working out when it starts, on the arena's clock, is only tested, here and wherever else that matters.
 - A note is saved whenever a team loses an hour, and is removed exactly when the team has that hour again. None is added for a practice that's on, and only the team's coach or a scheduler changes one. Following a practice that moves again, and showing the note to the right families, are only tested.
 - Only a household's adults change it or its children, except that a coach can take a child off their own team, and its invitation can be ended by a scheduler, or by a change that has no user, as when the server starts.
-- A coach who takes a child off a team leaves a note, which nobody outside the household can take away. A note is only added in that way, and goes when the child is on the team again. Each week that a parent is sent has all of their household's notes and no other's (`family_week.mine`). The note's wording, that there's just one, and that it outlasts the household's other edits until it's dismissed, are only tested.
+- Nobody outside a household takes its child off a team without a note, or takes that note away. Such a note is only added as the team's coach takes the child off, and goes when the child is on that team again.
 - Nobody else can remove whoever started a household, until they first leave it themselves. A household that was saved before founders were recorded has no such adult.
 - Getting into someone's household uses up an invitation that hasn't expired, and `accept` is proved to need its code. An invitation lasts at most a week, and ends when an adult leaves or is removed.
 
@@ -45,6 +45,8 @@ Those would hold if every request were refused, so four requests are also proved
 - A scheduler can take down any hour that hasn't started, if it's still as they saw it.
 
 Disabling an adult ends their household's invitation, and changes nothing else about any household or child. Enabling them changes none of that, and no other code disables an account (`set_disabled`). That the scheduler learns nothing by it is only tested, and so is ending the links that an earlier release left open.
+
+A coach who takes off their own child leaves a note too (`remove_player`). Each week that a parent is sent has all of their household's notes about children taken off, and no other's (`family_week.mine`). The names in a note, that there's just one for each child and team, that it outlasts the household's other edits, and dismissing it are only tested.
 
 The trips and the coach's figures:
 - **Finding practices** (`floor.practices_of`). A family's practices are just those hours on the week's schedule that its children's teams have. A coach's plan has each of the team's families once, with those practices, and a parent's week has the trips for the same ones. That the schedule has all of the week's posted hours and no others is only tested (`postings_in`).

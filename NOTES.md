@@ -25,6 +25,12 @@ The floor:
 - Once an hour has started, nobody can reserve it, release it or take it down.
 - When a practice is released, moved or canceled, its families see a note in their week. It stays unless the team takes that hour again, and follows a practice that moves again.
 
+Every week:
+- A weekly change does every week that the coach ticked and touches no other, or it does nothing at all.
+- It never does anything that the coach couldn't have done one hour at a time.
+- Each week's figures in its list are the ones that the week's own page gives.
+- Only a team's own coaches, while it's playing, see that list or make a weekly change.
+
 Trips:
 - A family's practices on one evening count as one trip.
 - Only the gaps between those practices count as waiting. Watching a brother's or a sister's practice doesn't.
@@ -39,9 +45,16 @@ Trips:
 - A scheduler may make themselves a team's coach, and then sees its children and acts for it like any other.
 - A parent may list a child on any team, with nobody's approval, even after its coach has taken them off.
 - "Our week" shows a note for each child and team that a coach has taken them off, in every week, with their names as they are now. It goes, for the whole household, when an adult dismisses it, the child is on that team again, or the child is removed. Unticking a team makes no note.
+- After a team's name that ends in s or S, that note has just an apostrophe, as in "Hawks' coach".
+- A length of time, such as "1 h 30 min", is never split across lines.
 - Two children on the same team make one practice.
 - A team keeps the hours that it holds when its allowance is lowered.
 - A practice can be moved within its week, even by a team that's over a lowered allowance.
+- Reserving, moving and releasing each offer "Every week", which is off at first. It means the same weekday and time on the arena's clock, from the week shown onward. "Repeat", on a practice that hasn't started, is a weekly reservation of its hour.
+- A weekly change covers 2 to 52 weeks, counting the one shown. That starts at enough to reach the last of the 52 in which the hour (for a move, the new one) is posted, and 2 at least.
+- A week that can't be done is skipped, with the first reason that applies: "No practice then", "Not posted", "Already started", "Already yours", "Taken by" a team, or "Allowance used". The rest start ticked, and a tick that's cleared stays clear until the dialog is closed.
+- The list keeps up with the schedule while it's open. If that changes which weeks are ticked, or a ticked week can no longer be done when the confirmation arrives, nothing changes, and the coach is told and confirms again. A change in the figures alone doesn't stop it.
+- A weekly change leaves ordinary practices and ordinary notes. Nothing is reserved later by itself.
 - A team that has stopped playing isn't offered to parents. No team is ever deleted.
 - An evening begins at 4 pm. A practice that starts earlier shares a trip with the family's next one that day if the gap is two hours or less. So practices at 3:45 and 7 pm are two trips, while 4 and 11 pm are one.
 - A new practice saves one trip for each family that's at the box then anyway, and adds one for each that isn't. It saves only one even if it joins two of a family's trips, though "Best fit" goes by the trips that families would really make.

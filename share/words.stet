@@ -36,5 +36,13 @@ pub fn length(minutes: Int) -> Text {
   }
 }
 
+pub fn possessive(name: Str) -> Text {
+  bare = name.trim()  // A name is saved as it was typed, and a phone may add a space.
+  if bare.ends_with("s") or bare.ends_with("S") { "{bare}'" } else { "{bare}'s" }
+}
+
 expect [360, 705, 720, 795, 1440].map(clock) == ["6 am", "11:45 am", "12 pm", "1:15 pm", "12 am"]
 expect [0, 45, 60, 135].map(length) == ["0 min", "45 min", "1 h", "2 h 15 min"]
+
+expect ["Tyke", "Hawks", "U9 GIRLS", "Hawks ", "Sioux"].map(possessive)
+  == ["Tyke's", "Hawks'", "U9 GIRLS'", "Hawks'", "Sioux's"]

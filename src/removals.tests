@@ -55,6 +55,15 @@ test "a household is told that a coach took its child off, until one of its adul
   })
 }
 
+test "a note adds just an apostrophe to a team's name that ends in s" {
+  play(() => {
+    league = League()
+    mia = parent_of("Hill", [("Ava", league.hawks)])
+    league.cora.send(Server.coaching.remove_player(league.hawks, household_of(mia).children[0].id))
+    expect notes_shown(mia) == ["Hawks' coach took Ava off the team."]
+  })
+}
+
 test "a note goes when its child is on the team again or is removed, and unticking makes none" {
   play(() => {
     league = tyke_and_novice()

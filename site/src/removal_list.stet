@@ -1,4 +1,5 @@
 // Tells a household of each child whom a coach has taken off a team.
+import ../../share/words
 import ../../src/removals { Removal }
 
 pub view RemovalList(listed: List<Removal>) {
@@ -6,7 +7,7 @@ pub view RemovalList(listed: List<Removal>) {
   <div class="alert warning removals">
     <ul aria-label="Taken off a team">
       for removal in listed key "{removal.child_id} {removal.team.id}" {
-        note = "{removal.team.name}'s coach took {removal.child_name} off the team."
+        note = "{words.possessive(removal.team.name)} coach took {removal.child_name} off the team."
         <li>
           <span>{note}</span>
           <button

@@ -199,6 +199,23 @@ test "however many practices a team has, their buttons fit a window of any width
   })
 }
 
+test "a length of time stays on one line, even where a tile is too narrow for its whole wait" {
+  play(() => {
+    (league, otters_hour) = (League(), hour_on(15, 17))
+    _ = parent_of("Hill", [("Ava", league.hawks), ("Ben", league.otters)])
+    evenings = List.filled_by(7, i => hour_on(15 + i, 19, 30))
+    tab = post_and_plan(league, evenings + [otters_hour], [])
+    league.reserve(league.otters, otters_hour)
+    expect becomes_true(5s, () => figures(tab, "Monday at 7:30 pm").ends_with("up to 1 h 30 min"))
+    for width in [390, 1152, 1280] {
+      tab.resize(width, 800)
+      line = tab.bounding_box(css("[aria-label='Monday at 7:30 pm'] time"))
+      expect tab.bounding_box(css(".tile .length")).height <= line.height
+      expect not tab.overflows_horizontally(css(".tile"))
+    }
+  })
+}
+
 fn best_fits(tab: BrowserTab) -> List<Text> { tab.texts(css(".best-fits button")) }
 
 test "the best fit is named above the grid and opens its dialog, for as long as there is one" {

@@ -6,6 +6,7 @@ import ../../share/words
 import ../../src/coaching { Plan }
 import ../../src/reservations
 import ./effect_table { EffectTable }
+import ./length { Length }
 
 pub view ChoiceDialog(plan: Plan, choice: Choice, is_available: Bool, has_room: Bool, on.close) {
   live when = words.day_and_time(choice.hour)
@@ -59,6 +60,6 @@ view ImpactTotals(impact: Impact) {
     <div><dt>"Trips saved"</dt><dd>"{impact.saved}"</dd></div>
     <div><dt>"Trips added"</dt><dd>"{impact.added}"</dd></div>
     <div><dt>"Families waiting"</dt><dd>"{impact.families_waiting}"</dd></div>
-    <div><dt>"Longest wait"</dt><dd>{words.length(impact.longest_wait)}</dd></div>
+    <div><dt>"Longest wait"</dt><dd><Length minutes={impact.longest_wait}/></dd></div>
   </dl>
 }

@@ -6,6 +6,7 @@ import ../../share/words
 import ../../src/floor { FloorHour }
 import ../../src/reservations
 import ../../src/teams { TeamTag }
+import ./length { Length }
 
 pub view OpenTile(option: Rated, has_families: Bool, on.open) {
   live hour = option.choice.hour
@@ -49,7 +50,8 @@ view Figures(impact: Impact) {
   }
   if impact.longest_wait > 0 {
     <span class="warning">
-      <Icon name={icons.hourglass}/>"Wait up to {words.length(impact.longest_wait)}"
+      <Icon name={icons.hourglass}/>
+      <span>"Wait up to " <Length minutes={impact.longest_wait}/></span>
     </span>
   } else {
     <span class="muted"><Icon name={icons.hourglass}/>"No waiting"</span>

@@ -5,6 +5,7 @@ import ../../share/hours { Hour, hour_length }
 import ../../share/impact { Choice }
 import ../../share/words
 import ../../src/coaching { Family, Plan }
+import ./length { Length }
 
 // `trips` is negative if the choice saves some.
 data EffectRow {
@@ -109,13 +110,13 @@ view Waiting(row: EffectRow, instead_of: Hour?) {
     if minutes == 0 {
       <span class="muted">"None"</span>
     } else {
-      <span class="warning">{words.length(minutes)}</span>
+      <span class="warning"><Length minutes={minutes}/></span>
     }
     if row.waiting_left > 0 and instead_of is some(given_up) {
-      <small>"{words.length(row.waiting_left)} of it on {words.weekday(given_up.date)}"</small>
+      <small><Length minutes={row.waiting_left}/>" of it on {words.weekday(given_up.date)}"</small>
     }
     if change < 0 {
-      <small>"{words.length(change.abs())} less this week"</small>
+      <small><Length minutes={change.abs()}/>" less this week"</small>
     } else if change == 0 and minutes > 0 {
       <small>"No more than now"</small>
     }

@@ -4,6 +4,7 @@ import time { Date }
 import ../../share/hours { hour_length }
 import ../../share/words
 import ../../src/family_week { Outing, Practice }
+import ./length { Length }
 
 const shortest_scale = 4 * hour_length
 
@@ -31,7 +32,9 @@ view Strip(practices: List<Practice>, scale: Int) {
     for i, practice in practices key practice.hour.start {
       gap = if i == 0 { 0 } else { practice.hour.start - practices[i - 1].hour.end() }
       if gap > 0 {
-        <li class="gap" style.flex-basis="{gap * 100 / scale}%">"{words.length(gap)} wait"</li>
+        <li class="gap" style.flex-basis="{gap * 100 / scale}%">
+          <span><Length minutes={gap}/>" wait"</span>
+        </li>
       }
       <li
         class="practice color-{practice.team.color.name}"

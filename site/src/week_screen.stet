@@ -9,6 +9,7 @@ import ./calendar { WeekPicker }
 import ./change_list { ChangeList }
 import ./household_forms { NoHousehold }
 import ./layout { Shell }
+import ./length { Length }
 import ./removal_list { RemovalList }
 import ./trip_list { TripList }
 
@@ -73,7 +74,9 @@ view Totals(outings: List<Outing>) {
     <div><dt>"Trips to the box"</dt><dd>"{outings.size}"</dd></div>
     <div><dt>"Practices"</dt><dd>"{@practices}"</dd></div>
     <div><dt>"Trips saved"</dt><dd>"{@practices - outings.size}"</dd></div>
-    <div><dt>"Waiting"</dt><dd>{words.length(outings.sum(outing => outing.trip.waiting))}</dd></div>
+    <div>
+      <dt>"Waiting"</dt><dd><Length minutes={outings.sum(outing => outing.trip.waiting)}/></dd>
+    </div>
   </dl>
 }
 

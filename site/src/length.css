@@ -1,0 +1,1 @@
+.length { white-space: nowrap }

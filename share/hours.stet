@@ -23,6 +23,11 @@ pub fn Hour.end(self) -> Int {
   @start + hour_length
 }
 
+// The same weekday and time on the arena's clock, unless the calendar has ended by then.
+pub fn Hour.weeks_later(self, weeks: Int) -> Hour? {
+  Hour { date: try @date.plus_days(7 * weeks), start: @start }
+}
+
 pub fn first_hour(date: Date) -> Hour { Hour { date, start: earliest_start } }
 pub fn last_hour(date: Date) -> Hour { Hour { date, start: latest_start } }
 

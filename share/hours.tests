@@ -5,6 +5,10 @@ pub fn hour_on(day: Int, hour: Int, minute: Int = 0) -> Hour {
   Hour { date: march(day), start: hour * 60 + minute }
 }
 
+pub fn april_on(day: Int, hour: Int) -> Hour {
+  Hour { date: Date.of(2027, 4, day) else panic("April has no such day"), start: hour * 60 }
+}
+
 test "a week runs from Monday to Sunday" {
   week = Week(march(each(1..=7)), today: march(8))
   expect week.days() == march(1).through(march(7)) and not week.is_current()

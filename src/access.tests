@@ -4,7 +4,7 @@ import server/two_worlds
 import ../share/hours { hour_on, march }
 import ./account { joined, signed_in }
 import ./adults { new_code }
-import ./every_write { change_the_floor, keep_a_household, plan_a_week }
+import ./every_write { change_the_floor, keep_a_household, plan_a_week, plan_every_week }
 import ./coaching
 import ./family_week
 import ./floor
@@ -28,6 +28,7 @@ test "each route keeps users apart" with scenarios {
     :shared_reply("/_calls/coaching/plan"),
     :shared_table("floor"),  // Any team may take an hour that another has released.
     :shared_input("/_calls/reservations/*", "date"),
+    :shared_input("/_calls/weekly/*", "date"),
     :shared_input("/_calls/adults/accept", "code"),   // An invitation works for whoever has it.
     :shared_input("/_calls/children/*", "team_ids"),  // A parent may list any team.
   ])
@@ -111,6 +112,7 @@ fn set_up_users(name: Str) -> Customer {
 fn take_floor_time(coach: TestClient, team_id: Text, monday: Int) {
   all_week = Pattern { ..run_of(4, hour_on(monday, 17)), last_day: march(monday + 6) }
   _ = signed_in("admin").send(Server.posting.post(all_week))
+  plan_every_week(coach, team_id, monday)
   for start in [17, 18] {
     coach.send(Server.reservations.reserve(team_id, hour_on(monday, start)))
   }

@@ -2,6 +2,7 @@
 // other or with what's saved. Its scene has the outsiders send these, once the secret is there.
 import calls { Edit, Seen }
 import server/scenarios { TestClient }
+import ../share/deeds { Deed }
 import ../share/hours { hour_on }
 import ./adults { household_of, new_code }
 import ./children { ChildDetails }
@@ -9,6 +10,7 @@ import ./floor
 import ./households
 import ./posting { run_of }
 import ./reservations
+import ./weekly
 
 // The host starts a household with a child on these teams, and renames it. The guest joins and
 // leaves, and then joins and is removed.
@@ -30,6 +32,7 @@ pub fn keep_a_household(host: TestClient, guest: TestClient, name: Str, team_ids
 // A coach in the small league uses up their allowance on Tuesday, and moves and releases a
 // practice. Each call is then sent again and refused, since a refusal can leak too.
 pub fn plan_a_week(coach: TestClient, team_id: Text) {
+  plan_every_week(coach, team_id, 2)
   for call in [
     Server.reservations.reserve(team_id, hour_on(2, 18)),
     Server.reservations.reserve(team_id, hour_on(2, 19)),
@@ -43,6 +46,14 @@ pub fn plan_a_week(coach: TestClient, team_id: Text) {
 
   expect coach.send(Server.reservations.reserve(team_id, hour_on(2, 20))) fails e
     and e.message.contains("allowance")
+}
+
+// A coach lists a reservation, a move and a release for every week, starting on this day of March.
+pub fn plan_every_week(coach: TestClient, team_id: Text, day: Int) {
+  (first, second) = (hour_on(day, 19), hour_on(day, 20))
+  for deed in [Deed.reserve(first), :move(first, second), :release(second)] {
+    _ = coach.send(Server.weekly.list(team_id, deed))
+  }
 }
 
 // A scheduler posts Friday evening and takes an hour of it down, and is refused each a second time.

@@ -78,10 +78,7 @@ export mutation move(user: User, edit db: State, edit tx: Tx, team_id: Text, fro
   check_held(db, team_id, from, tx.now)
   check_open(db, to, tx.now)
   check_playing(team)
-  if from.date.monday() != to.date.monday() {
-    fail calls.invalid("A practice can only be moved within its week.")
-  }
-
+  check_same_week(from, to)
   db.floor.put(from, Posting {})
   leave_directions(edit db.dropped, team_id, from, to)
   hand_over(edit db, team_id, to)
@@ -129,6 +126,12 @@ fn check_open(db: State, hour: Hour, now: Moment) {
 fn check_held(db: State, team_id: Str, hour: Hour, now: Moment) {
   if upcoming_posting(db, hour, now).team_id != team_id {
     fail calls.invalid("Your team no longer has that hour.")
+  }
+}
+
+pub fn check_same_week(from: Hour, to: Hour) {
+  if from.date.monday() != to.date.monday() {
+    fail calls.invalid("A practice can only be moved within its week.")
   }
 }
 

@@ -16,6 +16,7 @@ import ./reservations
 import ./reset
 import ./state { database }
 import ./teams
+import ./weekly
 
 // To keep one user from filling the server, add `calls_per_tenant` (`stet doc OVERLOAD`).
 pub fn config() -> http.Config {
@@ -40,6 +41,7 @@ pub fn add(edit router: backend.Router) {
   reservations.add_routes(edit router)
   reset.add_routes(edit router)
   teams.add_routes(edit router)
+  weekly.add_routes(edit router)
   backend.add_sign_out(edit router, database)
   router.background(() => account_mail.send_codes(database))
   router.background(() => account_mail.send_links(database))

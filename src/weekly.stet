@@ -1,0 +1,63 @@
+// How a coach reserves, moves or releases a practice every week, in one go.
+import calls
+import server/backend { Now, User }
+import ../share/deeds { Deed, WeekCount, most_weeks }
+import ./access
+import ./arena_clock { has_started }
+import ./reservations
+import ./state { State, Team }
+import ./teams
+
+// Why a week is skipped.
+pub type Obstacle =
+  | no_practice
+  | not_posted
+  | already_started
+  | already_yours
+  | taken_by(team: Text)
+  | allowance_used
+
+pub data ListedWeek { deed: Deed, obstacle: Obstacle? }
+
+// `usual_count` is enough weeks to reach the last in which the hour is posted.
+pub data Season { weeks: List<ListedWeek>, usual_count: WeekCount }
+
+// Each week that a coach could choose, starting with that of `first`.
+// allow(mass-assignment): an Hour only says which row is meant.
+export query list(user: User, now: Now, db: State, team_id: Text, first: Deed) -> Season {
+  team = access.playing_team(db, user, team_id)
+  check_in_one_week(first)
+  all_weeks = first.weekly(most_weeks)
+  last_posted = all_weeks.find_last_where(deed => db.floor.has(deed.hour())) else 0
+  Season {
+    weeks: all_weeks.map(deed => ListedWeek {
+      deed,
+      obstacle: obstacle_to(db, team_id, team, deed, now),
+    }),
+    usual_count: max(2, last_posted + 1),
+  }
+}
+
+fn check_in_one_week(deed: Deed) {
+  if deed is :move(from, to) { reservations.check_same_week(from, to) }
+}
+
+// The first reason why the team's coach couldn't do this, if there is one.
+fn obstacle_to(db: State, team_id: Str, team: Team, deed: Deed, now: Moment) -> Obstacle? {
+  given_up = deed.given_up()
+  if given_up is some(held) and db.floor.get(held)?.team_id != team_id { return :no_practice }
+  hour = deed.hour()
+  posting = db.floor.get(hour) else return :not_posted
+  if has_started(hour, now) or (given_up is some(held) and has_started(held, now)) {
+    return :already_started
+  }
+
+  if deed is :release(_) { return none }
+  if posting.team_id == team_id { return :already_yours }
+  if posting.team_id is some(holder_id) { return :taken_by(teams.tag_of(db, holder_id).name) }
+  if deed is :reserve(_) and db.hours_held(team_id, hour.date) >= team.allowance {
+    return :allowance_used
+  }
+
+  none
+}

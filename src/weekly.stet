@@ -2,8 +2,10 @@
 import calls
 import server/backend { Now, User }
 import ../share/deeds { Deed, WeekCount, most_weeks }
+import ../share/impact { Choice, Impact, rate }
 import ./access
 import ./arena_clock { has_started }
+import ./coaching
 import ./reservations
 import ./state { State, Team }
 import ./teams
@@ -17,7 +19,11 @@ pub type Obstacle =
   | taken_by(team: Text)
   | allowance_used
 
-pub data ListedWeek { deed: Deed, obstacle: Obstacle? }
+// `is_second` says that the team would have another practice on the same day.
+pub data Figures { impact: Impact, is_second: Bool }
+
+// There are figures for each reservation or move that has no obstacle.
+pub data ListedWeek { deed: Deed, obstacle: Obstacle?, figures: Figures? }
 
 // `usual_count` is enough weeks to reach the last in which the hour is posted.
 pub data Season { weeks: List<ListedWeek>, usual_count: WeekCount }
@@ -29,13 +35,25 @@ export query list(user: User, now: Now, db: State, team_id: Text, first: Deed) -
   check_in_one_week(first)
   all_weeks = first.weekly(most_weeks)
   last_posted = all_weeks.find_last_where(deed => db.floor.has(deed.hour())) else 0
-  Season {
-    weeks: all_weeks.map(deed => ListedWeek {
-      deed,
-      obstacle: obstacle_to(db, team_id, team, deed, now),
-    }),
-    usual_count: max(2, last_posted + 1),
-  }
+  weeks = all_weeks.map(deed => {
+    obstacle = obstacle_to(db, team_id, team, deed, now)
+    figures = if obstacle is none { figures_for(user, now, db, team_id, deed) } else { none }
+    ListedWeek { deed, obstacle, figures }
+  })
+
+  Season { weeks, usual_count: max(2, last_posted + 1) }
+}
+
+// These come from the plan that the week's own page is sent.
+fn figures_for(user: User, now: Now, db: State, team_id: Text, deed: Deed) -> Figures? {
+  hour = try deed.taken()
+  plan = coaching.plan(user, now, db, team_id, hour.date)
+  rated = rate(
+    [Choice { hour, instead_of: deed.given_up() }],
+    plan.schedule.hours.filter(it => it.team?.id == team_id).map(it => it.hour),
+    plan.families.map(family => family.practices),
+  )[0]
+  Figures { impact: rated.impact, is_second: rated.is_second }
 }
 
 fn check_in_one_week(deed: Deed) {

@@ -88,3 +88,27 @@ test "there's no list for a move to another week" {
       and e.message == "A practice can only be moved within its week."
   })
 }
+
+// The trips saved, the trips added, the longest wait and whether it's a second hour.
+fn Spring.figures(self, first: Deed) -> List<(Int, Int, Int, Bool)> {
+  @season(first).weeks
+    .filter_map(it => it.figures)
+    .map(it => (it.impact.saved, it.impact.added, it.impact.longest_wait, it.is_second))
+}
+
+test "each week that can be reserved or moved has its own figures" {
+  play(() => {
+    league = Spring()
+    expect league.figures(tuesdays) == [(1, 1, 0, false), (1, 1, 60, false), (0, 2, 0, false)]
+
+    change_team(league.admin, league.tyke, team => team.allowance = 2)
+    expect league.figures(:reserve(april_on(1, 20))) == [(2, 0, 120, true), (0, 2, 0, false)]
+    expect league.figures(:move(april_on(1, 17), april_on(1, 20))) == [(0, 0, 0, false)]
+    expect league.figures(:release(april_on(1, 17))).is_empty()
+
+    // With April 1, Tyke has Thursday at 5 pm in three weeks.
+    for day in [4, 18] { league.tyke_takes(hour_on(day, 17)) }
+    expect league.figures(:move(hour_on(4, 17), hour_on(2, 18)))
+      == [(1, 0, 0, false), (1, 0, 60, false), (0, 0, 0, false)]
+  })
+}

@@ -96,6 +96,7 @@ fn set_up_users(name: Str) -> Customer {
   keep_a_household(user, joined("guest-{name}"), "{name}'s household", team_ids)
   leaver.send(Server.adults.accept(new_code(user)))
   take_floor_time(leaver, team_ids[0], monday: 1 + 7 * place)
+  plan_every_week(user, team_ids[1], day: 2 + 7 * place)
   Customer {
     people: [user],
     staff: [copy admin, copy clerk],  // They may see every user's data.
@@ -112,7 +113,6 @@ fn set_up_users(name: Str) -> Customer {
 fn take_floor_time(coach: TestClient, team_id: Text, monday: Int) {
   all_week = Pattern { ..run_of(4, hour_on(monday, 17)), last_day: march(monday + 6) }
   _ = signed_in("admin").send(Server.posting.post(all_week))
-  plan_every_week(coach, team_id, monday)
   for start in [17, 18] {
     coach.send(Server.reservations.reserve(team_id, hour_on(monday, start)))
   }

@@ -48,11 +48,15 @@ pub fn plan_a_week(coach: TestClient, team_id: Text) {
     and e.message.contains("allowance")
 }
 
-// A coach lists a reservation, a move and a release for every week, starting on this day of March.
+// A coach reserves, moves and releases a practice every week, with just this day of March ticked.
+// Each is then confirmed again and refused.
 pub fn plan_every_week(coach: TestClient, team_id: Text, day: Int) {
   (first, second) = (hour_on(day, 19), hour_on(day, 20))
   for deed in [Deed.reserve(first), :move(first, second), :release(second)] {
     _ = coach.send(Server.weekly.list(team_id, deed))
+    confirming = Server.weekly.confirm(team_id, deed, 2, Seen.of([deed]))
+    expect coach.send(confirming) == 1
+    expect coach.send(confirming) fails e and e.kind is :invalid
   }
 }
 

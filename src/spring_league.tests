@@ -45,6 +45,12 @@ pub fn Spring.new() -> Spring {
 
 pub fn Spring.tyke_takes(self, hour: Hour) { @cora.send(Server.reservations.reserve(@tyke, hour)) }
 
+// Tyke's hours in the six weeks that are posted.
+pub fn Spring.tyke_hours(self) -> List<Hour> {
+  weeks = List.filled_by(6, i => @admin.send(Server.floor.schedule(hours.march(1).plus_days(7 * i))))
+  weeks.flat_map(week => week.hours.filter(it => it.team?.id == @tyke).map(it => it.hour))
+}
+
 pub fn Spring.novice_takes(self, hour: Hour) {
   @otto.send(Server.reservations.reserve(@novice, hour))
 }

@@ -1,6 +1,6 @@
 // How a coach reserves, moves or releases a practice every week, in one go.
-import calls
-import server/backend { Now, User }
+import calls { Seen }
+import server/backend { Now, Tx, User }
 import ../share/deeds { Deed, WeekCount, most_weeks }
 import ../share/impact { Choice, Impact, rate }
 import ./access
@@ -42,6 +42,34 @@ export query list(user: User, now: Now, db: State, team_id: Text, first: Deed) -
   })
 
   Season { weeks, usual_count: max(2, last_posted + 1) }
+}
+
+// Does the ticked weeks, each just as the coach would alone, and returns how many there were.
+// allow(mass-assignment): an Hour only says which row is meant.
+export mutation confirm(
+  user: User,
+  edit db: State,
+  edit tx: Tx,
+  team_id: Text,
+  first: Deed,
+  weeks: WeekCount,
+  ticked: Seen<List<Deed>>,
+) -> Int {
+  team = access.playing_team(db, user, team_id)
+  check_in_one_week(first)
+  if ticked.value.is_empty() { fail calls.invalid("Tick at least one week.") }
+  possible = first.weekly(weeks)
+    .filter(deed => ticked.value.has(deed) and obstacle_to(db, team_id, team, deed, tx.now) is none)
+  ticked.check_unchanged(possible, message: deeds.schedule_changed)
+  for deed in possible {
+    match deed {
+      :reserve(hour) => reservations.reserve(user, edit db, edit tx, team_id, hour)
+      :move(from, to) => reservations.move(user, edit db, edit tx, team_id, from, to)
+      :release(hour) => reservations.release(user, edit db, edit tx, team_id, hour)
+    }
+  }
+
+  possible.size
 }
 
 // These come from the plan that the week's own page is sent.

@@ -1,5 +1,4 @@
 // The league that scenes about weekly changes start from.
-import time { Date }
 import server/scenarios { TestClient }
 import ../share/hours { Hour, april_on, hour_on }
 import ./account { signed_in }
@@ -33,8 +32,10 @@ pub fn Spring.new() -> Spring {
 
   _ = admin.send(Server.posting.post(evenings))
   _ = admin.send(Server.posting.clear_open(hours.march(23), hours.march(23)))
-  tyke = admin.send(Server.teams.add(TeamDetails { name: "Tyke", allowance: 1, coach_ids: [cora_id] }))
-  novice = admin.send(Server.teams.add(TeamDetails { name: "Novice", allowance: 2, coach_ids: [otto_id] }))
+  tyke =
+    admin.send(Server.teams.add(TeamDetails { name: "Tyke", allowance: 1, coach_ids: [cora_id] }))
+  novice =
+    admin.send(Server.teams.add(TeamDetails { name: "Novice", allowance: 2, coach_ids: [otto_id] }))
   hill = parent_of("Hill", [("Ava", tyke), ("Ben", novice)])
   sky = parent_of("Sky", [("Cy", tyke)])
   league = Spring { admin, cora, otto, hill, sky, tyke, novice }
@@ -47,7 +48,8 @@ pub fn Spring.tyke_takes(self, hour: Hour) { @cora.send(Server.reservations.rese
 
 // Tyke's hours in the six weeks that are posted.
 pub fn Spring.tyke_hours(self) -> List<Hour> {
-  weeks = List.filled_by(6, i => @admin.send(Server.floor.schedule(hours.march(1).plus_days(7 * i))))
+  weeks =
+    List.filled_by(6, i => @admin.send(Server.floor.schedule(hours.march(1).plus_days(7 * i))))
   weeks.flat_map(week => week.hours.filter(it => it.team?.id == @tyke).map(it => it.hour))
 }
 

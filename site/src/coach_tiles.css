@@ -2,8 +2,8 @@
 .tile.open:hover { border-color: var(--primary) }
 .tile.best { border-color: var(--success); box-shadow: 0 0 0 1px var(--success) }
 .figures { display: grid; gap: .1rem; font-size: .8rem }
-.figures > :not(.badge) { display: flex; align-items: start; gap: .35rem }
-.figures :global(svg) { flex: none; width: .9rem; height: 1lh }
+:is(.figures, :global(.outcome)) > :not(.badge) { display: flex; align-items: start; gap: .35rem }
+:is(.figures, :global(.outcome)) :global(svg) { flex: none; width: .9rem; height: 1lh }
 .figures .badge { position: absolute; inset: .45rem .45rem auto auto }
 .tile.own { border-color: var(--team) }
 .own button { justify-self: start; margin-top: .2rem; background: var(--card) }

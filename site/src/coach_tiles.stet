@@ -23,15 +23,20 @@ pub view OpenTile(option: Rated, has_families: Bool, on.open) {
       <time>{words.clock(@hour.start)}</time>
       <span class="figures" id={@figures_id}>
         if option.is_best { <span class="badge success">"Best fit"</span> }
-        if option.is_second { <span class="badge">"2nd hour"</span> }
-        if has_families {
-          <Figures impact={option.impact}/>
-        } else {
-          <span class="muted">"Open"</span>
-        }
+        <HourFigures
+          impact={option.impact}
+          is_second={option.is_second}
+          has_families={has_families}
+        />
       </span>
     </button>
   </li>
+}
+
+// What an open hour would mean, on its tile and in a list of weeks.
+pub view HourFigures(impact: Impact, is_second: Bool, has_families: Bool) {
+  if is_second { <span class="badge">"2nd hour"</span> }
+  if has_families { <Figures impact={impact}/> } else { <span class="muted">"Open"</span> }
 }
 
 view Figures(impact: Impact) {

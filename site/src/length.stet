@@ -1,4 +1,4 @@
 // A length of time, which is kept on one line.
 import ../../share/words
 
-pub view Length(minutes: Int) {<span class="length">{words.length(minutes)}</span>}
+pub view Length(minutes: Int) { <span class="length">{words.length(minutes)}</span> }

@@ -1,0 +1,124 @@
+// The coach's list of weeks. Every figure here was worked out by hand from the spring league.
+import test_tabs { BrowserTab, css }
+import server/scenarios { TestClient, becomes_true, move_clock, wait }
+import ../share/hours { Hour, april_on, hour_on, march }
+import ./main { play }
+import ./reservations
+import ./spring_league { Spring }
+import ./teams { change_team }
+
+with scenarios, test_tabs
+
+fn Spring.coach_tab(self, day: Int = 1) -> BrowserTab {
+  @cora.open_tab("/coach/{@tyke}?week={march(day)}")
+}
+
+fn Spring.open_tuesdays(self) -> BrowserTab {
+  tab = @coach_tab()
+  tab.click("Tuesday at 6 pm")
+  tab.click("Every week")
+  tab
+}
+
+// Each week's date, and what the list shows for it.
+fn rows(tab: BrowserTab) -> List<Text> {
+  List.filled_by(tab.count(css(".weeks tbody tr")), i => {
+    tab.texts(css(".weeks tbody tr:nth-of-type({i + 1}) :is(time, .outcome > *)")).join(", ")
+  })
+}
+
+fn ticked(tab: BrowserTab) -> List<Text> { tab.texts(css(".tick:has(:checked) time")) }
+fn totals(tab: BrowserTab) -> List<Text> { tab.texts(css("dialog dd")) }
+
+test "a coach reserves every week that's open, and a skipped hour isn't reserved later" {
+  play(() => {
+    league = Spring()
+    tab = league.coach_tab()
+    tab.click("Tuesday at 6 pm")
+    expect not tab.is_checked("Every week") and tab.is_visible("Reserve this hour")
+    tab.click("Every week")
+    expect tab.value("Number of weeks") == "6"
+    expect rows(tab) == [
+      "Mar 2, Saves 1 trip, Adds 1 trip, No waiting",
+      "Mar 9, Taken by Novice",
+      "Mar 16, Saves 1 trip, Adds 1 trip, Wait up to 1 h",
+      "Mar 23, Not posted",
+      "Mar 30, Allowance used",
+      "Apr 6, Adds 2 trips, No waiting",
+    ]
+    expect ticked(tab) == ["Mar 2", "Mar 16", "Apr 6"] and tab.count(css(".tick input")) == 3
+    expect totals(tab) == ["3", "2", "4", "1 h"]
+    expect league.tyke_hours() == [april_on(1, 17)]
+
+    tab.click("Reserve these weeks")
+    expect tab.is_visible("Tuesday at 6 pm is yours for 3 weeks.") and tab.count(css("dialog")) == 0
+    league.otto.send(Server.reservations.release(league.novice, hour_on(9, 18)))
+    wait(1m)
+    expect league.tyke_hours()
+      == [hour_on(2, 18), hour_on(16, 18), april_on(1, 17), april_on(6, 18)]
+  })
+}
+
+test "a cleared tick stays clear as the number of weeks changes, which has to be 2 to 52" {
+  play(() => {
+    league = Spring()
+    tab = league.open_tuesdays()
+    tab.click("Mar 16")
+    expect totals(tab) == ["2", "1", "3", "0 min"]
+    tab.type("Number of weeks", "2")
+    expect ticked(tab) == ["Mar 2"] and totals(tab) == ["1", "1", "1", "0 min"]
+    for refused in ["1", "53", "2.5", ""] {
+      tab.type("Number of weeks", refused)
+      expect tab.is_visible("Choose from 2 to 52 weeks.")
+        and not tab.is_visible("Reserve these weeks")
+    }
+
+    tab.type("Number of weeks", "52")
+    tab.press_in("Number of weeks", "enter")
+    expect rows(tab).size == 52 and rows(tab).count(row => row.ends_with("Not posted")) == 47
+    expect ticked(tab) == ["Mar 2", "Apr 6"] and totals(tab) == ["2", "1", "3", "0 min"]
+    tab.click("Reserve these weeks")
+    expect league.tyke_hours() == [hour_on(2, 18), april_on(1, 17), april_on(6, 18)]
+  })
+}
+
+fn changes_shown(parent: TestClient) -> List<Text> {
+  List.filled_by(6, i => {
+    parent.open_tab("/?week={march(1).plus_days(7 * i) else never}")
+      .texts(css(".changes li"))
+      .join(" ")
+  })
+}
+
+fn with_tuesdays_reserved() -> Spring {
+  league = Spring()
+  league.open_tuesdays().click("Reserve these weeks")
+  league
+}
+
+test "a coach with no allowance moves every week, and families are told in just those weeks" {
+  play(() => {
+    league = with_tuesdays_reserved()
+    league.novice_takes(hour_on(18, 19))
+    change_team(league.admin, league.tyke, team => team.allowance = 0)
+    tab = league.coach_tab()
+    tab.click("Thursday at 7 pm")
+    tab.click("Every week")
+    expect rows(tab) == [
+      "Mar 4, Adds 1 trip, No waiting",
+      "Mar 11, No practice then",
+      "Mar 18, Taken by Novice",
+      "Mar 25, No practice then",
+      "Apr 1, No practice then",
+      "Apr 8, Same trips, No waiting",
+    ]
+    expect tab.texts(css(".tick small"))[..2] == ["from Mar 2", "from Mar 9"]
+    expect totals(tab) == ["2", "0", "1", "0 min"]
+    tab.click("Move these weeks")
+    expect tab.is_visible("Moved to Thursday at 7 pm for 2 weeks.")
+    expect league.tyke_hours()
+      == [hour_on(4, 19), hour_on(16, 18), april_on(1, 17), april_on(8, 19)]
+    note = "Tyke: Tuesday at 6 pm has moved to Thursday at 7 pm."
+    expect changes_shown(league.hill) == [note, "", "", "", "", note]
+  })
+}

@@ -97,6 +97,25 @@ test "a coach whose allowance is used compares moves, makes one, and releases an
   })
 }
 
+test "the question about a release goes when the coach cancels, or goes back to another week" {
+  play(() => {
+    league = League()
+    for day in [2, 9] { league.reserve(league.hawks, hour_on(day, 18)) }
+    tab = league.cora.open_tab("/coach/{league.hawks}")
+    tab.click("Next week")
+    tab.click("Coach")
+    tab.click("Release Tuesday at 6 pm")
+    if each(false, true) {
+      tab.click("Cancel")
+    } else {
+      tab.back()
+      expect tab.is_visible("Mar 8 – Mar 14")
+    }
+
+    expect tab.count(css("dialog")) == 0 and league.holder(hour_on(2, 18)) == "Hawks"
+  })
+}
+
 test "someone who coaches two teams switches between them, and stays in the same week" {
   play(() => {
     league = busy_league()

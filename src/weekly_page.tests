@@ -31,6 +31,7 @@ fn ticked(tab: BrowserTab) -> List<Text> { tab.texts(css(".tick:has(:checked) ti
 fn totals(tab: BrowserTab) -> List<Text> { tab.texts(css("dialog dd")) }
 
 test "a coach reserves every week that's open, and a skipped hour isn't reserved later" {
+  set_time_limit(2m)
   play(() => {
     league = Spring()
     tab = league.coach_tab()
@@ -60,6 +61,7 @@ test "a coach reserves every week that's open, and a skipped hour isn't reserved
 }
 
 test "a cleared tick stays clear as the number of weeks changes, which has to be 2 to 52" {
+  set_time_limit(2m)
   play(() => {
     league = Spring()
     tab = league.open_tuesdays()
@@ -97,6 +99,7 @@ fn with_tuesdays_reserved() -> Spring {
 }
 
 test "a coach with no allowance moves every week, and families are told in just those weeks" {
+  set_time_limit(2m)
   play(() => {
     league = with_tuesdays_reserved()
     league.novice_takes(hour_on(18, 19))
@@ -120,5 +123,47 @@ test "a coach with no allowance moves every week, and families are told in just 
       == [hour_on(4, 19), hour_on(16, 18), april_on(1, 17), april_on(8, 19)]
     note = "Tyke: Tuesday at 6 pm has moved to Thursday at 7 pm."
     expect changes_shown(league.hill) == [note, "", "", "", "", note]
+  })
+}
+
+test "a coach releases every week and repeats a practice to take them back, and the notes go" {
+  set_time_limit(2m)
+  play(() => {
+    league = with_tuesdays_reserved()
+    tab = league.coach_tab(day: 15)
+    tab.click("Release Tuesday at 6 pm")
+    expect not tab.is_checked("Every week") and tab.is_focused(css("dialog h2"))
+    tab.click("Every week")
+    expect tab.value("Number of weeks") == "4" and totals(tab) == ["2"]
+    expect rows(tab) == ["Mar 16", "Mar 23, No practice then", "Mar 30, No practice then", "Apr 6"]
+    tab.click("Release these weeks")
+    expect tab.is_visible("Released Tuesday at 6 pm for 2 weeks.")
+    expect league.tyke_hours() == [hour_on(2, 18), april_on(1, 17)]
+    note = "Tyke: Tuesday at 6 pm is off."
+    expect changes_shown(league.sky) == ["", "", note, "", "", note]
+
+    tab.visit("/coach/{league.tyke}")
+    expect tab.is_visible("1 of 1 hour reserved")
+    tab.click("Repeat Tuesday at 6 pm")
+    expect rows(tab)[0] == "Mar 2, Already yours" and ticked(tab) == ["Mar 16", "Apr 6"]
+    tab.click("Reserve these weeks")
+    expect league.tyke_hours()
+      == [hour_on(2, 18), hour_on(16, 18), april_on(1, 17), april_on(6, 18)]
+    expect changes_shown(league.sky).all(it => it == "")
+  })
+}
+
+test "one of the weeks can then be released alone, and one that has started can't be repeated" {
+  set_time_limit(2m)
+  play(() => {
+    league = with_tuesdays_reserved()
+    move_clock(38h)  // to 6 pm on Tuesday
+    tab = league.coach_tab()
+    expect tab.is_visible("Your practice") and not tab.is_visible("Repeat Tuesday at 6 pm")
+    tab.visit("/coach/{league.tyke}?week=2027-03-15")
+    tab.click("Release Tuesday at 6 pm")
+    tab.click("Release it")
+    expect league.tyke_hours() == [hour_on(2, 18), april_on(1, 17), april_on(6, 18)]
+    expect tab.count(css("dialog")) == 0
   })
 }

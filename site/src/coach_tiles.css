@@ -6,6 +6,7 @@
 :is(.figures, :global(.outcome)) :global(svg) { flex: none; width: .9rem; height: 1lh }
 .figures .badge { position: absolute; inset: .45rem .45rem auto auto }
 .tile.own { border-color: var(--team) }
-.own button { justify-self: start; margin-top: .2rem; background: var(--card) }
+.actions { display: flex; flex-wrap: wrap; gap: .3rem; margin-top: .2rem }
+.own button { background: var(--card) }
 .tile.taken { border-color: transparent; color: var(--muted-foreground); background: var(--muted) }
 .tile.taken time { font-weight: 400 }

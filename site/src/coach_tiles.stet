@@ -1,10 +1,8 @@
 // The three kinds of hour in a coach's week.
 import icons { Icon }
-import widgets/dialog
 import ../../share/impact { Impact, Rated }
 import ../../share/words
 import ../../src/floor { FloorHour }
-import ../../src/reservations
 import ../../src/teams { TeamTag }
 import ./length { Length }
 
@@ -63,29 +61,19 @@ view Figures(impact: Impact) {
   }
 }
 
-pub view OwnTile(slot: FloorHour, team: TeamTag) {
+pub view OwnTile(slot: FloorHour, team: TeamTag, on.repeat, on.release) {
   live when = words.day_and_time(slot.hour)
 
   <li class="tile held own color-{team.color.name}" class.past={slot.has_started}>
     <time>{words.clock(slot.hour.start)}</time>
     <strong>"Your practice"</strong>
     if not slot.has_started {
-      <button
-        class="small"
-        aria-label="Release {@when}"
-        on.click={
-          if await dialog.confirm(
-            "Release {@when}?",
-            detail: "Any other team can then take it.",
-            accept: "Release it",
-            is_destructive: true,
-          ) {
-            await Server.reservations.release(team.id, slot.hour)
-          }
-        }
-      >
-        "Release"
-      </button>
+      <div class="actions">
+        <button class="small" aria-label="Repeat {@when}" on.click={on.repeat()}>"Repeat"</button>
+        <button class="small" aria-label="Release {@when}" on.click={on.release()}>
+          "Release"
+        </button>
+      </div>
     }
   </li>
 }

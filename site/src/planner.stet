@@ -7,11 +7,15 @@ import ./calendar { WeekGrid }
 import ./change_list { ChangeList }
 import ./choice_dialog { ChoiceDialog }
 import ./coach_tiles { OpenTile, OwnTile, TakenTile }
+import ./practice_dialogs { ReleaseDialog, RepeatDialog }
 
 pub view Planner(plan: Plan) {
   var picked: Hour? = none
   var opened: Choice? = none
+  var repeating: Hour? = none
+  var releasing: Hour? = none
 
+  live monday = plan.schedule.week.monday
   live posted = plan.schedule.hours
   live held = @posted.filter(it => it.team?.id == plan.team.id)
   live movable = @held.filter(it => not it.has_started).map(it => it.hour)
@@ -27,6 +31,13 @@ pub view Planner(plan: Plan) {
     @held.map(it => it.hour),
     plan.families.map(family => family.practices),
   )
+
+  // After Back or Forward, the question would seem to be about the week that's then showing.
+  task drop_release {
+    restart on @monday
+
+    @releasing = none
+  }
 
   <div class="planner">
     <ChangeList listed={plan.canceled}/>
@@ -56,7 +67,12 @@ pub view Planner(plan: Plan) {
                 on.open={@opened = option.choice}
               />
             } else if @held.has(slot) {
-              <OwnTile slot={slot} team={plan.team}/>
+              <OwnTile
+                slot={slot}
+                team={plan.team}
+                on.repeat={@repeating = slot.hour}
+                on.release={@releasing = slot.hour}
+              />
             } else {
               <TakenTile slot={slot}/>
             }
@@ -75,6 +91,12 @@ pub view Planner(plan: Plan) {
       has_room={@has_room}
       on.close={@opened = none}
     />
+  }
+  if @repeating is some(hour) {
+    <RepeatDialog plan={plan} hour={hour} on.close={@repeating = none}/>
+  }
+  if @releasing is some(hour) {
+    <ReleaseDialog plan={plan} hour={hour} on.close={@releasing = none}/>
   }
 }
 

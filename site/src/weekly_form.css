@@ -1,4 +1,5 @@
-.every-week { margin-block: 1rem }
+.every-week, :global(hgroup) + form { margin-block-start: 1rem }
+.every-week { margin-block-end: 1rem }
 .week-count input { width: 6rem }
 
 /* A refusal stays in sight with the buttons, however long the list is. */

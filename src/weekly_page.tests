@@ -1,6 +1,7 @@
 // The coach's list of weeks. Every figure here was worked out by hand from the spring league.
 import test_tabs { BrowserTab, css }
 import server/scenarios { TestClient, becomes_true, move_clock, wait }
+import ../share/deeds { schedule_changed }
 import ../share/hours { Hour, april_on, hour_on, march }
 import ./main { play }
 import ./reservations
@@ -165,5 +166,117 @@ test "one of the weeks can then be released alone, and one that has started can'
     tab.click("Release it")
     expect league.tyke_hours() == [hour_on(2, 18), april_on(1, 17), april_on(6, 18)]
     expect tab.count(css("dialog")) == 0
+  })
+}
+
+// Confirms the list, and has something happen first. The page has either heard of that by the time
+// of the press, or the confirmation is already on its way.
+fn confirm_just_after(tab: BrowserTab, change: fn()) {
+  if each(false, true) {
+    change()
+    wait(5s)
+    tab.click("Reserve these weeks")
+  } else {
+    tab.set_network(:late_request(2s))
+    tab.click("Reserve these weeks")
+    change()
+    wait(5s)
+    tab.set_network(:ok)
+  }
+
+  wait(5s)
+}
+
+test "if another team takes a ticked week, nothing changes until the coach confirms the new list" {
+  set_time_limit(2m)
+  play(() => {
+    league = Spring()
+    tab = league.open_tuesdays()
+    confirm_just_after(tab, () => league.novice_takes(april_on(6, 18)))
+    expect tab.is_visible(schedule_changed) and league.tyke_hours() == [april_on(1, 17)]
+    expect rows(tab)[5] == "Apr 6, Taken by Novice" and totals(tab) == ["2", "2", "2", "1 h"]
+    tab.click("Reserve these weeks")
+    expect league.tyke_hours() == [hour_on(2, 18), hour_on(16, 18), april_on(1, 17)]
+  })
+}
+
+test "if the allowance is lowered as the coach confirms, there's nothing left to confirm" {
+  set_time_limit(2m)
+  play(() => {
+    league = Spring()
+    tab = league.open_tuesdays()
+    tab.set_network(:late_request(2s))
+    tab.click("Reserve these weeks")
+    change_team(league.admin, league.tyke, team => team.allowance = 0)
+    expect becomes_true(10s, () => tab.is_visible(schedule_changed))
+    expect rows(tab).filter(row => row.ends_with("Allowance used")).map(row => row.cut(',').0)
+      == ["Mar 2", "Mar 16", "Mar 30", "Apr 6"]
+    expect ticked(tab).is_empty() and not tab.is_visible("Reserve these weeks")
+    expect league.tyke_hours() == [april_on(1, 17)]
+  })
+}
+
+test "a list opened at 5:59 and confirmed at 6:01 changes nothing, and then works without that day" {
+  set_time_limit(2m)
+  play(() => {
+    league = Spring()
+    move_clock(37h + 59m)
+    tab = league.open_tuesdays()
+    expect ticked(tab) == ["Mar 2", "Mar 16", "Apr 6"]
+    confirm_just_after(tab, () => move_clock(2m))
+    expect tab.is_visible(schedule_changed) and league.tyke_hours() == [april_on(1, 17)]
+    expect rows(tab)[0] == "Mar 2, Already started"
+    tab.click("Reserve these weeks")
+    expect league.tyke_hours() == [hour_on(16, 18), april_on(1, 17), april_on(6, 18)]
+  })
+}
+
+test "a change in the figures, or in a week that was cleared, doesn't stop a confirmation" {
+  set_time_limit(2m)
+  play(() => {
+    league = Spring()
+    tab = league.open_tuesdays()
+    tab.click("Mar 16")
+    confirm_just_after(tab, () => {
+      for hour in [april_on(6, 20), hour_on(16, 18)] { league.novice_takes(hour) }
+    })
+
+    expect league.tyke_hours() == [hour_on(2, 18), april_on(1, 17), april_on(6, 18)]
+  })
+}
+
+test "a week that comes free isn't reserved unseen, and a cleared one stays clear through it all" {
+  set_time_limit(2m)
+  play(() => {
+    league = Spring()
+    tab = league.open_tuesdays()
+    tab.click("Mar 16")
+    for _ in 0..2 {
+      wait(1s)
+      tab.click("Every week")
+    }
+
+    league.novice_takes(hour_on(16, 18))
+    expect becomes_true(5s, () => rows(tab)[2] == "Mar 16, Taken by Novice")
+    for day in [9, 16] {
+      league.otto.send(Server.reservations.release(league.novice, hour_on(day, 18)))
+    }
+
+    wait(5s)
+    tab.click("Reserve these weeks")
+    expect tab.is_visible(schedule_changed) and league.tyke_hours() == [april_on(1, 17)]
+    expect ticked(tab) == ["Mar 2", "Mar 9", "Apr 6"] and not tab.is_checked("Mar 16")
+  })
+}
+
+test "a coach whose reply is lost is told of the weeks that they got" {
+  set_time_limit(2m)
+  play(() => {
+    league = Spring()
+    tab = league.open_tuesdays()
+    tab.set_network(:lost_reply(1), only: "/_calls/weekly/confirm")
+    tab.click("Reserve these weeks")
+    expect becomes_true(30s, () => tab.is_visible("Tuesday at 6 pm is yours for 3 weeks."))
+    expect league.tyke_hours().size == 4
   })
 }

@@ -1,10 +1,13 @@
 // The coach's list of weeks. Every figure here was worked out by hand from the spring league.
 import test_tabs { BrowserTab, css }
-import server/scenarios { TestClient, becomes_true, move_clock, wait }
+import server/scenarios { TestClient, becomes_true, kill, move_clock, start, wait }
 import ../share/deeds { schedule_changed }
 import ../share/hours { Hour, april_on, hour_on, march }
 import ./main { play }
+import ./floor
+import ./posting { Pattern, run_of }
 import ./reservations
+import ./small_league { parent_of }
 import ./spring_league { Spring }
 import ./teams { change_team }
 
@@ -278,5 +281,66 @@ test "a coach whose reply is lost is told of the weeks that they got" {
     tab.click("Reserve these weeks")
     expect becomes_true(30s, () => tab.is_visible("Tuesday at 6 pm is yours for 3 weeks."))
     expect league.tyke_hours().size == 4
+  })
+}
+
+test "each week's row has what its own page's tile has, for a reservation and for a move" {
+  set_time_limit(2m)
+  play(() => {
+    league = Spring()
+    change_team(league.admin, league.tyke, team => team.allowance = 3)
+    for hour in [hour_on(4, 17), hour_on(16, 17), hour_on(18, 17)] { league.tyke_takes(hour) }
+    (tab, is_move) = (league.coach_tab(), each(false, true))
+    if is_move { tab.click("Move Thursday at 5 pm") }
+    tab.click("Tuesday at 7 pm")
+    tab.click("Every week")
+    listed = rows(tab)
+    expect listed[2].starts_with("Mar 16, 2nd hour, Saves 2 trips")
+    for day in [2, 16, 30] {
+      page = league.coach_tab(day)
+      if is_move { page.click("Move Thursday at 5 pm") }
+      tile = page.texts(css("[aria-label='Tuesday at 7 pm'] .figures > :not(.success.badge)"))
+      expect listed[day / 7] == "Mar {day}, {tile.join(", ")}"
+    }
+  })
+}
+
+test "on a phone, a full team's coach reads all 52 weeks and reserves them, and that's saved" {
+  set_time_limit(3m)
+  play(() => {
+    (league, first) = (Spring(), hour_on(3, 19))
+    wednesdays = List.filled_by(52, i => first.weeks_later(i) else never)
+    for hour in [first, hour_on(3, 16, 30)] {
+      year = Pattern { ..run_of(1, hour), last_day: wednesdays[51].date, weekdays: [:wednesday] }
+      _ = league.admin.send(Server.posting.post(year))
+    }
+
+    // The longest rows have a wait of hours and minutes.
+    league.novice_takes(hour_on(3, 16, 30))
+    league.cora.send(Server.reservations.release(league.tyke, april_on(1, 17)))
+    for number in 0..28 { _ = parent_of("Family{number}", [("Ava", league.tyke)]) }
+    tab = league.coach_tab()
+    tab.resize(390, 800)
+    tab.click("Wednesday at 7 pm")
+    tab.click("Every week")
+    expect totals(tab) == ["52", "1", "1559", "1 h 30 min"] and ticked(tab).size == 52
+    expect tab.bounding_boxes(css("dialog :is(dd, .tick, .outcome > *, footer button)"))
+      .all(box => box.x >= 0.0 and box.x + box.width <= 390.0)
+    expect not tab.overflows_horizontally(css("html, dialog, dialog dd, .weeks, .outcome"))
+
+    tab.scroll_by(css("dialog"), 0.0, 10_000.0)
+    (last, footer) = (css(".weeks tbody tr:last-of-type"), tab.bounding_box(css("dialog footer")))
+    expect 0.0 <= tab.bounding_box(last).y <= footer.y - tab.bounding_box(last).height
+    expect footer.y + footer.height <= 800.0
+    tab.click("Reserve these weeks")
+    expect tab.is_visible("Wednesday at 7 pm is yours for 52 weeks.")
+
+    tab.close()
+    kill()
+    start([])
+    for hour in wednesdays {
+      posted = league.cora.send(Server.floor.schedule(hour.date)).hours
+      expect posted.any(it => it.hour == hour and it.team?.id == league.tyke)
+    }
   })
 }

@@ -1,5 +1,6 @@
 // How a coach takes an hour, gives it back, or trades it for another.
 import calls
+import time { Date }
 import server/backend { Tx, User }
 import server/store
 import ../share/hours { Hour, share_a_week }
@@ -72,6 +73,20 @@ export mutation move(user: User, edit db: State, edit tx: Tx, team_id: Text, fro
 
   claim every other: Hour {
     other == from or other == to or db.floor.row(other) == (old db).floor.row(other)
+  }
+
+  // The team has as many hours in each week as it had.
+  claim every date: Date {
+    db.indexed_hours(team_id, date) == (old db).indexed_hours(team_id, date)
+  }
+
+  // The only other notes to change are the team's that led to the old hour.
+  claim every key: (Text, Hour) {
+    db.dropped.row(key) == (old db).dropped.row(key)
+      or (key.0 == team_id and (key.1 == from or key.1 == to))
+      or (key.0 == team_id
+        and (old db).dropped.row(key) == some(:moved(from))
+        and db.dropped.row(key) == some(:moved(to)))
   }
 
   team = access.coached_team(db, user, team_id)

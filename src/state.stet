@@ -192,6 +192,11 @@ pub fn State.hours_held(self, team_id: Str, date: Date) -> Int {
   @floor.count_by(it => it.team_week, (team_id, date.monday()))
 }
 
+// The same count with no limit, in the form that a proof can follow from one edit to the next.
+pub spec fn State.indexed_hours(self, team_id: Text, date: Date) -> Int {
+  @floor.rows_with(it => it.team_week, (team_id, date.monday())).size()
+}
+
 // The hours that the team has from the Monday to the Sunday around `date`.
 spec fn State.held_in_week(self, team_id: Str, date: Date) -> SpecMap<Hour, Posting> {
   @floor.contents()

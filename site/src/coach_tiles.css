@@ -7,6 +7,6 @@
 .figures .badge { position: absolute; inset: .45rem .45rem auto auto }
 .tile.own { border-color: var(--team) }
 .actions { display: flex; flex-wrap: wrap; gap: .3rem; margin-top: .2rem }
-.own button { background: var(--card) }
+.own button { padding-inline: .45rem; background: var(--card) }
 .tile.taken { border-color: transparent; color: var(--muted-foreground); background: var(--muted) }
 .tile.taken time { font-weight: 400 }

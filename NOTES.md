@@ -53,6 +53,7 @@ Trips:
 - Reserving, moving and releasing each offer "Every week", which is off at first. It means the same weekday and time on the arena's clock, from the week shown onward. "Repeat", on a practice that hasn't started, is a weekly reservation of its hour.
 - A weekly change covers 2 to 52 weeks, counting the one shown. That starts at enough to reach the last of the 52 in which the hour (for a move, the new one) is posted, and 2 at least.
 - A week that can't be done is skipped, with the first reason that applies: "No practice then", "Not posted", "Already started", "Already yours", "Taken by" a team, or "Allowance used". The rest start ticked, and a tick that's cleared stays clear until the dialog is closed.
+- A move's week is listed by its new date, with the old one under it.
 - The list keeps up with the schedule while it's open. If that changes which weeks are ticked, or a ticked week can no longer be done when the confirmation arrives, nothing changes, and the coach is told and confirms again. A change in the figures alone doesn't stop it.
 - A weekly change leaves ordinary practices and ordinary notes. Nothing is reserved later by itself.
 - A team that has stopped playing isn't offered to parents. No team is ever deleted.

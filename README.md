@@ -4,7 +4,7 @@ A practice scheduler for a Haudenosaunee box lacrosse league, which shows how ea
 
 - **A scheduler** sets up the teams, with their coaches and weekly allowances, and posts hours at the box.
 - **Parents** list their children's teams, and see their week as trips to the arena, with a note of any practice that has moved or been called off, and of any child whom a coach has taken off a team. Several adults can share a household.
-- **Coaches** see how many trips each open hour would save or add, and how long each family would wait. They reserve, move and release their own team's hours.
+- **Coaches** see how many trips each open hour would save or add, and how long each family would wait. They reserve, move and release their own team's hours, one at a time or every week for up to 52 weeks.
 
 NOTES.md has the rules.
 
@@ -38,11 +38,19 @@ No mutation can break these, and the server checks them at every change too (src
 - Nobody else can remove whoever started a household, until they first leave it themselves. A household that was saved before founders were recorded has no such adult.
 - Getting into someone's household uses up an invitation that hasn't expired, and `accept` is proved to need its code. An invitation lasts at most a week, and ends when an adult leaves or is removed.
 
-Those would hold if every request were refused, so four requests are also proved to work, and to change no other hour (src/reservations.stet and src/posting.stet). That the rest work is only tested.
+Those would hold if every request were refused, so four requests are also proved to work, and to change no other hour (src/reservations.stet and src/posting.stet). Apart from a weekly change, below, that the rest work is only tested.
 - If a team is playing and has allowance left, its coach gets any open hour that hasn't started.
 - A coach can release any of their team's hours that hasn't started.
 - A playing team's coach can move a practice to any open hour in its week, if neither hour has started.
 - A scheduler can take down any hour that hasn't started, if it's still as they saw it.
+
+A weekly change (src/weekly.stet and share/deeds.stet):
+- **All or nothing.** It does every week that it's sent, and changes no other hour. Each hour that's given up gets its note, and each that's taken loses any that it had. The only other notes to change are those that led to a practice which it moves. If it's refused, nothing changes.
+- **Nothing new.** It's done only for a playing team's own coach, and only if they could have done each of those weeks alone. They're all at the first one's weekdays and times, and within the number of weeks chosen.
+- **It works** for any one or more of those weeks, in order, so long as each can still be done.
+- **The list** goes to just those coaches. It has the 52 weeks, and skips exactly those that couldn't be done alone.
+
+Which reason a skipped week gets, the number of weeks that the list starts at, its figures and totals, and that the page sends just the ticked weeks are only tested. The figures are worked out by the same code as the week's own page, from the same plan.
 
 Disabling an adult ends their household's invitation, and changes nothing else about any household or child. Enabling them changes none of that, and no other code disables an account (`set_disabled`). That the scheduler learns nothing by it is only tested, and so is ending the links that an earlier release left open.
 
@@ -66,6 +74,7 @@ A child's saved name is read in one place, which gives it only for their househo
 - The coach's figures and "Best fit" are compared with answers worked out by hand, and with a plain model in which each family lives through its days a quarter hour at a time.
 - src/promises.tests has coaches take and move generated hours, and compares what they were told with what each parent's week then shows.
 - src/changes.tests follows practices through generated moves, releases and cancellations, and checks that each note leads to the right hour.
+- src/weekly_model.tests compares generated weekly changes with a plain model of the floor, and with doing one hour alone. src/weekly_page.tests compares the list with each week's own tile, and changes the schedule as the coach confirms.
 - Scenes open the real page as each kind of person. They also race coaches for an hour, lose replies, crash the server and let hours go by.
 - src/access.tests and src/coaching.tests look for a child's name or teams, a household's name or invitation, or an email address reaching someone who shouldn't see it, in any reply or refusal. If they report a write that they can't make up, add it to src/every_write.tests.
 - src/routes.tests sends every route a request that's too large, and sends the forms with their longest text.
@@ -77,7 +86,7 @@ A child's saved name is read in one place, which gives it only for their househo
 - site/ is the page, which starts in site/src/app.stet.
 - proofs/ has the proofs that took a long search. `stet prove` keeps it up to date.
 
-The page uses Stet's look, data_table, dialog, toasts, tabs, menus, tooltips, avatar and icons, and combobox's MultiSelect for coaches. A child's teams are checkboxes and not a MultiSelect, since a league has few enough to show them all. The week's grid isn't a data_table, since each day has its own hours and there are no rows to sort. People is the starter's list, with a search box.
+The page uses Stet's look, data_table, dialog, toasts, tabs, menus, tooltips, avatar and icons, and combobox's MultiSelect for coaches. A child's teams are checkboxes and not a MultiSelect, since a league has few enough to show them all. The list of weeks is a data_table with ticks of its own, since a skipped week mustn't have one. The week's grid isn't a data_table, since each day has its own hours and there are no rows to sort. People is the starter's list, with a search box.
 
 ## Putting it online
 Stet's pages are experimental, and `stet doc KNOWN.pages` lists their known bugs.

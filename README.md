@@ -76,7 +76,7 @@ A child's saved name is read in one place, which gives it only for their househo
 - src/changes.tests follows practices through generated moves, releases and cancellations, and checks that each note leads to the right hour.
 - src/weekly_model.tests compares generated weekly changes with a plain model of the floor, and with doing one hour alone. src/weekly_page.tests compares the list with each week's own tile, and changes the schedule as the coach confirms.
 - Scenes open the real page as each kind of person. They also race coaches for an hour, lose replies, crash the server and let hours go by.
-- src/access.tests and src/coaching.tests look for a child's name or teams, a household's name or invitation, or an email address reaching someone who shouldn't see it, in any reply or refusal. If they report a write that they can't make up, add it to src/every_write.tests.
+- src/access.tests and src/coaching.tests look for a child's name or teams, a household's name or invitation, or an email address reaching someone who shouldn't see it, in any reply or refusal. If they report a write that they can't make up, add it to src/every_write.tests. They can't make up every weekly list and change either, so that file sends one of each kind, and src/weekly.tests has outsiders try them all.
 - src/routes.tests sends every route a request that's too large, and sends the forms with their longest text.
 - src/state.tests breaks each rule about saved data on purpose, to see that it's refused.
 

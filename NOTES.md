@@ -31,6 +31,11 @@ Every week:
 - Each week's figures in its list are the ones that the week's own page gives.
 - Only a team's own coaches, while it's playing, see that list or make a weekly change.
 
+Closing the box:
+- It changes no hour outside the closure.
+- It cancels just the practices that the scheduler was shown, each with its note, or it does nothing at all.
+- Only a scheduler sees that list or closes the box.
+
 Trips:
 - A family's practices on one evening count as one trip.
 - Only the gaps between those practices count as waiting. Watching a brother's or a sister's practice doesn't.
@@ -56,6 +61,11 @@ Trips:
 - A move's week is listed by its new date, with the old one under it.
 - The list keeps up with the schedule while it's open. If that changes which weeks are ticked, or a ticked week can no longer be done when the confirmation arrives, nothing changes, and the coach is told and confirms again. A change in the figures alone doesn't stop it.
 - A weekly change leaves ordinary practices and ordinary notes. Nothing is reserved later by itself.
+- A closure runs from a first day and time to a later one, on quarter hours from 6 am to midnight, which is the end of its day. It covers up to 14 dates, counting its first and last days whatever their times. It starts as the whole of the week's Monday, or of today if that's later.
+- A closure takes down each posted hour that shares a minute with it, just as "Take down" would, with one reason of up to 200 characters. So an hour that has started stays, and is neither listed nor counted.
+- A closure's list keeps up with the schedule while it's open. If its practices change, even because one has started, the next confirmation changes nothing, and the scheduler is told and confirms again. A change in the open hours, or in a team's name or color, doesn't stop it.
+- Only its button confirms a closure, and Enter in a field doesn't.
+- A closure isn't saved, so hours can be posted there afterward.
 - A team that has stopped playing isn't offered to parents. No team is ever deleted.
 - An evening begins at 4 pm. A practice that starts earlier shares a trip with the family's next one that day if the gap is two hours or less. So practices at 3:45 and 7 pm are two trips, while 4 and 11 pm are one.
 - A new practice saves one trip for each family that's at the box then anyway, and adds one for each that isn't. It saves only one even if it joins two of a family's trips, though "Best fit" goes by the trips that families would really make.
@@ -69,4 +79,4 @@ Trips:
 - A link from a release in which disabling didn't end it is ended when the server starts, if one of its household's adults is disabled then. That release kept no record of an adult who was disabled and enabled again, so such a link lasts out its week.
 - When the last adult leaves, the household and its children are deleted.
 - A household lists up to 20 children.
-- A request whose body is over 64 KiB is refused as too large. That fits every form with its longest text. Three lists have no limit of their own, and with the longest names they fit about 200 teams for a child, 900 coaches for a team, and 90 adults in a household that someone is leaving.
+- A request whose body is over 64 KiB is refused as too large. That fits every form with its longest text, and a closure with the most practices that it can have. Three lists have no limit of their own, and with the longest names they fit about 200 teams for a child, 900 coaches for a team, and 90 adults in a household that someone is leaving.

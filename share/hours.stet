@@ -6,11 +6,16 @@ import time { Date }
 pub const hour_length = 60
 pub const earliest_start = 6 * 60
 pub const latest_start = 23 * 60
+pub const midnight = 24 * 60  // at the end of the day
 
 // These limits keep an hour clear of midnight, and of the night when the clocks change.
 pub type Start = Int
   where earliest_start <= it <= latest_start and it % 15 == 0,
     "Start on a quarter hour, from 6 am to 11 pm."
+
+pub type QuarterHour = Int
+  where earliest_start <= it <= midnight and it % 15 == 0,
+    "Choose a quarter hour, from 6 am to midnight."
 
 pub data Hour { date: Date, start: Start }
 

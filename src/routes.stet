@@ -5,6 +5,7 @@ import ./account
 import ./account_mail
 import ./adults
 import ./children
+import ./closing
 import ./coaching
 import ./family_week
 import ./floor
@@ -31,6 +32,7 @@ pub fn add(edit router: backend.Router) {
   account.add_routes(edit router)
   adults.add_routes(edit router)
   children.add_routes(edit router)
+  closing.add_routes(edit router)
   coaching.add_routes(edit router)
   family_week.add_routes(edit router)
   floor.add_routes(edit router)

@@ -101,7 +101,8 @@ fn set_up_users(name: Str) -> Customer {
     people: [user],
     staff: [copy admin, copy clerk],  // They may see every user's data.
     staff_only: [
-      "/_calls/closing/*", "/_calls/people/*", "/_calls/posting/*", "/_calls/teams/add", "/_calls/teams/update",
+      "/_calls/closing/*", "/_calls/people/*", "/_calls/posting/*", "/_calls/teams/add",
+      "/_calls/teams/update",
     ],
     refused: [(signed_out, "/_calls/account/profile"), (clerk, only_for_admins)],
     leavers: [(leaver, admin.new_call(Server.people.set_disabled(leaver_id, true)))],

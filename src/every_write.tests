@@ -6,6 +6,7 @@ import ../share/deeds { Deed }
 import ../share/hours { hour_on }
 import ./adults { household_of, new_code }
 import ./children { ChildDetails }
+import ./closing { seen_by, whole_days }
 import ./floor
 import ./households
 import ./posting { run_of }
@@ -61,6 +62,7 @@ pub fn plan_every_week(coach: TestClient, team_id: Text, day: Int) {
 }
 
 // A scheduler posts Friday evening and takes an hour of it down, and is refused each a second time.
+// They then close the box on Friday, and are refused on Tuesday, whose practices they haven't seen.
 pub fn change_the_floor(scheduler: TestClient) {
   friday = Server.posting.post(run_of(2, hour_on(5, 17)))
   _ = scheduler.send(friday)
@@ -69,4 +71,8 @@ pub fn change_the_floor(scheduler: TestClient) {
   taking_down = Server.posting.take_down(Seen.of(last), "The roof is leaking.")
   scheduler.send(taking_down)
   expect scheduler.send(taking_down) fails e and e.kind is :invalid
+  seen = seen_by(scheduler, whole_days(5, 5))
+  expect scheduler.send(Server.closing.confirm(whole_days(5, 5), seen, "A storm.")).hours == 1
+  expect scheduler.send(Server.closing.confirm(whole_days(2, 2), seen, "A storm.")) fails e
+    and e.code == "changed_elsewhere"
 }

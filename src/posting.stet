@@ -87,8 +87,16 @@ export mutation take_down(
   hour = seen.value.hour
   posting = reservations.upcoming_posting(db, hour, tx.now)
   seen.check_unchanged(floor.shown(db, hour, posting, tx.now))
+  remove_hour(edit db, hour, reason)
+}
+
+// If a team has the hour, this cancels its practice, and leaves its families a note.
+pub fn remove_hour(edit db: State, hour: Hour, reason: Reason) {
+  if db.floor.get(hour)?.team_id is some(team_id) {
+    db.dropped.put((team_id, hour), :canceled(reason))
+  }
+
   db.floor.remove(hour)
-  if posting.team_id is some(team_id) { db.dropped.put((team_id, hour), :canceled(reason)) }
 }
 
 // Undoes a pattern that was posted by mistake, and returns how many hours it took down.

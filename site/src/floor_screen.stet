@@ -7,6 +7,7 @@ import ../../src/account
 import ../../src/floor { FloorHour }
 import ../../src/posting
 import ./calendar { WeekGrid, WeekPicker }
+import ./closure_dialog { ClosureDialog }
 import ./layout { Shell }
 import ./posting_forms { CancelDialog, ClearDialog, PostDialog }
 
@@ -16,6 +17,7 @@ view FloorScreen(edit week: Date? = none) at "/floor" in Shell {
   live reserved = @schedule.hours.count(it => it.team is not none)
   var is_posting = false
   var is_clearing = false
+  var is_closing = false
 
   <title>"The floor"</title>
   <header>
@@ -31,6 +33,7 @@ view FloorScreen(edit week: Date? = none) at "/floor" in Shell {
         <Icon name={icons.plus}/>"Post hours"
       </button>
       <button class="ghost" on.click={@is_clearing = true}>"Clear open hours"</button>
+      <button class="ghost" on.click={@is_closing = true}>"Close the box"</button>
     </div>
   }
   if @schedule.hours.is_empty() {
@@ -46,6 +49,9 @@ view FloorScreen(edit week: Date? = none) at "/floor" in Shell {
   }
   if @is_clearing {
     <ClearDialog week={@schedule.week} on.close={@is_clearing = false}/>
+  }
+  if @is_closing {
+    <ClosureDialog week={@schedule.week} on.close={@is_closing = false}/>
   }
   if @is_posting {
     <PostDialog week={@schedule.week} on.close={@is_posting = false}/>

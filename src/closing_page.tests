@@ -1,0 +1,179 @@
+// The dialog in which a scheduler closes the box.
+import test_tabs { BrowserTab, css }
+import server/scenarios { TestClient }
+import ../share/hours { hour_on, march }
+import ./closing { busy_spring, starts_on }
+import ./main { play }
+import ./posting { run_of }
+
+with scenarios, test_tabs
+
+const confirm = "Confirm closure"
+const reason = "What should families be told?"
+const midnight = "Midnight (end of day)"
+
+fn open_dialog(scheduler: TestClient) -> BrowserTab {
+  tab = scheduler.open_tab("/floor")
+  tab.click("Close the box")
+  tab
+}
+
+// Each end is a day of March and a time.
+fn choose(tab: BrowserTab, first: (Int, Str), last: (Int, Str)) {
+  tab.type("First day", "{march(first.0)}")
+  tab.type("First time", first.1)
+  tab.type("Last day", "{march(last.0)}")
+  tab.type("Last time", last.1)
+}
+
+fn ready_for_tuesday(scheduler: TestClient) -> BrowserTab {
+  tab = open_dialog(scheduler)
+  choose(tab, (2, "6 am"), (2, midnight))
+  tab.type(reason, "The roof is leaking.")
+  tab
+}
+
+fn chosen(tab: BrowserTab) -> List<Text> {
+  ["First day", "First time", "Last day", "Last time"].map(label => tab.value(label))
+}
+
+fn rows(tab: BrowserTab) -> List<Text> {
+  tab.texts(css(".canceled tbody td")).chunks(3).map(cells => cells.join(" | "))
+}
+
+fn notes_shown(parent: TestClient, day: Int) -> List<Text> {
+  parent.open_tab("/?week={march(day)}").texts(css(".changes li"))
+}
+
+const novice_note = "Novice: the league canceled Tuesday at 5 pm. The roof is leaking."
+const tyke_note = "Tyke: the league canceled Tuesday at 6 pm. The roof is leaking."
+
+test "a scheduler closes a day, its families are told, and its teams get their allowance back" {
+  set_time_limit(2m)
+  play(() => {
+    league = busy_spring()
+    tab = open_dialog(league.admin)
+    expect chosen(tab) == ["2027-03-01", "360", "2027-03-01", "1440"]
+    expect tab.is_visible("No hours would be taken down.") and not tab.is_visible(confirm)
+    choose(tab, (2, "6 am"), (2, midnight))
+    expect tab.is_visible("This would take down 4 hours and cancel 2 practices.")
+    expect rows(tab) == ["Tue, Mar 2 | 5 pm | Novice", "Tue, Mar 2 | 6 pm | Tyke"]
+    tab.type(reason, "The roof is leaking.")
+    tab.press_in(reason, "enter")
+    expect starts_on(league.hill, 2).size == 4
+
+    tab.click(confirm)
+    expect tab.is_visible("Took down 4 hours and canceled 2 practices.")
+    expect tab.count(css("dialog")) == 0
+    expect tab.texts(css(".day:not(.closed) :is(h3 small, time)"))
+      == ["Mar 4", "5 pm", "6 pm", "7 pm", "8 pm"]
+    expect notes_shown(league.sky, 1) == [tyke_note]
+    expect notes_shown(league.hill, 1) == [novice_note, tyke_note]
+    expect league.hill.open_tab("/").count(css(".trip")) == 0
+    league.tyke_takes(hour_on(4, 18))
+  })
+}
+
+test "a closure starts as the whole of the week's Monday, or of today if that's later" {
+  set_time_limit(2m)
+  play(() => {
+    league = busy_spring()
+    scenarios.move_clock(41h)  // to 9 pm on Tuesday, when it's Wednesday in UTC
+    tab = league.admin.open_tab("/floor")
+    for (week, day) in [
+      ("2027-03-11", "2027-03-08"), ("2027-03-04", "2027-03-02"), ("2027-02-22", "2027-03-02"),
+    ] {
+      tab.visit("/floor?week={week}")
+      tab.click("Close the box")
+      expect chosen(tab) == [day, "360", day, "1440"] and tab.value(reason) == ""
+      tab.type("Last time", "7 pm")
+      tab.type(reason, "Never mind.")
+      tab.click("Cancel")
+    }
+  })
+}
+
+test "closing part of an evening shortens a family's trip" {
+  set_time_limit(2m)
+  play(() => {
+    league = busy_spring()
+    tab = open_dialog(league.admin)
+    choose(tab, (2, "7 pm"), (2, midnight))
+    expect tab.is_visible("This would take down 2 hours and cancel no practices.")
+    choose(tab, (2, "6 pm"), (2, "7 pm"))
+    expect tab.is_visible("This would take down 1 hour and cancel 1 practice.")
+    expect rows(tab) == ["Tue, Mar 2 | 6 pm | Tyke"]
+    tab.type("Last time", "7:15 pm")
+    expect tab.is_visible("This would take down 2 hours and cancel 1 practice.")
+    tab.click(confirm)
+    expect tab.is_visible("Took down 2 hours and canceled 1 practice.")
+    expect starts_on(league.hill, 2) == [17, 20]
+    expect league.hill.open_tab("/").texts(css(".when > *")) == ["Tuesday Mar 2", "5 pm to 6 pm"]
+  })
+}
+
+test "a closure over three weeks, with no reason, leaves a note in just its practice's week" {
+  set_time_limit(2m)
+  play(() => {
+    league = busy_spring()
+    tab = open_dialog(league.admin)
+    choose(tab, (4, "7:30 pm"), (16, "8 pm"))
+    expect rows(tab) == ["Tue, Mar 9 | 6 pm | Novice"]
+    tab.click(confirm)
+    expect tab.is_visible("Took down 13 hours and canceled 1 practice.")
+    expect [1, 8, 15].map(day => notes_shown(league.hill, day))
+      == [[], ["Novice: the league canceled Tuesday at 6 pm."], []]
+    expect [1, 8, 15].all(day => notes_shown(league.sky, day).is_empty())
+  })
+}
+
+test "a closure that would be refused says why, and can't be confirmed" {
+  set_time_limit(2m)
+  play(() => {
+    league = busy_spring()
+    tab = open_dialog(league.admin)
+    for (first, last, message) in [
+      ((2, "6 am"), (16, "6 am"), "A closure can cover up to 14 dates."),
+      ((2, "7 pm"), (2, "7 pm"), "A closure has to end after it begins."),
+      ((4, "6 am"), (2, midnight), "A closure has to end after it begins."),
+    ] {
+      choose(tab, first, last)
+      expect tab.is_visible(message) and not tab.is_visible(confirm)
+    }
+
+    tab.type("Last day", "")
+    expect tab.is_visible("Choose a first day and a last day.") and not tab.is_visible(confirm)
+    choose(tab, (2, "6 am"), (15, midnight))
+    expect tab.is_visible("This would take down 16 hours and cancel 3 practices.")
+    tab.type(reason, "é".repeat(201))
+    expect tab.is_visible("Keep it to 200 characters.") and tab.is_disabled(confirm)
+    tab.type(reason, "é".repeat(200))
+    expect starts_on(league.hill, 2).size == 4
+    tab.click(confirm)
+    expect tab.is_visible("Took down 16 hours and canceled 3 practices.")
+  })
+}
+
+test "hours can be posted where the box was closed, and a note stays until its team is back" {
+  set_time_limit(2m)
+  play(() => {
+    league = busy_spring()
+    ready_for_tuesday(league.admin).click(confirm)
+    expect league.admin.send(Server.posting.post(run_of(4, hour_on(2, 17)))).added == 4
+    expect league.hill.open_tab("/floor").texts(css(".day:nth-child(2) .tile span"))
+      == ["Open", "Open", "Open", "Open"]
+    expect notes_shown(league.hill, 1) == [novice_note, tyke_note]
+    league.tyke_takes(hour_on(2, 18))
+    expect notes_shown(league.hill, 1) == [novice_note]
+  })
+}
+
+test "a coach and a parent aren't offered it" {
+  play(() => {
+    league = busy_spring()
+    for member in [league.cora, league.hill] {
+      tab = member.open_tab("/floor")
+      expect tab.is_visible("2 of 8 hours reserved") and not tab.is_visible("Close the box")
+    }
+  })
+}

@@ -1,10 +1,15 @@
 // The dialog in which a scheduler closes the box.
 import test_tabs { BrowserTab, css }
-import server/scenarios { TestClient }
+import server/scenarios { TestClient, becomes_true, kill, move_clock, start, wait }
+import ../share/deeds { schedule_changed }
 import ../share/hours { hour_on, march }
-import ./closing { busy_spring, starts_on }
+import ./closing { busy_spring, notes_of, seen_by, starts_on, whole_days }
 import ./main { play }
-import ./posting { run_of }
+import ./people { invited }
+import ./posting { Pattern, run_of }
+import ./reservations
+import ./small_league { parent_of }
+import ./teams { TeamDetails }
 
 with scenarios, test_tabs
 
@@ -78,7 +83,7 @@ test "a closure starts as the whole of the week's Monday, or of today if that's 
   set_time_limit(2m)
   play(() => {
     league = busy_spring()
-    scenarios.move_clock(41h)  // to 9 pm on Tuesday, when it's Wednesday in UTC
+    move_clock(41h)  // to 9 pm on Tuesday, when it's Wednesday in UTC
     tab = league.admin.open_tab("/floor")
     for (week, day) in [
       ("2027-03-11", "2027-03-08"), ("2027-03-04", "2027-03-02"), ("2027-02-22", "2027-03-02"),
@@ -175,5 +180,92 @@ test "a coach and a parent aren't offered it" {
       tab = member.open_tab("/floor")
       expect tab.is_visible("2 of 8 hours reserved") and not tab.is_visible("Close the box")
     }
+  })
+}
+
+// Confirms the closure, and has something happen first. The page has either heard of that by the
+// time of the press, or the confirmation is already on its way.
+fn confirm_just_after(tab: BrowserTab, change: fn()) {
+  if each(false, true) {
+    change()
+    wait(5s)
+    tab.click(confirm)
+  } else {
+    tab.set_network(:late_request(2s))
+    tab.click(confirm)
+    change()
+    tab.set_network(:ok)
+  }
+
+  expect becomes_true(10s, () => tab.is_visible(schedule_changed) or tab.count(css("dialog")) == 0)
+}
+
+test "if a team takes an hour first, nothing changes until the scheduler confirms the new list" {
+  set_time_limit(2m)
+  play(() => {
+    league = busy_spring()
+    tab = ready_for_tuesday(league.admin)
+    confirm_just_after(tab, () => league.novice_takes(hour_on(2, 19)))
+    expect tab.is_visible(schedule_changed)
+    expect starts_on(league.hill, 2).size == 4 and notes_of(league.hill, 2).is_empty()
+    expect rows(tab)
+      == ["Tue, Mar 2 | 5 pm | Novice", "Tue, Mar 2 | 6 pm | Tyke", "Tue, Mar 2 | 7 pm | Novice"]
+    tab.click(confirm)
+    expect tab.is_visible("Took down 4 hours and canceled 3 practices.")
+    expect notes_shown(league.hill, 1)
+      == [novice_note, tyke_note, novice_note.replace("5 pm", "7 pm")]
+  })
+}
+
+test "the first practice in a closure that had none stops it too" {
+  set_time_limit(2m)
+  play(() => {
+    league = busy_spring()
+    tab = open_dialog(league.admin)
+    choose(tab, (4, "6 am"), (4, midnight))
+    confirm_just_after(tab, () => league.novice_takes(hour_on(4, 19)))
+    expect tab.is_visible(schedule_changed) and starts_on(league.hill, 4).size == 4
+    tab.type("Last time", "7 pm")
+    expect not tab.is_visible(schedule_changed)
+    tab.click(confirm)
+    expect starts_on(league.hill, 4) == [19, 20]
+  })
+}
+
+test "if another scheduler posts an hour first, that goes too" {
+  set_time_limit(2m)
+  play(() => {
+    (league, (clerk, _)) = (busy_spring(), invited("clerk", :scheduler))
+    tab = ready_for_tuesday(league.admin)
+    confirm_just_after(tab, () => _ = clerk.send(Server.posting.post(run_of(1, hour_on(2, 21)))))
+    expect tab.is_visible("Took down 5 hours and canceled 2 practices.")
+    expect starts_on(league.hill, 2).is_empty()
+  })
+}
+
+test "if another scheduler closes the box first, their reason stays, and nothing is left to confirm" {
+  set_time_limit(2m)
+  play(() => {
+    (league, (clerk, _)) = (busy_spring(), invited("clerk", :scheduler))
+    tab = ready_for_tuesday(league.admin)
+    tab.set_network(:late_request(2s))
+    tab.click(confirm)
+    closure = whole_days(2, 2)
+    _ = clerk.send(Server.closing.confirm(closure, seen_by(clerk, closure), "A storm."))
+    expect becomes_true(10s, () => tab.is_visible(schedule_changed))
+    expect tab.is_visible("No hours would be taken down.") and not tab.is_visible(confirm)
+    expect notes_shown(league.sky, 1) == ["Tyke: the league canceled Tuesday at 6 pm. A storm."]
+  })
+}
+
+test "a scheduler whose reply is lost is told of what was taken down" {
+  set_time_limit(2m)
+  play(() => {
+    league = busy_spring()
+    tab = ready_for_tuesday(league.admin)
+    tab.set_network(:lost_reply(1), only: "/_calls/closing/confirm")
+    tab.click(confirm)
+    expect becomes_true(30s, () => tab.is_visible("Took down 4 hours and canceled 2 practices."))
+    expect tab.count(css("dialog")) == 0
   })
 }

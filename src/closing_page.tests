@@ -3,6 +3,7 @@ import test_tabs { BrowserTab, css }
 import server/scenarios { TestClient, becomes_true, kill, move_clock, start, wait }
 import ../share/deeds { schedule_changed }
 import ../share/hours { hour_on, march }
+import ./account { signed_in }
 import ./closing { busy_spring, notes_of, seen_by, starts_on, whole_days }
 import ./main { play }
 import ./people { invited }
@@ -15,7 +16,7 @@ with scenarios, test_tabs
 
 const confirm = "Confirm closure"
 const reason = "What should families be told?"
-const midnight = "Midnight (end of day)"
+const midnight = "Midnight"
 
 fn open_dialog(scheduler: TestClient) -> BrowserTab {
   tab = scheduler.open_tab("/floor")
@@ -267,5 +268,73 @@ test "a scheduler whose reply is lost is told of what was taken down" {
     tab.click(confirm)
     expect becomes_true(30s, () => tab.is_visible("Took down 4 hours and canceled 2 practices."))
     expect tab.count(css("dialog")) == 0
+  })
+}
+
+// Seven teams share all 18 hours of each day from March 8 to March 21. Each name is 29 of this
+// character and a digit, and one household has a child on each.
+fn fill_two_weeks(admin: TestClient, character: Str) -> TestClient {
+  (coach, coach_id) = invited("cora")
+  team_ids = List.filled_by(7, i => {
+    name = "{character.repeat(29)}{i}"
+    admin.send(Server.teams.add(TeamDetails { name, allowance: 18, coach_ids: [copy coach_id] }))
+  })
+
+  _ = admin.send(Server.posting.post(Pattern { ..run_of(18, hour_on(8, 6)), last_day: march(21) }))
+  for day in 8..=21 {
+    for clock in 6..24 {
+      coach.send(Server.reservations.reserve(team_ids[day % 7], hour_on(day, clock)))
+    }
+  }
+
+  parent_of("Hill", team_ids.map(id => ("Ava", copy id)))
+}
+
+test "on a phone, a scheduler reads and cancels 252 practices, and the notes are saved" {
+  set_time_limit(5m)
+  play(() => {
+    // W is the widest letter, and a control character takes the most room in a request.
+    (admin, character) = (signed_in("admin"), each("W", "\u{1}"))
+    hill = fill_two_weeks(admin, character)
+    tab = admin.open_tab("/floor")
+    tab.resize(390, 800)
+    tab.click("Close the box")
+    choose(tab, (8, "6 am"), (21, midnight))
+    tab.type(reason, character.repeat(200))
+    expect tab.is_visible("This would take down 252 hours and cancel 252 practices.")
+    listed = rows(tab)
+    expect listed.size == 252
+    expect listed[0] == "Mon, Mar 8 | 6 am | {character.repeat(29)}1"
+    expect listed[251] == "Sun, Mar 21 | 11 pm | {character.repeat(29)}0"
+    expect tab.bounding_boxes(css("dialog :is(input, select, td, .team, footer button)"))
+      .all(box => box.x >= 0.0 and box.x + box.width <= 390.0)
+    expect not tab.overflows_horizontally(css("html, dialog, .canceled, .canceled td"))
+
+    tab.scroll_by(css("dialog"), 0.0, 100_000.0)
+    last = tab.bounding_box(css(".canceled tbody tr:last-of-type"))
+    footer = tab.bounding_box(css("dialog footer"))
+    expect 0.0 <= last.y <= footer.y - last.height and footer.y + footer.height <= 800.0
+    tab.click(confirm)
+    expect tab.is_visible("Took down 252 hours and canceled 252 practices.")
+
+    tab.close()
+    kill()
+    start([])
+    notes = notes_of(hill, 8) + notes_of(hill, 15)
+    expect notes.size == 252 and notes.all(it => it.outcome == :canceled(character.repeat(200)))
+    for day in 8..=21 { expect starts_on(hill, day).is_empty() }
+  })
+}
+
+test "a double click doesn't confirm a list that its first click was stopped for" {
+  set_time_limit(2m)
+  play(() => {
+    league = busy_spring()
+    tab = ready_for_tuesday(league.admin)
+    league.novice_takes(hour_on(2, 19))
+    wait(5s)
+    tab.double_click(confirm)
+    wait(5s)
+    expect tab.is_visible(schedule_changed) and starts_on(league.hill, 2).size == 4
   })
 }

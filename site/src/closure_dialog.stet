@@ -35,7 +35,7 @@ pub view ClosureDialog(week: Week, on.close) {
     on.close()
   }
 
-  <dialog.Dialog aria-label="Days to close" on.close={on.close()}>
+  <dialog.Dialog class="closure" aria-label="Days to close" on.close={on.close()}>
     // Only the button confirms, so that Enter in a field doesn't before the list has been read.
     <form data-never-store="">
       <hgroup>
@@ -82,7 +82,7 @@ view DayAndTime(which: Str, edit day: Date?, edit minute: QuarterHour) {
         for choice in earliest_start..midnight by 15 {
           <option value="{choice}">{words.clock(choice)}</option>
         }
-        <option value="{midnight}">"Midnight (end of day)"</option>
+        <option value="{midnight}">"Midnight"</option>
       </select>
     </label>
   </div>

@@ -31,6 +31,16 @@ pub data Booking { hour: Hour, team_id: Text }
 pub data Closed { hours: Int, practices: Int }
 
 export query preview(_: Staff, now: Now, db: State, closure: Closure) -> Preview {
+  claim succeeds == closure.is_allowed()
+
+  // The list has just the practices that would be canceled, in order.
+  claim if succeeds {
+    are_the_practices(db, closure, now, result.practices.map(it => Booking {
+      hour: it.hour,
+      team_id: it.team.id,
+    }))
+  }
+
   closure.check()
   going = hours_to_go(db, closure, now)
   practices = bookings_at(db, going)
@@ -47,24 +57,107 @@ export mutation confirm(
   seen: Seen<List<Booking>>,
   reason: Reason,
 ) -> Closed {
+  spec shown = seen.value
+  spec now = (old tx).now
+
+  // It works exactly if its practices are the ones that were shown, whichever hours are open.
+  claim succeeds == (closure.is_allowed() and are_the_practices(old db, closure, now, shown))
+  claim if fails { identical(db, old db) }
+
+  // It takes down all of the closure's hours that haven't started, and changes no other.
+  claim if succeeds {
+    every hour: Hour {
+      db.floor.row(hour)
+        == if closure.covers(hour) and not has_started(hour, now) {
+          none
+        } else {
+          (old db).floor.row(hour)
+        }
+    }
+  }
+
+  // Each practice that was shown gets a note with the reason, and no other note changes.
+  claim if succeeds {
+    every key: (Text, Hour) {
+      db.dropped.row(key)
+        == if shown.has(Booking { hour: key.1, team_id: key.0 }) {
+          some(:canceled(reason))
+        } else {
+          (old db).dropped.row(key)
+        }
+    }
+  }
+
+  // The scheduler is told how many went.
+  claim if succeeds {
+    result.practices == shown.size
+      and result.hours == (old db).floor.count_in(:all) - db.floor.count_in(:all)
+  }
+
+  // No team loses a practice that the scheduler didn't see, or without its families being told.
+  claim every booking: Booking {
+    if (old db).holds(booking.team_id, booking.hour)
+        and not db.holds(booking.team_id, booking.hour) {
+      shown.has(booking) and db.dropped.row((booking.team_id, booking.hour)) is some(:canceled(_))
+    }
+  }
+
+  // No family is told that a practice is off when it's on.
+  claim every key: (Text, Hour) {
+    db.dropped.row(key) == (old db).dropped.row(key)
+      or ((old db).holds(key.0, key.1) and not db.is_posted(key.1))
+  }
+
   closure.check()
   going = hours_to_go(db, closure, tx.now)
   bookings = bookings_at(db, going)
+  prove if are_the_practices(db, closure, now, shown) { shown == bookings } by {
+    same_members_sorted(shown, bookings, (one, other) => one.hour < other.hour)
+  }
+
   seen.check_unchanged(bookings, message: schedule_changed)
-  for hour in going { posting.remove_hour(edit db, hour, reason) }
+  remove_each(edit db, going, reason)
   Closed { hours: going.size, practices: bookings.size }
 }
 
 // An hour that has started stays, since nobody may take one down.
 fn hours_to_go(db: State, closure: Closure, now: Moment) -> List<Hour> {
+  claim result.strictly_sorted((one, other) => one < other)
+  claim every hour: Hour {
+    result.has(hour) == (db.is_posted(hour) and closure.covers(hour) and not has_started(hour, now))
+  }
+
   closure.hours().filter(hour => db.floor.has(hour) and not has_started(hour, now))
 }
 
 fn bookings_at(db: State, posted: [Hour]) -> List<Booking> {
+  proved require posted.strictly_sorted((one, other) => one < other)
+  claim result.strictly_sorted((one, other) => one.hour < other.hour)
+  claim every booking: Booking {
+    result.has(booking) == (posted.has(booking.hour) and db.holds(booking.team_id, booking.hour))
+  }
+
   posted.filter_map(hour => Booking { hour, team_id: try db.floor.get(hour)?.team_id })
 }
 
+fn remove_each(edit db: State, going: [Hour], reason: Reason) {
+  proved require going.strictly_sorted((one, other) => one < other)
+  proved require every hour in going { db.is_posted(hour) }
+  claim has_removed_just(db, old db, going, reason)
+  claim db.floor.count_in(:all) == (old db).floor.count_in(:all) - going.size
+
+  for done, hour in going {
+    invariant has_removed_just(db, old db, going[..done], reason)
+    invariant db.floor.count_in(:all) == (old db).floor.count_in(:all) - done
+
+    prove not going[..done].has(hour) and db.is_posted(hour)
+    posting.remove_hour(edit db, hour, reason)
+  }
+}
+
 fn Closure.check(self) {
+  claim succeeds == @is_allowed()
+
   if (@last_day, @last_time) <= (@first_day, @first_time) {
     fail calls.invalid("A closure has to end after it begins.")
   }
@@ -76,9 +169,25 @@ fn Closure.check(self) {
 
 // Each hour that would fall in the closure if it were posted, in order.
 fn Closure.hours(self) -> List<Hour> {
+  claim every hour: Hour { result.has(hour) == @covers(hour) }
+  claim result.strictly_sorted((one, other) => one < other)
+
   var found = List<Hour>()
-  for date in @first_day.through(@last_day) {
+  for done, date in @first_day.through(@last_day) {
+    invariant found.strictly_sorted((one, other) => one < other)
+    invariant every other: Hour {
+      found.has(other)
+        == (@covers(other) and other.date.day_number() < @first_day.day_number() + done)
+    }
+
     for start in earliest_start..=latest_start by 15 {
+      invariant found.strictly_sorted((one, other) => one < other)
+      invariant every other: Hour {
+        found.has(other)
+          == (@covers(other)
+            and (other.date < date or (other.date == date and other.start < start)))
+      }
+
       hour = Hour { date, start }
       if (date > @first_day or hour.end() > @first_time)
           and (date < @last_day or start < @last_time) {
@@ -88,4 +197,44 @@ fn Closure.hours(self) -> List<Hour> {
   }
 
   found
+}
+
+// ## The words that the claims use
+
+// A time on the arena's clock, as one number.
+spec fn minutes(date: Date, minute: Int) -> Int { date.day_number() * 24 * 60 + minute }
+
+spec fn Closure.is_allowed(self) -> Bool {
+  minutes(@first_day, @first_time) < minutes(@last_day, @last_time)
+    and @last_day.day_number() - @first_day.day_number() + 1 <= 14
+}
+
+// Whether the hour falls in the closure, even in part.
+spec fn Closure.covers(self, hour: Hour) -> Bool {
+  minutes(@first_day, @first_time) < minutes(hour.date, hour.start) + 60
+    and minutes(hour.date, hour.start) < minutes(@last_day, @last_time)
+}
+
+// Whether these are, in order, all of the closure's practices that haven't started.
+spec fn are_the_practices(db: State, closure: Closure, now: Moment, listed: [Booking]) -> Bool {
+  listed.strictly_sorted((one, other) => one.hour < other.hour) and every booking: Booking {
+    listed.has(booking)
+      == (db.holds(booking.team_id, booking.hour)
+        and closure.covers(booking.hour)
+        and not has_started(booking.hour, now))
+  }
+}
+
+spec fn has_removed_just(db: State, before: State, gone: [Hour], reason: Text) -> Bool {
+  (every hour: Hour {
+    db.floor.row(hour) == if gone.has(hour) { none } else { before.floor.row(hour) }
+  })
+    and every key: (Text, Hour) {
+      db.dropped.row(key)
+        == if gone.has(key.1) and before.holds(key.0, key.1) {
+          some(:canceled(reason))
+        } else {
+          before.dropped.row(key)
+        }
+    }
 }

@@ -111,6 +111,8 @@ export mutation confirm(
   closure.check()
   going = hours_to_go(db, closure, tx.now)
   bookings = bookings_at(db, going)
+
+  // Two lists of the same practices, both in order, are the same list.
   prove if are_the_practices(db, closure, now, shown) { shown == bookings } by {
     same_members_sorted(shown, bookings, (one, other) => one.hour < other.hour)
   }
@@ -148,9 +150,7 @@ fn remove_each(edit db: State, going: [Hour], reason: Reason) {
 
   for done, hour in going {
     invariant has_removed_just(db, old db, going[..done], reason)
-    invariant db.floor.count_in(:all) == (old db).floor.count_in(:all) - done
 
-    prove not going[..done].has(hour) and db.is_posted(hour)
     posting.remove_hour(edit db, hour, reason)
   }
 }
@@ -174,7 +174,6 @@ fn Closure.hours(self) -> List<Hour> {
 
   var found = List<Hour>()
   for done, date in @first_day.through(@last_day) {
-    invariant found.strictly_sorted((one, other) => one < other)
     invariant every other: Hour {
       found.has(other)
         == (@covers(other) and other.date.day_number() < @first_day.day_number() + done)

@@ -2,7 +2,7 @@
 
 A practice scheduler for a Haudenosaunee box lacrosse league, which shows how each floor time affects families with children on several teams.
 
-- **A scheduler** sets up the teams, with their coaches and weekly allowances, and posts hours at the box.
+- **A scheduler** sets up the teams, with their coaches and weekly allowances, and posts hours at the box. They can close the box for up to 14 days, which takes down its hours and cancels their practices in one go.
 - **Parents** list their children's teams, and see their week as trips to the arena, with a note of any practice that has moved or been called off, and of any child whom a coach has taken off a team. Several adults can share a household.
 - **Coaches** see how many trips each open hour would save or add, and how long each family would wait. They reserve, move and release their own team's hours, one at a time or every week for up to 52 weeks.
 
@@ -38,7 +38,7 @@ No mutation can break these, and the server checks them at every change too (src
 - Nobody else can remove whoever started a household, until they first leave it themselves. A household that was saved before founders were recorded has no such adult.
 - Getting into someone's household uses up an invitation that hasn't expired, and `accept` is proved to need its code. An invitation lasts at most a week, and ends when an adult leaves or is removed.
 
-Those would hold if every request were refused, so four requests are also proved to work, and to change no other hour (src/reservations.stet and src/posting.stet). Apart from a weekly change, below, that the rest work is only tested.
+Those would hold if every request were refused, so four requests are also proved to work, and to change no other hour (src/reservations.stet and src/posting.stet). Apart from a weekly change and a closure, below, that the rest work is only tested.
 - If a team is playing and has allowance left, its coach gets any open hour that hasn't started.
 - A coach can release any of their team's hours that hasn't started.
 - A playing team's coach can move a practice to any open hour in its week, if neither hour has started.
@@ -51,6 +51,14 @@ A weekly change (src/weekly.stet and share/deeds.stet):
 - **The list** goes to just those coaches. It has the 52 weeks, and skips exactly those that couldn't be done alone.
 
 Which reason a skipped week gets, the number of weeks that the list starts at, its figures and totals, and that the page sends just the ticked weeks are only tested. The figures are worked out by the same code as the week's own page, from the same plan.
+
+Closing the box (src/closing.stet):
+- **Just the closure.** It takes down every posted hour that falls in the closure, even in part, and hasn't started. No other hour changes.
+- **Just what was shown.** The practices that it cancels are exactly those that it's sent. Each gets a note with the reason, and no other note changes. If it's refused, nothing changes.
+- **It works** for a scheduler exactly if the closure ends after it begins, covers no more than 14 dates, and is sent with the practices that it would cancel now, in order. Open hours make no difference to that.
+- **The list** has just those practices, in order, each with its team's id. The numbers of hours and practices in the answer to a confirmation are those that went.
+
+The number of hours and the teams' names that are shown beforehand, that only a scheduler gets the list, and that the page sends the closure and the list that it showed are only tested.
 
 Disabling an adult ends their household's invitation, and changes nothing else about any household or child. Enabling them changes none of that, and no other code disables an account (`set_disabled`). That the scheduler learns nothing by it is only tested, and so is ending the links that an earlier release left open.
 
@@ -75,6 +83,7 @@ A child's saved name is read in one place, which gives it only for their househo
 - src/promises.tests has coaches take and move generated hours, and compares what they were told with what each parent's week then shows.
 - src/changes.tests follows practices through generated moves, releases and cancellations, and checks that each note leads to the right hour.
 - src/weekly_model.tests compares generated weekly changes with a plain model of the floor, and with doing one hour alone. src/weekly_page.tests compares the list with each week's own tile, and changes the schedule as the coach confirms.
+- src/closing_model.tests compares generated closures with a plain model, and with taking down each hour alone. src/closing_page.tests changes the schedule as the scheduler confirms, and cancels 252 practices on a phone.
 - Scenes open the real page as each kind of person. They also race coaches for an hour, lose replies, crash the server and let hours go by.
 - src/access.tests and src/coaching.tests look for a child's name or teams, a household's name or invitation, or an email address reaching someone who shouldn't see it, in any reply or refusal. If they report a write that they can't make up, add it to src/every_write.tests. They can't make up every weekly list and change either, so that file sends one of each kind, and src/weekly.tests has outsiders try them all.
 - src/routes.tests sends every route a request that's too large, and sends the forms with their longest text.
@@ -86,7 +95,7 @@ A child's saved name is read in one place, which gives it only for their househo
 - site/ is the page, which starts in site/src/app.stet.
 - proofs/ has the proofs that took a long search. `stet prove` keeps it up to date.
 
-The page uses Stet's look, data_table, dialog, toasts, tabs, menus, tooltips, avatar and icons, and combobox's MultiSelect for coaches. A child's teams are checkboxes and not a MultiSelect, since a league has few enough to show them all. The list of weeks is a data_table with ticks of its own, since a skipped week mustn't have one. The week's grid isn't a data_table, since each day has its own hours and there are no rows to sort. People is the starter's list, with a search box.
+The page uses Stet's look, data_table, dialog, toasts, tabs, menus, tooltips, avatar and icons, and combobox's MultiSelect for coaches. A child's teams are checkboxes and not a MultiSelect, since a league has few enough to show them all. The list of weeks is a data_table with ticks of its own, since a skipped week mustn't have one. A closure's practices are a data_table too. The week's grid isn't a data_table, since each day has its own hours and there are no rows to sort. People is the starter's list, with a search box.
 
 ## Putting it online
 Stet's pages are experimental, and `stet doc KNOWN.pages` lists their known bugs.

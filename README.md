@@ -23,54 +23,71 @@ Anyone with an email address can make an account, so a stranger can. They then s
 To go by invitation only, set `anyone_may_join` to false in share/joining.stet, and release again. A scheduler then invites each parent and coach from People, and an adult needs that account before a household's link is of use. Accounts that were made earlier stay, so disable any that you don't know.
 
 ## What's proved
-`stet prove --thorough` proves what follows. The proofs say nothing of a call that panics, and they take Stet's word for how its store works.
+`stet prove --thorough` proves what follows. The proofs say nothing of a call that panics, and they take Stet's word for how its store works and for who is signed in.
 
-No mutation can break these, and the server checks them at every change too (src/rules.stet and src/state.stet):
+Many of the rules share three gaps, which are only tested:
+- **The clock.** Working out what day it is at the arena, and whether an hour has started.
+- **The page.** That it sends what was chosen, works out its figures from the right hours and families, and shows the answers.
+- **Showing a practice's note.** A note says that a practice was released, moved or canceled. Saving it is proved. Which families see it, in which week, and what they read are not.
+
+### What no change can break
+These are in src/rules.stet and src/state.stet, and the server checks them at every change too.
+
+The floor:
+- Only a scheduler changes a team, or posts or takes down an hour.
 - Only a team's own coach reserves or releases an hour for it.
-- An hour goes to a team only if it's posted and open, and no new hour overlaps another.
+- An hour goes to a team only if it's posted and open, and no two posted hours overlap.
 - No reservation takes a team past its allowance, counting all the hours that it has from Monday to Sunday.
 - A team stops playing only if it has no practice ahead, and gets no hour while it's stopped.
-- Only a scheduler changes a team, or posts or takes down an hour.
-- An hour that has started never changes. Working out when it starts, on the arena's clock, is only tested, here and wherever else that matters.
-- A note is saved whenever a team loses an hour, and is removed exactly when the team has that hour again. None is added for a practice that's on, and only the team's coach or a scheduler changes one. Following a practice that moves again, and showing the note to the right families, are only tested.
-- Only a household's adults change it or its children, except that a coach can take a child off their own team, and its invitation can be ended by a scheduler, or by a change that has no user, as when the server starts.
-- Nobody outside a household takes its child off a team without a note, or takes that note away. Such a note is only added as the team's coach takes the child off, and goes when the child is on that team again.
-- Nobody else can remove whoever started a household, until they first leave it themselves. A household that was saved before founders were recorded has no such adult.
-- Getting into someone's household uses up an invitation that hasn't expired, and `accept` is proved to need its code. An invitation lasts at most a week, and ends when an adult leaves or is removed.
+- An hour that has started never changes.
+- A team that loses an hour gets a note, which stays until it has that hour again, and then goes. No note is added for a practice that's on, and only the team's coach or a scheduler changes one. That a note follows a practice which moves again is only tested.
 
-Those would hold if every request were refused, so four requests are also proved to work, and to change no other hour (src/reservations.stet and src/posting.stet). Apart from a weekly change and a closure, below, that the rest work is only tested.
+Households:
+- Only a household's adults change it or its children. The exceptions are that a coach can take a child off their own team, and that a scheduler or the server itself can end an invitation.
+- No outsider takes a child off a team without a note for the household, or takes that note away. The note is only added as the team's coach takes the child off, and goes when the child is on that team again.
+- Nobody else can remove whoever started a household, unless they have once left it. A household that was saved before founders were recorded has no such protection.
+- Getting into someone's household uses up an invitation that hasn't expired. An invitation lasts at most a week, and ends when an adult leaves or is removed.
+
+### What's sure to work
+The rules above would all hold if every request were refused. So these four requests are also proved to work, and to change no other hour (src/reservations.stet and src/posting.stet).
 - If a team is playing and has allowance left, its coach gets any open hour that hasn't started.
 - A coach can release any of their team's hours that hasn't started.
 - A playing team's coach can move a practice to any open hour in its week, if neither hour has started.
 - A scheduler can take down any hour that hasn't started, if it's still as they saw it.
 
-A weekly change (src/weekly.stet and share/deeds.stet):
-- **All or nothing.** It does every week that it's sent, and changes no other hour. Each hour that's given up gets its note, and each that's taken loses any that it had. The only other notes to change are those that led to a practice which it moves. If it's refused, nothing changes.
-- **Nothing new.** It's done only for a playing team's own coach, and only if they could have done each of those weeks alone. They're all at the first one's weekdays and times, and within the number of weeks chosen.
-- **It works** for any one or more of those weeks, in order, so long as each can still be done.
-- **The list** goes to just those coaches. It has the 52 weeks, and skips exactly those that couldn't be done alone.
+Weekly changes and closures are proved to work too, as below. That any other change works is only tested.
 
-Which reason a skipped week gets, the number of weeks that the list starts at, its figures and totals, and that the page sends just the ticked weeks are only tested. The figures are worked out by the same code as the week's own page, from the same plan.
+### A weekly change
+This is in src/weekly.stet and share/deeds.stet.
+- **All or nothing.** It does every week that's ticked, and changes no other hour. If it's refused, nothing changes.
+- **Notes.** Each hour that's given up gets a note, and the team's own note goes from each hour that it takes. A note that pointed to a moved practice may change too, and no other does.
+- **Nothing new.** It's done only for a playing team's own coach, and only if they could have done each week alone. Each week has the same weekday and time as the first, and is within the number of weeks chosen.
+- **It works** for any one or more of those weeks, so long as each can still be done.
+- **The list** goes to just those coaches. It has all 52 weeks, and skips exactly those that couldn't be done alone.
 
-Closing the box (src/closing.stet):
+Only tested: the reason that a skipped week gets, the number of weeks that the list starts at, and that each week's figures match its own page.
+
+### Closing the box
+This is in src/closing.stet.
 - **Just the closure.** It takes down every posted hour that falls in the closure, even in part, and hasn't started. No other hour changes.
-- **Just what was shown.** The practices that it cancels are exactly those that it's sent. Each gets a note with the reason, and no other note changes. If it's refused, nothing changes.
-- **It works** for a scheduler exactly if the closure ends after it begins, covers no more than 14 dates, and is sent with the practices that it would cancel now, in order. Open hours make no difference to that.
-- **The list** has just those practices, in order, each with its team's id. The numbers of hours and practices in the answer to a confirmation are those that went.
+- **Just what was shown.** It cancels exactly the practices that the scheduler confirmed. Each gets a note with the reason, and no other note changes. If it's refused, nothing changes.
+- **It works** for a scheduler exactly if the closure ends after it begins, covers no more than 14 dates, and still has the practices that they confirmed. Open hours make no difference.
+- **The list** has just those practices, in order. Afterward, the scheduler is given the true numbers of hours and practices that went.
 
-The number of hours and the teams' names that are shown beforehand, that only a scheduler gets the list, and that the page sends the closure and the list that it showed are only tested.
+Only tested: the number of hours and the teams' names that are shown beforehand, and that only a scheduler gets the list.
 
-Disabling an adult ends their household's invitation, and changes nothing else about any household or child. Enabling them changes none of that, and no other code disables an account (`set_disabled`). That the scheduler learns nothing by it is only tested, and so is ending the links that an earlier release left open.
+### Households and privacy
+- **Accepting an invitation** works only with its code (`adults.accept`).
+- **Disabling an adult** ends their household's invitation, and changes nothing else about any household or child. Enabling them doesn't bring it back, and there's no other way to disable an account (`people.set_disabled`). Only tested: that they're locked out, that the scheduler learns nothing by it, and ending the links that an earlier release left open.
+- **A child taken off a team** gets a note even if the coach is their own parent. Every week that a parent opens has all of their household's notes of this kind, and no other's (`family_week.mine`). Only tested: the names in a note, that there's just one for each child and team, that it outlasts the household's other edits, and dismissing it.
+- **A child's name** is read in one place, and only for their household or the coaches of their playing teams (`access.child_name`). A team's families and their practice hours go to just its own coaches, while it's playing (`coaching.plan`). That no other reply gives any of this away is only tested.
 
-A coach who takes off their own child leaves a note too (`remove_player`). Each week that a parent is sent has all of their household's notes about children taken off, and no other's (`family_week.mine`). The names in a note, that there's just one for each child and team, that it outlasts the household's other edits, and dismissing it are only tested.
-
-The trips and the coach's figures:
-- **Finding practices** (`floor.practices_of`). A family's practices are just those hours on the week's schedule that its children's teams have. A coach's plan has each of the team's families once, with those practices, and a parent's week has the trips for the same ones. That the schedule has all of the week's posted hours and no others is only tested (`postings_in`).
-- **Trips** (`trips_for`). Each practice is in exactly one trip, and those on one evening are in the same one. After a practice that starts before 4 pm, a family stays if the gap is two hours or less. A trip's waiting is just the gaps between its practices.
-- **One family's figures** (`effect_on`). A new practice saves one trip if the family is at the box then anyway, and otherwise adds one. A move saves or adds as many as its week loses or gains. The waiting is that of the trip with the new hour, and of any other that a move leaves a gap in. That this covers all of a family's new waiting is only tested.
-- **A team's figures** (`impact_on` and `rate`). The totals add up its families, and the wait is the longest of theirs. Leaving out a second hour in a day and any that does no good, "Best fit" marks just the hours with the fewest trips and then the least waiting. That the page passes these the right hours and families, and shows their answers, is only tested.
-
-A child's saved name is read in one place, which gives it only for their household or the coaches of their playing teams (`child_name`). A team's plan goes to just its own coaches, while it's playing. That no other reply passes on any of this is only tested.
+### Trips and the coach's figures
+- **Finding practices** (`floor.practices_of`). A family's practices are just those hours on the week's schedule that its children's teams have. A parent's trips and their coaches' figures both start from these, and a coach is sent each of the team's families once. Only tested: that the schedule has all of the week's posted hours and no others, and the practices, teams and children that are listed under each of a parent's trips.
+- **Trips** (`trips_for`). Each practice is in exactly one trip, and a day's practices from 4 pm on are all in the same one. After an earlier practice, a family stays for the next if the gap is two hours or less. A trip's waiting is just the gaps between its practices.
+- **One family's figures** (`effect_on`). A new practice saves one trip if the family is at the box then anyway, and otherwise adds one. A move saves or adds as many trips as the family's week loses or gains. The waiting is that of the trip with the new hour, plus that of any other trip in which a move leaves a gap. That this covers all of a family's new waiting is only tested.
+- **A team's figures** (`impact_on`). The totals add up its families' figures, and the wait is the longest of theirs.
+- **"Best fit"** (`rate`) marks just the hours with the fewest trips, and then the least waiting in all. It leaves out a team's second hour in a day, and any hour that does no good. It counts the trips that families would really make, so it can prefer an hour whose "Saves" figure is no higher.
 
 ## What's only checked as it runs
 - Only a scheduler can set someone else's name.

@@ -1,7 +1,10 @@
-import server/scenarios
+import test_tabs { css }
+import server/scenarios { wait }
 import ./main { play }
 import ./small_league { League, parent_of }
 import ./account { joined }
+import ./adults { household_of }
+import ./coaching
 import ./households
 
 with scenarios
@@ -38,5 +41,22 @@ test "a child needs a household with room in it, and teams that exist" {
 
     for _ in 0..20 { ann.send(adding) }
     expect ann.send(adding) fails e and e.message == "A household can list up to 20 children."
+  })
+}
+
+test "a child who was taken off a team isn't put back by a parent who ticks another"
+    with test_tabs {
+  play(() => {
+    league = League()
+    mia = parent_of("Hill", [("Ava", league.hawks)])
+    tab = mia.open_tab("/household")
+    tab.click("Edit Ava")
+    tab.click("Otters")
+    league.cora.send(Server.coaching.remove_player(league.hawks, household_of(mia).children[0].id))
+    wait(5s)
+    tab.click("Save")
+    expect tab.count(css("dialog")) == 0 and tab.texts(css(".children .team")) == ["Otters"]
+    tab.click("Our week")
+    expect tab.is_visible("Hawks' coach took Ava off the team.")
   })
 }

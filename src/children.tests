@@ -3,7 +3,7 @@ import server/scenarios { wait }
 import ./main { play }
 import ./small_league { League, parent_of }
 import ./account { joined }
-import ./adults { household_of }
+import ./adults { guest_of, household_of }
 import ./coaching
 import ./households
 
@@ -58,5 +58,27 @@ test "a child who was taken off a team isn't put back by a parent who ticks anot
     expect tab.count(css("dialog")) == 0 and tab.texts(css(".children .team")) == ["Otters"]
     tab.click("Our week")
     expect tab.is_visible("Hawks' coach took Ava off the team.")
+  })
+}
+
+test "a child joins or leaves a team only if one of two adults who are editing chose that"
+    with test_tabs {
+  set_time_limit(2m)
+  (was_on, my_presses, their_presses) = (each(false, true), each(0, 1, 2), each(0, 1))
+  play(() => {
+    league = League()
+    mia = parent_of("Hill", [("Ava", if was_on { league.hawks } else { league.pines })])
+    (mine, theirs) = (mia.open_tab("/household"), guest_of(mia, "jo").open_tab("/household"))
+    for tab in [mine, theirs] { tab.click("Edit Ava") }
+    for _ in 0..my_presses { mine.click("Hawks") }
+    for _ in 0..their_presses { theirs.click("Hawks") }
+    mine.click("Otters")
+    theirs.click("Save")
+    wait(5s)
+    mine.click("Save")
+    expect mine.count(css("dialog")) == 0
+    listed = mine.texts(css(".children .team"))
+    expect listed.has("Hawks") == (was_on != (my_presses == 1 or their_presses == 1))
+    expect listed.has("Otters") and listed.has("Pines") == not was_on
   })
 }

@@ -60,3 +60,57 @@ test "a clash is over the hours alone, and both schedulers' changes to the coach
     expect mine.texts(css("tbody td")) == ["Tyke", "dana, eli", "2 hours a week", "Edit"]
   })
 }
+
+type Touch = leaves | changes | changes_and_undoes
+
+// Whether someone coaches the team at first, and what each scheduler then does about that.
+data Fate { name: Text, was_coach: Bool, mine: Touch, they_change: Bool }
+
+fn every_fate() -> List<Fate> {
+  var fates = List<Fate>()
+  for was_coach in [false, true] {
+    for mine in Touch.all {
+      for they_change in [false, true] {
+        fates.push(Fate { name: "coach{10 + fates.size}", was_coach, mine, they_change })
+      }
+    }
+  }
+
+  fates
+}
+
+fn switch_coach(tab: BrowserTab, name: Str, is_coach: Bool) {
+  if is_coach { remove_coach(tab, name) } else { add_coach(tab, name) }
+}
+
+test "a coach is added or removed only if a scheduler chose that, however a clash is answered" {
+  set_time_limit(5m)
+  (answer, has_heard) = (each("", "Keep mine", "Use theirs"), each(true, false))
+  play(() => {
+    fates = every_fate()
+    ids = Map.of(fates, fate => (copy fate.name, invited(fate.name).1))
+    (_, mine, theirs) = both_editing(fates.filter(it => it.was_coach).map(it => ids[it.name]))
+    for fate in fates {
+      if fate.mine is not :leaves { switch_coach(mine, fate.name, fate.was_coach) }
+      if fate.mine is :changes_and_undoes { switch_coach(mine, fate.name, not fate.was_coach) }
+      if fate.they_change { switch_coach(theirs, fate.name, fate.was_coach) }
+    }
+
+    mine.type("Hours a week", "2")
+    if answer != "" { theirs.type("Hours a week", "3") }
+    if not has_heard { mine.set_network(:hold_streams) }
+    theirs.click("Save")
+    wait(5s)
+    mine.click("Save")
+    if answer != "" {
+      mine.click(answer)
+      mine.click("Save")
+    }
+
+    expect mine.count(css("dialog")) == 0
+    saved = signed_in("admin").send(Server.teams.list())[0]
+    expect saved.details.allowance == if answer == "Use theirs" { 3 } else { 2 }
+    coaching = fates.filter(it => it.was_coach != (it.mine is :changes or it.they_change))
+    expect saved.coaches.sorted() == coaching.map(it => it.name)
+  })
+}

@@ -7,6 +7,7 @@ None.
 Who may do what:
 - Anyone can make an account. Everyone who is signed in sees the teams, their coaches' names and the floor schedule. A visitor sees none of that.
 - Only a scheduler posts hours, takes them down, and sets up teams with their coaches and allowances. An admin is a scheduler who also gives out roles.
+- Saving a team never gives it a coach whom that scheduler didn't add and who doesn't coach it already.
 - Coaches reserve and release hours only for their own team. A scheduler can't do either for them, but can take an hour off the schedule, which cancels its practice.
 - Only a household's adults change it. The exceptions are that a coach can take a child off their own team, and that disabling an adult ends its link.
 - Nobody else can put someone out of a household that they started and have never left.
@@ -48,6 +49,7 @@ Trips:
 - An allowance is the team's. Its coaches share it, and someone who coaches two teams has one for each.
 - An allowance is from 0 to 20 hours. A practice that's over still counts toward it, and one that was canceled doesn't.
 - A scheduler may make themselves a team's coach, and then sees its children and acts for it like any other.
+- Saving a team adds just the coaches that the scheduler added, and removes just those that they removed. Someone else's changes to its coaches stand, with nothing asked, and the open dialog follows them. A change that both made is done once, and one that was undone before saving isn't made. Only the team's other settings can clash.
 - A parent may list a child on any team, with nobody's approval, even after its coach has taken them off.
 - "Our week" shows a note for each child and team that a coach has taken them off, in every week, with their names as they are now. It goes, for the whole household, when an adult dismisses it, the child is on that team again, or the child is removed. Unticking a team makes no note.
 - After a team's name that ends in s or S, that note has just an apostrophe, as in "Hawks' coach".
@@ -79,4 +81,4 @@ Trips:
 - A link from a release in which disabling didn't end it is ended when the server starts, if one of its household's adults is disabled then. That release kept no record of an adult who was disabled and enabled again, so such a link lasts out its week.
 - When the last adult leaves, the household and its children are deleted.
 - A household lists up to 20 children.
-- A request whose body is over 64 KiB is refused as too large. That fits every form with its longest text, and a closure with the most practices that it can have. Three lists have no limit of their own, and with the longest names they fit about 200 teams for a child, 900 coaches for a team, and 90 adults in a household that someone is leaving.
+- A request whose body is over 64 KiB is refused as too large. That fits every form with its longest text, and a closure with the most practices that it can have. Three lists have no limit of their own, and with the longest names they fit about 200 teams for a child, 1,800 coaches added to a team or removed in one save, and 90 adults in a household that someone is leaving.

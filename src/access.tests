@@ -59,7 +59,7 @@ test "only a scheduler can tell what a member's email address is" with scenarios
 test "a visitor and a coach who has been disabled see nothing, and can't reserve" with scenarios {
   play(() => {
     league = League()
-    cora_id = league.admin.send(Server.teams.list())[0].details.coach_ids[0]
+    cora_id = league.admin.send(Server.teams.list())[0].coach_ids[0]
     league.admin.send(Server.people.set_disabled(cora_id, true))
     for outsider in [anonymous(), league.cora] {
       expect outsider.send(Server.floor.schedule(none)) fails e and e.kind is :signed_out
@@ -89,8 +89,8 @@ fn set_up_users(name: Str) -> Customer {
 
   // A team's name is public, so it doesn't have the user's in it.
   team_ids = ["Tykes", "Novice"].map(age => {
-    details = TeamDetails { name: "{age} {place}", coach_ids: [copy user_id, copy leaver_id] }
-    admin.send(Server.teams.add(details))
+    details = TeamDetails { name: "{age} {place}" }
+    admin.send(Server.teams.add([copy user_id, copy leaver_id], details))
   })
 
   keep_a_household(user, joined("guest-{name}"), "{name}'s household", team_ids)

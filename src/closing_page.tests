@@ -277,7 +277,7 @@ fn fill_two_weeks(admin: TestClient, character: Str) -> TestClient {
   (coach, coach_id) = invited("cora")
   team_ids = List.filled_by(7, i => {
     name = "{character.repeat(29)}{i}"
-    admin.send(Server.teams.add(TeamDetails { name, allowance: 18, coach_ids: [copy coach_id] }))
+    admin.send(Server.teams.add([copy coach_id], TeamDetails { name, allowance: 18 }))
   })
 
   _ = admin.send(Server.posting.post(Pattern { ..run_of(18, hour_on(8, 6)), last_day: march(21) }))

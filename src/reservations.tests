@@ -2,11 +2,12 @@ import calls { Edit, Seen }
 import tasks
 import server/scenarios { kill, move_clock, start }
 import ../share/hours { hour_on }
+import ../share/list_edit { ListEdit }
 import ./main { play }
 import ./floor
 import ./posting { run_of }
 import ./small_league { League }
-import ./teams { TeamDetails, change_team }
+import ./teams { TeamDetails, change_coaches, change_team }
 
 with scenarios
 
@@ -30,7 +31,8 @@ test "another team's coach, a scheduler and a former coach can't act for a team"
   play(() => {
     (league, held, open) = (League(), hour_on(2, 18), hour_on(2, 19))
     league.reserve(league.hawks, held)
-    change_team(league.admin, league.hawks, team => team.coach_ids.clear())
+    removed = league.admin.send(Server.teams.list())[0].coach_ids
+    change_coaches(league.admin, league.hawks, ListEdit { removed })
     for outsider in [league.otto, league.admin, league.cora] {
       for call in [
         Server.reservations.reserve(league.hawks, open),
@@ -162,7 +164,7 @@ test "if a team is stopped just as its coach reserves, only one of those happens
     stopping = Edit.of(hawks, TeamDetails { ..hawks, is_playing: false })
     replies = simulate(only: [], () => {
       tasks.map_index(2, i => match i {
-        0 => league.admin.post_call(Server.teams.update(league.hawks, stopping))
+        0 => league.admin.post_call(Server.teams.update(league.hawks, ListEdit {}, stopping))
         else => league.cora.post_call(Server.reservations.reserve(league.hawks, hour))
       })
     })

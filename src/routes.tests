@@ -48,7 +48,7 @@ test "each form works with the longest text that it allows, and a child on each 
     admin.send(Server.people.invite(longest(100), "{"a".repeat(64)}@example.com", :member))
     coach_ids = admin.send(Server.people.list()).map(person => person.id)
     team_ids = List.filled_by(30, i => {
-      admin.send(Server.teams.add(TeamDetails { name: "{longest(28)}{10 + i}", coach_ids }))
+      admin.send(Server.teams.add(coach_ids, TeamDetails { name: "{longest(28)}{10 + i}" }))
     })
 
     change_team(admin, team_ids[0], team => team.name = longest(30))

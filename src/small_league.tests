@@ -39,7 +39,7 @@ pub fn League.new() -> League {
 }
 
 fn add_team(admin: TestClient, name: TeamName, coach_id: Text) -> Text {
-  admin.send(Server.teams.add(TeamDetails { name, coach_ids: [coach_id] }))
+  admin.send(Server.teams.add([coach_id], TeamDetails { name }))
 }
 
 // Has the team's own coach reserve the hour.

@@ -32,10 +32,8 @@ pub fn Spring.new() -> Spring {
 
   _ = admin.send(Server.posting.post(evenings))
   _ = admin.send(Server.posting.clear_open(hours.march(23), hours.march(23)))
-  tyke =
-    admin.send(Server.teams.add(TeamDetails { name: "Tyke", allowance: 1, coach_ids: [cora_id] }))
-  novice =
-    admin.send(Server.teams.add(TeamDetails { name: "Novice", allowance: 2, coach_ids: [otto_id] }))
+  tyke = admin.send(Server.teams.add([cora_id], TeamDetails { name: "Tyke", allowance: 1 }))
+  novice = admin.send(Server.teams.add([otto_id], TeamDetails { name: "Novice", allowance: 2 }))
   hill = parent_of("Hill", [("Ava", tyke), ("Ben", novice)])
   sky = parent_of("Sky", [("Cy", tyke)])
   league = Spring { admin, cora, otto, hill, sky, tyke, novice }

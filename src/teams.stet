@@ -4,6 +4,7 @@ import unicode
 import extra/text_order
 import server/backend { Staff, Tx, User }
 import ../share/league { Allowance, Color, TeamName }
+import ../share/list_edit { ListEdit }
 import ./access
 import ./account
 import ./state { State, Team }
@@ -11,15 +12,20 @@ import ./state { State, Team }
 // How a team is shown wherever it's named.
 pub data TeamTag { key id: Text, name: Text, color: Color }
 
+// The settings that two schedulers can clash over. The coaches aren't among them.
 pub data TeamDetails {
   name: TeamName,
   color: Color = :purple,
   allowance: Allowance = 2,
-  coach_ids: List<Text> = [],
   is_playing: Bool = true,
 }
 
-pub data ListedTeam { tag: TeamTag, details: TeamDetails, coaches: List<Text> }
+pub data ListedTeam {
+  tag: TeamTag,
+  details: TeamDetails,
+  coach_ids: List<Text>,
+  coaches: List<Text>,
+}
 
 pub fn tag_of(db: State, id: Str) -> TeamTag {
   team = db.teams.get(id) else panic("a team is never removed")
@@ -38,24 +44,35 @@ pub fn coached_by(db: State, user: User) -> List<TeamTag> {
 }
 
 fn details_of(team: Team) -> TeamDetails {
-  Team { name, color, allowance, coach_ids, is_playing } = team
-  TeamDetails { name, color, allowance, coach_ids, is_playing }
+  Team { name, color, allowance, coach_ids: _, is_playing } = team
+  TeamDetails { name, color, allowance, is_playing }
 }
 
 export query list(_: User, db: State) -> List<ListedTeam> {
   var listed = List<ListedTeam>()
   for id, team in db.teams.all().to_map() {
     coaches = team.coach_ids.map(coach_id => account.name_of(db, coach_id))
-    listed.push(ListedTeam { tag: tag_of(db, id), details: details_of(team), coaches })
+    listed.push(ListedTeam {
+      tag: tag_of(db, id),
+      details: details_of(team),
+      coach_ids: team.coach_ids,
+      coaches,
+    })
   }
 
   text_order.sort_by(edit listed, team => team.tag.name)
   listed
 }
 
-export mutation add(_: Staff, edit db: State, edit tx: Tx, details: TeamDetails) -> Text {
+export mutation add(
+  _: Staff,
+  edit db: State,
+  edit tx: Tx,
+  coach_ids: List<Text>,
+  details: TeamDetails,
+) -> Text {
   id = tx.new_id()
-  db.teams.insert(id, checked_team(db, id, details))
+  db.teams.insert(id, checked_team(db, id, coach_ids, details))
   id
 }
 
@@ -64,10 +81,29 @@ export mutation update(
   edit db: State,
   edit tx: Tx,
   id: Text,
+  coaches: ListEdit,
   change: Edit<TeamDetails>,
 ) -> TeamDetails {
+  // It adds and removes just the coaches that it's asked to.
+  claim if succeeds {
+    every user_id: Text {
+      db.is_coach(user_id, id)
+        == (((old db).is_coach(user_id, id) or coaches.added.has(user_id))
+          and not coaches.removed.has(user_id))
+    }
+  }
+
+  // Whatever happens, nobody else comes to coach any team, and so to see its children.
+  claim every user_id: Text {
+    every team_id: Text {
+      if db.is_coach(user_id, team_id) and not (old db).is_coach(user_id, team_id) {
+        team_id == id and coaches.added.has(user_id)
+      }
+    }
+  }
+
   saved = db.teams.get(id) else fail calls.not_found("There's no such team.")
-  team = checked_team(db, id, change.over(details_of(saved)))
+  team = checked_team(db, id, coaches.over(saved.coach_ids), change.over(details_of(saved)))
   if not team.is_playing and db.has_hours_ahead(id, tx.now) {
     fail calls.invalid(
       "This team still has practices coming up. They have to be released or taken down first."
@@ -85,8 +121,8 @@ pub fn remove_coach(edit db: State, user_id: Str) {
   }
 }
 
-fn checked_team(db: State, id: Str, details: TeamDetails) -> Team {
-  TeamDetails { name, color, allowance, coach_ids, is_playing } = details
+fn checked_team(db: State, id: Str, coach_ids: List<Text>, details: TeamDetails) -> Team {
+  TeamDetails { name, color, allowance, is_playing } = details
   for row in db.teams.all() {
     if row.key() != id and unicode.name_key(row.value().name) == unicode.name_key(name) {
       fail calls.invalid("Another team has that name.", field: "name")

@@ -6,11 +6,20 @@ import ./people { invited }
 
 with scenarios
 
+pub fn change_coaches(scheduler: TestClient, id: Str, coaches: ListEdit) {
+  seen = details_seen_by(scheduler, id)
+  _ = scheduler.send(Server.teams.update(id, coaches, Edit.of(seen, seen)))
+}
+
+fn details_seen_by(client: TestClient, id: Str) -> TeamDetails {
+  (client.send(Server.teams.list()).first_where(it => it.tag.id == id) else never).details
+}
+
 pub fn change_team(scheduler: TestClient, id: Str, make_edit: fn(edit TeamDetails)) {
-  seen = (scheduler.send(Server.teams.list()).first_where(it => it.tag.id == id) else never).details
+  seen = details_seen_by(scheduler, id)
   var changed = copy seen
   make_edit(edit changed)
-  _ = scheduler.send(Server.teams.update(id, Edit.of(seen, changed)))
+  _ = scheduler.send(Server.teams.update(id, ListEdit {}, Edit.of(seen, changed)))
 }
 
 test "a scheduler adds teams, which are listed youngest first" with test_tabs {
@@ -29,7 +38,7 @@ test "a scheduler adds teams, which are listed youngest first" with test_tabs {
 test "a taken name and an impossible allowance are explained" with test_tabs {
   play(() => {
     admin = signed_in("admin")
-    _ = admin.send(Server.teams.add(TeamDetails { name: "Hawks" }))
+    _ = admin.send(Server.teams.add([], TeamDetails { name: "Hawks" }))
     tab = admin.open_tab("/teams")
     tab.click("Add a team")
     tab.type("Name", " hawks")
@@ -44,7 +53,7 @@ test "a taken name and an impossible allowance are explained" with test_tabs {
 
 test "a member can't add a team, and a visitor can't list them" {
   play(() => {
-    adding = Server.teams.add(TeamDetails { name: "Hawks" })
+    adding = Server.teams.add([], TeamDetails { name: "Hawks" })
     expect joined("ann").send(adding) fails e and e.kind is :forbidden
     expect anonymous().send(Server.teams.list()) fails e and e.kind is :signed_out
   })
@@ -53,7 +62,7 @@ test "a member can't add a team, and a visitor can't list them" {
 test "a scheduler gives a team a coach and a larger allowance" with test_tabs {
   play(() => {
     (admin, cora) = (signed_in("admin"), joined("cora"))
-    _ = admin.send(Server.teams.add(TeamDetails { name: "Hawks" }))
+    _ = admin.send(Server.teams.add([], TeamDetails { name: "Hawks" }))
     tab = admin.open_tab("/teams")
     expect tab.texts(css("tbody td")) == ["Hawks", "No coach yet", "2 hours a week", "Edit"]
     tab.click("Edit Hawks")
@@ -69,8 +78,7 @@ test "a scheduler gives a team a coach and a larger allowance" with test_tabs {
 test "a coach can't raise their own allowance" {
   play(() => {
     (cora, cora_id) = invited("cora")
-    id = signed_in("admin")
-      .send(Server.teams.add(TeamDetails { name: "Hawks", coach_ids: [cora_id] }))
+    id = signed_in("admin").send(Server.teams.add([cora_id], TeamDetails { name: "Hawks" }))
     expect change_team(cora, id, team => team.allowance = 9) fails e and e.kind is :forbidden
   })
 }
@@ -80,10 +88,10 @@ test "a coach has to have an account, and leaves the team if their invitation is
     admin = signed_in("admin")
     admin.send(Server.people.invite("Cora", "cora@example.com", :member))
     cora_id = (admin.send(Server.people.list()).first_where(it => it.is_invited) else never).id
-    id = admin.send(Server.teams.add(TeamDetails { name: "Hawks", coach_ids: [cora_id] }))
+    id = admin.send(Server.teams.add([cora_id], TeamDetails { name: "Hawks" }))
     admin.send(Server.people.withdraw(cora_id))
     expect admin.send(Server.teams.list())[0].coaches.is_empty()
-    expect change_team(admin, id, team => team.coach_ids.push(cora_id)) fails e
+    expect change_coaches(admin, id, ListEdit { added: [cora_id] }) fails e
       and e.message == "One of those coaches no longer has an account."
   })
 }

@@ -11,7 +11,7 @@ with scenarios, test_tabs
 // The admin and Sam each have "Edit" open for Tyke, which has 1 hour a week.
 fn both_editing(coach_ids: List<Text>) -> (Text, BrowserTab, BrowserTab) {
   (admin, (sam, _)) = (signed_in("admin"), invited("sam", :scheduler))
-  tyke = admin.send(Server.teams.add(TeamDetails { name: "Tyke", allowance: 1, coach_ids }))
+  tyke = admin.send(Server.teams.add(coach_ids, TeamDetails { name: "Tyke", allowance: 1 }))
   (mine, theirs) = (admin.open_tab("/teams"), sam.open_tab("/teams"))
   for tab in [mine, theirs] { tab.click("Edit Tyke") }
   (tyke, mine, theirs)
@@ -98,10 +98,13 @@ test "a coach is added or removed only if a scheduler chose that, however a clas
 
     mine.type("Hours a week", "2")
     if answer != "" { theirs.type("Hours a week", "3") }
-    if not has_heard { mine.set_network(:hold_streams) }
-    theirs.click("Save")
-    wait(5s)
-    mine.click("Save")
+    if not has_heard { mine.set_network(:late_request(3s)) }
+    for tab in if has_heard { [theirs, mine] } else { [mine, theirs] } {
+      tab.click("Save")
+      wait(2s)
+    }
+
+    wait(2s)
     if answer != "" {
       mine.click(answer)
       mine.click("Save")

@@ -4,24 +4,26 @@ import text_search
 import widgets/combobox
 import widgets/dialog
 import ../../share/league { Color }
+import ../../share/list_edit { ListEdit }
 import ../../src/people
 import ../../src/teams { ListedTeam, TeamDetails }
 import ./layout { Field, SaveOrCancel }
 
 pub view NewTeamDialog(on.close) {
   var draft = Draft<TeamDetails>.blank()
+  var coach_ids = List<Text>()
 
   <dialog.Dialog aria-label="New team" on.close={on.close()}>
     <form
       edits={edit @draft}
       key={1}
       on.submit={
-        _ = await Server.teams.add(form)
+        _ = await Server.teams.add(@coach_ids, form)
         on.close()
       }
     >
       <h2>"New team"</h2>
-      <TeamFields team={edit @draft}/>
+      <TeamFields team={edit @draft} coach_ids={@coach_ids} on.pick_coaches={@coach_ids = value}/>
       <SaveOrCancel on.cancel={on.close()}/>
     </form>
   </dialog.Dialog>
@@ -29,18 +31,23 @@ pub view NewTeamDialog(on.close) {
 
 pub view EditTeamDialog(team: ListedTeam, on.close) {
   var draft = Draft.of(team.details)
+  var coaches = ListEdit {}
 
   <dialog.Dialog aria-label="Edit team" on.close={on.close()}>
     <form
       edits={edit @draft}
       key={team.tag.id}
       on.submit={
-        await Server.teams.update(team.tag.id, form)
+        await Server.teams.update(team.tag.id, @coaches, form)
         on.close()
       }
     >
       <h2>{team.tag.name}</h2>
-      <TeamFields team={edit @draft}/>
+      <TeamFields
+        team={edit @draft}
+        coach_ids={@coaches.over(team.coach_ids)}
+        on.pick_coaches={@coaches = @coaches.revised(team.coach_ids, value)}
+      />
       <label>
         <input type="checkbox" role="switch" checked={edit @draft.is_playing}/>"Playing this season"
       </label>
@@ -49,10 +56,10 @@ pub view EditTeamDialog(team: ListedTeam, on.close) {
   </dialog.Dialog>
 }
 
-view TeamFields(edit team: Draft<TeamDetails>) {
+view TeamFields(edit team: Draft<TeamDetails>, coach_ids: List<Text>, on.pick_coaches: List<Text>) {
   <Field label="Name" value={edit @team.name} placeholder="U11 Novice" required/>
   <Field label="Hours a week" type="number" value={edit @team.allowance} required/>
-  <CoachPicker ids={@team.coach_ids.value() else []} on.change={@team.coach_ids.set(value)}/>
+  <CoachPicker ids={coach_ids} on.change={on.pick_coaches(value)}/>
   <fieldset class="choices">
     <legend>"Color"</legend>
     for color in Color.all {

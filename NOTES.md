@@ -51,6 +51,7 @@ Trips:
 - A scheduler may make themselves a team's coach, and then sees its children and acts for it like any other.
 - Saving a team adds just the coaches that the scheduler added, and removes just those that they removed. Someone else's changes to its coaches stand, with nothing asked, and the open dialog follows them. A change that both made is done once, and one that was undone before saving isn't made. Only the team's other settings can clash.
 - A parent may list a child on any team, with nobody's approval, even after its coach has taken them off.
+- Saving a child changes their teams in the same way as saving a team changes its coaches, so only the child's name can clash.
 - "Our week" shows a note for each child and team that a coach has taken them off, in every week, with their names as they are now. It goes, for the whole household, when an adult dismisses it, the child is on that team again, or the child is removed. Unticking a team makes no note.
 - After a team's name that ends in s or S, that note has just an apostrophe, as in "Hawks' coach".
 - A length of time, such as "1 h 30 min", is never split across lines.

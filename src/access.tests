@@ -12,7 +12,7 @@ import ./main { play }
 import ./people { invited }
 import ./posting { Pattern, run_of }
 import ./small_league { League }
-import ./teams { TeamDetails }
+import ./teams { TeamDetails, change_team }
 import ./reservations
 
 // This fails if a user can see or change what's another's, or use what's only for staff. It finds
@@ -31,6 +31,10 @@ test "each route keeps users apart" with scenarios {
     :shared_input("/_calls/weekly/*", "date"),
     :shared_input("/_calls/adults/accept", "code"),   // An invitation works for whoever has it.
     :shared_input("/_calls/children/*", "team_ids"),  // A parent may list any team.
+    :shared_input("/_calls/children/update", "added"),
+    :shared_input("/_calls/children/update", "removed"),
+    // Two households may give their own children the same name, which the test takes for an id.
+    :shared_input("/_calls/children/update", "was"),
   ])
 }
 
@@ -93,6 +97,7 @@ fn set_up_users(name: Str) -> Customer {
     admin.send(Server.teams.add([copy user_id, copy leaver_id], details))
   })
 
+  change_team(admin, team_ids[0], team => team.allowance = 3)
   keep_a_household(user, joined("guest-{name}"), "{name}'s household", team_ids)
   leaver.send(Server.adults.accept(new_code(user)))
   take_floor_time(leaver, team_ids[0], monday: 1 + 7 * place)

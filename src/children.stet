@@ -3,6 +3,7 @@ import calls { Edit, Seen }
 import server/backend { Tx, User }
 import server/private_rows { Private }
 import ../share/league { ChildName }
+import ../share/list_edit { ListEdit }
 import ./access
 import ./state { Child, State }
 import ./teams { TeamTag }
@@ -41,12 +42,22 @@ export mutation update(
   user: User,
   edit db: State,
   id: Text,
-  change: Edit<ChildDetails>,
-) -> ChildDetails {
+  team_ids: ListEdit,
+  name: Edit<ChildName>,
+) -> ChildName {
+  // The child joins and leaves just the teams that were ticked and unticked.
+  claim if succeeds {
+    db.children.row(id)?.team_ids == (old db).children.row(id).map(was => team_ids.over(was.team_ids))
+  }
+
   saved = access.own_child(db, user, id)
-  details = change.over(listed(db, user, id).details)
+  details = ChildDetails {
+    name: name.over(listed(db, user, id).details.name),
+    team_ids: team_ids.over(saved.team_ids),
+  }
+
   db.children.put(id, checked_child(db, saved.household_id, details, noted: saved.removed_from))
-  details
+  details.name
 }
 
 export mutation remove(user: User, edit db: State, seen: Seen<ListedChild>) {

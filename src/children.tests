@@ -14,7 +14,7 @@ test "nobody outside a household can edit or remove its child, not even their co
     league = League()
     ann = parent_of("Hill", [("Ava", league.hawks)])
     ava = (ann.send(Server.households.mine()) else never).children[0]
-    renaming = Server.children.update(ava.id, Edit.of(ava.details, ChildDetails { name: "Eve" }))
+    renaming = Server.children.update(ava.id, ListEdit {}, Edit.of("Ava", "Eve"))
     for outsider in [parent_of("Sky", []), league.cora, league.admin] {
       expect outsider.send(renaming) fails e and e.kind is :not_found
       expect outsider.send(Server.children.remove(Seen.of(ava))) fails e and e.kind is :not_found

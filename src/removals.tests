@@ -3,6 +3,7 @@ import tasks
 import test_tabs { css }
 import server/scenarios { TestClient, becomes_true, kill, start }
 import ../share/hours { hour_on }
+import ../share/list_edit { ListEdit }
 import ./adults { guest_of, household_of }
 import ./children { ChildDetails }
 import ./coaching
@@ -27,7 +28,8 @@ fn notes_shown(adult: TestClient, address: Str = "/") -> List<Text> {
 
 fn change_first_child(adult: TestClient, details: ChildDetails) {
   child = household_of(adult).children[0]
-  _ = adult.send(Server.children.update(child.id, Edit.of(child.details, details)))
+  teams = ListEdit {}.revised(child.details.team_ids, details.team_ids)
+  _ = adult.send(Server.children.update(child.id, teams, Edit.of(child.details.name, details.name)))
 }
 
 test "a household is told that a coach took its child off, until one of its adults dismisses that" {

@@ -1,6 +1,7 @@
 import calls { Edit, Seen }
 import server/scenarios { Call, anonymous, served_routes }
 import ../share/hours { hour_on }
+import ../share/list_edit { ListEdit }
 import ./account { joined, signed_in }
 import ./adults { household_of }
 import ./children { ChildDetails }
@@ -62,7 +63,8 @@ test "each form works with the longest text that it allows, and a child on each 
     mia.send(Server.children.add(details))
     child = household_of(mia).children[0]
     expect child.details == details
-    _ = mia.send(Server.children.update(child.id, Edit.of(details, details)))
+    renaming = Edit.of(details.name, details.name)
+    _ = mia.send(Server.children.update(child.id, ListEdit { added: team_ids }, renaming))
     mia.send(Server.children.remove(Seen.of(child)))
   })
 }

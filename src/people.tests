@@ -1,6 +1,6 @@
-import test_tabs { open_tab }
+import test_tabs { css, open_tab }
 import server/scenarios { TestClient, anonymous, checkpoint }
-import ./account { mailed_code, signed_in }
+import ./account { joined, mailed_code, signed_in }
 import ./main { play }
 import ./people
 import ./reset
@@ -59,5 +59,37 @@ test "an admin can disable another, even the first, but not themselves" with sce
     ann.send(Server.people.set_disabled(id_of(ann, "admin"), true))
     expect first.send(Server.people.list()) fails e and e.kind is :signed_out
     expect ann.send(Server.people.set_disabled(ann_id, true)) fails e and e.kind is :forbidden
+  })
+}
+
+fn role_of(name: Str) -> Role {
+  everyone = signed_in("admin").send(Server.people.list())
+  (everyone.first_where(it => it.email == "{name}@example.com") else panic("not listed")).role
+}
+
+const admin_warning = "An admin can demote or disable any other admin, including you."
+const scheduler_warning = "A scheduler can make themselves a coach and see a team's children."
+
+test "an admin is asked before making another, and not before lowering them"
+    with scenarios, test_tabs {
+  play(() => {
+    _ = (joined("Ann"), joined("Bo"))
+    office = signed_in("admin").open_tab("/people")
+    office.click("Make ann@example.com admin")
+    expect role_of("ann") is :member
+    expect office.is_visible("Make Ann (ann@example.com) an admin?")
+    expect office.is_visible(admin_warning)
+    office.click("Cancel")
+    expect role_of("ann") is :member
+
+    office.click("Make ann@example.com admin")
+    office.click("Yes, make admin")
+    expect role_of("ann") is :admin
+    office.click("Make ann@example.com scheduler")
+    expect role_of("ann") is :scheduler and office.count(css("dialog")) == 0
+
+    office.click("Make bo@example.com scheduler")
+    expect office.is_visible("Make Bo (bo@example.com) a scheduler?")
+    expect office.is_visible(scheduler_warning) and role_of("bo") is :member
   })
 }

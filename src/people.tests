@@ -1,5 +1,5 @@
 import test_tabs { css, open_tab }
-import server/scenarios { TestClient, anonymous, checkpoint }
+import server/scenarios { TestClient, anonymous, checkpoint, wait }
 import ./account { joined, mailed_code, signed_in }
 import ./main { play }
 import ./people
@@ -91,5 +91,42 @@ test "an admin is asked before making another, and not before lowering them"
     office.click("Make bo@example.com scheduler")
     expect office.is_visible("Make Bo (bo@example.com) a scheduler?")
     expect office.is_visible(scheduler_warning) and role_of("bo") is :member
+  })
+}
+
+test "a press lowers a role at once, and raises one only after a yes" with scenarios, test_tabs {
+  set_time_limit(2m)
+  (was, asked) = (each(Role.all), each(Role.all))
+  if was == asked { return }
+  play(() => {
+    _ = invited("ann", was)
+    office = signed_in("admin").open_tab("/people")
+    office.click("Make ann@example.com {asked.name}")
+    if asked.rank() > was.rank() {
+      expect role_of("ann") == was
+      expect office.is_visible(if asked is :admin { admin_warning } else { scheduler_warning })
+
+      // Enter is what a second slip of the keys would press.
+      office.press(each("escape", "enter"))
+      expect role_of("ann") == was and office.count(css("dialog")) == 0
+      office.click("Make ann@example.com {asked.name}")
+      office.click("Yes, make {asked.name}")
+    }
+
+    expect role_of("ann") == asked and office.count(css("dialog")) == 0
+  })
+}
+
+test "a press that was meant to lower a role doesn't raise one that's been lowered further"
+    with scenarios, test_tabs {
+  play(() => {
+    ((_, ann_id), (bo, _)) = (invited("ann", :admin), invited("bo", :admin))
+    office = signed_in("admin").open_tab("/people")
+    office.set_network(:late_request(2s))
+    office.click("Make ann@example.com scheduler")
+    bo.send(Server.people.set_role(ann_id, :member))
+    wait(5s)
+    expect role_of("ann") is :member
+    expect office.is_visible("Someone else has already lowered their role further.")
   })
 }

@@ -48,6 +48,7 @@ Trips:
 - Hours are posted up to a year's worth at a time. Any that have started or would overlap others are left out, and the scheduler is told how many.
 - An allowance is the team's. Its coaches share it, and someone who coaches two teams has one for each.
 - An allowance is from 0 to 20 hours. A practice that's over still counts toward it, and one that was canceled doesn't.
+- A button that raises someone's role asks first, with their name, their email address, the role and what it allows. One that lowers a role doesn't ask, and is refused if someone else has lowered it further meanwhile. Inviting someone with a role doesn't ask.
 - A scheduler may make themselves a team's coach, and then sees its children and acts for it like any other.
 - Saving a team adds just the coaches that the scheduler added, and removes just those that they removed. Someone else's changes to its coaches stand, with nothing asked, and the open dialog follows them. A change that both made is done once, and one that was undone before saving isn't made. Only the team's other settings can clash.
 - A parent may list a child on any team, with nobody's approval, even after its coach has taken them off.

@@ -11,6 +11,7 @@ import ./floor
 import ./main { play }
 import ./people { invited }
 import ./posting { Pattern, run_of }
+import ./roles { Role }
 import ./small_league { League }
 import ./teams { TeamDetails, change_team }
 import ./reservations
@@ -102,6 +103,8 @@ fn set_up_users(name: Str) -> Customer {
   leaver.send(Server.adults.accept(new_code(user)))
   take_floor_time(leaver, team_ids[0], monday: 1 + 7 * place)
   plan_every_week(user, team_ids[1], day: 2 + 7 * place)
+  (_, deputy_id) = invited("deputy-{name}", :admin)
+  for role in Role.all.reversed() { admin.send(Server.people.lower_role(deputy_id, role)) }
   Customer {
     people: [user],
     staff: [copy admin, copy clerk],  // They may see every user's data.

@@ -47,7 +47,8 @@ export mutation update(
 ) -> ChildName {
   // The child joins and leaves just the teams that were ticked and unticked.
   claim if succeeds {
-    db.children.row(id)?.team_ids == (old db).children.row(id).map(was => team_ids.over(was.team_ids))
+    db.children.row(id)?.team_ids
+      == (old db).children.row(id).map(was => team_ids.over(was.team_ids))
   }
 
   saved = access.own_child(db, user, id)

@@ -3,6 +3,7 @@
 // each team lists its own coaches.
 import calls
 
+// These go from the lowest to the highest.
 pub type Role = member | scheduler | admin
 
 // The gap is for roles that you add later, since a saved rank can't change its meaning.

@@ -2,6 +2,8 @@
 // import that file here.
 import calls { CallError }
 import site
+import widgets/dialog
+import ../../src/people
 import ./coach_screen
 import ./floor_screen
 import ./household_screen
@@ -13,6 +15,9 @@ import ./reset_screens
 import ./teams_screen
 import ./week_screen
 import ./welcome { Welcome }
+
+// No button raises a role without a yes. One that doesn't ask has to call `lower_role`.
+claim before Server.people.set_role(_, _) { dialog.confirm returned true }
 
 // The page's settings, which an ordinary app leaves as they are.
 const config = site.Config {}

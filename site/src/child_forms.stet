@@ -59,7 +59,12 @@ pub view EditChildDialog(child: ListedChild, all_teams: List<ListedTeam>, on.clo
   </dialog.Dialog>
 }
 
-view ChildFields(edit name: Draft<ChildName>, offered: List<ListedTeam>, team_ids: List<Text>, on.pick_teams: List<Text>) {
+view ChildFields(
+  edit name: Draft<ChildName>,
+  offered: List<ListedTeam>,
+  team_ids: List<Text>,
+  on.pick_teams: List<Text>,
+) {
   <Field label="Name" value={edit @name} required autocomplete="off"/>
   <fieldset class="choices">
     <legend>"Teams"</legend>

@@ -1,6 +1,7 @@
 // The schedulers' list of accounts. For anyone else the query is refused, and they get the error
 // page.
 import text_search
+import widgets/dialog
 import ../../src/account
 import ../../src/people { Person }
 import ../../src/roles { Role }
@@ -57,7 +58,7 @@ view InviteForm(is_admin: Bool) {
       </select>
     </label>
     if is_admin {
-      <p class="muted">"An admin can demote or disable any other admin, including you."</p>
+      <p class="muted">{warning_for(:admin)}</p>
     }
     <button class="primary">"Invite"</button>
   </form>
@@ -76,7 +77,7 @@ view PersonRow(person: Person, is_admin: Bool) {
       for role in Role.all.filter(it => is_admin and it != person.role) key role {
         <button
           aria-label="Make {person.email} {role.name}"
-          on.click={await Server.people.set_role(person.id, role)}
+          on.click={await change_role(person, role)}
         >
           "Make {role.name}"
         </button>
@@ -98,4 +99,24 @@ view PersonRow(person: Person, is_admin: Bool) {
       }
     }
   </li>
+}
+
+// Anyone can join under any name, so the question has their address too.
+fn change_role(person: Person, role: Role) {
+  if Int(role) < Int(person.role) {
+    await Server.people.lower_role(person.id, role)
+  } else if await dialog.confirm(
+    "Make {person.name} ({person.email}) {if role is :admin { "an" } else { "a" }} {role.name}?",
+    detail: warning_for(role),
+    accept: "Yes, make {role.name}",
+    is_destructive: true,
+  ) {
+    await Server.people.set_role(person.id, role)
+  }
+}
+
+table warning_for(role: Role) -> Str {
+  :member    => ""
+  :scheduler => "A scheduler can make themselves a coach and see a team's children."
+  :admin     => "An admin can demote or disable any other admin, including you."
 }

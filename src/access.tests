@@ -9,7 +9,7 @@ import ./coaching
 import ./family_week
 import ./floor
 import ./main { play }
-import ./people { invited }
+import ./people { id_of, invited }
 import ./posting { Pattern, run_of }
 import ./roles { Role }
 import ./small_league { League }
@@ -101,10 +101,9 @@ fn set_up_users(name: Str) -> Customer {
   change_team(admin, team_ids[0], team => team.allowance = 3)
   keep_a_household(user, joined("guest-{name}"), "{name}'s household", team_ids)
   leaver.send(Server.adults.accept(new_code(user)))
+  manage_accounts(admin, name)
   take_floor_time(leaver, team_ids[0], monday: 1 + 7 * place)
   plan_every_week(user, team_ids[1], day: 2 + 7 * place)
-  (_, deputy_id) = invited("deputy-{name}", :admin)
-  for role in Role.all.reversed() { admin.send(Server.people.lower_role(deputy_id, role)) }
   Customer {
     people: [user],
     staff: [copy admin, copy clerk],  // They may see every user's data.
@@ -115,6 +114,16 @@ fn set_up_users(name: Str) -> Customer {
     refused: [(signed_out, "/_calls/account/profile"), (clerk, only_for_admins)],
     leavers: [(leaver, admin.new_call(Server.people.set_disabled(leaver_id, true)))],
   }
+}
+
+// The admin lowers someone to each role, and withdraws an invitation.
+fn manage_accounts(admin: TestClient, name: Str) {
+  for role in Role.all {
+    admin.send(Server.people.lower_role(invited("{role.name}-{name}", :admin).1, role))
+  }
+
+  admin.send(Server.people.invite("late-{name}", "late-{name}@example.com", :member))
+  admin.send(Server.people.withdraw(id_of(admin, "late-{name}")))
 }
 
 // The same hours can't be posted twice, so the others have to try that first. It comes last, when

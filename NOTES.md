@@ -24,6 +24,7 @@ The floor:
 - No team reserves more than its allowance in a week.
 - A team that has stopped playing has no practice ahead. It can't stop while it has one, and can't take one afterward.
 - Once an hour has started, nobody can reserve it, release it or take it down.
+- With allowance left, a coach's page turns to moving only when they choose that.
 - When a practice is released, moved or canceled, its families see a note in their week. It stays unless the team takes that hour again, and follows a practice that moves again.
 
 Every week:
@@ -59,6 +60,7 @@ Trips:
 - Two children on the same team make one practice.
 - A team keeps the hours that it holds when its allowance is lowered.
 - A practice can be moved within its week, even by a team that's over a lowered allowance.
+- A coach's choice to move a practice ends for good once anyone moves, releases or cancels it, even if the team takes that hour again before their page hears of it. The page is then on "Add a practice", or offers only moves if the allowance is used. A dialog that's open for that one move stops offering it.
 - Reserving, moving and releasing each offer "Every week", which is off at first. It means the same weekday and time on the arena's clock, from the week shown onward. "Repeat", on a practice that hasn't started, is a weekly reservation of its hour.
 - A weekly change covers 2 to 52 weeks, counting the one shown. That starts at enough to reach the last of the 52 in which the hour (for a move, the new one) is posted, and 2 at least.
 - A week that can't be done is skipped, with the first reason that applies: "No practice then", "Not posted", "Already started", "Already yours", "Taken by" a team, or "Allowance used". The rest start ticked, and a tick that's cleared stays clear until the dialog is closed.

@@ -15,10 +15,14 @@ pub data Player { key id: Text, name: Text }
 // has every hour of the week at which any of its children practice.
 pub data Family { key id: Text, name: Text, players: List<Player>, practices: List<Hour> }
 
+// An hour that the team has. If it gives that up and takes it again, the id is different.
+pub data Reservation { hour: Hour, id: Text? }
+
 pub data Plan {
   team: TeamTag,
   allowance: Int,
   schedule: FloorWeek,
+  reservations: List<Reservation>,
   families: List<Family>,
   canceled: List<Change>,
 }
@@ -59,8 +63,19 @@ export query plan(user: User, now: Now, db: State, team_id: Text, date: Date?) -
 
   text_order.sort_by(edit families, it => it.name)
 
+  reservations = db.floor
+    .all_with_key(it => it.team_week, (team_id, schedule.week.monday))
+    .to_list()
+    .map(((hour, posting)) => Reservation { hour, id: posting.reservation_id })
   canceled = changes.in_week(db, schedule.week, [team_id]).filter(it => it.outcome is :canceled(_))
-  Plan { team: teams.tag_of(db, team_id), allowance: team.allowance, schedule, families, canceled }
+  Plan {
+    team: teams.tag_of(db, team_id),
+    allowance: team.allowance,
+    schedule,
+    reservations,
+    families,
+    canceled,
+  }
 }
 
 // Anyone can list a child on any team, so its coach can take them off. The household gets a

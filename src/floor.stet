@@ -51,5 +51,7 @@ pub fn shown(db: State, hour: Hour, posting: Posting, now: Moment) -> FloorHour 
 
 // Whether each of these hours is posted, and is shown with the team that has it.
 pub spec fn FloorWeek.is_true_to(self, db: State) -> Bool {
-  every it in @hours { db.floor.row(it.hour) == Posting { team_id: it.team?.id } }
+  every it in @hours {
+    db.floor.row(it.hour) is some(saved) and saved.team_id == it.team?.id
+  }
 }

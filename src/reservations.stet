@@ -27,7 +27,7 @@ export mutation reserve(user: User, edit db: State, edit tx: Tx, team_id: Text, 
   check_open(db, hour, tx.now)
   check_playing(team)
   check_allowance(team, db.hours_held(team_id, hour.date))
-  hand_over(edit db, team_id, hour)
+  hand_over(edit db, edit tx, team_id, hour)
 }
 
 // allow(mass-assignment): an Hour only says which row is meant.
@@ -96,7 +96,7 @@ export mutation move(user: User, edit db: State, edit tx: Tx, team_id: Text, fro
   check_same_week(from, to)
   db.floor.put(from, Posting {})
   leave_directions(edit db.dropped, team_id, from, to)
-  hand_over(edit db, team_id, to)
+  hand_over(edit db, edit tx, team_id, to)
 }
 
 // The practice may have moved before, and the notes at those hours have to follow it too.
@@ -120,8 +120,8 @@ fn leave_directions(
   notes.put((team_id, from), :moved(to))
 }
 
-fn hand_over(edit db: State, team_id: Text, hour: Hour) {
-  db.floor.put(hour, Posting { team_id })
+fn hand_over(edit db: State, edit tx: Tx, team_id: Text, hour: Hour) {
+  db.floor.put(hour, Posting { team_id, reservation_id: tx.new_id() })
   db.dropped.remove((team_id, hour))
 }
 

@@ -23,8 +23,10 @@ pub data Team {
   is_playing: Bool = true,
 }
 
-// An hour that's on the schedule. It has room for just one team.
-pub data Posting { team_id: Text? = none }
+// An hour that's on the schedule. It has room for just one team. `reservation_id` is new each time
+// that a team takes it, and is none if it's open or was taken before those were recorded.
+pub data Posting { team_id: Text? = none, reservation_id: Text? = none }
+  where team_id is not none or reservation_id is none
 
 // By the team's id and the week's Monday.
 pub data FloorIndexes { team_week: store.Index<(Text, Date)> }

@@ -2,7 +2,7 @@
 import ../../share/hours { Hour }
 import ../../share/impact { Choice, Rated, rate }
 import ../../share/words
-import ../../src/coaching { Plan }
+import ../../src/coaching { Plan, Reservation }
 import ./calendar { WeekGrid }
 import ./change_list { ChangeList }
 import ./choice_dialog { ChoiceDialog }
@@ -10,24 +10,26 @@ import ./coach_tiles { OpenTile, OwnTile, TakenTile }
 import ./practice_dialogs { ReleaseDialog, RepeatDialog }
 
 pub view Planner(plan: Plan) {
-  var picked: Hour? = none
-  var opened: Choice? = none
+  // These remember a reservation, and not just its hour, which the team may lose and take again.
+  var picked: Reservation? = none
+  var opened: (Choice, Reservation?)? = none
   var repeating: Hour? = none
   var releasing: Hour? = none
 
   live monday = plan.schedule.week.monday
   live posted = plan.schedule.hours
   live held = @posted.filter(it => it.team?.id == plan.team.id)
-  live movable = @held.filter(it => not it.has_started).map(it => it.hour)
+  live movable =
+    plan.reservations.filter(own => @held.any(it => it.hour == own.hour and not it.has_started))
   live has_room = @held.size < plan.allowance
 
   // Once the allowance is used, moving a practice is all that's left to weigh.
-  live moving = @movable.first_where(hour => hour == @picked)
+  live moving = @movable.first_where(it => it == @picked)
     else if @has_room { none } else { @movable.first() }
 
   live open = @posted.filter(it => it.team is none and not it.has_started)
   live rated = rate(
-    @open.map(it => Choice { hour: it.hour, instead_of: @moving }),
+    @open.map(it => Choice { hour: it.hour, instead_of: @moving?.hour }),
     @held.map(it => it.hour),
     plan.families.map(family => family.practices),
   )
@@ -55,8 +57,8 @@ pub view Planner(plan: Plan) {
     if @posted.is_empty() {
       <p class="empty">"No hours have been posted for this week."</p>
     } else {
-      <BestFits rated={@rated} on.open={@opened = value}/>
-      <p class="muted">{explanation(@moving)}</p>
+      <BestFits rated={@rated} on.open={@opened = (value, @moving)}/>
+      <p class="muted">{explanation(@moving?.hour)}</p>
       <WeekGrid week={plan.schedule.week} open_days={@posted.map(it => it.hour.date)}>
         view tiles(date) {
           for slot in @posted.filter(it => it.hour.date == date) key slot.hour.start {
@@ -64,7 +66,7 @@ pub view Planner(plan: Plan) {
               <OpenTile
                 option={option}
                 has_families={not plan.families.is_empty()}
-                on.open={@opened = option.choice}
+                on.open={@opened = (option.choice, @moving)}
               />
             } else if @held.has(slot) {
               <OwnTile
@@ -81,9 +83,9 @@ pub view Planner(plan: Plan) {
       </WeekGrid>
     }
   </div>
-  if @opened is some(choice) {
+  if @opened is some((choice, giving_up)) {
     is_available = @open.any(it => it.hour == choice.hour)
-      and (choice.instead_of is none or @movable.any(hour => hour == choice.instead_of))
+      and (giving_up is none or @movable.any(it => it == giving_up))
     <ChoiceDialog
       plan={plan}
       choice={choice}
@@ -109,14 +111,19 @@ view Allowance(held: Int, allowance: Int) {
   </p>
 }
 
-view ModePicker(movable: List<Hour>, moving: Hour?, has_room: Bool, on.pick: Hour?) {
+view ModePicker(
+  movable: List<Reservation>,
+  moving: Reservation?,
+  has_room: Bool,
+  on.pick: Reservation?,
+) {
   <div class="segmented modes" role="group" aria-label="What to compare">
     if has_room {
       <button aria-pressed={moving is none} on.click={on.pick(none)}>"Add a practice"</button>
     }
-    for hour in movable key words.day_and_time(hour) {
-      <button aria-pressed={moving == hour} on.click={on.pick(hour)}>
-        "Move {words.day_and_time(hour)}"
+    for own in movable key words.day_and_time(own.hour) {
+      <button aria-pressed={moving == own} on.click={on.pick(own)}>
+        "Move {words.day_and_time(own.hour)}"
       </button>
     }
   </div>

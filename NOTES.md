@@ -23,6 +23,7 @@ The floor:
 - Only a posted hour can be reserved.
 - No team reserves more than its allowance in a week.
 - A team that has stopped playing has no practice ahead. It can't stop while it has one, and can't take one afterward.
+- Taking down an hour never cancels a practice that the scheduler wasn't shown.
 - Once an hour has started, nobody can reserve it, release it or take it down.
 - With allowance left, a coach's page turns to moving only when they choose that.
 - When a practice is released, moved or canceled, its families see a note in their week. It stays unless the team takes that hour again, and follows a practice that moves again.
@@ -67,6 +68,7 @@ Trips:
 - A move's week is listed by its new date, with the old one under it.
 - The list keeps up with the schedule while it's open. If that changes which weeks are ticked, or a ticked week can no longer be done when the confirmation arrives, nothing changes, and the coach is told and confirms again. A change in the figures alone doesn't stop it.
 - A weekly change leaves ordinary practices and ordinary notes. Nothing is reserved later by itself.
+- "Take down" goes by the hour as it's shown at the press, however long the Floor has been open. If the hour or its team changes while the dialog is open, even to change back, the next confirmation changes nothing, and the scheduler is told and confirms again.
 - A closure runs from a first day and time to a later one, on quarter hours from 6 am to midnight, which is the end of its day. It covers up to 14 dates, counting its first and last days whatever their times. It starts as the whole of the week's Monday, or of today if that's later.
 - A closure takes down each posted hour that shares a minute with it, just as "Take down" would, with one reason of up to 200 characters. So an hour that has started stays, and is neither listed nor counted.
 - A closure's list keeps up with the schedule while it's open. If its practices change, even because one has started, the next confirmation changes nothing, and the scheduler is told and confirms again. A change in the open hours, or in a team's name or color, doesn't stop it.

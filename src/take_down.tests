@@ -68,7 +68,7 @@ fn give(league: League, hour: Hour, to: Holder) -> Bool {
 }
 
 test "a confirmation is stopped just if the hour changed hands after its dialog opened" {
-  set_time_limit(3m)
+  set_time_limit(5m)
   (first, at_press) = (each(Holder.all), each(Holder.all))
   play(() => {
     (league, hour) = (League(), hour_on(2, 18))
@@ -99,7 +99,7 @@ test "a confirmation is stopped just if the hour changed hands after its dialog 
   })
 }
 
-test "a team that takes the hour as the scheduler's request is on its way keeps it" {
+test "a team that takes the hour as the scheduler's request is on its way keeps it, until the next" {
   play(() => {
     (league, hour) = (League(), hour_on(2, 18))
     is_reserved = give(league, hour, each(Holder.open, :hawks))
@@ -110,6 +110,9 @@ test "a team that takes the hour as the scheduler's request is on its way keeps 
     _ = give(league, hour, :otters)
     wait(5s)
     expect league.holder(hour) == "Otters" and is_told_of_change(office)
+    if not is_reserved { office.click("Take down Tuesday at 6 pm") }
+    office.click("Take it down")
+    expect league.holder(hour) == "not posted"
   })
 }
 

@@ -1,5 +1,5 @@
 // The whole league's week at the box. A scheduler posts hours here.
-import calls
+import calls { Seen }
 import icons { Icon }
 import time { Date }
 import ../../share/words
@@ -59,7 +59,6 @@ view FloorScreen(edit week: Date? = none) at "/floor" in Shell {
 }
 
 view FloorTile(posted: FloorHour, is_scheduler: Bool) {
-  live decision = calls.deciding_on(posted)
   var is_asking = false
 
   <li
@@ -82,7 +81,8 @@ view FloorTile(posted: FloorHour, is_scheduler: Bool) {
         data-tip="Take down"
         on.click={
           if posted.team is none {
-            await Server.posting.take_down(@decision.seen, "")
+            // allow(unchecked-edit): this cancels nothing, and is refused if a team has the hour.
+            await Server.posting.take_down(Seen.of(posted), "")
           } else {
             @is_asking = true
           }
@@ -92,11 +92,7 @@ view FloorTile(posted: FloorHour, is_scheduler: Bool) {
       </button>
     }
     if @is_asking {
-      <CancelDialog
-        posted={posted}
-        on.confirm={await Server.posting.take_down(@decision.seen, value)}
-        on.close={@is_asking = false}
-      />
+      <CancelDialog posted={posted} on.close={@is_asking = false}/>
     }
   </li>
 }

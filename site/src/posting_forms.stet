@@ -1,4 +1,5 @@
 // The dialogs in which a scheduler changes the schedule.
+import calls { Seen }
 import widgets/dialog
 import widgets/toasts
 import ../../share/hours { Week, Weekday, earliest_start, latest_start }
@@ -72,16 +73,45 @@ pub view ClearDialog(week: Week, on.close) {
   </dialog.Dialog>
 }
 
-pub view CancelDialog(posted: FloorHour, on.confirm: Reason, on.close) {
+const changed_meanwhile =
+  "Nothing was done, because this has changed since you opened it. Please check it and try again."
+
+pub view CancelDialog(posted: FloorHour, on.close) {
+  // Whether the hour has changed since the scheduler opened this, or was last told that it had.
+  // `calls.deciding_on` would miss a change that came with the answer to an earlier press.
+  var has_changed = false
+  var latest = posted
+
+  task notice_change {
+    restart on posted
+
+    if posted != @latest { @has_changed = true }
+    @latest = posted
+  }
+
+  fn take_down(reason: Reason) {
+    if @has_changed {
+      @has_changed = false
+      fail calls.invalid(changed_meanwhile)
+    }
+
+    // allow(unchecked-edit): `has_changed` has covered what a refresh brought.
+    await Server.posting.take_down(Seen.of(posted), reason) catch error {
+      await next_draw()  // The change that this refusal tells of comes with it.
+      if error.code == "changed_elsewhere" { @has_changed = false }
+      fail error
+    }
+  }
+
   <dialog.Dialog aria-label="Cancel a practice" on.close={on.close()}>
-    <form on.submit={await on.confirm(form)}>
+    <form on.submit={await take_down(form)}>
       <h2>"Take down {words.day_and_time(posted.hour)}?"</h2>
       if posted.team is some(team) {
         <p>
           "This cancels a practice for {team.name}. Its coaches and families will see a note in their week."
         </p>
       }
-      <Field label="What should they be told?" name="value" placeholder="The arena is closed."/>
+      <Field label="What should they be told?" name="reason" placeholder="The arena is closed."/>
       <footer>
         <button type="button" on.click={on.close()}>"Keep it"</button>
         <button class="danger">"Take it down"</button>

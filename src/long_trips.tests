@@ -4,12 +4,13 @@ import server/scenarios { TestClient, wait }
 import ../share/hours { Hour, hour_on }
 import ../share/league { ChildName, TeamName }
 import ./account { signed_in }
+import ./children { ChildDetails }
 import ./floor
 import ./main { play }
 import ./people { invited }
 import ./posting { Pattern, run_of }
 import ./reservations
-import ./small_league { parent_of }
+import ./small_league { League, parent_of }
 import ./teams { TeamDetails, change_team }
 
 with scenarios, test_tabs
@@ -40,6 +41,11 @@ fn expect_readable(tab: BrowserTab) {
   pieces = tab.bounding_boxes(css(".practice > *, .gap > *"))
   expect pieces.all(piece => is_inside(piece, card))
   expect not tab.overflows_horizontally(css("html, .trip, .strip, .strip > *, .practice > *"))
+  tiles = tab.bounding_boxes(css(".strip > *"))
+  for i in 1..tiles.size {
+    (before, tile) = (tiles[i - 1], tiles[i])
+    expect tile.x >= before.x + before.width or tile.y >= before.y + before.height
+  }
 }
 
 test "an evening of five practices fits its card on a phone and a tablet" {
@@ -64,5 +70,79 @@ test "an evening of five practices fits its card on a phone and a tablet" {
       expect tab.count(css(".practice")) == 5 and tab.count(css(".gap", text: "15 min wait")) == 4
       expect_readable(tab)
     }
+  })
+}
+
+type Naming = short | spaced | unbroken
+
+// W is the widest letter. The number makes each name different.
+fn name_for(naming: Naming, number: Int, limit: Int) -> Text {
+  match naming {
+    :short => "Katsi{number}"
+    :spaced => "{number} {"Six Nations ".repeat(5)}".first_bytes(limit)
+    :unbroken => "{number}".pad_end(limit, fill: 'W')
+  }
+}
+
+test "a trip of any length, with names of any length, can be read at any width and in print" {
+  set_time_limit(5m)
+
+  // The last three fill the whole day.
+  (count, changeover) = each((1, 0), (4, 30), (12, 30), (14, 15), (18, 0))
+  naming = each(Naming.all)
+  play(() => {
+    names = List.filled_by(count + 1, i => TeamName(name_for(naming, i, 30)))
+    ids = fill_floor(Pattern { ..run_of(count, hour_on(6, 6)), changeover }, names)
+
+    // The first team has two of the children, and the last has no floor time.
+    players = (ids + [ids[0]]).map(id => (ChildName(name_for(naming, 1, 60)), copy id))
+    tab = parent_of("Hill", players).open_tab("/")
+    expect tab.count(css(".trip")) == 1 and tab.count(css(".practice")) == count
+    for is_printing in [false, true] {
+      tab.set_printing(is_printing)
+      for width in [360, 600, 735, 736, 800, 1024, 1920] {
+        tab.resize(width, 800)
+        expect_readable(tab)
+
+        // A tile that was squeezed to a sliver would fit too, with a letter on each line.
+        lines = tab.bounding_boxes(css(".practice time"))
+        expect lines.all(line => line.height < 24.0)
+        if naming is :short {
+          expect tab.bounding_boxes(css(".practice span")).all(line => line.height < 24.0)
+          expect tab.bounding_boxes(css(".practice strong"))[1..].all(line => line.height < 24.0)
+        }
+      }
+    }
+  })
+}
+
+test "a trip that has room is one row, drawn to scale" {
+  play(() => {
+    league = League()
+    league.reserve(league.hawks, hour_on(2, 17))
+    league.reserve(league.otters, hour_on(2, 20))
+    tab = parent_of("Hill", [("Ava", league.hawks), ("Ben", league.otters)]).open_tab("/")
+    for width in [768, 1280] {
+      tab.resize(width, 800)
+      (strip, tiles) = (tab.bounding_box(css(".strip")), tab.bounding_boxes(css(".strip > *")))
+      for i, share in [0.25, 0.5, 0.25] {
+        expect tiles[i].y == strip.y and (tiles[i].width - share * strip.width).abs() < 6.0
+      }
+    }
+  })
+}
+
+test "on a phone, the longest team name stays clear of a child's buttons, and on its coach's screen" {
+  naming = each(Naming.spaced, :unbroken)
+  play(() => {
+    league = League()
+    change_team(league.admin, league.hawks, team => team.name = name_for(naming, 1, 30))
+    home = parent_of("Hill", [("Ava", league.hawks)]).open_tab("/household")
+    for tab in [home, league.cora.open_tab("/coach/{league.hawks}")] {
+      tab.resize(360, 800)
+      expect not tab.overflows_horizontally(css("html, h1, .badges"))
+    }
+
+    expect not home.bounding_box(css(".children .team")).overlaps(home.bounding_box("Edit Ava"))
   })
 }

@@ -58,6 +58,7 @@ Trips:
 - "Our week" shows a note for each child and team that a coach has taken them off, in every week, with their names as they are now. It goes, for the whole household, when an adult dismisses it, the child is on that team again, or the child is removed. Unticking a team makes no note.
 - After a team's name that ends in s or S, that note has just an apostrophe, as in "Hawks' coach".
 - A length of time, such as "1 h 30 min", is never split across lines.
+- A trip's practices and waits all stay inside its card, at any width from 360 px and in print. They're stacked on a phone. Elsewhere they're drawn to scale as far as their words allow, and go on to another row if they don't fit.
 - Two children on the same team make one practice.
 - A team keeps the hours that it holds when its allowance is lowered.
 - A practice can be moved within its week, even by a team that's over a lowered allowance.

@@ -11,6 +11,9 @@
 .shell > header > nav a[aria-current] { color: white; background: #ffffff21 }
 .shell > header > nav svg { color: inherit }
 
+/* A name may be longer than a phone is wide, with no space to break at. */
+main h1, main > p, .badges { overflow-wrap: anywhere }
+
 dialog:has(> form) { width: 30rem }
 dialog > form > footer:last-child { position: sticky; bottom: -1.5rem; z-index: 5; margin-bottom: -1.5rem; padding-bottom: 1.25rem; background: var(--popover) }
 .labeled { display: grid; gap: .35rem }
@@ -37,6 +40,7 @@ dialog.roomy[open] { width: 50rem }
 
 .team { display: inline-block; padding: .1rem .6rem; border-radius: 1rem; font-size: .85rem; font-weight: 600; white-space: nowrap; color: var(--team-ink); background: var(--team-tint) }
 .badges { display: flex; flex-wrap: wrap; gap: .3rem; margin-top: .2rem }
+.badges .team { white-space: normal }
 .choices { display: flex; flex-flow: row wrap; gap: .5rem }
 .choice { padding: .3rem .6rem; border: 1px solid var(--border); border-radius: var(--radius) }
 .choice:has(:checked) { border-color: var(--team, var(--primary)); background: var(--team-tint, var(--accent)) }

@@ -4,7 +4,6 @@ import server/scenarios { TestClient, wait }
 import ../share/hours { Hour, hour_on }
 import ../share/league { ChildName, TeamName }
 import ./account { signed_in }
-import ./children { ChildDetails }
 import ./floor
 import ./main { play }
 import ./people { invited }
@@ -125,8 +124,10 @@ test "a trip that has room is one row, drawn to scale" {
     for width in [768, 1280] {
       tab.resize(width, 800)
       (strip, tiles) = (tab.bounding_box(css(".strip")), tab.bounding_boxes(css(".strip > *")))
+
+      // The tiles give up 6 px in all, for the two spaces between them.
       for i, share in [0.25, 0.5, 0.25] {
-        expect tiles[i].y == strip.y and (tiles[i].width - share * strip.width).abs() < 6.0
+        expect tiles[i].y == strip.y and (tiles[i].width - share * strip.width).abs() <= 6.0
       }
     }
   })

@@ -1,4 +1,5 @@
-// Draws each trip as a strip of practices and waits. A week's strips are all to one scale.
+// Draws each trip as a strip of practices and waits. A week's strips are all to one scale, as
+// far as their words allow.
 import icons { Icon }
 import time { Date }
 import ../../share/hours { hour_length }
@@ -32,13 +33,14 @@ view Strip(practices: List<Practice>, scale: Int) {
     for i, practice in practices key practice.hour.start {
       gap = if i == 0 { 0 } else { practice.hour.start - practices[i - 1].hour.end() }
       if gap > 0 {
-        <li class="gap" style.flex-basis="{gap * 100 / scale}%">
+        <li class="gap" style.flex-grow="{gap}" style.--share="{gap * 100 / scale}%">
           <span><Length minutes={gap}/>" wait"</span>
         </li>
       }
       <li
         class="practice color-{practice.team.color.name}"
-        style.flex-basis="{hour_length * 100 / scale}%"
+        style.flex-grow="{hour_length}"
+        style.--share="{hour_length * 100 / scale}%"
       >
         <time>{words.clock(practice.hour.start)}</time>
         <strong>{practice.players.join(" & ")}</strong>

@@ -12,7 +12,7 @@
 .shell > header > nav svg { color: inherit }
 
 /* A name may be longer than a phone is wide, with no space to break at. */
-main h1, main > p, .badges { overflow-wrap: anywhere }
+main h1, main > p, dialog h2, .badges { overflow-wrap: anywhere }
 
 dialog:has(> form) { width: 30rem }
 dialog > form > footer:last-child { position: sticky; bottom: -1.5rem; z-index: 5; margin-bottom: -1.5rem; padding-bottom: 1.25rem; background: var(--popover) }

@@ -130,3 +130,14 @@ test "a press that was meant to lower a role doesn't raise one that's been lower
     expect office.is_visible("Someone else has already lowered their role further.")
   })
 }
+
+test "on a phone, the question shows all of a long name and address" with scenarios, test_tabs {
+  play(() => {
+    name = "w".repeat(64)
+    _ = joined(name)
+    office = signed_in("admin").open_tab("/people")
+    office.resize(360, 800)
+    office.click("Make {name}@example.com admin")
+    expect not office.overflows_horizontally(css("dialog, dialog h2"))
+  })
+}

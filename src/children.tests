@@ -82,3 +82,22 @@ test "a child joins or leaves a team only if one of two adults who are editing c
     expect listed.has("Otters") and listed.has("Pines") == not was_on
   })
 }
+
+test "two adults clash over a child's name alone, and neither answer touches their teams"
+    with test_tabs {
+  (answer, name) = each(("Keep mine", "Eve"), ("Use theirs", "Ada"))
+  play(() => {
+    mia = parent_of("Hill", [("Ava", League().hawks)])
+    (mine, theirs) = (mia.open_tab("/household"), guest_of(mia, "jo").open_tab("/household"))
+    for (tab, typed, team) in [(mine, "Eve", "Otters"), (theirs, "Ada", "Hawks")] {
+      tab.click("Edit Ava")
+      tab.type("Name", typed)
+      tab.click(team)
+    }
+
+    theirs.click("Save")
+    wait(5s)
+    for button in ["Save", answer, "Save"] { mine.click(button) }
+    expect mine.texts(css(".children :is(strong, .team)")) == [name, "Otters"]
+  })
+}

@@ -35,6 +35,26 @@ test "a scheduler adds teams, which are listed youngest first" with test_tabs {
   })
 }
 
+test "a new team gets the coach that was picked for it, and the next starts with none"
+    with test_tabs {
+  play(() => {
+    _ = joined("cora")
+    tab = signed_in("admin").open_tab("/teams")
+    for name in ["Hawks", "Otters"] {
+      tab.click("Add a team")
+      tab.type("Name", name)
+      if name == "Hawks" {
+        tab.type("Coached by", "cor")
+        tab.click("cora (cora@example.com)")
+      }
+
+      tab.click("Save")
+    }
+
+    expect tab.texts(css("tbody td:nth-child(2)")) == ["cora", "No coach yet"]
+  })
+}
+
 test "a taken name and an impossible allowance are explained" with test_tabs {
   play(() => {
     admin = signed_in("admin")

@@ -61,6 +61,20 @@ test "a clash is over the hours alone, and both schedulers' changes to the coach
   })
 }
 
+test "a coach who is removed while another's name is being typed stays removed" {
+  play(() => {
+    ((_, cora_id), _) = (invited("cora"), invited("dana"))
+    (_, mine, theirs) = both_editing([cora_id])
+    mine.type("Coached by", "dana")
+    remove_coach(theirs, "cora")
+    theirs.click("Save")
+    wait(5s)
+    mine.click("dana (dana@example.com)")
+    mine.click("Save")
+    expect mine.texts(css("tbody td")) == ["Tyke", "dana", "1 hour a week", "Edit"]
+  })
+}
+
 type Touch = leaves | changes | changes_and_undoes
 
 // Whether someone coaches the team at first, and what each scheduler then does about that.

@@ -15,7 +15,7 @@ It's written in Stet, and needs Node 22.15 or later.
 
 Open http://127.0.0.1:8081 and sign in with those. Add teams under Teams and hours under Floor. People, in the account menu, invites coaches and makes more schedulers. Parents make their own accounts, with a code that's mailed to them, which `stet run` prints. The server also starts with no settings, but nobody can schedule until there's an admin.
 
-Choose schedulers with care. One can make anyone a team's coach, including themselves, and a coach sees that team's children. Any admin can demote or disable the others.
+Choose schedulers with care. One can make anyone a team's coach, including themselves, and a coach sees that team's children. Any admin can demote or disable the others. People asks before it raises anyone's role.
 
 ## Who can join
 Anyone with an email address can make an account, so a stranger can. They then see the teams, their coaches' names and the floor schedule, which says when each children's team is at the box. They see no child's name and no other household. They can also list a made-up child on any team, which sways its coach's figures, and list it again after the coach takes it off. Someone who isn't signed in sees none of this.
@@ -53,7 +53,7 @@ The rules above would all hold if every request were refused. So these four requ
 - If a team is playing and has allowance left, its coach gets any open hour that hasn't started.
 - A coach can release any of their team's hours that hasn't started.
 - A playing team's coach can move a practice to any open hour in its week, if neither hour has started.
-- A scheduler can take down any hour that hasn't started, if it's still as they saw it.
+- A scheduler can take down any hour that hasn't started, if it's still as they saw it, and not otherwise.
 
 Weekly changes and closures are proved to work too, as below. That any other change works is only tested.
 
@@ -75,6 +75,12 @@ This is in src/closing.stet.
 - **The list** has just those practices, in order. Afterward, the scheduler is given the true numbers of hours and practices that went.
 
 Only tested: the number of hours and the teams' names that are shown beforehand, and that only a scheduler gets the list.
+
+### Only what was chosen
+- **Saving a team** adds just the coaches that it's asked to add, and removes just those that it's asked to remove. Nobody else comes to coach any team by it (`teams.update`). Saving a child does the same with their teams (`children.update`). Only tested: that the form asks for what the person chose, and clashes over nothing but the other settings.
+- **Giving a role.** The page sends `people.set_role` only after a yes to a question (site/src/app.stet). Only tested: what the question says, and that `people.lower_role`, which doesn't ask, never raises a role.
+
+That a coach's choice to move a practice ends with that practice is only tested. So is which hour and team the Floor sends as the ones that a scheduler saw.
 
 ### Households and privacy
 - **Accepting an invitation** works only with its code (`adults.accept`).
@@ -101,6 +107,8 @@ Only tested: the number of hours and the teams' names that are shown beforehand,
 - src/changes.tests follows practices through generated moves, releases and cancellations, and checks that each note leads to the right hour.
 - src/weekly_model.tests compares generated weekly changes with a plain model of the floor, and with doing one hour alone. src/weekly_page.tests compares the list with each week's own tile, and changes the schedule as the coach confirms.
 - src/closing_model.tests compares generated closures with a plain model, and with taking down each hour alone. src/closing_page.tests changes the schedule as the scheduler confirms, and cancels 252 practices on a phone.
+- src/teams_page.tests and src/children.tests have two people make every pair of changes to one coach or one team. src/move_choice.tests ends a practice in every way, while its coach's page is watching, hidden, offline or in another week. src/take_down.tests has an hour change hands before and after its dialog opens.
+- src/long_trips.tests measures trips of 1 to 18 practices with the longest names, from 360 px up and with the print styles.
 - Scenes open the real page as each kind of person. They also race coaches for an hour, lose replies, crash the server and let hours go by.
 - src/access.tests and src/coaching.tests look for a child's name or teams, a household's name or invitation, or an email address reaching someone who shouldn't see it, in any reply or refusal. If they report a write that they can't make up, add it to src/every_write.tests. They can't make up every weekly list and change either, so that file sends one of each kind, and src/weekly.tests has outsiders try them all.
 - src/routes.tests sends every route a request that's too large, and sends the forms with their longest text.

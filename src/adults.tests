@@ -196,6 +196,21 @@ test "someone is told to leave their household only for a link that leads into a
 
 const dead_link = "That invitation no longer works. Ask for a new one."
 
+test "a link that's withdrawn on the page lets nobody in, and another can be made" with test_tabs {
+  play(() => {
+    mia = parent_of("Hill", [("Ava", League().hawks)])
+    tab = mia.open_tab("/household")
+    tab.click("Invite an adult")
+    link = tab.value("Invitation link")
+    tab.click("Withdraw")
+    expect tab.is_visible("Invite an adult")
+
+    jo = joined("jo").open_tab("/{link.cut_last('/').1 else ""}")
+    jo.click("Join the household")
+    expect jo.is_visible(dead_link) and household_of(mia).adults.size == 1
+  })
+}
+
 test "disabling an adult ends their household's link for good, and changes nothing else"
     with test_tabs {
   play(() => {

@@ -36,6 +36,24 @@ test "a scheduler cancels a practice, and just its families and its coach are to
   })
 }
 
+test "someone who lists a child afterward reads why a practice was canceled, in just its week" {
+  play(() => {
+    league = League()
+    league.reserve(league.hawks, hour_on(9, 18))
+    office = league.admin.open_tab("/floor?week=2027-03-08")
+    office.click("Take down Tuesday at 6 pm")
+    office.type("What should they be told?", "The roof is leaking.")
+    office.click("Take it down")
+
+    tab = parent_of("Stranger", [("Zed", league.hawks)]).open_tab("/?week=2027-03-15")
+    expect tab.is_visible("Mar 15 – Mar 21") and tab.texts(css(".changes li")).is_empty()
+    tab.click("Previous week")
+    expect tab.is_visible("Mar 8 – Mar 14")
+    expect tab.texts(css(".changes li"))
+      == ["Hawks: the league canceled Tuesday at 6 pm. The roof is leaking."]
+  })
+}
+
 test "a family is told where a practice has moved, for as long as that's true" {
   play(() => {
     (league, tuesday, thursday) = (League(), hour_on(2, 17), hour_on(4, 18))

@@ -101,3 +101,18 @@ test "two adults clash over a child's name alone, and neither answer touches the
     expect mine.texts(css(".children :is(strong, .team)")) == [name, "Otters"]
   })
 }
+
+test "a change to a child ten minutes ago stops their removal once" with test_tabs {
+  play(() => {
+    mia = parent_of("Hill", [("Ava", League().hawks)])
+    (mine, theirs) = (mia.open_tab("/household"), guest_of(mia, "jo").open_tab("/household"))
+    for button in ["Edit Ava", "Hawks", "Save"] { theirs.click(button) }
+    wait(10m)
+    expect mine.is_visible("Not on a team")
+    for button in ["Remove Ava", "Yes, remove"] { mine.click(button) }
+    expect mine.screen().contains("this has changed since you")
+    expect household_of(mia).children.size == 1
+    for button in ["Remove Ava", "Yes, remove"] { mine.click(button) }
+    expect household_of(mia).children.is_empty()
+  })
+}

@@ -61,3 +61,18 @@ test "clearing some days leaves their reserved and past hours, and every other d
       == ["Mar 2", "5 pm", "Mar 3", "7 pm", "Mar 4", "5 pm", "7 pm", "8 pm"]
   })
 }
+
+test "a scheduler is told of both the hours that overlapped and those that had passed" {
+  play(() => {
+    move_clock(13h + 30m)  // to 5:30 pm
+    admin = signed_in("admin")
+    _ = admin.send(Server.posting.post(run_of(1, hour_on(1, 19))))
+    tab = admin.open_tab("/floor")
+    for button in ["Post hours", "Mon", "Post"] { tab.click(button) }
+    expect tab.is_visible(
+      "Posted 2 hours. Left out 1 that overlapped others. Left out 1 that had passed."
+    )
+    expect tab.texts(css(".day:not(.closed) :is(h3, time)"))
+      == ["Monday Mar 1", "6 pm", "7 pm", "8 pm"]
+  })
+}

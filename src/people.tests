@@ -62,6 +62,20 @@ test "an admin can disable another, even the first, but not themselves" with sce
   })
 }
 
+test "a search of People goes by name or address, in any case" with scenarios, test_tabs {
+  play(() => {
+    _ = (joined("Cora"), joined("Otto"))
+    office = signed_in("admin").open_tab("/people")
+    for (search, names) in [
+      ("COR", "Cora"), ("otto@", "Otto"), ("zed", ""), ("", "Admin Cora Otto"),
+    ] {
+      office.type("Search", search)
+      expect office.texts(css(".list li")).map(row => Text(row.cut(' ').0)).join(" ") == names
+      expect office.is_visible("Nobody matches that.") == (search == "zed")
+    }
+  })
+}
+
 fn role_of(name: Str) -> Role {
   everyone = signed_in("admin").send(Server.people.list())
   (everyone.first_where(it => it.email == "{name}@example.com") else panic("not listed")).role

@@ -275,3 +275,19 @@ test "of four best fits the earliest three are named, and one for a move makes t
     expect league.holder(hour_on(3, 20)) == "Hawks" and league.holder(hour_on(2, 17)) == "open"
   })
 }
+
+test "a move that only trades one wait for another says that it's no more than now" {
+  play(() => {
+    league = League()
+    _ = parent_of("Hill", [("Ava", league.hawks), ("Ben", league.otters)])
+    for day in [2, 4] { league.reserve(league.otters, hour_on(day, 17)) }
+    league.reserve(league.hawks, hour_on(2, 19))
+    tab = league.cora.open_tab("/coach/{league.hawks}")
+    tab.click("Move Tuesday at 7 pm")
+    expect figures(tab, "Thursday at 7 pm") == "Same trips, Wait up to 1 h"
+    tab.click("Thursday at 7 pm")
+    expect tab.texts(css("dialog dd")) == ["0", "0", "1", "1 h"]
+    expect tab.texts(css("tbody :is(td:nth-child(3), .two-lines > *)"))
+      == ["Hill", "Ava", "No change", "1 h", "No more than now"]
+  })
+}

@@ -1,5 +1,6 @@
 import calls { Edit, Seen }
 import tasks
+import test_tabs { css }
 import server/scenarios { kill, move_clock, start }
 import ../share/hours { hour_on }
 import ../share/list_edit { ListEdit }
@@ -8,6 +9,7 @@ import ./floor
 import ./posting { run_of }
 import ./small_league { League }
 import ./teams { TeamDetails, change_coaches, change_team }
+import ./weekly
 
 with scenarios
 
@@ -141,6 +143,22 @@ test "a team has to give up its hours before it stops playing, and then can't ta
     change_team(league.admin, league.hawks, team => team.is_playing = false)
     expect league.reserve(league.hawks, hour) fails e
       and e.message == "Your team isn't playing this season."
+  })
+}
+
+test "a team that has stopped is forbidden its list, and is told of a missing hour first"
+    with test_tabs {
+  play(() => {
+    (league, tuesday) = (League(), hour_on(2, 18))
+    change_team(league.admin, league.hawks, team => team.is_playing = false)
+    expect league.admin.open_tab("/teams").texts(css("tbody tr:nth-of-type(1) td"))
+      == ["Hawks", "cora", "Not playing", "Edit"]
+    expect league.cora.send(Server.weekly.list(league.hawks, :reserve(tuesday))) fails e
+      and (e.kind, e.message) == (:forbidden, "Your team isn't playing this season.")
+    expect league.reserve(league.hawks, tuesday) fails e
+      and (e.kind, e.message) == (:invalid, "Your team isn't playing this season.")
+    expect league.reserve(league.hawks, hour_on(5, 18)) fails e
+      and (e.kind, e.message) == (:invalid, "That hour is no longer on the schedule.")
   })
 }
 

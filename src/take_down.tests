@@ -130,3 +130,19 @@ test "a change of team that comes with the answer to an earlier press stops the 
     expect league.holder(hour) == "Otters" and is_told_of_change(office)
   })
 }
+
+test "a reason of 201 characters is refused, and the scheduler can then keep the hour" {
+  play(() => {
+    (league, hour) = (League(), hour_on(2, 18))
+    hill = parent_of("Hill", [("Ava", league.hawks)])
+    league.reserve(league.hawks, hour)
+    office = league.admin.open_tab("/floor")
+    office.click("Take down Tuesday at 6 pm")
+    office.type("What should they be told?", "a".repeat(201))
+    office.click("Take it down")
+    expect office.is_visible("Keep it to 200 characters.")
+    office.click("Keep it")
+    expect office.count(css("dialog")) == 0 and league.holder(hour) == "Hawks"
+    expect hill.open_tab("/").texts(css(".changes li")).is_empty()
+  })
+}

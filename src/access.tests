@@ -8,11 +8,11 @@ import ./every_write { change_the_floor, keep_a_household, plan_a_week, plan_eve
 import ./coaching
 import ./family_week
 import ./floor
+import ./leagues { League }
 import ./main { play }
 import ./people { id_of, invited }
 import ./posting { Pattern, run_of }
 import ./roles { Role }
-import ./small_league { League }
 import ./teams { TeamDetails, change_team }
 import ./reservations
 

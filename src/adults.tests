@@ -6,9 +6,9 @@ import server/scenarios { TestClient, move_clock, start }
 import ./account { join_by_form, joined, signed_in }
 import ./coaching
 import ./households { OwnHousehold }
+import ./leagues { League, parent_of }
 import ./main { play, play_with }
 import ./people { invited }
-import ./small_league { League, parent_of }
 
 with scenarios
 

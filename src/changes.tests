@@ -4,8 +4,8 @@ import server/scenarios { TestClient }
 import ../share/hours { hour_on }
 import ./family_week
 import ./floor
+import ./leagues { League, parent_of }
 import ./main { play }
-import ./small_league { League, parent_of }
 import ./posting
 import ./reservations
 

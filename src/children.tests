@@ -1,7 +1,7 @@
 import test_tabs { css }
 import server/scenarios { wait }
+import ./leagues { League, parent_of }
 import ./main { play }
-import ./small_league { League, parent_of }
 import ./account { joined }
 import ./adults { guest_of, household_of }
 import ./coaching

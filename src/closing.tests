@@ -4,10 +4,10 @@ import ../share/hours { hour_on, march, midnight }
 import ./changes { Change }
 import ./family_week
 import ./floor
+import ./leagues { Spring, busy_spring }
 import ./main { play }
 import ./posting { run_of }
 import ./reservations
-import ./spring_league { Spring }
 import ./teams { change_team }
 
 with scenarios
@@ -29,13 +29,6 @@ pub fn between(first: Hour, last: Hour) -> Closure {
     last_day: last.date,
     last_time: last.start,
   }
-}
-
-// The spring league, in which Tyke also has March 2 at 6 pm.
-pub fn busy_spring() -> Spring {
-  league = Spring()
-  league.tyke_takes(hour_on(2, 18))
-  league
 }
 
 // How many hours would go, and each practice with its team's name.
@@ -152,7 +145,7 @@ test "nothing changes if a listed practice has gone, has moved or is now another
       league.cora.send(Server.reservations.move(league.tyke, hour, hour_on(each(2, 4), 19)))
     } else {
       league.cora.send(Server.reservations.release(league.tyke, hour))
-      if each(false, true) { league.novice_takes(hour) }
+      if each(false, true) { league.reserve(league.novice, hour) }
     }
 
     notes = notes_of(league.hill, 2)
@@ -169,7 +162,7 @@ test "a change in the open hours, in a team's name or on another day doesn't sto
     _ = league.admin.send(Server.posting.clear_open(march(2), march(2)))
     _ = league.admin.send(Server.posting.post(run_of(1, hour_on(2, 23))))
     change_team(league.admin, league.tyke, team => team.name = "Tykes")
-    league.novice_takes(hour_on(4, 17))
+    league.reserve(league.novice, hour_on(4, 17))
     expect league.admin.send(Server.closing.confirm(closure, seen, ""))
       == Closed { hours: 3, practices: 2 }
   })

@@ -5,10 +5,10 @@ import ../share/hours { Hour, hour_on, march }
 import ./changes { Change }
 import ./closing { Closed, Closure, notes_of, seen_by }
 import ./floor { FloorHour }
+import ./leagues { League, parent_of }
 import ./main { play }
 import ./posting { Pattern, run_of }
 import ./reservations
-import ./small_league { League, parent_of }
 import ./teams { change_team }
 
 with scenarios
@@ -53,14 +53,11 @@ test "a closure leaves just what taking down each of its hours alone would" (
       open = whole_floor(league).filter(it => it.hour.date.day == practice.day and it.team is none)
       if open.is_empty() { continue }
       hour = open[Int(practice.index) % open.size].hour
-      (coach, id) = if practice.is_hawks {
-        (league.cora, league.hawks)
-      } else {
-        (league.otto, league.otters)
+      id = if practice.is_hawks { league.hawks } else { league.otters }
+      league.reserve(id, hour)
+      if practice.is_released {
+        league.coach_of(id).send(Server.reservations.release(id, hour))
       }
-
-      coach.send(Server.reservations.reserve(id, hour))
-      if practice.is_released { coach.send(Server.reservations.release(id, hour)) }
     }
 
     // A scene starts at 4 am, so this is an hour early until the clocks change.

@@ -4,12 +4,12 @@ import server/scenarios { TestClient, becomes_true, kill, move_clock, start, wai
 import ../share/deeds { schedule_changed }
 import ../share/hours { hour_on, march }
 import ./account { signed_in }
-import ./closing { busy_spring, notes_of, seen_by, starts_on, whole_days }
+import ./closing { notes_of, seen_by, starts_on, whole_days }
+import ./leagues { busy_spring, parent_of }
 import ./main { play }
 import ./people { invited }
 import ./posting { Pattern, run_of }
 import ./reservations
-import ./small_league { parent_of }
 import ./teams { TeamDetails }
 
 with scenarios, test_tabs
@@ -76,7 +76,7 @@ test "a scheduler closes a day, its families are told, and its teams get their a
     expect notes_shown(league.sky, 1) == [tyke_note]
     expect notes_shown(league.hill, 1) == [novice_note, tyke_note]
     expect league.hill.open_tab("/").count(css(".trip")) == 0
-    league.tyke_takes(hour_on(4, 18))
+    league.reserve(league.tyke, hour_on(4, 18))
   })
 }
 
@@ -169,7 +169,7 @@ test "hours can be posted where the box was closed, and a note stays until its t
     expect league.hill.open_tab("/floor").texts(css(".day:nth-child(2) .tile span"))
       == ["Open", "Open", "Open", "Open"]
     expect notes_shown(league.hill, 1) == [novice_note, tyke_note]
-    league.tyke_takes(hour_on(2, 18))
+    league.reserve(league.tyke, hour_on(2, 18))
     expect notes_shown(league.hill, 1) == [novice_note]
   })
 }
@@ -206,7 +206,7 @@ test "if a team takes an hour first, nothing changes until the scheduler confirm
   play(() => {
     league = busy_spring()
     tab = ready_for_tuesday(league.admin)
-    confirm_just_after(tab, () => league.novice_takes(hour_on(2, 19)))
+    confirm_just_after(tab, () => league.reserve(league.novice, hour_on(2, 19)))
     expect tab.is_visible(schedule_changed)
     expect starts_on(league.hill, 2).size == 4 and notes_of(league.hill, 2).is_empty()
     expect rows(tab)
@@ -224,7 +224,7 @@ test "the first practice in a closure that had none stops it too" {
     league = busy_spring()
     tab = open_dialog(league.admin)
     choose(tab, (4, "6 am"), (4, midnight))
-    confirm_just_after(tab, () => league.novice_takes(hour_on(4, 19)))
+    confirm_just_after(tab, () => league.reserve(league.novice, hour_on(4, 19)))
     expect tab.is_visible(schedule_changed) and starts_on(league.hill, 4).size == 4
     tab.type("Last time", "7 pm")
     expect not tab.is_visible(schedule_changed)
@@ -331,7 +331,7 @@ test "a double click doesn't confirm a list that its first click was stopped for
   play(() => {
     league = busy_spring()
     tab = ready_for_tuesday(league.admin)
-    league.novice_takes(hour_on(2, 19))
+    league.reserve(league.novice, hour_on(2, 19))
     wait(5s)
     tab.double_click(confirm)
     wait(5s)

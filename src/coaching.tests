@@ -6,8 +6,8 @@ import ../share/hours { hour_on }
 import ./account { joined }
 import ./children { ChildDetails }
 import ./every_write { change_the_floor, keep_a_household, plan_a_week }
+import ./leagues { League, parent_of }
 import ./main { play }
-import ./small_league { League, parent_of }
 import ./teams { change_team }
 import ./households
 import ./adults { household_of }

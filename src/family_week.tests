@@ -1,8 +1,8 @@
 import test_tabs { css }
 import server/scenarios { becomes_true, move_clock }
 import ../share/hours { hour_on }
+import ./leagues { League, parent_of }
 import ./main { play }
-import ./small_league { League, parent_of }
 
 with scenarios, test_tabs
 

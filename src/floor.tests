@@ -2,9 +2,9 @@ import test_tabs { css }
 import server/scenarios { move_clock }
 import ../share/hours { hour_on }
 import ./account { joined, signed_in }
+import ./leagues { League }
 import ./main { play }
 import ./posting { run_of }
-import ./small_league { League }
 
 with scenarios, test_tabs
 

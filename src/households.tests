@@ -1,8 +1,8 @@
 import test_tabs { css, open_tab }
 import server/scenarios
 import ./account { join_by_form }
+import ./leagues { League, parent_of }
 import ./main { play }
-import ./small_league { League, parent_of }
 import ./teams { change_team }
 
 with scenarios

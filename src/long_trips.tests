@@ -5,11 +5,11 @@ import ../share/hours { Hour, hour_on }
 import ../share/league { ChildName, TeamName }
 import ./account { signed_in }
 import ./floor
+import ./leagues { League, parent_of }
 import ./main { play }
 import ./people { invited }
 import ./posting { Pattern, run_of }
 import ./reservations
-import ./small_league { League, parent_of }
 import ./teams { TeamDetails, change_team }
 
 with scenarios, test_tabs

@@ -7,11 +7,11 @@ import ../share/hours { Hour, hour_on }
 import ../share/list_edit { ListEdit }
 import ./closing { seen_by, whole_days }
 import ./floor
+import ./leagues { League }
 import ./main { play }
 import ./people { invited }
 import ./posting { run_of }
 import ./reservations
-import ./small_league { League }
 import ./teams { change_coaches, change_team }
 import ./weekly
 

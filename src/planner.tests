@@ -2,10 +2,10 @@
 import test_tabs { BrowserTab, css }
 import server/scenarios { becomes_true, move_clock, wait }
 import ../share/hours { Hour, hour_on }
+import ./leagues { League, parent_of }
 import ./main { play }
 import ./posting { run_of }
 import ./reservations
-import ./small_league { League, parent_of }
 import ./teams { change_team }
 
 with scenarios, test_tabs

@@ -2,8 +2,8 @@ import server/scenarios { TestClient, move_clock }
 import ../share/hours { hour_on, march }
 import ./account { joined, signed_in }
 import ./floor
+import ./leagues { League }
 import ./main { play }
-import ./small_league { League }
 
 // Some hours in a row on one day.
 pub fn run_of(hours_a_day: Int, first: Hour) -> Pattern {

@@ -7,10 +7,10 @@ import ../share/impact { Choice, Effect }
 import ./children { ChildDetails }
 import ./coaching { Plan }
 import ./family_week { Outing }
+import ./leagues { League, parent_of }
 import ./main { play }
 import ./posting { Pattern, run_of }
 import ./reservations
-import ./small_league { League, parent_of }
 import ./teams { change_team }
 
 with scenarios
@@ -74,7 +74,7 @@ test "each family's week changes just as its coach was told, and no other family
     (league, parents) = crowded_week()
     for turn in turns {
       team_id = [league.hawks, league.otters, league.pines][Int(turn.team)]
-      coach = if turn.team is :hawks { league.cora } else { league.otto }
+      coach = league.coach_of(team_id)
       let_happen(turn.first, league, coach, team_id)
 
       plan = coach.send(Server.coaching.plan(team_id, none))

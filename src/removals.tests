@@ -8,8 +8,8 @@ import ./adults { guest_of, household_of }
 import ./children { ChildDetails }
 import ./coaching
 import ./households
+import ./leagues { League, parent_of }
 import ./main { play }
-import ./small_league { League, parent_of }
 import ./teams { change_team }
 
 with scenarios, test_tabs

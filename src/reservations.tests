@@ -4,10 +4,10 @@ import test_tabs { css }
 import server/scenarios { kill, move_clock, start }
 import ../share/hours { hour_on }
 import ../share/list_edit { ListEdit }
+import ./leagues { League }
 import ./main { play }
 import ./floor
 import ./posting { run_of }
-import ./small_league { League }
 import ./teams { TeamDetails, change_coaches, change_team }
 import ./weekly
 

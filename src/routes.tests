@@ -7,9 +7,9 @@ import ./adults { household_of }
 import ./children { ChildDetails }
 import ./floor
 import ./households
+import ./leagues { parent_of }
 import ./main { play }
 import ./posting { run_of }
-import ./small_league { parent_of }
 import ./teams { TeamDetails, change_team }
 
 with scenarios

@@ -2,9 +2,9 @@
 import test_tabs { BrowserTab, css }
 import server/scenarios { wait }
 import ../share/hours { Hour, hour_on }
+import ./leagues { League, parent_of }
 import ./main { play }
 import ./reservations
-import ./small_league { League, parent_of }
 
 with scenarios, test_tabs
 

@@ -1,10 +1,9 @@
 import tasks
 import server/scenarios { Call, StoredRow, kill, move_clock, start, stored_rows }
 import ../share/hours { Hour, april_on, hour_on }
+import ./leagues { League, Spring }
 import ./main { play }
 import ./posting { run_of }
-import ./small_league { League }
-import ./spring_league { Spring }
 import ./teams { change_team }
 
 with scenarios
@@ -26,7 +25,7 @@ test "a reservation skips a week for the first reason that applies" {
       == [none, some(:taken_by("Novice")), none, some(:not_posted), some(:allowance_used), none]
 
     // Tyke is now out of allowance in every week, and has the hour in one that has gone by.
-    for day in [2, 16] { league.tyke_takes(hour_on(day, 18)) }
+    for day in [2, 16] { league.reserve(league.tyke, hour_on(day, 18)) }
     change_team(league.admin, league.tyke, team => team.allowance = 0)
     move_clock(38h)  // to 6 pm on Tuesday
     expect league.obstacles(tuesdays) == [
@@ -45,7 +44,7 @@ test "a reservation skips a week for the first reason that applies" {
 test "a move or a release needs the practice first, and never needs allowance" {
   play(() => {
     league = Spring()
-    for day in [4, 11, 18, 25] { league.tyke_takes(hour_on(day, 19)) }
+    for day in [4, 11, 18, 25] { league.reserve(league.tyke, hour_on(day, 19)) }
     change_team(league.admin, league.tyke, team => team.allowance = 0)
     move_clock(38h)  // to 6 pm on Tuesday
     expect league.obstacles(:move(hour_on(4, 19), hour_on(2, 18))) == [
@@ -109,7 +108,7 @@ test "each week that can be reserved or moved has its own figures" {
     expect league.figures(:release(april_on(1, 17))).is_empty()
 
     // With April 1, Tyke has Thursday at 5 pm in three weeks.
-    for day in [4, 18] { league.tyke_takes(hour_on(day, 17)) }
+    for day in [4, 18] { league.reserve(league.tyke, hour_on(day, 17)) }
     expect league.figures(:move(hour_on(4, 17), hour_on(2, 18)))
       == [(1, 0, 0, false), (1, 0, 60, false), (0, 0, 0, false)]
   })

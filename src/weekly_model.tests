@@ -6,10 +6,10 @@ import ../share/hours { Hour, hour_on, march }
 import ../share/impact { Choice }
 import ./coaching
 import ./floor { FloorHour }
+import ./leagues { Spring }
 import ./main { play }
 import ./posting
 import ./reservations
-import ./spring_league { Spring }
 import ./teams { change_team }
 import ./weekly { Obstacle }
 
@@ -75,12 +75,8 @@ test "each list says what one hour alone would, and confirming changes just its 
   play(() => {
     league = Spring()
     for turn in turns {
-      (coach, team_id) = if turn.is_novice {
-        (league.otto, league.novice)
-      } else {
-        (league.cora, league.tyke)
-      }
-
+      team_id = if turn.is_novice { league.novice } else { league.tyke }
+      coach = league.coach_of(team_id)
       let_happen(turn, league, team_id)
       before = whole_floor(league)
       own = [0, 1, 2, 3].filter(

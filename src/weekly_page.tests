@@ -3,12 +3,11 @@ import test_tabs { BrowserTab, css }
 import server/scenarios { TestClient, becomes_true, kill, move_clock, start, wait }
 import ../share/deeds { schedule_changed }
 import ../share/hours { Hour, april_on, hour_on, march }
+import ./leagues { Spring, parent_of }
 import ./main { play }
 import ./floor
 import ./posting { Pattern, run_of }
 import ./reservations
-import ./small_league { parent_of }
-import ./spring_league { Spring }
 import ./teams { change_team }
 
 with scenarios, test_tabs
@@ -106,7 +105,7 @@ test "a coach with no allowance moves every week, and families are told in just 
   set_time_limit(2m)
   play(() => {
     league = with_tuesdays_reserved()
-    league.novice_takes(hour_on(18, 19))
+    league.reserve(league.novice, hour_on(18, 19))
     change_team(league.admin, league.tyke, team => team.allowance = 0)
     tab = league.coach_tab()
     tab.click("Thursday at 7 pm")
@@ -195,7 +194,7 @@ test "if another team takes a ticked week, nothing changes until the coach confi
   play(() => {
     league = Spring()
     tab = league.open_tuesdays()
-    confirm_just_after(tab, () => league.novice_takes(april_on(6, 18)))
+    confirm_just_after(tab, () => league.reserve(league.novice, april_on(6, 18)))
     expect tab.is_visible(schedule_changed) and league.tyke_hours() == [april_on(1, 17)]
     expect rows(tab)[5] == "Apr 6, Taken by Novice" and totals(tab) == ["2", "2", "2", "1 h"]
     tab.click("Reserve these weeks")
@@ -241,7 +240,7 @@ test "a change in the figures, or in a week that was cleared, doesn't stop a con
     tab = league.open_tuesdays()
     tab.click("Mar 16")
     confirm_just_after(tab, () => {
-      for hour in [april_on(6, 20), hour_on(16, 18)] { league.novice_takes(hour) }
+      for hour in [april_on(6, 20), hour_on(16, 18)] { league.reserve(league.novice, hour) }
     })
 
     expect league.tyke_hours() == [hour_on(2, 18), april_on(1, 17), april_on(6, 18)]
@@ -259,7 +258,7 @@ test "a week that comes free isn't reserved unseen, and a cleared one stays clea
       tab.click("Every week")
     }
 
-    league.novice_takes(hour_on(16, 18))
+    league.reserve(league.novice, hour_on(16, 18))
     expect becomes_true(5s, () => rows(tab)[2] == "Mar 16, Taken by Novice")
     for day in [9, 16] {
       league.otto.send(Server.reservations.release(league.novice, hour_on(day, 18)))
@@ -289,7 +288,10 @@ test "each week's row has what its own page's tile has, for a reservation and fo
   play(() => {
     league = Spring()
     change_team(league.admin, league.tyke, team => team.allowance = 3)
-    for hour in [hour_on(4, 17), hour_on(16, 17), hour_on(18, 17)] { league.tyke_takes(hour) }
+    for hour in [hour_on(4, 17), hour_on(16, 17), hour_on(18, 17)] {
+      league.reserve(league.tyke, hour)
+    }
+
     (tab, is_move) = (league.coach_tab(), each(false, true))
     if is_move { tab.click("Move Thursday at 5 pm") }
     tab.click("Tuesday at 7 pm")
@@ -316,7 +318,7 @@ test "on a phone, a full team's coach reads all 52 weeks and reserves them, and 
     }
 
     // The longest rows have a wait of hours and minutes.
-    league.novice_takes(hour_on(3, 16, 30))
+    league.reserve(league.novice, hour_on(3, 16, 30))
     league.cora.send(Server.reservations.release(league.tyke, april_on(1, 17)))
     for number in 0..28 { _ = parent_of("Family{number}", [("Ava", league.tyke)]) }
     tab = league.coach_tab()

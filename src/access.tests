@@ -3,17 +3,18 @@ import server/scenarios { TestClient, anonymous }
 import server/two_worlds
 import ../share/hours { hour_on, march }
 import ./account { joined, signed_in }
-import ./adults { new_code }
+import ./adults
 import ./every_write { change_the_floor, keep_a_household, plan_a_week, plan_every_week }
 import ./coaching
 import ./family_week
 import ./floor
+import ./helpers { change_team, new_code, run_of }
 import ./leagues { League }
 import ./main { play }
 import ./people { id_of, invited }
-import ./posting { Pattern, run_of }
+import ./posting { Pattern }
 import ./roles { Role }
-import ./teams { TeamDetails, change_team }
+import ./teams { TeamDetails }
 import ./reservations
 
 // This fails if a user can see or change what's another's, or use what's only for staff. It finds

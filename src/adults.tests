@@ -5,30 +5,15 @@ import server/saved_state
 import server/scenarios { TestClient, move_clock, start }
 import ./account { join_by_form, joined, signed_in }
 import ./coaching
-import ./households { OwnHousehold }
-import ./leagues { League, parent_of }
+import ./helpers { guest_of, household_of, new_code, parent_of }
+import ./households
+import ./leagues { League }
 import ./main { play, play_with }
 import ./people { invited }
 
 with scenarios
 
-pub fn household_of(adult: TestClient) -> OwnHousehold {
-  adult.send(Server.households.mine()) else panic("they have none")
-}
-
-pub fn new_code(adult: TestClient) -> Text {
-  adult.send(Server.adults.invite())
-  household_of(adult).invitation_code else panic("there's no invitation")
-}
-
-// Someone new, who has joined the host's household by its link.
-pub fn guest_of(host: TestClient, name: Str) -> TestClient {
-  guest = joined(name)
-  guest.send(Server.adults.accept(new_code(host)))
-  guest
-}
-
-pub fn own_id(adult: TestClient) -> Text {
+fn own_id(adult: TestClient) -> Text {
   (household_of(adult).adults.first_where(it => it.is_you) else never).id
 }
 

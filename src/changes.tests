@@ -4,7 +4,8 @@ import server/scenarios { TestClient }
 import ../share/hours { hour_on }
 import ./family_week
 import ./floor
-import ./leagues { League, parent_of }
+import ./helpers { parent_of, run_of }
+import ./leagues { League }
 import ./main { play }
 import ./posting
 import ./reservations
@@ -121,7 +122,7 @@ test "whatever a team's week goes through, each hour that it lost has a note tha
         }
 
         if step.deed is :cancel {
-          _ = league.admin.send(Server.posting.post(posting.run_of(1, slot.hour)))
+          _ = league.admin.send(Server.posting.post(run_of(1, slot.hour)))
         }
       }
 

@@ -1,9 +1,9 @@
 import test_tabs { css }
 import server/scenarios { wait }
-import ./leagues { League, parent_of }
+import ./helpers { guest_of, household_of, parent_of }
+import ./leagues { League }
 import ./main { play }
 import ./account { joined }
-import ./adults { guest_of, household_of }
 import ./coaching
 import ./households
 

@@ -1,28 +1,15 @@
 import tasks
-import server/scenarios { Call, TestClient, anonymous, kill, move_clock, start }
-import ../share/hours { hour_on, march, midnight }
-import ./changes { Change }
-import ./family_week
-import ./floor
+import server/scenarios { Call, anonymous, kill, move_clock, start }
+import ../share/hours { hour_on, march }
+import ./helpers { change_team, practice_notes_of, run_of, seen_by, starts_on, whole_days }
 import ./leagues { Spring, busy_spring }
 import ./main { play }
-import ./posting { run_of }
+import ./posting
 import ./reservations
-import ./teams { change_team }
 
 with scenarios
 
-// From 6 am on one day of March to midnight at the end of another.
-pub fn whole_days(first: Int, last: Int) -> Closure {
-  Closure {
-    first_day: march(first),
-    first_time: 6 * 60,
-    last_day: march(last),
-    last_time: midnight,
-  }
-}
-
-pub fn between(first: Hour, last: Hour) -> Closure {
+fn between(first: Hour, last: Hour) -> Closure {
   Closure {
     first_day: first.date,
     first_time: first.start,
@@ -37,24 +24,8 @@ fn Spring.listed(self, closure: Closure) -> (Int, List<(Hour, Text)>) {
   (shown.hour_count, shown.practices.map(it => (it.hour, copy it.team.name)))
 }
 
-// The practices that the closure would cancel now, as the page sends them back.
-pub fn seen_by(scheduler: TestClient, closure: Closure) -> Seen<List<Booking>> {
-  shown = scheduler.send(Server.closing.preview(closure))
-  Seen.of(shown.practices.map(it => Booking { hour: it.hour, team_id: it.team.id }))
-}
-
 fn Spring.close(self, closure: Closure, reason: Reason = "") -> Closed {
   @admin.send(Server.closing.confirm(closure, seen_by(@admin, closure), reason))
-}
-
-// The hours that are posted on a day of March, as 17 for 5 pm.
-pub fn starts_on(client: TestClient, day: Int) -> List<Int> {
-  posted = client.send(Server.floor.schedule(march(day))).hours
-  posted.filter(it => it.hour.date == march(day)).map(it => it.hour.start / 60)
-}
-
-pub fn notes_of(parent: TestClient, day: Int) -> List<Change> {
-  parent.send(Server.family_week.mine(march(day)))?.changes else panic("they have a household")
 }
 
 test "a closure lists the hours that fall in it even in part, and not those that only touch it" {
@@ -119,7 +90,7 @@ test "a closure goes by the arena's clock, though that changes on March 14" {
       == Closed { hours: 13, practices: 1 }
     expect [2, 4, 9, 11, 16, 18].map(day => starts_on(league.hill, day))
       == [[17, 18, 19, 20], [17, 18], [], [], [20], [17, 18, 19, 20]]
-    expect [1, 8, 15].map(day => notes_of(league.hill, day).map(it => it.hour))
+    expect [1, 8, 15].map(day => practice_notes_of(league.hill, day).map(it => it.hour))
       == [[], [hour_on(9, 18)], []]
   })
 }
@@ -133,7 +104,7 @@ test "a practice that starts before the confirmation arrives stops it, and then 
       and e.message == schedule_changed
     expect league.close(closure) == Closed { hours: 3, practices: 1 }
     expect starts_on(league.hill, 2) == [17]
-    expect notes_of(league.hill, 2).map(it => it.hour) == [hour_on(2, 18)]
+    expect practice_notes_of(league.hill, 2).map(it => it.hour) == [hour_on(2, 18)]
   })
 }
 
@@ -148,10 +119,11 @@ test "nothing changes if a listed practice has gone, has moved or is now another
       if each(false, true) { league.reserve(league.novice, hour) }
     }
 
-    notes = notes_of(league.hill, 2)
+    notes = practice_notes_of(league.hill, 2)
     expect league.admin.send(Server.closing.confirm(closure, seen, "")) fails e
       and e.message == schedule_changed
-    expect starts_on(league.hill, 2) == [17, 18, 19, 20] and notes_of(league.hill, 2) == notes
+    expect starts_on(league.hill, 2) == [17, 18, 19, 20]
+      and practice_notes_of(league.hill, 2) == notes
   })
 }
 
@@ -183,7 +155,8 @@ test "a coach, a parent and a visitor can't list a closure or confirm one" {
       expect outsider.send(closing) fails e and e.kind == kind
     }
 
-    expect starts_on(league.hill, 2) == [17, 18, 19, 20] and notes_of(league.hill, 2).is_empty()
+    expect starts_on(league.hill, 2) == [17, 18, 19, 20]
+      and practice_notes_of(league.hill, 2).is_empty()
   })
 }
 
@@ -221,7 +194,7 @@ test "if a coach reserves just as the box is closed, only one of those happens" 
     is_closed = replies[0].status() == 200
     expect replies[0].contains(schedule_changed) == not is_closed
     expect replies[1].contains("no longer on the schedule") == is_closed
-    expect (starts_on(league.hill, 2).size, notes_of(league.hill, 2).size)
+    expect (starts_on(league.hill, 2).size, practice_notes_of(league.hill, 2).size)
       == if is_closed { (0, 2) } else { (4, 0) }
   })
 }
@@ -232,10 +205,11 @@ test "a closure is made once and whole, even if the server crashes or its disk f
     closing = Server.closing.confirm(closure, seen_by(league.admin, closure), "")
     same_call = league.admin.with_header("idempotency-key", "the-closure")
     _ = simulate(() => same_call.post_call(closing))
-    expect (starts_on(league.hill, 2).size, notes_of(league.hill, 2).size) is (0, 2) | (4, 0)
+    expect (starts_on(league.hill, 2).size, practice_notes_of(league.hill, 2).size) is (0, 2)
+      | (4, 0)
     expect same_call.send(closing) == Closed { hours: 4, practices: 2 }
     kill()
     start([])
-    expect starts_on(league.hill, 2).is_empty() and notes_of(league.hill, 2).size == 2
+    expect starts_on(league.hill, 2).is_empty() and practice_notes_of(league.hill, 2).size == 2
   })
 }

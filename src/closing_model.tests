@@ -3,13 +3,13 @@ import calls { Seen }
 import server/scenarios { move_clock }
 import ../share/hours { Hour, hour_on, march }
 import ./changes { Change }
-import ./closing { Closed, Closure, notes_of, seen_by }
+import ./closing { Closed, Closure }
 import ./floor { FloorHour }
-import ./leagues { League, parent_of }
+import ./helpers { change_team, parent_of, practice_notes_of, run_of, seen_by }
+import ./leagues { League }
 import ./main { play }
-import ./posting { Pattern, run_of }
+import ./posting { Pattern }
 import ./reservations
-import ./teams { change_team }
 
 with scenarios
 
@@ -77,7 +77,8 @@ test "a closure leaves just what taking down each of its hours alone would" (
 
     begins = minutes_since_march(first_day, closure.first_time)
     finishes = minutes_since_march(last_day, closure.last_time)
-    (before, notes_before) = (whole_floor(league), notes_of(hill, 8) + notes_of(hill, 15))
+    (before, notes_before) =
+      (whole_floor(league), practice_notes_of(hill, 8) + practice_notes_of(hill, 15))
     going = before.filter(it => {
       start = minutes_since_march(it.hour.date.day, it.hour.start)
       not it.has_started and max(start, begins) < min(start + 60, finishes)
@@ -105,7 +106,8 @@ test "a closure leaves just what taking down each of its hours alone would" (
     }
 
     expect whole_floor(league) == before.filter(it => not going.has(it))
-    expect in_order(notes_of(hill, 8) + notes_of(hill, 15)) == in_order(notes_before + canceled)
+    expect in_order(practice_notes_of(hill, 8) + practice_notes_of(hill, 15))
+      == in_order(notes_before + canceled)
   })
 }
 

@@ -4,11 +4,12 @@ import server/scenarios { TestClient, becomes_true, kill, move_clock, start, wai
 import ../share/deeds { schedule_changed }
 import ../share/hours { hour_on, march }
 import ./account { signed_in }
-import ./closing { notes_of, seen_by, starts_on, whole_days }
-import ./leagues { busy_spring, parent_of }
+import ./closing
+import ./helpers { parent_of, practice_notes_of, run_of, seen_by, starts_on, whole_days }
+import ./leagues { busy_spring }
 import ./main { play }
 import ./people { invited }
-import ./posting { Pattern, run_of }
+import ./posting { Pattern }
 import ./reservations
 import ./teams { TeamDetails }
 
@@ -208,7 +209,7 @@ test "if a team takes an hour first, nothing changes until the scheduler confirm
     tab = ready_for_tuesday(league.admin)
     confirm_just_after(tab, () => league.reserve(league.novice, hour_on(2, 19)))
     expect tab.is_visible(schedule_changed)
-    expect starts_on(league.hill, 2).size == 4 and notes_of(league.hill, 2).is_empty()
+    expect starts_on(league.hill, 2).size == 4 and practice_notes_of(league.hill, 2).is_empty()
     expect rows(tab)
       == ["Tue, Mar 2 | 5 pm | Novice", "Tue, Mar 2 | 6 pm | Tyke", "Tue, Mar 2 | 7 pm | Novice"]
     tab.click(confirm)
@@ -320,7 +321,7 @@ test "on a phone, a scheduler reads and cancels 252 practices, and the notes are
     tab.close()
     kill()
     start([])
-    notes = notes_of(hill, 8) + notes_of(hill, 15)
+    notes = practice_notes_of(hill, 8) + practice_notes_of(hill, 15)
     expect notes.size == 252 and notes.all(it => it.outcome == :canceled(character.repeat(200)))
     for day in 8..=21 { expect starts_on(hill, day).is_empty() }
   })

@@ -6,11 +6,11 @@ import ../share/hours { hour_on }
 import ./account { joined }
 import ./children { ChildDetails }
 import ./every_write { change_the_floor, keep_a_household, plan_a_week }
-import ./leagues { League, parent_of }
+import ./helpers { change_team, household_of, parent_of }
+import ./leagues { League }
 import ./main { play }
-import ./teams { change_team }
 import ./households
-import ./adults { household_of }
+import ./adults
 import ./removals
 
 with scenarios

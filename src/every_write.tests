@@ -4,12 +4,13 @@ import calls { Edit, Seen }
 import server/scenarios { TestClient }
 import ../share/deeds { Deed }
 import ../share/hours { hour_on }
-import ./adults { household_of, new_code }
+import ./adults
 import ./children { ChildDetails }
-import ./closing { seen_by, whole_days }
+import ./closing
 import ./floor
+import ./helpers { household_of, new_code, run_of, seen_by, whole_days }
 import ./households
-import ./posting { run_of }
+import ./posting
 import ./reservations
 import ./weekly
 

@@ -1,7 +1,8 @@
 import test_tabs { css }
 import server/scenarios { becomes_true, move_clock }
 import ../share/hours { hour_on }
-import ./leagues { League, parent_of }
+import ./helpers { parent_of }
+import ./leagues { League }
 import ./main { play }
 
 with scenarios, test_tabs

@@ -2,9 +2,10 @@ import test_tabs { css }
 import server/scenarios { move_clock }
 import ../share/hours { hour_on }
 import ./account { joined, signed_in }
+import ./helpers { run_of }
 import ./leagues { League }
 import ./main { play }
-import ./posting { run_of }
+import ./posting
 
 with scenarios, test_tabs
 

@@ -1,9 +1,9 @@
 import test_tabs { css, open_tab }
 import server/scenarios
 import ./account { join_by_form }
-import ./leagues { League, parent_of }
+import ./helpers { change_team, parent_of }
+import ./leagues { League }
 import ./main { play }
-import ./teams { change_team }
 
 with scenarios
 

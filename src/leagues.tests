@@ -2,29 +2,17 @@
 // `reserve` has a team's own coach reserve an hour.
 import server/scenarios { TestClient }
 import ../share/hours { Hour, april_on, hour_on, march }
-import ../share/league { Allowance, ChildName, HouseholdName, TeamName }
-import ./account { joined, signed_in }
-import ./children { ChildDetails }
+import ../share/league { Allowance, TeamName }
+import ./account { signed_in }
 import ./floor
-import ./households
+import ./helpers { parent_of, run_of }
 import ./people { invited }
-import ./posting { Pattern, run_of }
+import ./posting { Pattern }
 import ./reservations
 import ./teams { TeamDetails }
 
 fn add_team(admin: TestClient, name: TeamName, coach_id: Text, allowance: Allowance = 2) -> Text {
   admin.send(Server.teams.add([coach_id], TeamDetails { name, allowance }))
-}
-
-// Someone who has joined and started a household. Each child is a name and a team's id.
-pub fn parent_of(household: HouseholdName, players: List<(ChildName, Text)>) -> TestClient {
-  parent = joined(household.lower_ascii())
-  parent.send(Server.households.start(household))
-  for (name, team_id) in players {
-    parent.send(Server.children.add(ChildDetails { name, team_ids: [team_id] }))
-  }
-
-  parent
 }
 
 // ## The small league, which has two weeks of hours and no families yet

@@ -5,12 +5,13 @@ import ../share/hours { Hour, hour_on }
 import ../share/league { ChildName, TeamName }
 import ./account { signed_in }
 import ./floor
-import ./leagues { League, parent_of }
+import ./helpers { change_team, parent_of, run_of }
+import ./leagues { League }
 import ./main { play }
 import ./people { invited }
-import ./posting { Pattern, run_of }
+import ./posting { Pattern }
 import ./reservations
-import ./teams { TeamDetails, change_team }
+import ./teams { TeamDetails }
 
 with scenarios, test_tabs
 

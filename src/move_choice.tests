@@ -5,14 +5,14 @@ import server/scenarios { wait }
 import ../share/deeds { Deed }
 import ../share/hours { Hour, hour_on }
 import ../share/list_edit { ListEdit }
-import ./closing { seen_by, whole_days }
+import ./closing
 import ./floor
+import ./helpers { change_coaches, change_team, run_of, seen_by, whole_days }
 import ./leagues { League }
 import ./main { play }
 import ./people { invited }
-import ./posting { run_of }
+import ./posting
 import ./reservations
-import ./teams { change_coaches, change_team }
 import ./weekly
 
 with scenarios, test_tabs

@@ -2,11 +2,11 @@
 import test_tabs { BrowserTab, css }
 import server/scenarios { becomes_true, move_clock, wait }
 import ../share/hours { Hour, hour_on }
-import ./leagues { League, parent_of }
+import ./helpers { change_team, parent_of, run_of }
+import ./leagues { League }
 import ./main { play }
-import ./posting { run_of }
+import ./posting
 import ./reservations
-import ./teams { change_team }
 
 with scenarios, test_tabs
 

@@ -2,19 +2,9 @@ import server/scenarios { TestClient, move_clock }
 import ../share/hours { hour_on, march }
 import ./account { joined, signed_in }
 import ./floor
+import ./helpers { run_of }
 import ./leagues { League }
 import ./main { play }
-
-// Some hours in a row on one day.
-pub fn run_of(hours_a_day: Int, first: Hour) -> Pattern {
-  Pattern {
-    first_day: first.date,
-    last_day: first.date,
-    weekdays: Weekday.all,
-    first_start: first.start,
-    hours_a_day,
-  }
-}
 
 fn posted_hours(client: TestClient) -> List<Hour> {
   client.send(Server.floor.schedule(none)).hours.map(it => it.hour)

@@ -7,11 +7,11 @@ import ../share/impact { Choice, Effect }
 import ./children { ChildDetails }
 import ./coaching { Plan }
 import ./family_week { Outing }
-import ./leagues { League, parent_of }
+import ./helpers { change_team, parent_of, run_of }
+import ./leagues { League }
 import ./main { play }
-import ./posting { Pattern, run_of }
+import ./posting { Pattern }
 import ./reservations
-import ./teams { change_team }
 
 with scenarios
 

@@ -4,13 +4,12 @@ import test_tabs { css }
 import server/scenarios { TestClient, becomes_true, kill, start }
 import ../share/hours { hour_on }
 import ../share/list_edit { ListEdit }
-import ./adults { guest_of, household_of }
 import ./children { ChildDetails }
 import ./coaching
+import ./helpers { change_team, guest_of, household_of, parent_of }
 import ./households
-import ./leagues { League, parent_of }
+import ./leagues { League }
 import ./main { play }
-import ./teams { change_team }
 
 with scenarios, test_tabs
 

@@ -4,11 +4,12 @@ import test_tabs { css }
 import server/scenarios { kill, move_clock, start }
 import ../share/hours { hour_on }
 import ../share/list_edit { ListEdit }
+import ./helpers { change_coaches, change_team, run_of }
 import ./leagues { League }
 import ./main { play }
 import ./floor
-import ./posting { run_of }
-import ./teams { TeamDetails, change_coaches, change_team }
+import ./posting
+import ./teams { TeamDetails }
 import ./weekly
 
 with scenarios

@@ -3,14 +3,13 @@ import server/scenarios { Call, anonymous, served_routes }
 import ../share/hours { hour_on }
 import ../share/list_edit { ListEdit }
 import ./account { joined, signed_in }
-import ./adults { household_of }
 import ./children { ChildDetails }
 import ./floor
+import ./helpers { change_team, household_of, parent_of, run_of }
 import ./households
-import ./leagues { parent_of }
 import ./main { play }
-import ./posting { run_of }
-import ./teams { TeamDetails, change_team }
+import ./posting
+import ./teams { TeamDetails }
 
 with scenarios
 

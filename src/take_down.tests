@@ -2,7 +2,8 @@
 import test_tabs { BrowserTab, css }
 import server/scenarios { wait }
 import ../share/hours { Hour, hour_on }
-import ./leagues { League, parent_of }
+import ./helpers { parent_of }
+import ./leagues { League }
 import ./main { play }
 import ./reservations
 

@@ -1,26 +1,11 @@
 import test_tabs { css }
-import server/scenarios { TestClient, anonymous }
+import server/scenarios { anonymous }
 import ./account { joined, signed_in }
+import ./helpers { change_coaches, change_team }
 import ./main { play }
 import ./people { invited }
 
 with scenarios
-
-pub fn change_coaches(scheduler: TestClient, id: Str, coaches: ListEdit) {
-  seen = details_seen_by(scheduler, id)
-  _ = scheduler.send(Server.teams.update(id, coaches, Edit.of(seen, seen)))
-}
-
-fn details_seen_by(client: TestClient, id: Str) -> TeamDetails {
-  (client.send(Server.teams.list()).first_where(it => it.tag.id == id) else never).details
-}
-
-pub fn change_team(scheduler: TestClient, id: Str, make_edit: fn(edit TeamDetails)) {
-  seen = details_seen_by(scheduler, id)
-  var changed = copy seen
-  make_edit(edit changed)
-  _ = scheduler.send(Server.teams.update(id, ListEdit {}, Edit.of(seen, changed)))
-}
 
 test "a scheduler adds teams, which are listed youngest first" with test_tabs {
   play(() => {

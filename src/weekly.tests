@@ -1,10 +1,10 @@
 import tasks
 import server/scenarios { Call, StoredRow, kill, move_clock, start, stored_rows }
 import ../share/hours { Hour, april_on, hour_on }
+import ./helpers { change_team, run_of }
 import ./leagues { League, Spring }
 import ./main { play }
-import ./posting { run_of }
-import ./teams { change_team }
+import ./posting
 
 with scenarios
 

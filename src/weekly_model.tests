@@ -6,11 +6,11 @@ import ../share/hours { Hour, hour_on, march }
 import ../share/impact { Choice }
 import ./coaching
 import ./floor { FloorHour }
+import ./helpers { change_team }
 import ./leagues { Spring }
 import ./main { play }
 import ./posting
 import ./reservations
-import ./teams { change_team }
 import ./weekly { Obstacle }
 
 with scenarios

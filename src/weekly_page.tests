@@ -3,12 +3,12 @@ import test_tabs { BrowserTab, css }
 import server/scenarios { TestClient, becomes_true, kill, move_clock, start, wait }
 import ../share/deeds { schedule_changed }
 import ../share/hours { Hour, april_on, hour_on, march }
-import ./leagues { Spring, parent_of }
+import ./helpers { change_team, parent_of, run_of }
+import ./leagues { Spring }
 import ./main { play }
 import ./floor
-import ./posting { Pattern, run_of }
+import ./posting { Pattern }
 import ./reservations
-import ./teams { change_team }
 
 with scenarios, test_tabs
 

@@ -1,20 +1,16 @@
 import calls { Seen }
 import test_tabs { css }
-import server/scenarios { TestClient }
+import server/scenarios
 import ../share/hours { hour_on }
 import ./family_week
 import ./floor
-import ./helpers { parent_of, run_of }
+import ./helpers { parent_of, practice_notes_shown, run_of }
 import ./leagues { League }
 import ./main { play }
 import ./posting
 import ./reservations
 
 with scenarios, test_tabs
-
-fn changes_shown(client: TestClient, address: Str = "/") -> List<Text> {
-  client.open_tab(address).texts(css(".changes li"))
-}
 
 test "a scheduler cancels a practice, and just its families and its coach are told why" {
   play(() => {
@@ -31,9 +27,10 @@ test "a scheduler cancels a practice, and just its families and its coach are to
     expect office.is_visible("0 of 11 hours reserved")
 
     told: List<Text> = ["Hawks: the league canceled Tuesday at 5 pm. The roof is leaking."]
-    expect changes_shown(hill) == told
-      and changes_shown(league.cora, "/coach/{league.hawks}") == told
-    expect changes_shown(sky).is_empty() and changes_shown(hill, "/?week=2027-03-08").is_empty()
+    expect practice_notes_shown(hill) == told
+      and practice_notes_shown(league.cora, "/coach/{league.hawks}") == told
+    expect practice_notes_shown(sky).is_empty()
+      and practice_notes_shown(hill, "/?week=2027-03-08").is_empty()
   })
 }
 
@@ -61,14 +58,14 @@ test "a family is told where a practice has moved, for as long as that's true" {
     hill = parent_of("Hill", [("Ava", league.hawks)])
     league.reserve(league.hawks, tuesday)
     league.cora.send(Server.reservations.move(league.hawks, tuesday, thursday))
-    expect changes_shown(hill) == ["Hawks: Tuesday at 5 pm has moved to Thursday at 6 pm."]
+    expect practice_notes_shown(hill) == ["Hawks: Tuesday at 5 pm has moved to Thursday at 6 pm."]
     league.cora.send(Server.reservations.move(league.hawks, thursday, tuesday))
-    expect changes_shown(hill) == ["Hawks: Thursday at 6 pm has moved to Tuesday at 5 pm."]
+    expect practice_notes_shown(hill) == ["Hawks: Thursday at 6 pm has moved to Tuesday at 5 pm."]
     league.cora.send(Server.reservations.release(league.hawks, tuesday))
-    expect changes_shown(hill)
+    expect practice_notes_shown(hill)
       == ["Hawks: Tuesday at 5 pm is off.", "Hawks: Thursday at 6 pm is off."]
     league.reserve(league.hawks, thursday)
-    expect changes_shown(hill) == ["Hawks: Tuesday at 5 pm is off."]
+    expect practice_notes_shown(hill) == ["Hawks: Tuesday at 5 pm is off."]
   })
 }
 
@@ -79,7 +76,7 @@ test "a family isn't told that a practice is off when it has only moved twice" {
     league.reserve(league.hawks, tuesday)
     league.cora.send(Server.reservations.move(league.hawks, tuesday, thursday))
     league.cora.send(Server.reservations.move(league.hawks, thursday, hour_on(3, 19)))
-    expect changes_shown(hill) == [
+    expect practice_notes_shown(hill) == [
       "Hawks: Tuesday at 5 pm has moved to Wednesday at 7 pm.",
       "Hawks: Thursday at 6 pm has moved to Wednesday at 7 pm.",
     ]

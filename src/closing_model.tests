@@ -4,8 +4,8 @@ import server/scenarios { move_clock }
 import ../share/hours { Hour, hour_on, march }
 import ./changes { Change }
 import ./closing { Closed, Closure }
-import ./floor { FloorHour }
-import ./helpers { change_team, parent_of, practice_notes_of, run_of, seen_by }
+import ./floor
+import ./helpers { change_team, parent_of, practice_notes_of, run_of, seen_by, whole_floor }
 import ./leagues { League }
 import ./main { play }
 import ./posting { Pattern }
@@ -22,10 +22,6 @@ type Quarter = Int where 0 <= it <= 72
 data Practice { day: Day, index: u8, is_hawks: Bool, is_released: Bool }
 
 fn minutes_since_march(day: Int, minute: Int) -> Int { (day - 1) * 24 * 60 + minute }
-
-fn whole_floor(league: League) -> List<FloorHour> {
-  [1, 8, 15].flat_map(day => league.admin.send(Server.floor.schedule(march(day))).hours)
-}
 
 test "a closure leaves just what taking down each of its hours alone would" (
   practices: [Practice; 16],
@@ -50,7 +46,8 @@ test "a closure leaves just what taking down each of its hours alone would" (
     }
 
     for practice in practices {
-      open = whole_floor(league).filter(it => it.hour.date.day == practice.day and it.team is none)
+      open = whole_floor(league.admin, weeks: 3)
+        .filter(it => it.hour.date.day == practice.day and it.team is none)
       if open.is_empty() { continue }
       hour = open[Int(practice.index) % open.size].hour
       id = if practice.is_hawks { league.hawks } else { league.otters }
@@ -77,8 +74,10 @@ test "a closure leaves just what taking down each of its hours alone would" (
 
     begins = minutes_since_march(first_day, closure.first_time)
     finishes = minutes_since_march(last_day, closure.last_time)
-    (before, notes_before) =
-      (whole_floor(league), practice_notes_of(hill, 8) + practice_notes_of(hill, 15))
+    (before, notes_before) = (
+      whole_floor(league.admin, weeks: 3),
+      practice_notes_of(hill, 8) + practice_notes_of(hill, 15),
+    )
     going = before.filter(it => {
       start = minutes_since_march(it.hour.date.day, it.hour.start)
       not it.has_started and max(start, begins) < min(start + 60, finishes)
@@ -105,7 +104,7 @@ test "a closure leaves just what taking down each of its hours alone would" (
       }
     }
 
-    expect whole_floor(league) == before.filter(it => not going.has(it))
+    expect whole_floor(league.admin, weeks: 3) == before.filter(it => not going.has(it))
     expect in_order(practice_notes_of(hill, 8) + practice_notes_of(hill, 15))
       == in_order(notes_before + canceled)
   })

@@ -5,7 +5,10 @@ import ../share/deeds { schedule_changed }
 import ../share/hours { hour_on, march }
 import ./account { signed_in }
 import ./closing
-import ./helpers { parent_of, practice_notes_of, run_of, seen_by, starts_on, whole_days }
+import ./helpers {
+  confirm_just_after, parent_of, practice_notes_of, practice_notes_shown, run_of, seen_by,
+  starts_on, whole_days,
+}
 import ./leagues { busy_spring }
 import ./main { play }
 import ./people { invited }
@@ -48,10 +51,6 @@ fn rows(tab: BrowserTab) -> List<Text> {
   tab.texts(css(".canceled tbody td")).chunks(3).map(cells => cells.join(" | "))
 }
 
-fn notes_shown(parent: TestClient, day: Int) -> List<Text> {
-  parent.open_tab("/?week={march(day)}").texts(css(".changes li"))
-}
-
 const novice_note = "Novice: the league canceled Tuesday at 5 pm. The roof is leaking."
 const tyke_note = "Tyke: the league canceled Tuesday at 6 pm. The roof is leaking."
 
@@ -74,8 +73,8 @@ test "a scheduler closes a day, its families are told, and its teams get their a
     expect tab.count(css("dialog")) == 0
     expect tab.texts(css(".day:not(.closed) :is(h3 small, time)"))
       == ["Mar 4", "5 pm", "6 pm", "7 pm", "8 pm"]
-    expect notes_shown(league.sky, 1) == [tyke_note]
-    expect notes_shown(league.hill, 1) == [novice_note, tyke_note]
+    expect practice_notes_shown(league.sky) == [tyke_note]
+    expect practice_notes_shown(league.hill) == [novice_note, tyke_note]
     expect league.hill.open_tab("/").count(css(".trip")) == 0
     league.reserve(league.tyke, hour_on(4, 18))
   })
@@ -128,9 +127,9 @@ test "a closure over three weeks, with no reason, leaves a note in just its prac
     expect rows(tab) == ["Tue, Mar 9 | 6 pm | Novice"]
     tab.click(confirm)
     expect tab.is_visible("Took down 13 hours and canceled 1 practice.")
-    expect [1, 8, 15].map(day => notes_shown(league.hill, day))
+    expect [1, 8, 15].map(day => practice_notes_shown(league.hill, "/?week={march(day)}"))
       == [[], ["Novice: the league canceled Tuesday at 6 pm."], []]
-    expect [1, 8, 15].all(day => notes_shown(league.sky, day).is_empty())
+    expect [1, 8, 15].all(day => practice_notes_shown(league.sky, "/?week={march(day)}").is_empty())
   })
 }
 
@@ -169,9 +168,9 @@ test "hours can be posted where the box was closed, and a note stays until its t
     expect league.admin.send(Server.posting.post(run_of(4, hour_on(2, 17)))).added == 4
     expect league.hill.open_tab("/floor").texts(css(".day:nth-child(2) .tile span"))
       == ["Open", "Open", "Open", "Open"]
-    expect notes_shown(league.hill, 1) == [novice_note, tyke_note]
+    expect practice_notes_shown(league.hill) == [novice_note, tyke_note]
     league.reserve(league.tyke, hour_on(2, 18))
-    expect notes_shown(league.hill, 1) == [novice_note]
+    expect practice_notes_shown(league.hill) == [novice_note]
   })
 }
 
@@ -185,36 +184,19 @@ test "a coach and a parent aren't offered it" {
   })
 }
 
-// Confirms the closure, and has something happen first. The page has either heard of that by the
-// time of the press, or the confirmation is already on its way.
-fn confirm_just_after(tab: BrowserTab, change: fn()) {
-  if each(false, true) {
-    change()
-    wait(5s)
-    tab.click(confirm)
-  } else {
-    tab.set_network(:late_request(2s))
-    tab.click(confirm)
-    change()
-    tab.set_network(:ok)
-  }
-
-  expect becomes_true(10s, () => tab.is_visible(schedule_changed) or tab.count(css("dialog")) == 0)
-}
-
 test "if a team takes an hour first, nothing changes until the scheduler confirms the new list" {
   set_time_limit(2m)
   play(() => {
     league = busy_spring()
     tab = ready_for_tuesday(league.admin)
-    confirm_just_after(tab, () => league.reserve(league.novice, hour_on(2, 19)))
+    confirm_just_after(tab, confirm, () => league.reserve(league.novice, hour_on(2, 19)))
     expect tab.is_visible(schedule_changed)
     expect starts_on(league.hill, 2).size == 4 and practice_notes_of(league.hill, 2).is_empty()
     expect rows(tab)
       == ["Tue, Mar 2 | 5 pm | Novice", "Tue, Mar 2 | 6 pm | Tyke", "Tue, Mar 2 | 7 pm | Novice"]
     tab.click(confirm)
     expect tab.is_visible("Took down 4 hours and canceled 3 practices.")
-    expect notes_shown(league.hill, 1)
+    expect practice_notes_shown(league.hill)
       == [novice_note, tyke_note, novice_note.replace("5 pm", "7 pm")]
   })
 }
@@ -225,7 +207,7 @@ test "the first practice in a closure that had none stops it too" {
     league = busy_spring()
     tab = open_dialog(league.admin)
     choose(tab, (4, "6 am"), (4, midnight))
-    confirm_just_after(tab, () => league.reserve(league.novice, hour_on(4, 19)))
+    confirm_just_after(tab, confirm, () => league.reserve(league.novice, hour_on(4, 19)))
     expect tab.is_visible(schedule_changed) and starts_on(league.hill, 4).size == 4
     tab.type("Last time", "7 pm")
     expect not tab.is_visible(schedule_changed)
@@ -239,7 +221,11 @@ test "if another scheduler posts an hour first, that goes too" {
   play(() => {
     (league, (clerk, _)) = (busy_spring(), invited("clerk", :scheduler))
     tab = ready_for_tuesday(league.admin)
-    confirm_just_after(tab, () => _ = clerk.send(Server.posting.post(run_of(1, hour_on(2, 21)))))
+    confirm_just_after(
+      tab,
+      confirm,
+      () => _ = clerk.send(Server.posting.post(run_of(1, hour_on(2, 21)))),
+    )
     expect tab.is_visible("Took down 5 hours and canceled 2 practices.")
     expect starts_on(league.hill, 2).is_empty()
   })
@@ -256,7 +242,8 @@ test "if another scheduler closes the box first, their reason stays, and nothing
     _ = clerk.send(Server.closing.confirm(closure, seen_by(clerk, closure), "A storm."))
     expect becomes_true(10s, () => tab.is_visible(schedule_changed))
     expect tab.is_visible("No hours would be taken down.") and not tab.is_visible(confirm)
-    expect notes_shown(league.sky, 1) == ["Tyke: the league canceled Tuesday at 6 pm. A storm."]
+    expect practice_notes_shown(league.sky)
+      == ["Tyke: the league canceled Tuesday at 6 pm. A storm."]
   })
 }
 

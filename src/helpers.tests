@@ -2,7 +2,10 @@
 // Scenes get their leagues from leagues.tests, their users from account.tests and people.tests, and
 // their dates from share/hours.tests.
 import calls { Edit, Seen }
-import server/scenarios { TestClient }
+import test_tabs { BrowserTab, css }
+import time { Date }
+import server/scenarios { TestClient, becomes_true, wait }
+import ../share/deeds { schedule_changed }
 import ../share/hours { Hour, Weekday, march, midnight }
 import ../share/league { ChildName, HouseholdName }
 import ../share/list_edit { ListEdit }
@@ -12,7 +15,7 @@ import ./changes { Change }
 import ./children { ChildDetails }
 import ./closing { Booking, Closure }
 import ./family_week
-import ./floor
+import ./floor { FloorHour }
 import ./households { OwnHousehold }
 import ./posting { Pattern }
 import ./teams { TeamDetails }
@@ -64,10 +67,42 @@ pub fn seen_by(scheduler: TestClient, closure: Closure) -> Seen<List<Booking>> {
   Seen.of(shown.practices.map(it => Booking { hour: it.hour, team_id: it.team.id }))
 }
 
+// The Mondays of the first weeks, from March 1.
+pub fn mondays(weeks: Size) -> List<Date> {
+  List.filled_by(weeks, i => march(1).plus_days(7 * i) else never)
+}
+
+// Every hour that's posted in the first weeks.
+pub fn whole_floor(client: TestClient, weeks: Size) -> List<FloorHour> {
+  mondays(weeks).flat_map(monday => client.send(Server.floor.schedule(monday)).hours)
+}
+
 // The hours that are posted on a day of March, as 17 for 5 pm.
 pub fn starts_on(client: TestClient, day: Int) -> List<Int> {
   posted = client.send(Server.floor.schedule(march(day))).hours
   posted.filter(it => it.hour.date == march(day)).map(it => it.hour.start / 60)
+}
+
+// Presses the button that confirms a list, and has something happen first. The page has either
+// heard of that by the time of the press, or the confirmation is already on its way. In that case
+// the network recovers either at once, or only after the answer.
+pub fn confirm_just_after(tab: BrowserTab, button: Str, change: fn()) {
+  if each(false, true) {
+    change()
+    wait(5s)
+    tab.click(button)
+  } else {
+    tab.set_network(:late_request(2s))
+    tab.click(button)
+    change()
+    wait(each(0s, 5s))
+    tab.set_network(:ok)
+  }
+
+  expect becomes_true(10s, () => tab.is_visible(schedule_changed) or tab.count(css("dialog")) == 0)
+
+  // A refusal has to outlast the refreshes that follow it.
+  if tab.is_visible(schedule_changed) { wait(5s) }
 }
 
 // ## Households
@@ -102,4 +137,9 @@ pub fn guest_of(host: TestClient, name: Str) -> TestClient {
 // The practice notes that a parent is sent for the week of a day in March.
 pub fn practice_notes_of(parent: TestClient, day: Int) -> List<Change> {
   parent.send(Server.family_week.mine(march(day)))?.changes else panic("they have a household")
+}
+
+// The practice notes on one of a parent's or a coach's screens.
+pub fn practice_notes_shown(reader: TestClient, address: Str = "/") -> List<Text> {
+  reader.open_tab(address).texts(css(".changes li"))
 }

@@ -5,7 +5,7 @@ import ../share/hours { Hour, april_on, hour_on, march }
 import ../share/league { Allowance, TeamName }
 import ./account { signed_in }
 import ./floor
-import ./helpers { parent_of, run_of }
+import ./helpers { parent_of, run_of, whole_floor }
 import ./people { invited }
 import ./posting { Pattern }
 import ./reservations
@@ -111,6 +111,5 @@ pub fn Spring.reserve(self, team_id: Str, hour: Hour) {
 
 // Tyke's hours in the six weeks that are posted.
 pub fn Spring.tyke_hours(self) -> List<Hour> {
-  weeks = List.filled_by(6, i => @admin.send(Server.floor.schedule(march(1).plus_days(7 * i))))
-  weeks.flat_map(week => week.hours.filter(it => it.team?.id == @tyke).map(it => it.hour))
+  whole_floor(@admin, weeks: 6).filter(it => it.team?.id == @tyke).map(it => it.hour)
 }

@@ -21,7 +21,7 @@ fn tyke_and_novice() -> League {
   league
 }
 
-fn notes_shown(adult: TestClient, address: Str = "/") -> List<Text> {
+fn removal_notes_shown(adult: TestClient, address: Str = "/") -> List<Text> {
   adult.open_tab(address).texts(css(".removals span"))
 }
 
@@ -45,14 +45,15 @@ test "a household is told that a coach took its child off, until one of its adul
 
     note = "Tyke's coach took Ava off the team."
     for address in ["/", "/?week=2027-03-08"] {
-      expect notes_shown(mia, address) == [note] and notes_shown(jo, address) == [note]
-      expect notes_shown(sky, address).is_empty()
+      expect removal_notes_shown(mia, address) == [note]
+        and removal_notes_shown(jo, address) == [note]
+      expect removal_notes_shown(sky, address).is_empty()
     }
 
     tab = mia.open_tab("/")
     jo.open_tab("/").click("Dismiss: {note}")
     expect becomes_true(5s, () => not tab.is_visible(note))
-    expect notes_shown(jo).is_empty() and household_of(mia).children[0].teams.is_empty()
+    expect removal_notes_shown(jo).is_empty() and household_of(mia).children[0].teams.is_empty()
   })
 }
 
@@ -61,7 +62,7 @@ test "a note adds just an apostrophe to a team's name that ends in s" {
     league = League()
     mia = parent_of("Hill", [("Ava", league.hawks)])
     league.cora.send(Server.coaching.remove_player(league.hawks, household_of(mia).children[0].id))
-    expect notes_shown(mia) == ["Hawks' coach took Ava off the team."]
+    expect removal_notes_shown(mia) == ["Hawks' coach took Ava off the team."]
   })
 }
 
@@ -78,14 +79,14 @@ test "a note goes when its child is on the team again or is removed, and unticki
     }
 
     (ava, ben) = ("Tyke's coach took Ava off the team.", "Tyke's coach took Ben off the team.")
-    expect notes_shown(mia) == [ava, ben]
+    expect removal_notes_shown(mia) == [ava, ben]
     expect mia.open_tab("/").texts(css(".practice > *")) == ["5 pm", "Ava", "Novice"]
     change_first_child(mia, ChildDetails { name: "Ava", team_ids: [novice, tyke] })
-    expect notes_shown(mia) == [ben]
+    expect removal_notes_shown(mia) == [ben]
     change_first_child(mia, ChildDetails { name: "Ava", team_ids: [tyke] })
-    expect notes_shown(mia) == [ben]
+    expect removal_notes_shown(mia) == [ben]
     mia.send(Server.children.remove(Seen.of(household_of(mia).children[1])))
-    expect notes_shown(mia).is_empty()
+    expect removal_notes_shown(mia).is_empty()
   })
 }
 
@@ -101,9 +102,9 @@ test "a child has one note for each team, which outlasts other edits and is dism
     change_first_child(mia, ChildDetails { name: "Eve", team_ids: [league.pines] })
     (tyke, novice) =
       ("Tyke's coach took Eve off the team.", "Novice's coach took Eve off the team.")
-    expect notes_shown(mia) == [tyke, novice]
+    expect removal_notes_shown(mia) == [tyke, novice]
     mia.send(Server.removals.dismiss(ava_id, league.hawks))
-    expect notes_shown(mia) == [novice]
+    expect removal_notes_shown(mia) == [novice]
   })
 }
 
@@ -114,7 +115,7 @@ test "a coach who takes off their own child leaves a note too" {
     league.cora.send(Server.children.add(ChildDetails { name: "Ava", team_ids: [league.hawks] }))
     ava_id = household_of(league.cora).children[0].id
     league.cora.send(Server.coaching.remove_player(league.hawks, ava_id))
-    expect notes_shown(league.cora) == ["Tyke's coach took Ava off the team."]
+    expect removal_notes_shown(league.cora) == ["Tyke's coach took Ava off the team."]
   })
 }
 
@@ -129,8 +130,8 @@ test "only a household dismisses its note, and two of its adults may do so at on
       expect outsider.send(dismissing) fails e and e.kind is :not_found
     }
 
-    expect notes_shown(mia).size == 1
+    expect removal_notes_shown(mia).size == 1
     replies = simulate(only: [], () => tasks.map_index(2, i => both[i].post_call(dismissing)))
-    expect replies.all(reply => reply.status() == 200) and notes_shown(mia).is_empty()
+    expect replies.all(reply => reply.status() == 200) and removal_notes_shown(mia).is_empty()
   })
 }

@@ -2,7 +2,7 @@
 import test_tabs { BrowserTab, css }
 import server/scenarios { wait }
 import ../share/hours { Hour, hour_on }
-import ./helpers { parent_of }
+import ./helpers { parent_of, practice_notes_shown }
 import ./leagues { League }
 import ./main { play }
 import ./reservations
@@ -27,8 +27,7 @@ test "hours that were released and reserved ten minutes ago come down at the fir
     office.click("Take down Tuesday at 6 pm")
     office.click("Take it down")
     expect league.holder(six) == "not posted" and not is_told_of_change(office)
-    expect hill.open_tab("/").texts(css(".changes li"))
-      == ["Hawks: the league canceled Tuesday at 6 pm."]
+    expect practice_notes_shown(hill) == ["Hawks: the league canceled Tuesday at 6 pm."]
   })
 }
 
@@ -144,6 +143,6 @@ test "a reason of 201 characters is refused, and the scheduler can then keep the
     expect office.is_visible("Keep it to 200 characters.")
     office.click("Keep it")
     expect office.count(css("dialog")) == 0 and league.holder(hour) == "Hawks"
-    expect hill.open_tab("/").texts(css(".changes li")).is_empty()
+    expect practice_notes_shown(hill).is_empty()
   })
 }

@@ -6,7 +6,7 @@ import ../share/hours { Hour, hour_on, march }
 import ../share/impact { Choice }
 import ./coaching
 import ./floor { FloorHour }
-import ./helpers { change_team }
+import ./helpers { change_team, whole_floor }
 import ./leagues { Spring }
 import ./main { play }
 import ./posting
@@ -34,10 +34,6 @@ data Turn {
 fn hour_in(week: Int, picked: Pick) -> Hour {
   (day, start) = [(2, 18), (2, 20), (4, 17), (4, 18)][picked]
   Hour { date: march(day).plus_days(7 * week) else never, start: start * 60 }
-}
-
-fn whole_floor(league: Spring) -> List<FloorHour> {
-  [1, 8, 15, 22, 29].flat_map(day => league.admin.send(Server.floor.schedule(march(day))).hours)
 }
 
 fn expected_obstacle(
@@ -78,7 +74,7 @@ test "each list says what one hour alone would, and confirming changes just its 
       team_id = if turn.is_novice { league.novice } else { league.tyke }
       coach = league.coach_of(team_id)
       let_happen(turn, league, team_id)
-      before = whole_floor(league)
+      before = whole_floor(league.admin, weeks: 5)
       own = [0, 1, 2, 3].filter(
         i => before.any(it => it.hour == hour_in(1, i) and it.team?.id == team_id)
       )
@@ -126,7 +122,7 @@ test "each list says what one hour alone would, and confirming changes just its 
           == ticked.size
       }
 
-      expect Map.of(whole_floor(league), it => (it.hour, it.team?.id)) == holders
+      expect Map.of(whole_floor(league.admin, weeks: 5), it => (it.hour, it.team?.id)) == holders
     }
   })
 }
@@ -135,7 +131,7 @@ fn let_happen(turn: Turn, league: Spring, team_id: Text) {
   match turn.first {
     :allowance(hours_allowed) =>
       change_team(league.admin, team_id, team => team.allowance = hours_allowed)
-    :cancel => if whole_floor(league)
+    :cancel => if whole_floor(league.admin, weeks: 5)
           .first_where(it => it.hour == hour_in(2, turn.own) and not it.has_started)
         is some(slot) {
       league.admin.send(Server.posting.take_down(Seen.of(slot), ""))

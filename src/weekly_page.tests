@@ -3,7 +3,9 @@ import test_tabs { BrowserTab, css }
 import server/scenarios { TestClient, becomes_true, kill, move_clock, start, wait }
 import ../share/deeds { schedule_changed }
 import ../share/hours { Hour, april_on, hour_on, march }
-import ./helpers { change_team, parent_of, run_of }
+import ./helpers {
+  change_team, confirm_just_after, mondays, parent_of, practice_notes_shown, run_of,
+}
 import ./leagues { Spring }
 import ./main { play }
 import ./floor
@@ -87,12 +89,9 @@ test "a cleared tick stays clear as the number of weeks changes, which has to be
   })
 }
 
-fn changes_shown(parent: TestClient) -> List<Text> {
-  List.filled_by(6, i => {
-    parent.open_tab("/?week={march(1).plus_days(7 * i) else never}")
-      .texts(css(".changes li"))
-      .join(" ")
-  })
+// What the parent reads in each of the spring league's six weeks.
+fn notes_by_week(parent: TestClient) -> List<Text> {
+  mondays(6).map(monday => practice_notes_shown(parent, "/?week={monday}").join(" "))
 }
 
 fn with_tuesdays_reserved() -> Spring {
@@ -125,7 +124,7 @@ test "a coach with no allowance moves every week, and families are told in just 
     expect league.tyke_hours()
       == [hour_on(4, 19), hour_on(16, 18), april_on(1, 17), april_on(8, 19)]
     note = "Tyke: Tuesday at 6 pm has moved to Thursday at 7 pm."
-    expect changes_shown(league.hill) == [note, "", "", "", "", note]
+    expect notes_by_week(league.hill) == [note, "", "", "", "", note]
   })
 }
 
@@ -143,7 +142,7 @@ test "a coach releases every week and repeats a practice to take them back, and 
     expect tab.is_visible("Released Tuesday at 6 pm for 2 weeks.")
     expect league.tyke_hours() == [hour_on(2, 18), april_on(1, 17)]
     note = "Tyke: Tuesday at 6 pm is off."
-    expect changes_shown(league.sky) == ["", "", note, "", "", note]
+    expect notes_by_week(league.sky) == ["", "", note, "", "", note]
 
     tab.visit("/coach/{league.tyke}")
     expect tab.is_visible("1 of 1 hour reserved")
@@ -152,7 +151,7 @@ test "a coach releases every week and repeats a practice to take them back, and 
     tab.click("Reserve these weeks")
     expect league.tyke_hours()
       == [hour_on(2, 18), hour_on(16, 18), april_on(1, 17), april_on(6, 18)]
-    expect changes_shown(league.sky).all(it => it == "")
+    expect notes_by_week(league.sky).all(it => it == "")
   })
 }
 
@@ -171,30 +170,16 @@ test "one of the weeks can then be released alone, and one that has started can'
   })
 }
 
-// Confirms the list, and has something happen first. The page has either heard of that by the time
-// of the press, or the confirmation is already on its way.
-fn confirm_just_after(tab: BrowserTab, change: fn()) {
-  if each(false, true) {
-    change()
-    wait(5s)
-    tab.click("Reserve these weeks")
-  } else {
-    tab.set_network(:late_request(2s))
-    tab.click("Reserve these weeks")
-    change()
-    wait(5s)
-    tab.set_network(:ok)
-  }
-
-  wait(5s)
-}
-
 test "if another team takes a ticked week, nothing changes until the coach confirms the new list" {
   set_time_limit(2m)
   play(() => {
     league = Spring()
     tab = league.open_tuesdays()
-    confirm_just_after(tab, () => league.reserve(league.novice, april_on(6, 18)))
+    confirm_just_after(
+      tab,
+      "Reserve these weeks",
+      () => league.reserve(league.novice, april_on(6, 18)),
+    )
     expect tab.is_visible(schedule_changed) and league.tyke_hours() == [april_on(1, 17)]
     expect rows(tab)[5] == "Apr 6, Taken by Novice" and totals(tab) == ["2", "2", "2", "1 h"]
     tab.click("Reserve these weeks")
@@ -225,7 +210,7 @@ test "a list opened at 5:59 and confirmed at 6:01 changes nothing, and then work
     move_clock(37h + 59m)
     tab = league.open_tuesdays()
     expect ticked(tab) == ["Mar 2", "Mar 16", "Apr 6"]
-    confirm_just_after(tab, () => move_clock(2m))
+    confirm_just_after(tab, "Reserve these weeks", () => move_clock(2m))
     expect tab.is_visible(schedule_changed) and league.tyke_hours() == [april_on(1, 17)]
     expect rows(tab)[0] == "Mar 2, Already started"
     tab.click("Reserve these weeks")
@@ -239,7 +224,7 @@ test "a change in the figures, or in a week that was cleared, doesn't stop a con
     league = Spring()
     tab = league.open_tuesdays()
     tab.click("Mar 16")
-    confirm_just_after(tab, () => {
+    confirm_just_after(tab, "Reserve these weeks", () => {
       for hour in [april_on(6, 20), hour_on(16, 18)] { league.reserve(league.novice, hour) }
     })
 

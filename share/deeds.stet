@@ -4,9 +4,6 @@ import ./hours { Hour, share_a_week }
 
 pub const most_weeks = 52
 
-pub const schedule_changed =
-  "The schedule has changed, so nothing was done. Check the list, and confirm again."
-
 pub type WeekCount = Int where 2 <= it <= most_weeks, "Choose from 2 to 52 weeks."
 
 pub type Deed = reserve(hour: Hour) | move(from: Hour, to: Hour) | release(hour: Hour)

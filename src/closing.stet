@@ -2,8 +2,8 @@
 import calls { Seen }
 import time { Date }
 import server/backend { Now, Staff, Tx }
-import ../share/deeds { schedule_changed }
 import ../share/hours { Hour, QuarterHour, earliest_start, latest_start }
+import ../share/refusals { schedule_changed }
 import ./arena_clock { has_started }
 import ./posting { Reason }
 import ./state { State }

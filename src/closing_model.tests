@@ -4,7 +4,6 @@ import server/scenarios { move_clock }
 import ../share/hours { Hour, hour_on, march }
 import ./changes { Change }
 import ./closing { Closed, Closure }
-import ./floor
 import ./helpers { change_team, parent_of, practice_notes_of, run_of, seen_by, whole_floor }
 import ./leagues { League }
 import ./main { play }

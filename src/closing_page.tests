@@ -1,8 +1,8 @@
 // The dialog in which a scheduler closes the box.
 import test_tabs { BrowserTab, css }
 import server/scenarios { TestClient, becomes_true, kill, move_clock, start, wait }
-import ../share/deeds { schedule_changed }
 import ../share/hours { hour_on, march }
+import ../share/refusals { schedule_changed }
 import ./account { signed_in }
 import ./closing
 import ./helpers {

@@ -5,10 +5,10 @@ import calls { Edit, Seen }
 import test_tabs { BrowserTab, css }
 import time { Date }
 import server/scenarios { TestClient, becomes_true, wait }
-import ../share/deeds { schedule_changed }
 import ../share/hours { Hour, Weekday, march, midnight }
 import ../share/league { ChildName, HouseholdName }
 import ../share/list_edit { ListEdit }
+import ../share/refusals { schedule_changed }
 import ./account { joined }
 import ./adults
 import ./changes { Change }

@@ -5,6 +5,7 @@ import server/backend { Now, Tx, User }
 import ../share/deeds { Deed, WeekCount, are_in_separate_weeks, most_weeks }
 import ../share/hours { Hour, share_a_week }
 import ../share/impact { Choice, Impact, rate }
+import ../share/refusals { schedule_changed }
 import ./access
 import ./arena_clock { has_started }
 import ./coaching
@@ -104,7 +105,7 @@ export mutation confirm(
   check_in_one_week(first)
   if ticked.value.is_empty() { fail calls.invalid("Tick at least one week.") }
   possible = still_possible(db, team_id, team, first.weekly(weeks), ticked.value, tx.now)
-  ticked.check_unchanged(possible, message: deeds.schedule_changed)
+  ticked.check_unchanged(possible, message: schedule_changed)
   do_each(user, edit db, edit tx, team_id, possible)
   possible.size
 }

@@ -211,7 +211,7 @@ test "of three teams that race for the same weeks, one gets all that it ticked a
       })
     })
 
-    expect replies.count(reply => reply.contains(deeds.schedule_changed)) == 2
+    expect replies.count(reply => reply.contains(schedule_changed)) == 2
     winner = replies.find_where(reply => reply.status() == 200) else never
     expect both.map(it => league.holder(it.hour())).join(" ")
       == ["Hawks Hawks", "Otters Otters", "open Pines"][winner]

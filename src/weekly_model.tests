@@ -4,6 +4,7 @@ import server/scenarios { TestClient, move_clock }
 import ../share/deeds { Deed }
 import ../share/hours { Hour, hour_on, march }
 import ../share/impact { Choice }
+import ../share/refusals { schedule_changed }
 import ./coaching
 import ./floor { FloorHour }
 import ./helpers { change_team, whole_floor }
@@ -114,7 +115,7 @@ test "each list says what one hour alone would, and confirming changes just its 
       if coach.send(Server.weekly.list(team_id, listed[0])).weeks[..4]
           .any(it => it.obstacle is not none) {
         expect coach.send(Server.weekly.confirm(team_id, listed[0], 4, Seen.of(listed))) fails e
-          and e.message == deeds.schedule_changed
+          and e.message == schedule_changed
       }
 
       if not ticked.is_empty() {

@@ -1,8 +1,8 @@
 // The coach's list of weeks. Every figure here was worked out by hand from the spring league.
 import test_tabs { BrowserTab, css }
 import server/scenarios { TestClient, becomes_true, kill, move_clock, start, wait }
-import ../share/deeds { schedule_changed }
 import ../share/hours { Hour, april_on, hour_on, march }
+import ../share/refusals { schedule_changed }
 import ./helpers {
   change_team, confirm_just_after, mondays, parent_of, practice_notes_shown, run_of,
 }

@@ -5,12 +5,14 @@ import time { Date }
 import extra/data_table { Query }
 import widgets/dialog
 import widgets/toasts
-import ../../share/deeds { schedule_changed }
 import ../../share/hours { QuarterHour, Week, earliest_start, midnight }
+import ../../share/refusals { refusal_of, schedule_changed }
 import ../../share/words
 import ../../src/closing { Booking, Closed, Closure, ListedPractice, Preview }
 import ../../src/posting { Reason }
 import ./team_badge { TeamBadge }
+
+const reason_too_long = refusal_of<Reason>("a".repeat(201))
 
 pub view ClosureDialog(week: Week, on.close) {
   var first_day: Date? = max(week.monday, week.today)
@@ -55,7 +57,7 @@ pub view ClosureDialog(week: Week, on.close) {
         />
       </label>
       if @reason is none {
-        <small class="field-error" role="alert">"Keep it to 200 characters."</small>
+        <small class="field-error" role="alert">{reason_too_long}</small>
       }
       if @closure is some(chosen) {
         <Consequences

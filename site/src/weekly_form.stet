@@ -2,10 +2,13 @@
 import calls
 import widgets/toasts
 import ../../share/deeds { Deed, WeekCount, most_weeks }
+import ../../share/refusals { refusal_of, schedule_changed }
 import ../../share/words
 import ../../src/coaching { Plan }
 import ../../src/weekly { Season }
 import ./weekly_list { WeekList, WeekTotals }
+
+const bad_count = refusal_of<WeekCount>(most_weeks + 1)
 
 // Offers "Every week" in place of its children, which are the form for one hour alone.
 pub view OnceOrWeekly(plan: Plan, deed: Deed, children: view(), on.close) {
@@ -62,11 +65,7 @@ view SeasonForm(plan: Plan, first: Deed, season: Season, edit cleared: List<Deed
   fn confirm(weeks: WeekCount) {
     @refusal = none
     done = await Server.weekly.confirm(plan.team.id, first, weeks, @decision.seen) catch error {
-      @refusal = if error.code == "changed_elsewhere" {
-        deeds.schedule_changed
-      } else {
-        error.message
-      }
+      @refusal = if error.code == "changed_elsewhere" { schedule_changed } else { error.message }
 
       return
     }
@@ -88,7 +87,7 @@ view SeasonForm(plan: Plan, first: Deed, season: Season, edit cleared: List<Deed
       />
     </label>
     if @count is none {
-      <p class="alert warning" role="alert">"Choose from 2 to {most_weeks} weeks."</p>
+      <p class="alert warning" role="alert">{bad_count}</p>
     } else {
       <WeekTotals ticked={@ticked} has_figures={first is not :release(_)}/>
       <WeekList

@@ -326,3 +326,20 @@ test "a double click doesn't confirm a list that its first click was stopped for
     expect tab.is_visible(schedule_changed) and starts_on(league.hill, 2).size == 4
   })
 }
+
+test "the answer is shown even if the scheduler has changed the days or left meanwhile" {
+  set_time_limit(2m)
+  (is_stale, leaves) = (each(false, true), each(false, true))
+  play(() => {
+    league = busy_spring()
+    tab = ready_for_tuesday(league.admin)
+    tab.set_network(:late_request(2s), only: "/_calls/closing/confirm")
+    tab.click(confirm)
+    if is_stale { league.reserve(league.novice, hour_on(2, 19)) }
+    if leaves { tab.click("Cancel") } else { tab.type("Last time", "7 pm") }
+    wait(3s)
+    expect tab.is_visible("Took down 4 hours and canceled 2 practices.") == not is_stale
+    expect tab.is_visible(schedule_changed) == is_stale
+    expect tab.count(css("dialog")) == Int(is_stale and not leaves)
+  })
+}

@@ -331,3 +331,19 @@ test "on a phone, a full team's coach reads all 52 weeks and reserves them, and 
     }
   })
 }
+
+test "the answer is shown even if the coach has closed the list meanwhile" {
+  set_time_limit(2m)
+  is_stale = each(false, true)
+  play(() => {
+    league = Spring()
+    tab = league.open_tuesdays()
+    tab.set_network(:late_request(2s), only: "/_calls/weekly/confirm")
+    tab.click("Reserve these weeks")
+    if is_stale { league.reserve(league.novice, april_on(6, 18)) }
+    tab.click("Close")
+    wait(3s)
+    expect tab.is_visible("Tuesday at 6 pm is yours for 3 weeks.") == not is_stale
+    expect tab.is_visible(schedule_changed) == is_stale
+  })
+}

@@ -4,12 +4,12 @@ import fields
 import time { Date }
 import extra/data_table { Query }
 import widgets/dialog
-import widgets/toasts
 import ../../share/hours { QuarterHour, Week, earliest_start, midnight }
-import ../../share/refusals { refusal_of, schedule_changed }
+import ../../share/refusals { refusal_of }
 import ../../share/words
 import ../../src/closing { Booking, Closed, Closure, ListedPractice, Preview }
 import ../../src/posting { Reason }
+import ./confirming { ListFooter, list_confirmation }
 import ./team_badge { TeamBadge }
 
 const reason_too_long = refusal_of<Reason>("a".repeat(201))
@@ -20,21 +20,16 @@ pub view ClosureDialog(week: Week, on.close) {
   var last_day: Date? = max(week.monday, week.today)
   var last_time: QuarterHour = midnight
   var typed_reason = ""
-  var refusal: Text? = none
 
   live closure = closure_of(@first_day, @first_time, @last_day, @last_time)
   live reason = Reason.of(@typed_reason)
 
-  fn confirm(chosen: Closure, seen: Seen<List<Booking>>) {
-    @refusal = none
-    told = @reason else return
-    closed = await Server.closing.confirm(chosen, seen, told) catch error {
-      @refusal = if error.code == "changed_elsewhere" { schedule_changed } else { error.message }
-      return
-    }
+  // This outlasts the list, since the days may be changed while an answer is on its way.
+  live confirmation = list_confirmation(on.close: on.close())
 
-    toasts.show(summary(closed), kind: :success)
-    on.close()
+  fn confirm(chosen: Closure, seen: Seen<List<Booking>>) {
+    told = @reason else return
+    await @confirmation.confirm(() => summary(await Server.closing.confirm(chosen, seen, told)))
   }
 
   <dialog.Dialog class="closure" aria-label="Days to close" on.close={on.close()}>
@@ -44,7 +39,7 @@ pub view ClosureDialog(week: Week, on.close) {
         <h2>"When is the box closed?"</h2>
         <p>"Its hours will be taken down, open or reserved. Any that have started stay."</p>
       </hgroup>
-      <div class="stack" on.input={@refusal = none}>
+      <div class="stack" on.input={@confirmation.forget_refusal()}>
         <DayAndTime which="First" day={edit @first_day} minute={edit @first_time}/>
         <DayAndTime which="Last" day={edit @last_day} minute={edit @last_time}/>
       </div>
@@ -60,16 +55,23 @@ pub view ClosureDialog(week: Week, on.close) {
         <small class="field-error" role="alert">{reason_too_long}</small>
       }
       if @closure is some(chosen) {
-        <Consequences
-          key={chosen}
-          closure={chosen}
-          warning={@refusal}
-          can_confirm={@reason is not none}
-          on.confirm={await confirm(chosen, value)}
+        <WithPreview key={chosen} closure={chosen} on.close={on.close()}>
+          view loaded(preview) {
+            <Decision
+              preview={preview}
+              refusal={@confirmation.refusal}
+              can_confirm={@reason is not none}
+              on.confirm={await confirm(chosen, value)}
+              on.close={on.close()}
+            />
+          }
+        </WithPreview>
+      } else {
+        <ListFooter
+          warning="Choose a first day and a last day."
+          close_label="Cancel"
           on.close={on.close()}
         />
-      } else {
-        <Buttons warning="Choose a first day and a last day." on.close={on.close()}/>
       }
     </form>
   </dialog.Dialog>
@@ -90,34 +92,23 @@ view DayAndTime(which: Str, edit day: Date?, edit minute: QuarterHour) {
   </div>
 }
 
-view Consequences(
-  closure: Closure,
-  warning: Text?,
-  can_confirm: Bool,
-  on.confirm: Seen<List<Booking>>,
-  on.close,
-) {
+// Draws `loaded` once the server has said what the closure would do.
+view WithPreview(closure: Closure, loaded: view(Preview), on.close) {
   live preview = Server.closing.preview(closure)
 
-  if @preview is some(loaded) {
-    <Decision
-      preview={loaded}
-      warning={warning}
-      can_confirm={can_confirm}
-      on.confirm={await on.confirm(value)}
-      on.close={on.close()}
-    />
+  if @preview is some(answer) {
+    loaded(answer)
   } else {
     if @preview.failure is none {
       <p class="muted" role="status">"Looking at the schedule…"</p>
     }
-    <Buttons warning={@preview.failure?.message} on.close={on.close()}/>
+    <ListFooter warning={@preview.failure?.message} close_label="Cancel" on.close={on.close()}/>
   }
 }
 
 view Decision(
   preview: Preview,
-  warning: Text?,
+  refusal: Text?,
   can_confirm: Bool,
   on.confirm: Seen<List<Booking>>,
   on.close,
@@ -128,7 +119,7 @@ view Decision(
 
   <p role="status"><strong>{forecast(preview)}</strong></p>
   if not preview.practices.is_empty() { <PracticeList practices={preview.practices}/> }
-  <Buttons warning={warning} on.close={on.close()}>
+  <ListFooter warning={refusal} close_label="Cancel" on.close={on.close()}>
     if preview.hour_count > 0 {
       <button
         type="button"
@@ -139,15 +130,7 @@ view Decision(
         "Confirm closure"
       </button>
     }
-  </Buttons>
-}
-
-view Buttons(warning: Text?, children: view() = view() {}, on.close) {
-  <footer>
-    if warning is some(message) { <p class="alert warning" role="alert">{message}</p> }
-    <button type="button" on.click={on.close()}>"Cancel"</button>
-    children()
-  </footer>
+  </ListFooter>
 }
 
 data PracticeRow { practice: ListedPractice }

@@ -1,11 +1,11 @@
 // The dialogs in which a scheduler changes the schedule.
-import calls { Seen }
 import widgets/dialog
 import widgets/toasts
 import ../../share/hours { Week, Weekday, earliest_start, latest_start }
 import ../../share/words
 import ../../src/floor { FloorHour }
 import ../../src/posting { Posted, Reason }
+import ./confirming { record_confirmation }
 import ./layout { Field, SaveOrCancel }
 
 pub view PostDialog(week: Week, on.close) {
@@ -73,34 +73,11 @@ pub view ClearDialog(week: Week, on.close) {
   </dialog.Dialog>
 }
 
-const changed_meanwhile =
-  "Nothing was done, because this has changed since you opened it. Please check it and try again."
-
 pub view CancelDialog(posted: FloorHour, on.close) {
-  // Whether the hour has changed since the scheduler opened this, or was last told that it had.
-  // `calls.deciding_on` would miss a change that came with the answer to an earlier press.
-  var has_changed = false
-  var latest = posted
-
-  task notice_change {
-    restart on posted
-
-    if posted != @latest { @has_changed = true }
-    @latest = posted
-  }
+  live confirmation = record_confirmation(posted)
 
   fn take_down(reason: Reason) {
-    if @has_changed {
-      @has_changed = false
-      fail calls.invalid(changed_meanwhile)
-    }
-
-    // allow(unchecked-edit): `has_changed` has covered what a refresh brought.
-    await Server.posting.take_down(Seen.of(posted), reason) catch error {
-      await next_draw()  // The change that this refusal tells of comes with it.
-      if error.code == "changed_elsewhere" { @has_changed = false }
-      fail error
-    }
+    await @confirmation.confirm(seen => await Server.posting.take_down(seen, reason))
   }
 
   <dialog.Dialog aria-label="Cancel a practice" on.close={on.close()}>

@@ -1,11 +1,11 @@
 // Where a coach chooses the weeks in which to reserve, move or release a practice.
 import calls
-import widgets/toasts
 import ../../share/deeds { Deed, WeekCount, most_weeks }
-import ../../share/refusals { refusal_of, schedule_changed }
+import ../../share/refusals { refusal_of }
 import ../../share/words
 import ../../src/coaching { Plan }
 import ../../src/weekly { Season }
+import ./confirming { ListFooter, list_confirmation }
 import ./weekly_list { WeekList, WeekTotals }
 
 const bad_count = refusal_of<WeekCount>(most_weeks + 1)
@@ -52,7 +52,6 @@ pub view WeeklyForm(plan: Plan, first: Deed, edit cleared: List<Deed>, on.close)
 
 view SeasonForm(plan: Plan, first: Deed, season: Season, edit cleared: List<Deed>, on.close) {
   var typed_count: Int? = season.usual_count
-  var refusal: Text? = none
 
   live count = WeekCount.of(@typed_count else 0)
   live listed = season.weeks.first_items(@count else 0).list()
@@ -61,17 +60,12 @@ view SeasonForm(plan: Plan, first: Deed, season: Season, edit cleared: List<Deed
   // The list follows the schedule, and the coach may not see a week far down it gain or lose a
   // tick.
   live decision = calls.deciding_on(@ticked.map(it => it.deed))
+  live confirmation = list_confirmation(on.close: on.close())
 
   fn confirm(weeks: WeekCount) {
-    @refusal = none
-    done = await Server.weekly.confirm(plan.team.id, first, weeks, @decision.seen) catch error {
-      @refusal = if error.code == "changed_elsewhere" { schedule_changed } else { error.message }
-
-      return
-    }
-
-    toasts.show(summary(first, done), kind: :success)
-    on.close()
+    await @confirmation.confirm(() => {
+      summary(first, await Server.weekly.confirm(plan.team.id, first, weeks, @decision.seen))
+    })
   }
 
   // Only the button confirms, so that Enter after a number of weeks doesn't.
@@ -96,9 +90,7 @@ view SeasonForm(plan: Plan, first: Deed, season: Season, edit cleared: List<Deed
         cleared={edit @cleared}
       />
     }
-    <footer>
-      if @refusal is some(message) { <p class="alert warning" role="alert">{message}</p> }
-      <button type="button" on.click={on.close()}>"Close"</button>
+    <ListFooter warning={@confirmation.refusal} close_label="Close" on.close={on.close()}>
       if @count is some(weeks) and not @ticked.is_empty() {
         <button
           type="button"
@@ -108,7 +100,7 @@ view SeasonForm(plan: Plan, first: Deed, season: Season, edit cleared: List<Deed
           "{verb(first)} these weeks"
         </button>
       }
-    </footer>
+    </ListFooter>
   </form>
 }
 

@@ -79,11 +79,11 @@ export mutation confirm(
   // Each practice that was shown gets a note with the reason, and no other note changes.
   claim if succeeds {
     every key: (Text, Hour) {
-      db.dropped.row(key)
+      db.practice_notes.row(key)
         == if shown.has(Booking { hour: key.1, team_id: key.0 }) {
           some(:canceled(reason))
         } else {
-          (old db).dropped.row(key)
+          (old db).practice_notes.row(key)
         }
     }
   }
@@ -98,13 +98,14 @@ export mutation confirm(
   claim every booking: Booking {
     if (old db).holds(booking.team_id, booking.hour)
         and not db.holds(booking.team_id, booking.hour) {
-      shown.has(booking) and db.dropped.row((booking.team_id, booking.hour)) is some(:canceled(_))
+      shown.has(booking)
+        and db.practice_notes.row((booking.team_id, booking.hour)) is some(:canceled(_))
     }
   }
 
   // No family is told that a practice is off when it's on.
   claim every key: (Text, Hour) {
-    db.dropped.row(key) == (old db).dropped.row(key)
+    db.practice_notes.row(key) == (old db).practice_notes.row(key)
       or ((old db).holds(key.0, key.1) and not db.is_posted(key.1))
   }
 
@@ -229,11 +230,11 @@ spec fn has_removed_just(db: State, before: State, gone: [Hour], reason: Text) -
     db.floor.row(hour) == if gone.has(hour) { none } else { before.floor.row(hour) }
   })
     and every key: (Text, Hour) {
-      db.dropped.row(key)
+      db.practice_notes.row(key)
         == if gone.has(key.1) and before.holds(key.0, key.1) {
           some(:canceled(reason))
         } else {
-          before.dropped.row(key)
+          before.practice_notes.row(key)
         }
     }
 }

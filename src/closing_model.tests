@@ -2,12 +2,12 @@
 import calls { Seen }
 import server/scenarios { move_clock }
 import ../share/hours { Hour, hour_on, march }
-import ./changes { Change }
 import ./closing { Closed, Closure }
 import ./helpers { change_team, parent_of, practice_notes_of, run_of, seen_by, whole_floor }
 import ./leagues { League }
 import ./main { play }
 import ./posting { Pattern }
+import ./practice_notes { PracticeNote }
 import ./reservations
 
 with scenarios
@@ -82,7 +82,7 @@ test "a closure leaves just what taking down each of its hours alone would" (
       not it.has_started and max(start, begins) < min(start + 60, finishes)
     })
 
-    canceled = going.filter_map(it => Change {
+    canceled = going.filter_map(it => PracticeNote {
       hour: it.hour,
       team: try it.team,
       outcome: :canceled("A storm."),
@@ -109,4 +109,4 @@ test "a closure leaves just what taking down each of its hours alone would" (
   })
 }
 
-fn in_order(notes: [Change]) -> List<Change> { notes.sorted_by(it => (it.hour, it.team.name[..])) }
+fn in_order(notes: [PracticeNote]) -> List<PracticeNote> { notes.sorted_by(it => (it.hour, it.team.name[..])) }

@@ -4,8 +4,8 @@ import extra/text_order
 import server/backend { Now, User }
 import ../share/hours { Hour }
 import ./access
-import ./changes { Change }
 import ./floor { FloorWeek }
+import ./practice_notes { PracticeNote }
 import ./state { Child, State }
 import ./teams { TeamTag }
 
@@ -24,7 +24,7 @@ pub data Plan {
   schedule: FloorWeek,
   reservations: List<Reservation>,
   families: List<Family>,
-  canceled: List<Change>,
+  canceled: List<PracticeNote>,
 }
 
 export query plan(user: User, now: Now, db: State, team_id: Text, date: Date?) -> Plan {
@@ -67,7 +67,7 @@ export query plan(user: User, now: Now, db: State, team_id: Text, date: Date?) -
     .all_with_key(it => it.team_week, (team_id, schedule.week.monday))
     .to_list()
     .map(((hour, posting)) => Reservation { hour, id: posting.reservation_id })
-  canceled = changes.in_week(db, schedule.week, [team_id]).filter(it => it.outcome is :canceled(_))
+  canceled = practice_notes.in_week(db, schedule.week, [team_id]).filter(it => it.outcome is :canceled(_))
   Plan {
     team: teams.tag_of(db, team_id),
     allowance: team.allowance,
@@ -79,7 +79,7 @@ export query plan(user: User, now: Now, db: State, team_id: Text, date: Date?) -
 }
 
 // Anyone can list a child on any team, so its coach can take them off. The household gets a
-// note, and nothing stops it from listing them again.
+// removal note, and nothing stops it from listing them again.
 export mutation remove_player(user: User, edit db: State, team_id: Text, child_id: Text) {
   // State's rules can't tell this from unticking a team, if the coach is in the child's household.
   claim if succeeds {

@@ -3,10 +3,10 @@ import time { Date }
 import server/backend { Now, User }
 import ../share/hours { Hour, Week }
 import ../share/trips { Trip, trips_for }
-import ./changes { Change }
 import ./children { ListedChild }
 import ./floor
-import ./removals { Removal }
+import ./practice_notes { PracticeNote }
+import ./removals { RemovalNote }
 import ./state { State }
 import ./teams { TeamTag }
 
@@ -18,8 +18,8 @@ pub data FamilyWeek {
   week: Week,
   children: List<ListedChild>,
   outings: List<Outing>,
-  changes: List<Change>,
-  removals: List<Removal>,
+  changes: List<PracticeNote>,
+  removals: List<RemovalNote>,
 }
 
 // This is none for someone who has no household.
@@ -49,7 +49,7 @@ export query mine(user: User, now: Now, db: State, date: Date?) -> FamilyWeek? {
     week,
     children: own_children,
     outings,
-    changes: changes.in_week(db, week, team_ids),
+    changes: practice_notes.in_week(db, week, team_ids),
     removals: removals.of_user(db, user),
   }
 }

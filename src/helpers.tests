@@ -11,13 +11,13 @@ import ../share/list_edit { ListEdit }
 import ../share/refusals { schedule_changed }
 import ./account { joined }
 import ./adults
-import ./changes { Change }
 import ./children { ChildDetails }
 import ./closing { Booking, Closure }
 import ./family_week
 import ./floor { FloorHour }
 import ./households { OwnHousehold }
 import ./posting { Pattern }
+import ./practice_notes { PracticeNote }
 import ./teams { TeamDetails }
 
 // ## Teams
@@ -135,7 +135,7 @@ pub fn guest_of(host: TestClient, name: Str) -> TestClient {
 }
 
 // The practice notes that a parent is sent for the week of a day in March.
-pub fn practice_notes_of(parent: TestClient, day: Int) -> List<Change> {
+pub fn practice_notes_of(parent: TestClient, day: Int) -> List<PracticeNote> {
   parent.send(Server.family_week.mine(march(day)))?.changes else panic("they have a household")
 }
 

@@ -81,7 +81,7 @@ export mutation take_down(
   }
 
   claim if succeeds and (old db).floor.row(asked)?.team_id is some(holder_id) {
-    db.dropped.row((holder_id, asked)) == some(:canceled(reason))
+    db.practice_notes.row((holder_id, asked)) == some(:canceled(reason))
   }
 
   hour = seen.value.hour
@@ -93,7 +93,7 @@ export mutation take_down(
 // If a team has the hour, this cancels its practice, and leaves its families a note.
 pub fn remove_hour(edit db: State, hour: Hour, reason: Reason) {
   if db.floor.get(hour)?.team_id is some(team_id) {
-    db.dropped.put((team_id, hour), :canceled(reason))
+    db.practice_notes.put((team_id, hour), :canceled(reason))
   }
 
   db.floor.remove(hour)

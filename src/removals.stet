@@ -1,19 +1,19 @@
-// The note that a household gets when a coach takes its child off a team. Without it, that team's
-// practices would just go from their week.
+// A removal note tells a household that a coach has taken its child off a team. Without it, that
+// team's practices would just go from their week. practice_notes.stet has the other kind of note.
 import server/backend { User }
 import ./access
 import ./state { Child, State }
 import ./teams { TeamTag }
 
-pub data Removal { child_id: Text, child_name: Text, team: TeamTag }
+pub data RemovalNote { child_id: Text, child_name: Text, team: TeamTag }
 
 // The notes for the user's household.
-pub fn of_user(db: State, user: User) -> List<Removal> {
+pub fn of_user(db: State, user: User) -> List<RemovalNote> {
   claim if succeeds { are_the_notes_for(db, user, result) }
 
   (household_id, _) = access.household(db, user)
   child_ids = db.children.all_with_key(it => it.household, household_id).keys()
-  var found = List<Removal>()
+  var found = List<RemovalNote>()
   for done, child_id in child_ids {
     invariant every it in found { has_note(db, user, it.child_id, it.team.id) }
     invariant every id in child_ids[..done] {
@@ -24,7 +24,7 @@ pub fn of_user(db: State, user: User) -> List<Removal> {
 
     child = access.own_child(db, user, child_id)
     child_name = access.child_name(db, user, child) else panic("a household sees its own children")
-    found.extend(child.removed_from.map(id => Removal {
+    found.extend(child.removed_from.map(id => RemovalNote {
       child_id,
       child_name,
       team: teams.tag_of(db, id),
@@ -42,7 +42,7 @@ export mutation dismiss(user: User, edit db: State, child_id: Text, team_id: Tex
 }
 
 // Whether these are all of the notes about the user's own children, and no others.
-pub spec fn are_the_notes_for(db: State, user: User, shown: [Removal]) -> Bool {
+pub spec fn are_the_notes_for(db: State, user: User, shown: [RemovalNote]) -> Bool {
   (every it in shown { has_note(db, user, it.child_id, it.team.id) }) and every child_id: Text {
     every team_id: Text {
       if has_note(db, user, child_id, team_id) { tells_of(shown, child_id, team_id) }
@@ -56,6 +56,6 @@ spec fn has_note(db: State, user: User, child_id: Str, team_id: Str) -> Bool {
     and child.removed_from.has(team_id)
 }
 
-spec fn tells_of(shown: [Removal], child_id: Str, team_id: Str) -> Bool {
+spec fn tells_of(shown: [RemovalNote], child_id: Str, team_id: Str) -> Bool {
   any it in shown { it.child_id == child_id and it.team.id == team_id }
 }

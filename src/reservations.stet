@@ -6,7 +6,7 @@ import server/store
 import ../share/hours { Hour, share_a_week }
 import ./access
 import ./arena_clock { has_started }
-import ./state { Dropped, Posting, State, Team }
+import ./state { Posting, SavedOutcome, State, Team }
 import ./teams
 
 // allow(mass-assignment): an Hour only says which row is meant.
@@ -41,14 +41,14 @@ export mutation release(user: User, edit db: State, edit tx: Tx, team_id: Text, 
   // It's then open, its families have a note, and no other hour changes.
   claim if succeeds {
     db.floor.row(hour) == Posting { team_id: none }
-      and db.dropped.row((team_id, hour)) == some(:released)
+      and db.practice_notes.row((team_id, hour)) == some(:released)
       and db.floor.differs_only_at(old db.floor, hour)
   }
 
   _ = access.coached_team(db, user, team_id)
   check_held(db, team_id, hour, tx.now)
   db.floor.put(hour, Posting {})
-  db.dropped.put((team_id, hour), :released)
+  db.practice_notes.put((team_id, hour), :released)
 }
 
 // This is one change, so a team that's too late for the new hour still has its old one.
@@ -68,7 +68,7 @@ export mutation move(user: User, edit db: State, edit tx: Tx, team_id: Text, fro
   claim if succeeds {
     db.holds(team_id, to)
       and db.floor.row(from) == Posting { team_id: none }
-      and db.dropped.row((team_id, from)) == some(:moved(to))
+      and db.practice_notes.row((team_id, from)) == some(:moved(to))
   }
 
   claim every other: Hour {
@@ -82,11 +82,11 @@ export mutation move(user: User, edit db: State, edit tx: Tx, team_id: Text, fro
 
   // The only other notes to change are the team's that led to the old hour.
   claim every key: (Text, Hour) {
-    db.dropped.row(key) == (old db).dropped.row(key)
+    db.practice_notes.row(key) == (old db).practice_notes.row(key)
       or (key.0 == team_id and (key.1 == from or key.1 == to))
       or (key.0 == team_id
-        and (old db).dropped.row(key) == some(:moved(from))
-        and db.dropped.row(key) == some(:moved(to)))
+        and (old db).practice_notes.row(key) == some(:moved(from))
+        and db.practice_notes.row(key) == some(:moved(to)))
   }
 
   team = access.coached_team(db, user, team_id)
@@ -95,13 +95,13 @@ export mutation move(user: User, edit db: State, edit tx: Tx, team_id: Text, fro
   check_playing(team)
   check_same_week(from, to)
   db.floor.put(from, Posting {})
-  leave_directions(edit db.dropped, team_id, from, to)
+  leave_directions(edit db.practice_notes, team_id, from, to)
   hand_over(edit db, edit tx, team_id, to)
 }
 
 // The practice may have moved before, and the notes at those hours have to follow it too.
 fn leave_directions(
-  edit notes: store.Table<(Text, Hour), Dropped>,
+  edit notes: store.Table<(Text, Hour), SavedOutcome>,
   team_id: Text,
   from: Hour,
   to: Hour,
@@ -122,7 +122,7 @@ fn leave_directions(
 
 fn hand_over(edit db: State, edit tx: Tx, team_id: Text, hour: Hour) {
   db.floor.put(hour, Posting { team_id, reservation_id: tx.new_id() })
-  db.dropped.remove((team_id, hour))
+  db.practice_notes.remove((team_id, hour))
 }
 
 // The hour's posting, if there's still time to change it.

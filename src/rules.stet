@@ -46,15 +46,15 @@ pub fn for_reservations(before: State, after: State, edit tx: Tx) {
     "no practice goes from the schedule without a note for its families",
     after.floor.all_changes(before.floor, (hour, was, _) => {
       team_id = was?.team_id else return true
-      after.dropped.has((team_id, hour))
+      after.practice_notes.has((team_id, hour))
     }),
   )
   proved require kept_telling
 
   kept_notes = tx.keeps_rule(
     "a note is only removed when its team has the hour again",
-    after.dropped.all_changes(
-      before.dropped,
+    after.practice_notes.all_changes(
+      before.practice_notes,
       (key, _, now) => now is not none or after.floor.get(key.1)?.team_id == key.0,
     ),
   )
@@ -62,8 +62,8 @@ pub fn for_reservations(before: State, after: State, edit tx: Tx) {
 
   kept_authors = tx.keeps_rule(
     "only a team's coach or a scheduler changes its notes",
-    after.dropped.all_changes(
-      before.dropped,
+    after.practice_notes.all_changes(
+      before.practice_notes,
       (key, _, _) => tx.role >= Role.scheduler.rank() or before.is_coach(tx.user_id, key.0),
     ),
   )
@@ -73,10 +73,10 @@ pub fn for_reservations(before: State, after: State, edit tx: Tx) {
     "a practice that's on has no note to say that it isn't",
     after.floor.all_changes(before.floor, (hour, _, now) => {
       team_id = now?.team_id else return true
-      not after.dropped.has((team_id, hour))
+      not after.practice_notes.has((team_id, hour))
     })
-      and after.dropped.all_changes(
-        before.dropped,
+      and after.practice_notes.all_changes(
+        before.practice_notes,
         (key, was, _) => was is not none or after.floor.get(key.1)?.team_id != key.0,
       ),
   )

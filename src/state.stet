@@ -37,8 +37,8 @@ pub FloorIndexes is store.Indexes<Hour, Posting> {
   }
 }
 
-// Why a team no longer has an hour that it once had.
-pub type Dropped = released | moved(to: Hour) | canceled(reason: Text)
+// What a practice note saves: why its team no longer has an hour that it once had.
+pub type SavedOutcome = released | moved(to: Hour) | canceled(reason: Text)
 
 // Lets one more adult into a household. A legacy one was saved by a release in which disabling an
 // adult didn't end it.
@@ -62,7 +62,7 @@ pub AdultIndexes is store.Indexes<Text, Text> {
   fn add_keys(edit self, _user_id: Text, household_id: Text) { @household.add(household_id) }
 }
 
-// Only `access.child_name` can read the name. The household has a note for each team in
+// Only `access.child_name` can read the name. The household has a removal note for each team in
 // `removed_from`, whose coach took the child off.
 pub data Child {
   household_id: Text,
@@ -102,14 +102,16 @@ pub type State {
   pub names: store.Table<Text, UserName> = store.Table(),
   pub teams: store.Table<Text, Team> = store.Table(),  // by id
   pub floor: store.Table<Hour, Posting, store.InMemory, FloorIndexes> = store.Table(),
-  pub dropped: store.Table<(Text, Hour), Dropped> = store.Table(),  // by team id and hour
+  // By the team's id and the hour that it lost.
+  pub practice_notes: store.Table<(Text, Hour), SavedOutcome> = store.Table(),
   pub households: store.Table<Text, Household, store.InMemory, HouseholdIndexes> = store.Table(),
   // The id of each adult's household, by user id.
   pub adults: store.Table<Text, Text, store.InMemory, AdultIndexes> = store.Table(),
   pub children: store.Table<Text, Child, store.InMemory, ChildIndexes> = store.Table(),  // by id
 }
 
-pub State is store.Tables
+// "dropped" is the name that the first release saved that table under.
+pub State is store.Tables { practice_notes as "dropped" }
 
 pub const database = saved_state.Database<State>.new()
 
@@ -133,7 +135,8 @@ pub State is saved_state.Stored {
   // nothing is saved. Each `proved require` has `stet prove` show that no mutation can break it.
   fn rules(before: State, after: State, edit tx: saved_state.Tx) {
     // A new table won't compile until it's listed here.
-    State { names, teams, floor: _, dropped: _, households: _, adults: _, children: _ } = after
+    State { names, teams, floor: _, practice_notes: _, households: _, adults: _, children: _ } =
+      after
     is_scheduler = tx.role >= Role.scheduler.rank()
 
     only_own_name = names.all_changes(before.names, (member_id, _, _) => member_id == tx.user_id)

@@ -15,7 +15,7 @@ fn sample_state() -> State {
   db.teams.insert("pines", Team { ..team_coached_by("otto"), is_playing: false })
   for day in 1..=8 { db.floor.insert(hour_on(day, 18), Posting {}) }
   give(edit db, "hawks", 7)
-  db.dropped.insert(("otters", hour_on(5, 18)), :released)
+  db.practice_notes.insert(("otters", hour_on(5, 18)), :released)
   for (user_id, id) in [("ann", "hill"), ("bo", "sky")] {
     db.households.put(id, Household { name: "A household" })
     db.adults.put(user_id, id)
@@ -101,7 +101,7 @@ test "only a team's own coach releases its hour" {
   user_id = each("cora", "otto", "sam")
   may_release = is_allowed(user_id, db => {
     db.floor.put(hour_on(7, 18), Posting {})
-    db.dropped.put(("hawks", hour_on(7, 18)), :released)
+    db.practice_notes.put(("hawks", hour_on(7, 18)), :released)
   })
 
   expect may_release == (user_id == "cora")
@@ -116,7 +116,7 @@ test "a note is only removed when its team has the hour again" {
   day = each(4, 5)
   may_remove = is_allowed("otto", db => {
     give(edit db, "otters", day)
-    db.dropped.remove(("otters", hour_on(5, 18)))
+    db.practice_notes.remove(("otters", hour_on(5, 18)))
   })
 
   expect may_remove == (day == 5)
@@ -124,7 +124,7 @@ test "a note is only removed when its team has the hour again" {
 
 test "only a team's coach or a scheduler changes its notes" {
   (user_id, hour) = (each("otto", "sam", "cora", "ann"), hour_on(each(4, 5), 18))
-  may_write = is_allowed(user_id, db => db.dropped.put(("otters", hour), :canceled("Snow.")))
+  may_write = is_allowed(user_id, db => db.practice_notes.put(("otters", hour), :canceled("Snow.")))
   expect may_write == (user_id == "otto" or user_id == "sam")
 }
 
@@ -132,7 +132,7 @@ test "a practice that's on has no note to say that it isn't" {
   expect not is_allowed("otto", db => give(edit db, "otters", 5))
   expect not is_allowed(
     each("cora", "sam"),
-    db => db.dropped.put(("hawks", hour_on(7, 18)), :released),
+    db => db.practice_notes.put(("hawks", hour_on(7, 18)), :released),
   )
 }
 

@@ -10,7 +10,7 @@ import ./access
 import ./arena_clock { has_started }
 import ./coaching
 import ./reservations
-import ./state { Dropped, Posting, State, Team }
+import ./state { Posting, SavedOutcome, State, Team }
 import ./teams
 
 // Why a week is skipped.
@@ -93,12 +93,12 @@ export mutation confirm(
     db.floor.row(hour) == (old db).floor.row(hour)
       or is_taken(db, team_id, hour)
       or (db.floor.row(hour) == Posting { team_id: none }
-        and db.dropped.row((team_id, hour)) is not none)
+        and db.practice_notes.row((team_id, hour)) is not none)
   }
 
   claim every key: (Text, Hour) {
-    (db.dropped.row(key) is none) == ((old db).dropped.row(key) is none)
-      or (key.0 == team_id and db.holds(team_id, key.1) == (db.dropped.row(key) is none))
+    (db.practice_notes.row(key) is none) == ((old db).practice_notes.row(key) is none)
+      or (key.0 == team_id and db.holds(team_id, key.1) == (db.practice_notes.row(key) is none))
   }
 
   team = access.playing_team(db, user, team_id)
@@ -258,12 +258,12 @@ spec fn has_done_just(db: State, before: State, team_id: Text, done: [Deed]) -> 
     })
     // A note that led to a practice which has moved again follows it.
     and (every key: (Text, Hour) {
-      db.dropped.row(key) == before.dropped.row(key)
+      db.practice_notes.row(key) == before.practice_notes.row(key)
         or (key.0 == team_id and any deed in done {
           touches(deed, key.1)
             or (deed is :move(from, _)
-              and before.dropped.row(key) == some(:moved(from))
-              and db.dropped.row(key) is some(:moved(_)))
+              and before.practice_notes.row(key) == some(:moved(from))
+              and db.practice_notes.row(key) is some(:moved(_)))
         })
     })
     and before.teams.row(team_id) is some(team)
@@ -282,9 +282,10 @@ spec fn shows_done(db: State, team_id: Text, deed: Deed) -> Bool {
 }
 
 spec fn is_taken(db: State, team_id: Text, hour: Hour) -> Bool {
-  db.holds(team_id, hour) and db.dropped.row((team_id, hour)) is none
+  db.holds(team_id, hour) and db.practice_notes.row((team_id, hour)) is none
 }
 
-spec fn is_given_up(db: State, team_id: Text, hour: Hour, note: Dropped) -> Bool {
-  db.floor.row(hour) == Posting { team_id: none } and db.dropped.row((team_id, hour)) == some(note)
+spec fn is_given_up(db: State, team_id: Text, hour: Hour, outcome: SavedOutcome) -> Bool {
+  db.floor.row(hour) == Posting { team_id: none }
+    and db.practice_notes.row((team_id, hour)) == some(outcome)
 }

@@ -4,10 +4,10 @@ import ../../share/impact { Choice, Rated, rate }
 import ../../share/words
 import ../../src/coaching { Plan, Reservation }
 import ./calendar { WeekGrid }
-import ./change_list { ChangeList }
 import ./choice_dialog { ChoiceDialog }
 import ./coach_tiles { OpenTile, OwnTile, TakenTile }
 import ./practice_dialogs { ReleaseDialog, RepeatDialog }
+import ./practice_note_list { PracticeNoteList }
 
 pub view Planner(plan: Plan) {
   // These remember a reservation, and not just its hour, which the team may lose and take again.
@@ -42,7 +42,7 @@ pub view Planner(plan: Plan) {
   }
 
   <div class="planner">
-    <ChangeList listed={plan.canceled}/>
+    <PracticeNoteList listed={plan.canceled}/>
     <div class="controls">
       <Allowance held={@held.size} allowance={plan.allowance}/>
       if not @movable.is_empty() {

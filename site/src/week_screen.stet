@@ -6,11 +6,11 @@ import ../../share/words
 import ../../src/account { Profile }
 import ../../src/family_week { FamilyWeek, Outing }
 import ./calendar { WeekPicker }
-import ./change_list { ChangeList }
 import ./household_forms { NoHousehold }
 import ./layout { Shell }
 import ./length { Length }
-import ./removal_list { RemovalList }
+import ./practice_note_list { PracticeNoteList }
+import ./removal_note_list { RemovalNoteList }
 import ./trip_list { TripList }
 
 view WeekScreen(edit week: Date? = none) at "/" in Shell {
@@ -23,8 +23,8 @@ view WeekScreen(edit week: Date? = none) at "/" in Shell {
       <h1>"Our week"</h1>
       <WeekPicker week={family.week} on.pick={@week = value}/>
     </header>
-    <RemovalList listed={family.removals}/>
-    <ChangeList listed={family.changes}/>
+    <RemovalNoteList listed={family.removals}/>
+    <PracticeNoteList listed={family.changes}/>
     if family.children.all(child => child.teams.is_empty()) {
       <div class="empty">
         <p>"Once you've listed your children's teams, their practices will show here."</p>

@@ -28,7 +28,7 @@ WeekRow is fields.Fields
 pub view WeekList(listed: List<ListedWeek>, has_families: Bool, edit cleared: List<Deed>) {
   live columns = [
     data_table.column("date", "Date", has_data: false),
-    data_table.column("outcome", "That week", has_data: false),
+    data_table.column("that_week", "That week", has_data: false),
   ]
   live rows = listed.map(week => WeekRow { week })
   live table = data_table.table(@rows, row => "{row.week.deed.hour().date}", @columns, Query {
@@ -39,7 +39,7 @@ pub view WeekList(listed: List<ListedWeek>, has_families: Bool, edit cleared: Li
     view cell(row, field) {
       match field {
         "date" => <WeekTick week={row.week} cleared={edit @cleared}/>
-        else => <Outcome week={row.week} has_families={has_families}/>
+        else => <ObstacleOrFigures week={row.week} has_families={has_families}/>
       }
     }
   </data_table.Table>
@@ -69,7 +69,7 @@ view WeekTick(week: ListedWeek, edit cleared: List<Deed>) {
   </label>
 }
 
-view Outcome(week: ListedWeek, has_families: Bool) {
+view ObstacleOrFigures(week: ListedWeek, has_families: Bool) {
   <div class="outcome">
     if week.obstacle is some(obstacle) { <span class="muted">{reason(obstacle)}</span> }
     if week.figures is some(figures) {

@@ -1,6 +1,7 @@
 import calls { Seen }
 import test_tabs { css }
 import server/scenarios
+import server/scenarios { stored_rows }
 import ../share/hours { hour_on }
 import ./family_week
 import ./floor
@@ -80,6 +81,19 @@ test "a family isn't told that a practice is off when it has only moved twice" {
       "Hawks: Tuesday at 5 pm has moved to Wednesday at 7 pm.",
       "Hawks: Thursday at 6 pm has moved to Wednesday at 7 pm.",
     ]
+  })
+}
+
+test "a note is saved and sent under the names that earlier releases use" {
+  play(() => {
+    league = League()
+    hill = parent_of("Hill", [("Ava", league.hawks)])
+    league.reserve(league.hawks, hour_on(2, 17))
+    league.cora.send(Server.reservations.release(league.hawks, hour_on(2, 17)))
+    expect stored_rows("dropped").size == 1
+    reply = hill.post_call(Server.family_week.mine(none))
+    expect reply.contains(`"changes":[{"hour":{"date":"2027-03-02","start":1020},"team":`)
+    expect reply.contains(`"outcome":"released"}],"removals":[]`)
   })
 }
 

@@ -1,21 +1,21 @@
 // Tells of the week's practices that have been released, moved or canceled.
 import ../../share/words
-import ../../src/changes { Change }
+import ../../src/practice_notes { PracticeNote }
 
-pub view ChangeList(listed: List<Change>) {
+pub view PracticeNoteList(listed: List<PracticeNote>) {
   if listed.is_empty() { return }
   <div class="alert warning changes">
     <ul aria-label="Changes this week">
-      for i, change in listed key i {
-        <li><strong>"{change.team.name}: "</strong>{sentence(change)}</li>
+      for i, note in listed key i {
+        <li><strong>"{note.team.name}: "</strong>{sentence(note)}</li>
       }
     </ul>
   </div>
 }
 
-fn sentence(change: Change) -> Text {
-  when = words.day_and_time(change.hour)
-  match change.outcome {
+fn sentence(note: PracticeNote) -> Text {
+  when = words.day_and_time(note.hour)
+  match note.outcome {
     :released => "{when} is off."
     :moved(to) => "{when} has moved to {words.day_and_time(to)}."
     :canceled(reason) => "the league canceled {when}. {reason}".trim()

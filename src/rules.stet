@@ -42,46 +42,6 @@ pub fn for_reservations(before: State, after: State, edit tx: Tx) {
   )
   proved require kept_releasing
 
-  kept_telling = tx.keeps_rule(
-    "no practice goes from the schedule without a note for its families",
-    after.floor.all_changes(before.floor, (hour, was, _) => {
-      team_id = was?.team_id else return true
-      after.practice_notes.has((team_id, hour))
-    }),
-  )
-  proved require kept_telling
-
-  kept_notes = tx.keeps_rule(
-    "a note is only removed when its team has the hour again",
-    after.practice_notes.all_changes(
-      before.practice_notes,
-      (key, _, now) => now is not none or after.floor.get(key.1)?.team_id == key.0,
-    ),
-  )
-  proved require kept_notes
-
-  kept_authors = tx.keeps_rule(
-    "only a team's coach or a scheduler changes its notes",
-    after.practice_notes.all_changes(
-      before.practice_notes,
-      (key, _, _) => tx.role >= Role.scheduler.rank() or before.is_coach(tx.user_id, key.0),
-    ),
-  )
-  proved require kept_authors
-
-  kept_truthful = tx.keeps_rule(
-    "a practice that's on has no note to say that it isn't",
-    after.floor.all_changes(before.floor, (hour, _, now) => {
-      team_id = now?.team_id else return true
-      not after.practice_notes.has((team_id, hour))
-    })
-      and after.practice_notes.all_changes(
-        before.practice_notes,
-        (key, was, _) => was is not none or after.floor.get(key.1)?.team_id != key.0,
-      ),
-  )
-  proved require kept_truthful
-
   // A team that's over an allowance which was lowered may still trade one hour for another.
   kept_allowance = tx.keeps_rule(
     "no team reserves more than its allowance in a week",
@@ -93,6 +53,49 @@ pub fn for_reservations(before: State, after: State, edit tx: Tx) {
     }),
   )
   proved require kept_allowance
+}
+
+// A practice note tells a team's families that one of its hours was released, moved or canceled.
+pub fn for_practice_notes(before: State, after: State, edit tx: Tx) {
+  kept_losses_told = tx.keeps_rule(
+    "no team loses an hour without a practice note for its families",
+    after.floor.all_changes(before.floor, (hour, was, _) => {
+      team_id = was?.team_id else return true
+      after.practice_notes.has((team_id, hour))
+    }),
+  )
+  proved require kept_losses_told
+
+  kept_until_regained = tx.keeps_rule(
+    "a practice note is only removed when its team has the hour again",
+    after.practice_notes.all_changes(
+      before.practice_notes,
+      (key, _, now) => now is not none or after.floor.get(key.1)?.team_id == key.0,
+    ),
+  )
+  proved require kept_until_regained
+
+  kept_authors = tx.keeps_rule(
+    "only a team's coach or a scheduler changes its practice notes",
+    after.practice_notes.all_changes(
+      before.practice_notes,
+      (key, _, _) => tx.role >= Role.scheduler.rank() or before.is_coach(tx.user_id, key.0),
+    ),
+  )
+  proved require kept_authors
+
+  kept_only_when_off = tx.keeps_rule(
+    "no practice note says that a practice is off when it's on",
+    after.floor.all_changes(before.floor, (hour, _, now) => {
+      team_id = now?.team_id else return true
+      not after.practice_notes.has((team_id, hour))
+    })
+      and after.practice_notes.all_changes(
+        before.practice_notes,
+        (key, was, _) => was is not none or after.floor.get(key.1)?.team_id != key.0,
+      ),
+  )
+  proved require kept_only_when_off
 }
 
 // Together these keep a team that has stopped playing from having a practice ahead. That depends on
@@ -208,9 +211,10 @@ pub fn for_founders(before: State, after: State, edit tx: Tx) {
   proved require kept_founders
 }
 
-pub fn for_removals(before: State, after: State, edit tx: Tx) {
-  kept_telling = tx.keeps_rule(
-    "no outsider takes a child off a team without a note, or takes a note away",
+// A removal note tells a household that a coach has taken its child off a team.
+pub fn for_removal_notes(before: State, after: State, edit tx: Tx) {
+  kept_removals_told = tx.keeps_rule(
+    "no outsider takes a child off a team without a removal note, or takes one away",
     after.children.all_changes(before.children, (_, was, now) => {
       earlier = was else return true
       if before.adults.get(tx.user_id) == earlier.household_id { return true }
@@ -219,10 +223,10 @@ pub fn for_removals(before: State, after: State, edit tx: Tx) {
         and earlier.removed_from.all(id => child.removed_from.has(id))
     }),
   )
-  proved require kept_telling
+  proved require kept_removals_told
 
-  kept_truthful = tx.keeps_rule(
-    "a note is only added as its team's coach takes the child off, and goes if they're back on",
+  kept_true_removals = tx.keeps_rule(
+    "a removal note is only added as its coach takes the child off, and goes if they're back on",
     after.children.all_changes(before.children, (_, was, now) => {
       child = now else return true
       child.removed_from.all(id => {
@@ -233,7 +237,7 @@ pub fn for_removals(before: State, after: State, edit tx: Tx) {
       })
     }),
   )
-  proved require kept_truthful
+  proved require kept_true_removals
 }
 
 fn used_invitation(before: State, after: State, household_id: Str, now: Moment) -> Bool {

@@ -150,10 +150,11 @@ pub State is saved_state.Stored {
 
     rules.for_postings(before, after, edit tx)
     rules.for_reservations(before, after, edit tx)
+    rules.for_practice_notes(before, after, edit tx)
     rules.for_stopped_teams(before, after, edit tx)
     rules.for_households(before, after, edit tx)
     rules.for_founders(before, after, edit tx)
-    rules.for_removals(before, after, edit tx)
+    rules.for_removal_notes(before, after, edit tx)
   }
 
   // These are also tested on all the saved rows when a new release starts.

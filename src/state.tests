@@ -107,12 +107,12 @@ test "only a team's own coach releases its hour" {
   expect may_release == (user_id == "cora")
 }
 
-test "no practice goes from the schedule without a note for its families" {
+test "no team loses an hour without a practice note for its families" {
   expect not is_allowed("cora", db => db.floor.put(hour_on(7, 18), Posting {}))
   expect not is_allowed("sam", db => db.floor.remove(hour_on(7, 18)))
 }
 
-test "a note is only removed when its team has the hour again" {
+test "a practice note is only removed when its team has the hour again" {
   day = each(4, 5)
   may_remove = is_allowed("otto", db => {
     give(edit db, "otters", day)
@@ -122,13 +122,13 @@ test "a note is only removed when its team has the hour again" {
   expect may_remove == (day == 5)
 }
 
-test "only a team's coach or a scheduler changes its notes" {
+test "only a team's coach or a scheduler changes its practice notes" {
   (user_id, hour) = (each("otto", "sam", "cora", "ann"), hour_on(each(4, 5), 18))
   may_write = is_allowed(user_id, db => db.practice_notes.put(("otters", hour), :canceled("Snow.")))
   expect may_write == (user_id == "otto" or user_id == "sam")
 }
 
-test "a practice that's on has no note to say that it isn't" {
+test "no practice note says that a practice is off when it's on" {
   expect not is_allowed("otto", db => give(edit db, "otters", 5))
   expect not is_allowed(
     each("cora", "sam"),
@@ -274,13 +274,13 @@ test "a coach may take a child off their own team, and change nothing else" {
   expect not is_allowed("cora", db => db.children.put("ava", changed))
 }
 
-test "no outsider takes a child off a team without a note, or takes a note away" {
+test "no outsider takes a child off a team without a removal note, or takes one away" {
   user_id = each("ann", "cora", "otto", "sam")
   changed = each(ava_on(["otters"], ["pines"]), ava_on(["hawks", "otters"], []))
   expect is_allowed(user_id, db => db.children.put("ava", changed)) == (user_id == "ann")
 }
 
-test "a note is only added as its team's coach takes the child off, and goes if they're back on" {
+test "a removal note is only added as its coach takes the child off, and goes if they're back on" {
   expect is_allowed("ann", db => db.children.put("ava", ava_on(["pines"], [])))
   changed = each(ava_on(["otters"], ["hawks"]), ava_on(["pines"], ["pines"]))
   expect not is_allowed("ann", db => db.children.put(each("ava", "ben"), changed))

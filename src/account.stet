@@ -2,10 +2,11 @@
 import calls
 import server/backend { Password, Session, User }
 import ../share/joining { anyone_may_join }
+import ../share/league { TeamTag }
 import ./access
 import ./account_mail
 import ./state { database, State }
-import ./teams { TeamTag }
+import ./teams
 
 pub type UserName = state.UserName
 

@@ -2,11 +2,11 @@
 import calls { Edit, Seen }
 import server/backend { Tx, User }
 import server/private_rows { Private }
-import ../share/league { ChildName }
+import ../share/league { ChildName, TeamTag }
 import ../share/list_edit { ListEdit }
 import ./access
 import ./state { Child, State }
-import ./teams { TeamTag }
+import ./teams
 
 const max_children = 20
 

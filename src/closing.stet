@@ -3,11 +3,12 @@ import calls { Seen }
 import time { Date }
 import server/backend { Now, Staff, Tx }
 import ../share/hours { Hour, QuarterHour, earliest_start, latest_start }
+import ../share/league { TeamTag }
 import ../share/refusals { schedule_changed }
 import ./arena_clock { has_started }
 import ./posting { Reason }
 import ./state { State }
-import ./teams { TeamTag }
+import ./teams
 
 const most_dates = 14
 

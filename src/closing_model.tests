@@ -1,13 +1,13 @@
 // Closures, against a plain model that goes by the minutes which an hour and a closure share.
 import calls { Seen }
 import server/scenarios { move_clock }
+import ../share/floor_week { PracticeNote }
 import ../share/hours { Hour, hour_on, march }
 import ./closing { Closed, Closure }
 import ./helpers { change_team, parent_of, practice_notes_of, run_of, seen_by, whole_floor }
 import ./leagues { League }
 import ./main { play }
 import ./posting { Pattern }
-import ./practice_notes { PracticeNote }
 import ./reservations
 
 with scenarios
@@ -109,4 +109,6 @@ test "a closure leaves just what taking down each of its hours alone would" (
   })
 }
 
-fn in_order(notes: [PracticeNote]) -> List<PracticeNote> { notes.sorted_by(it => (it.hour, it.team.name[..])) }
+fn in_order(notes: [PracticeNote]) -> List<PracticeNote> {
+  notes.sorted_by(it => (it.hour, it.team.name[..]))
+}

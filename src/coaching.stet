@@ -2,30 +2,13 @@
 import time { Date }
 import extra/text_order
 import server/backend { Now, User }
-import ../share/hours { Hour }
+import ../share/floor_week { FloorWeek }
+import ../share/team_plan { Family, Plan, Player, Reservation }
 import ./access
-import ./floor { FloorWeek }
-import ./practice_notes { PracticeNote }
-import ./state { Child, State }
-import ./teams { TeamTag }
-
-pub data Player { key id: Text, name: Text }
-
-// A household with a child on the team. `players` has only those who are on it, and `practices`
-// has every hour of the week at which any of its children practice.
-pub data Family { key id: Text, name: Text, players: List<Player>, practices: List<Hour> }
-
-// An hour that the team has. If it gives that up and takes it again, the id is different.
-pub data Reservation { hour: Hour, id: Text? }
-
-pub data Plan {
-  team: TeamTag,
-  allowance: Int,
-  schedule: FloorWeek,
-  reservations: List<Reservation>,
-  families: List<Family>,
-  canceled: List<PracticeNote>,
-}
+import ./floor
+import ./practice_notes
+import ./state { State }
+import ./teams
 
 export query plan(user: User, now: Now, db: State, team_id: Text, date: Date?) -> Plan {
   // A team's families are shown to its coaches while it's playing, and to nobody else.
@@ -67,7 +50,8 @@ export query plan(user: User, now: Now, db: State, team_id: Text, date: Date?) -
     .all_with_key(it => it.team_week, (team_id, schedule.week.monday))
     .to_list()
     .map(((hour, posting)) => Reservation { hour, id: posting.reservation_id })
-  canceled = practice_notes.in_week(db, schedule.week, [team_id]).filter(it => it.outcome is :canceled(_))
+  canceled =
+    practice_notes.in_week(db, schedule.week, [team_id]).filter(it => it.outcome is :canceled(_))
   Plan {
     team: teams.tag_of(db, team_id),
     allowance: team.allowance,
@@ -93,7 +77,7 @@ export mutation remove_player(user: User, edit db: State, team_id: Text, child_i
 }
 
 fn family(db: State, user: User, id: Str, team_id: Str, schedule: FloorWeek) -> Family {
-  proved require schedule.is_true_to(db)
+  proved require floor.is_true_to(db, schedule)
   claim result.id == id and result.practices == floor.practices_of(db, id, schedule)
 
   household = db.households.get(id) else panic("a household's children are removed with it")

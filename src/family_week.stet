@@ -1,14 +1,16 @@
 // A household's week, as trips to the arena.
 import time { Date }
 import server/backend { Now, User }
+import ../share/floor_week { PracticeNote }
 import ../share/hours { Hour, Week }
+import ../share/league { TeamTag }
 import ../share/trips { Trip, trips_for }
 import ./children { ListedChild }
 import ./floor
-import ./practice_notes { PracticeNote }
+import ./practice_notes
 import ./removals { RemovalNote }
 import ./state { State }
-import ./teams { TeamTag }
+import ./teams
 
 // `players` names the household's children who are on that team.
 pub data Practice { hour: Hour, team: TeamTag, players: List<Text> }

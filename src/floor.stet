@@ -1,14 +1,11 @@
 // The floor schedule, which everyone in the league may see.
 import time { Date }
 import server/backend { Now, User }
+import ../share/floor_week { FloorHour, FloorWeek }
 import ../share/hours { Hour, Week }
 import ./arena_clock { has_started, today }
 import ./state { Posting, State }
-import ./teams { TeamTag }
-
-// `team` is none while the hour is open.
-pub data FloorHour { hour: Hour, team: TeamTag?, has_started: Bool }
-pub data FloorWeek { week: Week, hours: List<FloorHour> }
+import ./teams
 
 export query schedule(_: User, now: Now, db: State, date: Date?) -> FloorWeek {
   week_of(db, date, now)
@@ -16,7 +13,7 @@ export query schedule(_: User, now: Now, db: State, date: Date?) -> FloorWeek {
 
 // The week that has `date` in it, or else this week.
 pub fn week_of(db: State, date: Date?, now: Moment) -> FloorWeek {
-  claim result.week.monday == (date else today(now)).monday() and result.is_true_to(db)
+  claim result.week.monday == (date else today(now)).monday() and is_true_to(db, result)
   claim result.hours.map(it => it.hour) == db.postings_in(result.week).map(row => row.0)
 
   week = Week(date, today(now))
@@ -29,7 +26,7 @@ pub fn week_of(db: State, date: Date?, now: Moment) -> FloorWeek {
 // The hours at which a household's children practice. Its own week and its coaches' figures both
 // start from these.
 pub fn practices_of(db: State, household_id: Str, schedule: FloorWeek) -> List<Hour> {
-  proved require schedule.is_true_to(db)
+  proved require is_true_to(db, schedule)
   claim every hour: Hour {
     result.has(hour)
       == (schedule.hours.any(it => it.hour == hour) and db.attends(household_id, hour))
@@ -50,8 +47,8 @@ pub fn shown(db: State, hour: Hour, posting: Posting, now: Moment) -> FloorHour 
 }
 
 // Whether each of these hours is posted, and is shown with the team that has it.
-pub spec fn FloorWeek.is_true_to(self, db: State) -> Bool {
-  every it in @hours {
+pub spec fn is_true_to(db: State, listed: FloorWeek) -> Bool {
+  every it in listed.hours {
     db.floor.row(it.hour) is some(saved) and saved.team_id == it.team?.id
   }
 }

@@ -5,6 +5,7 @@ import calls { Edit, Seen }
 import test_tabs { BrowserTab, css }
 import time { Date }
 import server/scenarios { TestClient, becomes_true, wait }
+import ../share/floor_week { FloorHour, PracticeNote }
 import ../share/hours { Hour, Weekday, march, midnight }
 import ../share/league { ChildName, HouseholdName }
 import ../share/list_edit { ListEdit }
@@ -14,10 +15,9 @@ import ./adults
 import ./children { ChildDetails }
 import ./closing { Booking, Closure }
 import ./family_week
-import ./floor { FloorHour }
+import ./floor
 import ./households { OwnHousehold }
 import ./posting { Pattern }
-import ./practice_notes { PracticeNote }
 import ./teams { TeamDetails }
 
 // ## Teams

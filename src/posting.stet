@@ -2,9 +2,10 @@
 import calls { Seen }
 import time { Date }
 import server/backend { Staff, Tx }
+import ../share/floor_week { FloorHour }
 import ../share/hours { Hour, Start, Weekday, first_hour, hour_length, last_hour, weekday_of }
 import ./arena_clock { has_started }
-import ./floor { FloorHour }
+import ./floor
 import ./reservations
 import ./state { Posting, State }
 

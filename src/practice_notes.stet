@@ -1,14 +1,9 @@
 // A practice note says that a practice was released, moved or canceled. A family that had planned
 // on one needs to be told, and not just find it gone. removals.stet has the other kind of note.
-import ../share/hours { Hour, Week }
+import ../share/floor_week { Outcome, PracticeNote }
+import ../share/hours { Week }
 import ./state { SavedOutcome, State }
-import ./teams { TeamTag }
-
-// What a reader is told. It has the cases of `SavedOutcome`, but not always the one that's saved,
-// and it can change with the page and leave the saved data alone.
-pub type Outcome = released | moved(to: Hour) | canceled(reason: Text)
-
-pub data PracticeNote { hour: Hour, team: TeamTag, outcome: Outcome }
+import ./teams
 
 pub fn in_week(db: State, week: Week, team_ids: [Text]) -> List<PracticeNote> {
   var found = List<PracticeNote>()

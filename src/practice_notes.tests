@@ -2,7 +2,7 @@ import calls { Seen }
 import test_tabs { css }
 import server/scenarios
 import server/scenarios { stored_rows }
-import ../share/hours { hour_on }
+import ../share/hours { Hour, hour_on }
 import ./family_week
 import ./floor
 import ./helpers { parent_of, practice_notes_shown, run_of }

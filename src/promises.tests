@@ -4,8 +4,9 @@ import test_tabs { css }
 import server/scenarios { TestClient, move_clock }
 import ../share/hours { Hour, hour_on }
 import ../share/impact { Choice, Effect }
+import ../share/team_plan { Plan }
 import ./children { ChildDetails }
-import ./coaching { Plan }
+import ./coaching
 import ./family_week { Outing }
 import ./helpers { change_team, parent_of, run_of }
 import ./leagues { League }

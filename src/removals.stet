@@ -1,9 +1,10 @@
 // A removal note tells a household that a coach has taken its child off a team. Without it, that
 // team's practices would just go from their week. practice_notes.stet has the other kind of note.
 import server/backend { User }
+import ../share/league { TeamTag }
 import ./access
 import ./state { Child, State }
-import ./teams { TeamTag }
+import ./teams
 
 pub data RemovalNote { child_id: Text, child_name: Text, team: TeamTag }
 

@@ -3,14 +3,11 @@ import calls { Edit }
 import unicode
 import extra/text_order
 import server/backend { Staff, Tx, User }
-import ../share/league { Allowance, Color, TeamName }
+import ../share/league { Allowance, Color, TeamName, TeamTag }
 import ../share/list_edit { ListEdit }
 import ./access
 import ./account
 import ./state { State, Team }
-
-// How a team is shown wherever it's named.
-pub data TeamTag { key id: Text, name: Text, color: Color }
 
 // The settings that two schedulers can clash over. The coaches aren't among them.
 pub data TeamDetails {

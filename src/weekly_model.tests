@@ -2,11 +2,11 @@
 import calls { Seen }
 import server/scenarios { TestClient, move_clock }
 import ../share/deeds { Deed }
+import ../share/floor_week { FloorHour }
 import ../share/hours { Hour, hour_on, march }
 import ../share/impact { Choice }
 import ../share/refusals { schedule_changed }
 import ./coaching
-import ./floor { FloorHour }
 import ./helpers { change_team, whole_floor }
 import ./leagues { Spring }
 import ./main { play }

@@ -3,8 +3,8 @@ import widgets/dialog
 import widgets/toasts
 import ../../share/deeds { Deed }
 import ../../share/impact { Choice, Impact }
+import ../../share/team_plan { Plan }
 import ../../share/words
-import ../../src/coaching { Plan }
 import ../../src/reservations
 import ./effect_table { EffectTable }
 import ./length { Length }

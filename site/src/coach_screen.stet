@@ -2,8 +2,9 @@
 import router
 import time { Date }
 import widgets/tabs
+import ../../share/team_plan { Plan }
 import ../../src/account
-import ../../src/coaching { Plan }
+import ../../src/coaching
 import ./calendar { WeekPicker }
 import ./layout { Shell }
 import ./planner { Planner }

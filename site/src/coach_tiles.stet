@@ -1,9 +1,9 @@
 // The three kinds of hour in a coach's week.
 import icons { Icon }
+import ../../share/floor_week { FloorHour }
 import ../../share/impact { Impact, Rated }
+import ../../share/league { TeamTag }
 import ../../share/words
-import ../../src/floor { FloorHour }
-import ../../src/teams { TeamTag }
 import ./length { Length }
 
 pub view OpenTile(option: Rated, has_families: Bool, on.open) {

@@ -3,8 +3,8 @@ import fields
 import extra/data_table
 import ../../share/hours { Hour, hour_length }
 import ../../share/impact { Choice }
+import ../../share/team_plan { Family, Plan }
 import ../../share/words
-import ../../src/coaching { Family, Plan }
 import ./length { Length }
 
 // `trips` is negative if the choice saves some.

@@ -2,9 +2,10 @@
 import calls { Seen }
 import icons { Icon }
 import time { Date }
+import ../../share/floor_week { FloorHour }
 import ../../share/words
 import ../../src/account
-import ../../src/floor { FloorHour }
+import ../../src/floor
 import ../../src/posting
 import ./calendar { WeekGrid, WeekPicker }
 import ./closure_dialog { ClosureDialog }

@@ -1,8 +1,8 @@
 // One team's week, with what each open hour would mean for its families.
 import ../../share/hours { Hour }
 import ../../share/impact { Choice, Rated, rate }
+import ../../share/team_plan { Plan, Reservation }
 import ../../share/words
-import ../../src/coaching { Plan, Reservation }
 import ./calendar { WeekGrid }
 import ./choice_dialog { ChoiceDialog }
 import ./coach_tiles { OpenTile, OwnTile, TakenTile }

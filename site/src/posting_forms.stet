@@ -1,9 +1,9 @@
 // The dialogs in which a scheduler changes the schedule.
 import widgets/dialog
 import widgets/toasts
+import ../../share/floor_week { FloorHour }
 import ../../share/hours { Week, Weekday, earliest_start, latest_start }
 import ../../share/words
-import ../../src/floor { FloorHour }
 import ../../src/posting { Posted, Reason }
 import ./confirming { record_confirmation }
 import ./layout { Field, SaveOrCancel }

@@ -2,8 +2,8 @@
 import widgets/dialog
 import ../../share/deeds { Deed }
 import ../../share/hours { Hour }
+import ../../share/team_plan { Plan }
 import ../../share/words
-import ../../src/coaching { Plan }
 import ../../src/reservations
 import ./weekly_form { OnceOrWeekly, WeeklyForm }
 

@@ -1,6 +1,6 @@
 // Tells of the week's practices that have been released, moved or canceled.
+import ../../share/floor_week { PracticeNote }
 import ../../share/words
-import ../../src/practice_notes { PracticeNote }
 
 pub view PracticeNoteList(listed: List<PracticeNote>) {
   if listed.is_empty() { return }

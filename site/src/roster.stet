@@ -1,7 +1,8 @@
 // The children whom parents have listed on a team.
 import widgets/dialog
-import ../../src/coaching { Plan, Player }
-import ../../src/teams { TeamTag }
+import ../../share/league { TeamTag }
+import ../../share/team_plan { Plan, Player }
+import ../../src/coaching
 
 pub view Roster(plan: Plan) {
   if plan.families.is_empty() { return }

@@ -1,4 +1,4 @@
-import ../../src/teams { TeamTag }
+import ../../share/league { TeamTag }
 
 pub view TeamBadge(team: TeamTag) {
   <span class="team color-{team.color.name}">{team.name}</span>

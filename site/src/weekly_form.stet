@@ -2,8 +2,8 @@
 import calls
 import ../../share/deeds { Deed, WeekCount, most_weeks }
 import ../../share/refusals { refusal_of }
+import ../../share/team_plan { Plan }
 import ../../share/words
-import ../../src/coaching { Plan }
 import ../../src/weekly { Season }
 import ./confirming { ListFooter, list_confirmation }
 import ./weekly_list { WeekList, WeekTotals }

@@ -1,6 +1,7 @@
 // What a coach is sent to plan their team's week.
 import ./floor_week { FloorWeek, PracticeNote }
 import ./hours { Hour }
+import ./impact { Choice, Rated }
 import ./league { TeamTag }
 
 pub data Player { key id: Text, name: Text }
@@ -19,4 +20,22 @@ pub data Plan {
   reservations: List<Reservation>,
   families: List<Family>,
   canceled: List<PracticeNote>,
+}
+
+pub fn Plan.has_room(self) -> Bool { @reservations.size < @allowance }
+
+// The hours that a team could still take, in order.
+pub fn Plan.open_hours(self) -> List<Hour> {
+  @schedule.hours.filter(it => it.team is none and not it.has_started).map(it => it.hour)
+}
+
+// The team's practices that haven't started.
+pub fn Plan.movable(self) -> List<Reservation> {
+  @reservations.filter(own => @schedule.hours.any(it => it.hour == own.hour and not it.has_started))
+}
+
+// An hour's tile, its dialog and its row in a list of weeks all get their figures here, so that
+// they agree.
+pub fn Plan.rate(self, choices: [Choice]) -> List<Rated> {
+  impact.rate(choices, @reservations.map(it => it.hour), @families.map(it => it.practices))
 }

@@ -26,7 +26,9 @@ test "a plan has each of the team's families once, with all of their practices t
     league.reserve(league.hawks, hour_on(3, 17))
     league.reserve(league.hawks, hour_on(9, 17))
 
-    families = league.cora.send(Server.coaching.plan(league.hawks, none)).families
+    plan = league.cora.send(Server.coaching.plan(league.hawks, none))
+    expect plan.reservations.map(it => it.hour) == [hour_on(3, 17)]
+    families = plan.families
     expect families.map(it => it.name) == ["Hill", "Sky"]
     expect families[0].players.map(it => it.name) == ["Ava", "Cy"]
     expect families[0].practices == [hour_on(2, 17), hour_on(3, 17)]

@@ -4,7 +4,7 @@ import time { Date }
 import server/backend { Now, Tx, User }
 import ../share/deeds { Deed, WeekCount, are_in_separate_weeks, most_weeks }
 import ../share/hours { Hour, share_a_week }
-import ../share/impact { Choice, Impact, rate }
+import ../share/impact { Choice, Impact }
 import ../share/refusals { schedule_changed }
 import ./access
 import ./arena_clock { has_started }
@@ -185,11 +185,7 @@ fn figures_for(user: User, now: Now, db: State, team_id: Text, deed: Deed) -> Fi
 
   hour = try deed.taken()
   plan = coaching.plan(user, now, db, team_id, hour.date)
-  rated = rate(
-    [Choice { hour, instead_of: deed.given_up() }],
-    plan.schedule.hours.filter(it => it.team?.id == team_id).map(it => it.hour),
-    plan.families.map(family => family.practices),
-  )[0]
+  rated = plan.rate([Choice { hour, instead_of: deed.given_up() }])[0]
   Figures { impact: rated.impact, is_second: rated.is_second }
 }
 

@@ -1,38 +1,32 @@
 // One team's week, with what each open hour would mean for its families.
 import ../../share/hours { Hour }
-import ../../share/impact { Choice, Rated, rate }
+import ../../share/impact { Rated }
 import ../../share/team_plan { Plan, Reservation }
 import ../../share/words
 import ./calendar { WeekGrid }
 import ./choice_dialog { ChoiceDialog }
 import ./coach_tiles { OpenTile, OwnTile, TakenTile }
+import ./intent { Intent }
 import ./practice_dialogs { ReleaseDialog, RepeatDialog }
 import ./practice_note_list { PracticeNoteList }
 
 pub view Planner(plan: Plan) {
-  // These remember a reservation, and not just its hour, which the team may lose and take again.
   var picked: Reservation? = none
-  var opened: (Choice, Reservation?)? = none
+  var opened: Intent? = none
   var repeating: Hour? = none
   var releasing: Hour? = none
 
   live monday = plan.schedule.week.monday
   live posted = plan.schedule.hours
-  live held = @posted.filter(it => it.team?.id == plan.team.id)
-  live movable =
-    plan.reservations.filter(own => @held.any(it => it.hour == own.hour and not it.has_started))
-  live has_room = @held.size < plan.allowance
+  live movable = plan.movable()
 
   // Once the allowance is used, moving a practice is all that's left to weigh.
   live moving = @movable.first_where(it => it == @picked)
-    else if @has_room { none } else { @movable.first() }
+    else if plan.has_room() { none } else { @movable.first() }
 
-  live open = @posted.filter(it => it.team is none and not it.has_started)
-  live rated = rate(
-    @open.map(it => Choice { hour: it.hour, instead_of: @moving?.hour }),
-    @held.map(it => it.hour),
-    plan.families.map(family => family.practices),
-  )
+  live rated = plan.rate(plan.open_hours().map(hour => Intent { hour, moving: @moving }.choice()))
+
+  fn open(hour: Hour) { @opened = Intent { hour, moving: @moving } }
 
   // After Back or Forward, the question would seem to be about the week that's then showing.
   task drop_release {
@@ -44,12 +38,12 @@ pub view Planner(plan: Plan) {
   <div class="planner">
     <PracticeNoteList listed={plan.canceled}/>
     <div class="controls">
-      <Allowance held={@held.size} allowance={plan.allowance}/>
+      <Allowance held={plan.reservations.size} allowance={plan.allowance}/>
       if not @movable.is_empty() {
         <ModePicker
           movable={@movable}
           moving={@moving}
-          has_room={@has_room}
+          has_room={plan.has_room()}
           on.pick={@picked = value}
         />
       }
@@ -57,7 +51,7 @@ pub view Planner(plan: Plan) {
     if @posted.is_empty() {
       <p class="empty">"No hours have been posted for this week."</p>
     } else {
-      <BestFits rated={@rated} on.open={@opened = (value, @moving)}/>
+      <BestFits rated={@rated} on.open={open(value)}/>
       <p class="muted">{explanation(@moving?.hour)}</p>
       <WeekGrid week={plan.schedule.week} open_days={@posted.map(it => it.hour.date)}>
         view tiles(date) {
@@ -66,9 +60,9 @@ pub view Planner(plan: Plan) {
               <OpenTile
                 option={option}
                 has_families={not plan.families.is_empty()}
-                on.open={@opened = (option.choice, @moving)}
+                on.open={open(slot.hour)}
               />
-            } else if @held.has(slot) {
+            } else if slot.team?.id == plan.team.id {
               <OwnTile
                 slot={slot}
                 team={plan.team}
@@ -83,16 +77,8 @@ pub view Planner(plan: Plan) {
       </WeekGrid>
     }
   </div>
-  if @opened is some((choice, giving_up)) {
-    is_available = @open.any(it => it.hour == choice.hour)
-      and (giving_up is none or @movable.any(it => it == giving_up))
-    <ChoiceDialog
-      plan={plan}
-      choice={choice}
-      is_available={is_available}
-      has_room={@has_room}
-      on.close={@opened = none}
-    />
+  if @opened is some(intent) {
+    <ChoiceDialog plan={plan} intent={intent} on.close={@opened = none}/>
   }
   if @repeating is some(hour) {
     <RepeatDialog plan={plan} hour={hour} on.close={@repeating = none}/>
@@ -130,15 +116,15 @@ view ModePicker(
 }
 
 // `rated` is in order of time, so these are the earliest.
-view BestFits(rated: List<Rated>, on.open: Choice) {
-  live best = rated.filter(it => it.is_best).map(it => it.choice)
+view BestFits(rated: List<Rated>, on.open: Hour) {
+  live best = rated.filter(it => it.is_best).map(it => it.choice.hour)
 
   if @best.is_empty() { return }
   <div class="best-fits">
     <strong class="success">"Best fit"</strong>
-    for choice in @best.first_items(3) key words.day_and_time(choice.hour) {
-      when = words.day_and_time(choice.hour)
-      <button aria-label="Best fit: {when}" on.click={on.open(choice)}>{when}</button>
+    for hour in @best.first_items(3) key words.day_and_time(hour) {
+      when = words.day_and_time(hour)
+      <button aria-label="Best fit: {when}" on.click={on.open(hour)}>{when}</button>
     }
   </div>
 }

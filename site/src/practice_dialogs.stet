@@ -4,8 +4,7 @@ import ../../share/deeds { Deed }
 import ../../share/hours { Hour }
 import ../../share/team_plan { Plan }
 import ../../share/words
-import ../../src/reservations
-import ./weekly_form { OnceOrWeekly, WeeklyForm }
+import ./weekly_form { OnceOrWeekly, WeeklyForm, do_once }
 
 pub view RepeatDialog(plan: Plan, hour: Hour, on.close) {
   var cleared = List<Deed>()
@@ -30,7 +29,7 @@ pub view ReleaseDialog(plan: Plan, hour: Hour, on.close) {
     <OnceOrWeekly plan={plan} deed={:release(hour)} on.close={on.close()}>
       <form
         on.submit={
-          await Server.reservations.release(plan.team.id, hour)
+          await do_once(plan.team.id, :release(hour))
           on.close()
         }
       >

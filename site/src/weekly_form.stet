@@ -4,6 +4,7 @@ import ../../share/deeds { Deed, WeekCount, most_weeks }
 import ../../share/refusals { refusal_of }
 import ../../share/team_plan { Plan }
 import ../../share/words
+import ../../src/reservations
 import ../../src/weekly { Season }
 import ./confirming { ListFooter, list_confirmation }
 import ./weekly_list { WeekList, WeekTotals }
@@ -23,6 +24,14 @@ pub view OnceOrWeekly(plan: Plan, deed: Deed, children: view(), on.close) {
     <WeeklyForm plan={plan} first={deed} cleared={edit @cleared} on.close={on.close()}/>
   } else {
     children()
+  }
+}
+
+pub fn do_once(team_id: Text, deed: Deed) {
+  match deed {
+    :reserve(hour) => await Server.reservations.reserve(team_id, hour)
+    :move(from, to) => await Server.reservations.move(team_id, from, to)
+    :release(hour) => await Server.reservations.release(team_id, hour)
   }
 }
 

@@ -11,19 +11,29 @@ pub fn has_role(user: User, least: Role) -> Bool { user.role >= least.rank() }
 
 // Being a scheduler doesn't make someone a team's coach.
 pub fn coached_team(db: State, user: User, team_id: Str) -> Team {
-  if db.teams.get(team_id) is some(team) and team.coach_ids.has(user.id) { return team }
+  if db.is_coach(user.id, team_id) and db.teams.get(team_id) is some(team) { return team }
   fail calls.forbidden("You don't coach that team.")
-}
-
-// Children stay listed on a team that has stopped playing, but are no longer its coach's business.
-pub fn playing_team(db: State, user: User, team_id: Str) -> Team {
-  team = coached_team(db, user, team_id)
-  if not team.is_playing { fail calls.forbidden("Your team isn't playing this season.") }
-  team
 }
 
 pub fn coaches_this_season(db: State, user: User, team_id: Str) -> Bool {
   db.teams.get(team_id)?.is_playing == true and db.is_coach(user.id, team_id)
+}
+
+const not_playing = "Your team isn't playing this season."
+
+// Children stay listed on a team that has stopped playing, but are no longer its coach's business.
+// So whatever shows them is forbidden, before anything else is looked at.
+pub fn playing_team(db: State, user: User, team_id: Str) -> Team {
+  team = coached_team(db, user, team_id)
+  if not coaches_this_season(db, user, team_id) { fail calls.forbidden(not_playing) }
+  team
+}
+
+// For someone who has passed `coached_team`. Asking for an hour shows them nothing, so they may
+// ask. The request is only invalid, like one that's over the allowance, and what's wrong with the
+// hour itself is told first.
+pub fn check_may_take_hours(db: State, user: User, team_id: Str) {
+  if not coaches_this_season(db, user, team_id) { fail calls.invalid(not_playing) }
 }
 
 // The user's own household, and its id.

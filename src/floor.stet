@@ -1,4 +1,5 @@
 // The floor schedule, which everyone in the league may see.
+import calls
 import time { Date }
 import server/backend { Now, User }
 import ../share/floor_week { FloorHour, FloorWeek }
@@ -36,6 +37,13 @@ pub fn practices_of(db: State, household_id: Str, schedule: FloorWeek) -> List<H
   schedule.hours
     .filter(it => it.team is some(team) and own_children.any(child => child.team_ids.has(team.id)))
     .map(it => it.hour)
+}
+
+// The hour's posting, if there's still time to change it.
+pub fn upcoming_posting(db: State, hour: Hour, now: Moment) -> Posting {
+  posting = db.floor.get(hour) else fail calls.invalid("That hour is no longer on the schedule.")
+  if has_started(hour, now) { fail calls.invalid("That hour has already started.") }
+  posting
 }
 
 pub fn shown(db: State, hour: Hour, posting: Posting, now: Moment) -> FloorHour {

@@ -6,7 +6,6 @@ import ../share/floor_week { FloorHour }
 import ../share/hours { Hour, Start, Weekday, first_hour, hour_length, last_hour, weekday_of }
 import ./arena_clock { has_started }
 import ./floor
-import ./reservations
 import ./state { Posting, State }
 
 pub type Reason = Text where it.char_count() <= 200, "Keep it to 200 characters."
@@ -86,7 +85,7 @@ export mutation take_down(
   }
 
   hour = seen.value.hour
-  posting = reservations.upcoming_posting(db, hour, tx.now)
+  posting = floor.upcoming_posting(db, hour, tx.now)
   seen.check_unchanged(floor.shown(db, hour, posting, tx.now))
   remove_hour(edit db, hour, reason)
 }

@@ -6,6 +6,7 @@ import server/store
 import ../share/hours { Hour, share_a_week }
 import ./access
 import ./arena_clock { has_started }
+import ./floor
 import ./state { Posting, SavedOutcome, State, Team }
 import ./teams
 
@@ -25,7 +26,7 @@ export mutation reserve(user: User, edit db: State, edit tx: Tx, team_id: Text, 
 
   team = access.coached_team(db, user, team_id)
   check_open(db, hour, tx.now)
-  check_playing(team)
+  access.check_may_take_hours(db, user, team_id)
   check_allowance(team, db.hours_held(team_id, hour.date))
   hand_over(edit db, edit tx, team_id, hour)
 }
@@ -89,10 +90,10 @@ export mutation move(user: User, edit db: State, edit tx: Tx, team_id: Text, fro
         and db.practice_notes.row(key) == some(:moved(to)))
   }
 
-  team = access.coached_team(db, user, team_id)
+  _ = access.coached_team(db, user, team_id)
   check_held(db, team_id, from, tx.now)
   check_open(db, to, tx.now)
-  check_playing(team)
+  access.check_may_take_hours(db, user, team_id)
   check_same_week(from, to)
   db.floor.put(from, Posting {})
   leave_directions(edit db.practice_notes, team_id, from, to)
@@ -125,21 +126,14 @@ fn hand_over(edit db: State, edit tx: Tx, team_id: Text, hour: Hour) {
   db.practice_notes.remove((team_id, hour))
 }
 
-// The hour's posting, if there's still time to change it.
-pub fn upcoming_posting(db: State, hour: Hour, now: Moment) -> Posting {
-  posting = db.floor.get(hour) else fail calls.invalid("That hour is no longer on the schedule.")
-  if has_started(hour, now) { fail calls.invalid("That hour has already started.") }
-  posting
-}
-
 fn check_open(db: State, hour: Hour, now: Moment) {
-  if upcoming_posting(db, hour, now).team_id is some(holder_id) {
+  if floor.upcoming_posting(db, hour, now).team_id is some(holder_id) {
     fail calls.invalid("That hour has gone to {teams.tag_of(db, holder_id).name}.")
   }
 }
 
 fn check_held(db: State, team_id: Str, hour: Hour, now: Moment) {
-  if upcoming_posting(db, hour, now).team_id != team_id {
+  if floor.upcoming_posting(db, hour, now).team_id != team_id {
     fail calls.invalid("Your team no longer has that hour.")
   }
 }
@@ -148,10 +142,6 @@ pub fn check_same_week(from: Hour, to: Hour) {
   if from.date.monday() != to.date.monday() {
     fail calls.invalid("A practice can only be moved within its week.")
   }
-}
-
-fn check_playing(team: Team) {
-  if not team.is_playing { fail calls.invalid("Your team isn't playing this season.") }
 }
 
 fn check_allowance(team: Team, held: Int) {

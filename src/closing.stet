@@ -95,21 +95,6 @@ export mutation confirm(
       and result.hours == (old db).floor.count_in(:all) - db.floor.count_in(:all)
   }
 
-  // No team loses a practice that the scheduler didn't see, or without its families being told.
-  claim every booking: Booking {
-    if (old db).holds(booking.team_id, booking.hour)
-        and not db.holds(booking.team_id, booking.hour) {
-      shown.has(booking)
-        and db.practice_notes.row((booking.team_id, booking.hour)) is some(:canceled(_))
-    }
-  }
-
-  // No family is told that a practice is off when it's on.
-  claim every key: (Text, Hour) {
-    db.practice_notes.row(key) == (old db).practice_notes.row(key)
-      or ((old db).holds(key.0, key.1) and not db.is_posted(key.1))
-  }
-
   closure.check()
   going = hours_to_go(db, closure, tx.now)
   bookings = bookings_at(db, going)

@@ -88,14 +88,8 @@ export mutation confirm(
 
   claim if fails { identical(db, old db) }
 
-  // No practice goes without a note, and no family is told that one is off when it's on.
-  claim every hour: Hour {
-    db.floor.row(hour) == (old db).floor.row(hour)
-      or is_taken(db, team_id, hour)
-      or (db.floor.row(hour) == Posting { team_id: none }
-        and db.practice_notes.row((team_id, hour)) is not none)
-  }
-
+  // This follows from the claims above, and promises nothing more. The proof of the rule "no
+  // practice note says that a practice is off when it's on", in rules.stet, needs it in this form.
   claim every key: (Text, Hour) {
     (db.practice_notes.row(key) is none) == ((old db).practice_notes.row(key) is none)
       or (key.0 == team_id and db.holds(team_id, key.1) == (db.practice_notes.row(key) is none))

@@ -45,7 +45,7 @@ Every week:
 - A week that can't be done is skipped, and isn't done later, with the first reason that applies: "No practice then", "Not posted", "Already started", "Already yours", "Taken by" a team, or "Allowance used". The rest start ticked, and a tick that's cleared stays clear until the dialog is closed.
 
 Closing the box:
-- A closure runs from a first day and time to a later one, on quarter hours from 6 am to midnight. Its first and last days count among its 14, whatever their times. It starts as the whole of the week's Monday, or of today if that's later.
+- A closure runs from a first day and time to a later one, on quarter hours from 6 am to midnight. It covers up to 14 dates, counting its first and last whatever their times. It starts as the whole of the week's Monday, or of today if that's later.
 - It takes down each posted hour that shares a minute with it, just as "Take down" would, with one reason of up to 200 characters. An hour that has started is neither listed nor counted.
 
 When something has changed meanwhile:

@@ -1,6 +1,6 @@
 # Family Nights at the Box
 
-A practice scheduler for a Haudenosaunee box lacrosse league, which shows how each floor time affects families with children on several teams.
+This web app schedules practices for a Haudenosaunee box lacrosse league. The box is the enclosed floor where the game is played. Many families have children on several teams, so the app shows a coach how each open hour would change their driving and waiting.
 
 - **A scheduler** sets up the teams, with their coaches and weekly allowances, and posts hours at the box. They can close the box for up to 14 days, which takes down its hours and cancels their practices in one go.
 - **Parents** list their children's teams, and see their week as trips to the arena, with a note of any practice that has moved or been called off, and of any child whom a coach has taken off a team. Several adults can share a household.
@@ -13,14 +13,45 @@ It's written in Stet, and needs Node 22.15 or later.
 
     ADMIN_EMAIL=you@example.com ADMIN_PASSWORD=a-long-password stet run --watch
 
-Open http://127.0.0.1:8081 and sign in with those. Add teams under Teams and hours under Floor. People, in the account menu, invites coaches and makes more schedulers. Parents make their own accounts, with a code that's mailed to them, which `stet run` prints. The server also starts with no settings, but nobody can schedule until there's an admin.
+Open http://127.0.0.1:8081 and sign in with that address and password. You're the admin, who is a scheduler and also gives out roles. The server starts with no settings too, but nobody can schedule until there's an admin.
+
+### An example
+Start from an empty server, and play all three parts yourself.
+
+1. **Add two teams.** Under Teams, press "Add a team" and name it Hawks. Type Admin in "Coached by", pick yourself, and save. Add the Otters in the same way.
+2. **Post some hours.** Under Floor, press "Next week" and then "Post hours". Tick Tue and Thu, and press "Post". It says "Posted 8 hours.", which start at 5, 6, 7 and 8 pm.
+3. **List a family.** Under Household, start one called Hill. Press "Add a child" for Ava, on the Hawks, and again for Ben, on the Otters.
+4. **Reserve for the Otters.** Under Coach, press "Next week" and then Otters. Pick Tuesday at 5 pm, and press "Reserve this hour".
+5. **Compare hours for the Hawks.** Press Hawks. The Hills are now coming on Tuesday anyway, so the open hours have these figures.
+
+   | Hour | Trips | Waiting |
+   |-|-|-|
+   | Tuesday at 6 pm, marked "Best fit" | Saves 1 trip | No waiting |
+   | Tuesday at 7 pm | Saves 1 trip | Wait up to 1 h |
+   | Tuesday at 8 pm | Saves 1 trip | Wait up to 2 h |
+   | Thursday at 5 pm | Adds 1 trip | No waiting |
+
+6. **See the parent's trip.** Reserve Tuesday at 7 pm. Under "Our week", press "Next week". The Hills have one trip, on Tuesday from 5 pm to 8 pm. It has Ben's practice at 5 pm, a wait of 1 h, and Ava's practice at 7 pm.
+
+### Adding people
+In a real league, a scheduler invites the coaches from People, in the account menu, and an admin makes more schedulers there. Parents make their own accounts, with a code that's mailed to them. `stet run` prints each mail instead of sending it.
 
 Choose schedulers with care. One can make anyone a team's coach, including themselves, and a coach sees that team's children. Any admin can demote or disable the others. People asks before it raises anyone's role.
 
 ## Who can join
-Anyone with an email address can make an account, so a stranger can. They then see the teams, their coaches' names and the floor schedule, which says when each children's team is at the box. They see no child's name and no other household. They can also list a made-up child on any team, which sways its coach's figures, and list it again after the coach takes it off. Someone who isn't signed in sees none of this.
+Anyone with an email address can make an account, so a stranger can. They then see the teams, their coaches' names and the floor schedule, which says when each children's team is at the box. They see no child's name and no other household. Nobody approves a child, so a stranger can list a made-up one on any team, and list it again after the coach takes it off. That sways the coach's figures. It also lets the stranger read why that team's practices were canceled, even earlier ones, so keep private matters out of a reason. Someone who isn't signed in sees none of this.
 
 To go by invitation only, set `anyone_may_join` to false in share/joining.stet, and release again. A scheduler then invites each parent and coach from People, and an adult needs that account before a household's link is of use. Accounts that were made earlier stay, so disable any that you don't know.
+
+## Known limits
+- On a slow connection, an hour that's opened just after "Next week" can wrongly read "no longer on offer".
+- A closure leaves a practice that's under way, and its families get no note.
+- In a closure, "Midnight" is the end of its day, even as the first time.
+- Posting hours reopens a closed day, with no warning.
+- Parents aren't told that a team has stopped playing.
+- Nobody can change their name once they've joined.
+- Changes to the schedule show only in the app, which sends no mail about them.
+- "Best fit" puts fewer trips first, however long the wait.
 
 ## What's proved
 `stet prove --thorough` proves what follows. The proofs say nothing of a call that panics, and they take Stet's word for how its store works and for who is signed in.
@@ -123,7 +154,9 @@ That a coach's choice to move a practice ends with that practice is only tested.
 The page uses Stet's look, data_table, dialog, toasts, tabs, menus, tooltips, avatar and icons, and combobox's MultiSelect for coaches. A child's teams are checkboxes and not a MultiSelect, since a league has few enough to show them all. The list of weeks is a data_table with ticks of its own, since a skipped week mustn't have one. A closure's practices are a data_table too. The week's grid isn't a data_table, since each day has its own hours and there are no rows to sort. People is the starter's list, with a search box.
 
 ## Putting it online
-Stet's pages are experimental, and `stet doc KNOWN.pages` lists their known bugs.
+Stet's pages are experimental.
+
+**Back up before you upgrade.** An earlier release may refuse data that a newer one has saved, so going back can take that backup.
 
 For a hosting service, run `stet release --verify --target x86_64-linux-gnu` and then `stet deploy docker`, which adds a Dockerfile and out/backup. Ship everything in out/, and give it these settings. `stet doc DEPLOY BACKUPS` has the rest.
 - HOST=0.0.0.0 serves other machines, and PORT is 8080 by default. HOSTS lists the names that people call it by, separated by commas, such as notes.example.com or a router's nas.lan or nas.fritz.box. The server refuses any other, apart from an address or a local name such as localhost.
